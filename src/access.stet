@@ -1,21 +1,52 @@
 // Who is calling, and the tables that they reach.
+import json { Json }
 import keys
-import sql
+import sql { Row }
 import server/auth
 import server/http
 import server/tables
 
 // ## Callers
 
+// In order of rank, since the library knows a role by its number.
+pub type Role = volunteer | reviewer | admin
+pub Role is Json
+pub Role is Row
+
+// A handler's first parameter is the lowest role that may call it.
+pub type Volunteer = http.SignedIn<Text>
+pub type Admin = http.Staff<Text>
+
+data TokenOwner is Row { id: Int, role: Role }
+
+// The first admin's token is a setting. Every other is stored, as its hash.
 pub fn sign_in(request: http.SignInRequest, admin_token: keys.Key) -> auth.SignIn<Text> {
   proof = auth.verify_key("ADMIN_TOKEN", request.bearer(), admin_token) catch e {
     return auth.key_unavailable(e)
   }
 
-  auth.by_proof(proof, 0)
+  if proof is not none { return auth.by_proof(proof, Int(Role.admin)) }
+
+  auth.by_hash(request.bearer(), hash => {
+    owner = Accounts.whole().find_by_token<TokenOwner>("token_hash", hash) else return :unknown
+    :found("{owner.id}", Int(owner.role))
+  })
 }
 
-// ## Tables
+// ## Accounts
+
+pub type Accounts {}
+
+Accounts is tables.OfMember {
+  name = "account"
+  member_column = "id"
+}
+
+pub fn accounts(admin: Admin) -> sql.Writable<Accounts, sql.Everyone> {
+  Accounts.whole().for_staff(admin)
+}
+
+// ## The map
 // There's one map, which everyone shares.
 
 pub type Points {}

@@ -20,5 +20,15 @@ pub Migrations is db.Schema {
         create index point_by_place on point (x, y)
         """,
     ),
+    db.step(
+      "create_account",
+      """
+        create table account (
+          id bigserial primary key,
+          name text not null,
+          role text not null,
+          token_hash bytea unique)
+        """,
+    ),
   ]
 }

@@ -1,4 +1,5 @@
 // These tests run the real server beside an empty database, on a simulated network and clock.
+import json
 import keys { FakeKeys }
 import server/db { Schema }
 import server/scenarios { TestClient, anonymous, as_user }
@@ -19,6 +20,38 @@ fn with_token(name: Str, token: Str) -> TestClient {
 }
 
 fn admin() -> TestClient { with_token("admin", admin_token) }
+
+fn join_as(role: Role, name: Str) -> TestClient {
+  id = admin()
+    .post("/accounts", json.object().put("name", name).put("role", role).finish())
+    .int_at("id")
+  with_token(name, admin().post("/accounts/{id}/token", "").text_at("token"))
+}
+
+// ## Accounts
+
+test "only an admin manages accounts" {
+  with_server(() => {
+    member = join_as(each(Role.volunteer, Role.reviewer), "amina")
+    expect member.get("/accounts").status() == 403
+    expect member.post("/accounts", `{"name":"eve","role":"admin"}`).status() == 403
+    expect member.post("/accounts/1/token", "").status() == 403
+    expect member.delete("/accounts/1").status() == 403
+    expect admin().get("/accounts").text_at("items.0.name") == "amina"
+  })
+}
+
+test "a token stops working once it's replaced, or its account is removed" {
+  with_server(() => {
+    (amina, baraka) = (join_as(:volunteer, "amina"), join_as(:volunteer, "baraka"))
+    origin = `{"x":0,"y":0}`
+    expect admin().post("/accounts/1/token", "").status() == 201
+    expect amina.post("/points", origin).status() == 401
+    expect baraka.post("/points", origin).status() == 201
+    expect admin().delete("/accounts/2").status() == 204
+    expect baraka.post("/points", origin).status() == 401
+  })
+}
 
 // ## Points
 
