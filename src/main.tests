@@ -28,6 +28,13 @@ fn join_as(role: Role, name: Str) -> TestClient {
   with_token(name, admin().post("/accounts/{id}/token", "").text_at("token"))
 }
 
+// On an empty map, the points get the ids 1, 2, 3 and so on.
+fn add_points(places: [(Int, Int)]) {
+  for (x, y) in places {
+    expect admin().post("/points", json.object().put("x", x).put("y", y).finish()).status() == 201
+  }
+}
+
 // ## Accounts
 
 test "only an admin manages accounts" {
@@ -64,5 +71,20 @@ test "a point has whole coordinates on the grid" {
     }
 
     expect anonymous().post("/points", `{"x":0,"y":0}`).status() == 401
+  })
+}
+
+test "points are listed in pages, shown and deleted" {
+  with_server(() => {
+    add_points([(0, 0), (0, 0), (3, 4)])
+    first = admin().get("/points?limit=2")
+    expect first.int_at("items.size") == 2
+    rest = admin().get("/points?after={first.text_at("next")}")
+    expect rest.json_at("items") == `[{"id":3,"x":3,"y":4}]`
+
+    expect admin().get("/points/3").body == `{"id":3,"x":3,"y":4}`
+    expect admin().delete("/points/3").status() == 204
+    expect admin().get("/points/3").status() == 404
+    expect admin().delete("/points/3").status() == 404
   })
 }
