@@ -18,6 +18,9 @@ pub spec fn meet_at(a: Point, b: Point, c: Point, d: Point, at: Spots) -> Bool {
 // The spot where the first segment ends and the second begins.
 pub spec fn Spots.is_joint(self) -> Bool { @first == @whole and @second == 0 }
 
+// The same spots, with the segments taken in the other order.
+pub spec fn Spots.swapped(self) -> Spots { Spots { ..self, first: @second, second: @first } }
+
 // Whether the segments from a to b and from c to d cross, touch or overlap.
 pub fn meet(a: Point, b: Point, c: Point, d: Point) -> Bool {
   claim if not result {
@@ -28,7 +31,7 @@ pub fn meet(a: Point, b: Point, c: Point, d: Point) -> Bool {
     if meet_at(a, b, c, d, at) { not are_separated(a, b, c, d) }
   } by {
     meeting_straddles(a, b, c, d, at)
-    meeting_straddles(c, d, a, b, Spots { ..at, first: at.second, second: at.first })
+    meeting_straddles(c, d, a, b, at.swapped())
     meeting_leaves_no_gap(a.x, b.x, c.x, d.x, at)
     meeting_leaves_no_gap(a.y, b.y, c.y, d.y, at)
   }

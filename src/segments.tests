@@ -1,4 +1,4 @@
-fn at(x: grid.Coordinate, y: grid.Coordinate) -> Point { Point { id: 0, x, y } }
+import ./sketch { at }
 
 // Every point of a 4 by 3 grid. Segments there meet at fractions no finer than twelfths.
 fn small_grid() -> List<Point> { List.filled_by(12, i => at(i % 4, i / 4)) }

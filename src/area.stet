@@ -1,0 +1,34 @@
+// Areas, by the shoelace formula. A ring is a list of corners whose last is joined to its first.
+// Areas are kept doubled, since on the grid that's always a whole number.
+import ./grid { Point }
+
+// Twice the signed area of the triangle from the origin to a and b.
+pub spec fn wedge(a: Point, b: Point) -> Int { a.x * b.y - b.x * a.y }
+
+// The sum of the wedges along a line that isn't closed.
+pub spec fn swept(line: [Point]) -> Int {
+  if line.size < 2 { return 0 }
+  swept(line[..line.size - 1]) + wedge(line[line.size - 2], line[line.size - 1])
+}
+
+// It's positive if the ring runs counterclockwise, and negative if it runs clockwise.
+pub spec fn twice_enclosed(ring: [Point]) -> Int {
+  if ring.is_empty() { 0 } else { swept(ring) + wedge(ring[ring.size - 1], ring[0]) }
+}
+
+pub fn twice_area(ring: [Point]) -> Int {
+  claim result == twice_enclosed(ring)
+
+  var previous = ring.last() else return 0
+  var total = 0
+  for at, corner in ring {
+    invariant previous == ring[if at == 0 { ring.size - 1 } else { at - 1 }]
+    invariant total
+      == if at == 0 { 0 } else { swept(ring[..at]) + wedge(ring[ring.size - 1], ring[0]) }
+
+    total += previous.x * corner.y - corner.x * previous.y
+    previous = corner
+  }
+
+  total
+}
