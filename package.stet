@@ -7,4 +7,7 @@ limits src/main.stet
 
   // One file says which rows a statement can reach. Plain SQL can reach any (stet doc POSTGRES).
   only src/access may use server/tables
+
+  // Corners are only saved from an Outline.
+  only src/buildings may use src/access.corners, src/access.buildings
   nobody may use db.unchecked

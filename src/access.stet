@@ -4,6 +4,7 @@ import keys
 import sql { Row }
 import server/auth
 import server/http
+import server/row_ids
 import server/tables
 
 // ## Callers
@@ -58,3 +59,19 @@ Points is tables.Shared {
 }
 
 pub fn points() -> sql.Writable<Points, sql.Everyone> { Points.rows() }
+
+pub type Buildings {}
+Buildings is tables.Shared { name = "building" }
+
+// This allows an `Id<Buildings>`, which keeps a retry from being shown a row that's been deleted.
+pub Buildings is row_ids.Table {
+  Key = Int
+  fn column() -> row_ids.Column { Buildings.whole().ids_in("id") }
+}
+
+pub fn buildings() -> sql.Writable<Buildings, sql.Everyone> { Buildings.rows() }
+
+pub type Corners {}
+Corners is tables.Shared { name = "corner" }
+
+pub fn corners() -> sql.Writable<Corners, sql.Everyone> { Corners.rows() }

@@ -30,5 +30,17 @@ pub Migrations is db.Schema {
           token_hash bytea unique)
         """,
     ),
+    db.step(
+      "create_building",
+      """
+        create table building (id bigserial primary key, name text not null);
+        create table corner (
+          building_id bigint not null references building on delete cascade,
+          position bigint not null,
+          point_id bigint not null references point,
+          primary key (building_id, position),
+          unique (point_id, building_id))
+        """,
+    ),
   ]
 }

@@ -9,12 +9,14 @@ import server/db { Db }
 import server/http
 import ./access { Role }
 import ./accounts
+import ./buildings
 import ./database
 import ./points
 
 fn add_routes(edit router: http.Router<Text>) {
   points.add_routes(edit router)
   accounts.add_routes(edit router)
+  buildings.add_routes(edit router)
   router.health("/healthz", () => true)
 }
 

@@ -2,7 +2,7 @@
 import json
 import keys { FakeKeys }
 import server/db { Schema }
-import server/scenarios { TestClient, anonymous, as_user }
+import server/scenarios { Reply, TestClient, anonymous, as_user }
 import server/test_db
 
 with scenarios
@@ -34,6 +34,29 @@ fn add_points(places: [(Int, Int)]) {
     expect admin().post("/points", json.object().put("x", x).put("y", y).finish()).status() == 201
   }
 }
+
+// Two rooms side by side. The second survey doubled their shared corners, as 7 and 8.
+//   4---3 8---6
+//   |   | |   |
+//   1---2 7---5
+fn add_two_surveys() {
+  add_points([(0, 0), (20, 0), (20, 20), (0, 20), (40, 0), (40, 20), (21, 0), (21, 21)])
+}
+
+fn trace_building(corners: [Int]) -> Reply {
+  admin().post("/buildings", json.object().put("name", "House").put("corners", corners).finish())
+}
+
+fn add_building(corners: [Int]) -> Int { trace_building(corners).int_at("id") }
+
+// The ids in one of a reply's lists.
+fn ids(reply: Reply, list: Str = "items") -> List<Int> {
+  List.filled_by(reply.int_at("{list}.size"), i => reply.int_at("{list}.{i}.id"))
+}
+
+fn corners_of(building: Int) -> List<Int> { ids(admin().get("/buildings/{building}"), "corners") }
+
+fn refusal(reply: Reply) -> Text { "{reply.status()} {reply.text_at("code")}" }
 
 // ## Accounts
 
@@ -86,5 +109,47 @@ test "points are listed in pages, shown and deleted" {
     expect admin().delete("/points/3").status() == 204
     expect admin().get("/points/3").status() == 404
     expect admin().delete("/points/3").status() == 404
+  })
+}
+
+// ## Buildings
+
+test "a building is shown counterclockwise, with its exact area" {
+  with_server(() => {
+    add_points([(0, 0), (0, 3), (3, 0)])
+    traced = trace_building([1, 2, 3])
+    corners = `[{"id":3,"x":3,"y":0},{"id":2,"x":0,"y":3},{"id":1,"x":0,"y":0}]`
+    expect traced.status() == 201
+    expect traced.body == `{"id":1,"name":"House","area":4.5,"corners":` + corners + "}"
+    expect admin().get("/buildings/1").body == traced.body
+    expect admin().get("/buildings/2").status() == 404
+  })
+}
+
+test "a bad outline is refused, and nothing is saved" {
+  with_server(() => {
+    add_two_surveys()
+    expect refusal(trace_building([1, 3, 2, 4])) == "422 crosses_itself"
+    expect refusal(trace_building([1, 2, 3, 1])) == "422 crosses_itself"
+    expect refusal(trace_building([1, 2])) == "422 too_few_corners"
+    expect refusal(trace_building([])) == "422 too_few_corners"
+    expect refusal(trace_building([1, 2, 99])) == "422 no_such_point"
+    expect ids(admin().get("/buildings")) == []
+  })
+}
+
+test "a corner can't be deleted until every building that shares it has gone" {
+  with_server(() => {
+    add_two_surveys()
+    (west, east) = (add_building([1, 2, 3, 4]), add_building([2, 5, 6, 3]))
+    expect ids(admin().get("/buildings?point=2")) == [west, east]
+    expect ids(admin().get("/buildings?point=5")) == [east]
+    for building in [west, east] {
+      expect refusal(admin().delete("/points/2")) == "409 point_in_use"
+      expect corners_of(east) == [2, 5, 6, 3]
+      expect admin().delete("/buildings/{building}").status() == 204
+    }
+
+    expect admin().delete("/points/2").status() == 204
   })
 }

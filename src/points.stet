@@ -1,6 +1,7 @@
 // The points that every other feature is drawn through.
 import error
 import json { Json }
+import sql { Row }
 import server/db { Page, Tx }
 import server/http { Created }
 import server/owned
@@ -33,6 +34,38 @@ fn show_point(_: Volunteer, edit tx: Tx, id: Int) -> Point {
   error.found(tx.find<Point>(access.points(), id))
 }
 
+// The foreign keys decide whether the point is in use, so no kind of feature can be overlooked.
 fn delete_point(_: Volunteer, edit tx: Tx, id: Int) {
-  tx.must_change("delete from {access.points()} where id = {id}")
+  deleted = tx.try_execute("delete from {access.points()} where id = {id}") catch error.Error {
+    cause: :foreign_key(_),
+    ..,
+  } {
+    fail error.conflict("Point {id} is still used by another feature.", code: "point_in_use")
+  }
+
+  if deleted == 0 { fail error.not_found() }
+}
+
+// ## For the features that use points
+
+// Narrows a list to the features that use one point.
+pub data PointFilter is http.Query { point: Int? = none }
+
+// Returns the points that a request's body names, in its order.
+pub fn look_up(edit tx: Tx, ids: [Int]) -> List<Point> {
+  rows = tx.all<Point>("select * from {access.points()} where id = any({ids})")
+  found = Map.of(rows, point => (point.id, point))
+  ids.map(
+    id => found.get(id) else fail error.new(422, "There's no point {id}.", code: "no_such_point")
+  )
+}
+
+// One point of a building or a footpath.
+pub data PointOf is Row { shape_id: Int, point: Point }
+
+// Gathers each shape's points, keeping their order.
+pub fn by_shape(rows: [PointOf]) -> Map<Int, List<Point>> {
+  var shapes = Map<Int, List<Point>>()
+  for found in rows { shapes.get_or_insert(found.shape_id, []).push(found.point) }
+  shapes
 }

@@ -1,0 +1,124 @@
+// Buildings. Only this module writes their corners, and it takes those from an Outline.
+import error
+import json { Json }
+import sql { Row }
+import server/db { Page, Tx }
+import server/http { Created }
+import server/owned
+import server/row
+import server/row_ids { Id }
+import server/verbs { Verbs }
+import ./access { Buildings, Volunteer }
+import ./area { twice_area }
+import ./grid { Point }
+import ./names { Name }
+import ./outline { Flaw, Outline }
+import ./points { PointFilter, PointOf }
+
+pub fn add_routes(edit router: http.Router<Text>) {
+  router.change("POST /buildings", trace_building)
+  router.query("GET /buildings", list_buildings)
+  router.query("GET /buildings/:id", show_building)
+  router.change("DELETE /buildings/:id", delete_building)
+}
+
+// In grid squares. It's always a whole number or a half.
+type Area = Decimal(1)
+
+pub data Building is Json { id: Id<Buildings>, name: Text, area: Area, corners: List<Point> }
+
+// ## Routes
+
+data NewBuilding is Json { name: Name, corners: List<Int> }
+
+fn trace_building(_: Volunteer, edit tx: Tx, new: NewBuilding) -> Created<Building> {
+  corners = points.look_up(edit tx, new.corners)
+  traced = Outline.of(corners) catch flaw {
+    fail error.new(422, "The outline {describe(flaw)}.", code: "{flaw}")
+  }
+
+  Created(add(edit tx, new.name, traced))
+}
+
+pub fn describe(flaw: Flaw) -> error.Sentence {
+  match flaw {
+    :too_few_corners => "would have fewer than 3 corners"
+    :too_many_corners => "would have more than {outline.max_corners} corners"
+    :crosses_itself => "would cross or touch itself"
+  }
+}
+
+fn list_buildings(
+  _: Volunteer,
+  edit tx: Tx,
+  filter: PointFilter,
+  paging: owned.Wanted<100>,
+) -> Page<Building> {
+  var rows = access.buildings()
+  if filter.point is some(id) {
+    rows = rows.where(
+      "id in (select corner.building_id from {access.corners()} where corner.point_id = {id})"
+    )
+  }
+
+  page = tx.page<BuildingRow>(rows, "id", paging.page())
+  Page { items: with_corners(edit tx, page.items), next: page.next }
+}
+
+fn show_building(_: Volunteer, edit tx: Tx, id: Int) -> Building { error.found(find(edit tx, id)) }
+
+// Its points stay on the map.
+fn delete_building(_: Volunteer, edit tx: Tx, id: Int) { remove(edit tx, id) }
+
+// ## Storage
+
+data BuildingRow is Row { id: Id<Buildings>, name: Text }
+data CornerRow is Row { building_id: Int, position: Int, point_id: Int }
+
+fn BuildingRow.with(self, corners: [Point]) -> Building {
+  Building {
+    id: @id,
+    name: @name,
+    area: Area.units(twice_area(corners) * 5),
+    corners: copy corners,
+  }
+}
+
+fn with_corners(edit tx: Tx, rows: [BuildingRow]) -> List<Building> {
+  ids = rows.map(found => found.id.value)
+  corners = points.by_shape(tx.all<PointOf>("""
+    select corner.building_id as shape_id, point.*
+    from {access.corners()} join {access.points()} on point.id = corner.point_id
+    where corner.building_id = any({ids}) order by corner.building_id, corner.position
+    """))
+  rows.map(found => found.with(corners.get(found.id.value) else panic("a building has corners")))
+}
+
+fn find(edit tx: Tx, id: Int) -> Building? {
+  found = try tx.find<BuildingRow>(access.buildings(), id)
+  with_corners(edit tx, [found])[0]
+}
+
+fn add(edit tx: Tx, name: Str, shape: Outline) -> Building {
+  added = row.required(
+    tx.execute_one<BuildingRow>(
+      "insert into {access.buildings()} (name) values ({name}) returning *"
+    )
+  )
+  insert_corners(edit tx, added.id.value, shape)
+  added.with(shape.corners)
+}
+
+fn remove(edit tx: Tx, id: Int) {
+  tx.must_change("delete from {access.buildings()} where id = {id}")
+}
+
+fn insert_corners(edit tx: Tx, building_id: Int, shape: Outline) {
+  rows = List.filled_by(shape.corners.size, position => CornerRow {
+    building_id,
+    position,
+    point_id: shape.corners[position].id,
+  })
+
+  _ = tx.insert_all(access.corners(), rows)
+}
