@@ -8,6 +8,7 @@ limits src/main.stet
   // One file says which rows a statement can reach. Plain SQL can reach any (stet doc POSTGRES).
   only src/access may use server/tables
 
-  // Corners are only saved from an Outline.
+  // Corners are only saved from an Outline, and waypoints from a Track.
   only src/buildings may use src/access.corners, src/access.buildings
+  only src/footpaths may use src/access.waypoints, src/access.footpaths
   nobody may use db.unchecked

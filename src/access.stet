@@ -75,3 +75,18 @@ pub type Corners {}
 Corners is tables.Shared { name = "corner" }
 
 pub fn corners() -> sql.Writable<Corners, sql.Everyone> { Corners.rows() }
+
+pub type Footpaths {}
+Footpaths is tables.Shared { name = "footpath" }
+
+pub Footpaths is row_ids.Table {
+  Key = Int
+  fn column() -> row_ids.Column { Footpaths.whole().ids_in("id") }
+}
+
+pub fn footpaths() -> sql.Writable<Footpaths, sql.Everyone> { Footpaths.rows() }
+
+pub type Waypoints {}
+Waypoints is tables.Shared { name = "waypoint" }
+
+pub fn waypoints() -> sql.Writable<Waypoints, sql.Everyone> { Waypoints.rows() }

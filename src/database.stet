@@ -42,5 +42,17 @@ pub Migrations is db.Schema {
           unique (point_id, building_id))
         """,
     ),
+    db.step(
+      "create_footpath",
+      """
+        create table footpath (id bigserial primary key, name text not null);
+        create table waypoint (
+          footpath_id bigint not null references footpath on delete cascade,
+          position bigint not null,
+          point_id bigint not null references point,
+          primary key (footpath_id, position));
+        create index waypoint_by_point on waypoint (point_id, footpath_id)
+        """,
+    ),
   ]
 }

@@ -11,12 +11,14 @@ import ./access { Role }
 import ./accounts
 import ./buildings
 import ./database
+import ./footpaths
 import ./points
 
 fn add_routes(edit router: http.Router<Text>) {
   points.add_routes(edit router)
   accounts.add_routes(edit router)
   buildings.add_routes(edit router)
+  footpaths.add_routes(edit router)
   router.health("/healthz", () => true)
 }
 

@@ -49,12 +49,20 @@ fn trace_building(corners: [Int]) -> Reply {
 
 fn add_building(corners: [Int]) -> Int { trace_building(corners).int_at("id") }
 
+fn trace_footpath(line: [Int]) -> Reply {
+  admin().post("/footpaths", json.object().put("name", "Lane").put("points", line).finish())
+}
+
+fn add_footpath(line: [Int]) -> Int { trace_footpath(line).int_at("id") }
+
 // The ids in one of a reply's lists.
 fn ids(reply: Reply, list: Str = "items") -> List<Int> {
   List.filled_by(reply.int_at("{list}.size"), i => reply.int_at("{list}.{i}.id"))
 }
 
 fn corners_of(building: Int) -> List<Int> { ids(admin().get("/buildings/{building}"), "corners") }
+
+fn points_of(footpath: Int) -> List<Int> { ids(admin().get("/footpaths/{footpath}"), "points") }
 
 fn refusal(reply: Reply) -> Text { "{reply.status()} {reply.text_at("code")}" }
 
@@ -151,5 +159,32 @@ test "a corner can't be deleted until every building that shares it has gone" {
     }
 
     expect admin().delete("/points/2").status() == 204
+  })
+}
+
+// ## Footpaths
+
+test "a footpath keeps its points, in the order that they were traced" {
+  with_server(() => {
+    add_two_surveys()
+    (lane, circuit) = (add_footpath([5, 2, 1]), add_footpath([3, 2, 4, 3]))
+    expect points_of(lane) == [5, 2, 1] and points_of(circuit) == [3, 2, 4, 3]
+    expect ids(admin().get("/footpaths")) == [lane, circuit]
+    expect ids(admin().get("/footpaths?point=3")) == [circuit]
+
+    expect refusal(admin().delete("/points/5")) == "409 point_in_use"
+    expect admin().delete("/footpaths/{lane}").status() == 204
+    expect admin().get("/footpaths/{lane}").status() == 404
+    expect admin().delete("/points/5").status() == 204
+  })
+}
+
+test "a bad footpath is refused, and nothing is saved" {
+  with_server(() => {
+    add_two_surveys()
+    expect refusal(trace_footpath([1])) == "422 too_few_points"
+    expect refusal(trace_footpath([1, 2, 2])) == "422 repeats_a_point"
+    expect refusal(trace_footpath([1, 99])) == "422 no_such_point"
+    expect ids(admin().get("/footpaths")) == []
   })
 }

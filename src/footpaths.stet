@@ -1,0 +1,107 @@
+// Footpaths. Only this module writes their waypoints, and it takes those from a Track.
+import error
+import json { Json }
+import sql { Row }
+import server/db { Page, Tx }
+import server/http { Created }
+import server/owned
+import server/row
+import server/row_ids { Id }
+import server/verbs { Verbs }
+import ./access { Footpaths, Volunteer }
+import ./grid { Point }
+import ./names { Name }
+import ./points { PointFilter, PointOf }
+import ./track { Flaw, Track }
+
+pub fn add_routes(edit router: http.Router<Text>) {
+  router.change("POST /footpaths", trace_footpath)
+  router.query("GET /footpaths", list_footpaths)
+  router.query("GET /footpaths/:id", show_footpath)
+  router.change("DELETE /footpaths/:id", delete_footpath)
+}
+
+pub data Footpath is Json { id: Id<Footpaths>, name: Text, points: List<Point> }
+
+// ## Routes
+
+data NewFootpath is Json { name: Name, points: List<Int> }
+
+fn trace_footpath(_: Volunteer, edit tx: Tx, new: NewFootpath) -> Created<Footpath> {
+  line = points.look_up(edit tx, new.points)
+  traced = Track.of(line) catch flaw {
+    fail error.new(422, "The footpath {describe(flaw)}.", code: "{flaw}")
+  }
+
+  added = row.required(
+    tx.execute_one<FootpathRow>(
+      "insert into {access.footpaths()} (name) values ({new.name}) returning *"
+    )
+  )
+  insert_waypoints(edit tx, added.id.value, traced)
+  Created(added.with(traced.points))
+}
+
+pub fn describe(flaw: Flaw) -> error.Sentence {
+  match flaw {
+    :too_few_points => "would have fewer than 2 points"
+    :too_many_points => "would have more than {track.max_points} points"
+    :repeats_a_point => "would have the same point twice in a row"
+  }
+}
+
+fn list_footpaths(
+  _: Volunteer,
+  edit tx: Tx,
+  filter: PointFilter,
+  paging: owned.Wanted<100>,
+) -> Page<Footpath> {
+  rows = if filter.point is some(id) { passing_through(id) } else { access.footpaths().read_only() }
+  page = tx.page<FootpathRow>(rows, "id", paging.page())
+  Page { items: with_points(edit tx, page.items), next: page.next }
+}
+
+fn show_footpath(_: Volunteer, edit tx: Tx, id: Int) -> Footpath {
+  found = error.found(tx.find<FootpathRow>(access.footpaths(), id))
+  with_points(edit tx, [found])[0]
+}
+
+// Its points stay on the map.
+fn delete_footpath(_: Volunteer, edit tx: Tx, id: Int) {
+  tx.must_change("delete from {access.footpaths()} where id = {id}")
+}
+
+// ## Storage
+
+data FootpathRow is Row { id: Id<Footpaths>, name: Text }
+data WaypointRow is Row { footpath_id: Int, position: Int, point_id: Int }
+
+fn FootpathRow.with(self, line: [Point]) -> Footpath {
+  Footpath { id: @id, name: @name, points: copy line }
+}
+
+fn passing_through(point_id: Int) -> sql.Rows<Footpaths> {
+  access.footpaths().read_only().where("""
+    id in (select waypoint.footpath_id from {access.waypoints()} where waypoint.point_id = {point_id})
+    """)
+}
+
+fn with_points(edit tx: Tx, rows: [FootpathRow]) -> List<Footpath> {
+  ids = rows.map(found => found.id.value)
+  lines = points.by_shape(tx.all<PointOf>("""
+    select waypoint.footpath_id as shape_id, point.*
+    from {access.waypoints()} join {access.points()} on point.id = waypoint.point_id
+    where waypoint.footpath_id = any({ids}) order by waypoint.footpath_id, waypoint.position
+    """))
+  rows.map(found => found.with(lines.get(found.id.value) else panic("a footpath has points")))
+}
+
+fn insert_waypoints(edit tx: Tx, footpath_id: Int, line: Track) {
+  rows = List.filled_by(line.points.size, position => WaypointRow {
+    footpath_id,
+    position,
+    point_id: line.points[position].id,
+  })
+
+  _ = tx.insert_all(access.waypoints(), rows)
+}

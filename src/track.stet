@@ -1,0 +1,22 @@
+// The line that a footpath follows. Unlike an outline, it may loop or cross itself.
+import ./grid { Point }
+
+pub const max_points = 1000
+
+pub type Track { pub readonly points: List<Point> }
+  claim 2 <= @points.size <= max_points
+  claim every i in 1..@points.size { @points[i - 1] != @points[i] }
+
+pub type Flaw = too_few_points | too_many_points | repeats_a_point
+
+pub fn Track.of(points: [Point]) -> Track {
+  claim if succeeds { result.points == points }
+
+  if points.size < 2 { fail Flaw.too_few_points }
+  if points.size > max_points { fail Flaw.too_many_points }
+  for i in 1..points.size {
+    if points[i - 1] == points[i] { fail Flaw.repeats_a_point }
+  }
+
+  Track { points: copy points }
+}
