@@ -90,3 +90,22 @@ pub type Waypoints {}
 Waypoints is tables.Shared { name = "waypoint" }
 
 pub fn waypoints() -> sql.Writable<Waypoints, sql.Everyone> { Waypoints.rows() }
+
+pub type Facilities {}
+Facilities is tables.Shared { name = "facility" }
+
+pub Facilities is row_ids.Table {
+  Key = Int
+  fn column() -> row_ids.Column { Facilities.whole().ids_in("id") }
+}
+
+pub fn facilities() -> sql.Writable<Facilities, sql.Everyone> { Facilities.rows() }
+
+pub type Entrances {}
+
+Entrances is tables.Shared {
+  name = "entrance"
+  fixed = ["facility_id"]
+}
+
+pub fn entrances() -> sql.Writable<Entrances, sql.Everyone> { Entrances.rows() }

@@ -99,6 +99,11 @@ fn find(edit tx: Tx, id: Int) -> Building? {
   with_corners(edit tx, [found])[0]
 }
 
+// Returns a building that a request's body names.
+pub fn look_up(edit tx: Tx, id: Int) -> Building {
+  find(edit tx, id) else fail error.new(422, "There's no building {id}.", code: "no_such_building")
+}
+
 fn add(edit tx: Tx, name: Str, shape: Outline) -> Building {
   added = row.required(
     tx.execute_one<BuildingRow>(
@@ -110,7 +115,14 @@ fn add(edit tx: Tx, name: Str, shape: Outline) -> Building {
 }
 
 fn remove(edit tx: Tx, id: Int) {
-  tx.must_change("delete from {access.buildings()} where id = {id}")
+  deleted = tx.try_execute("delete from {access.buildings()} where id = {id}") catch error.Error {
+    cause: :foreign_key(_),
+    ..,
+  } {
+    fail error.conflict("Building {id} still has entrances.", code: "has_entrances")
+  }
+
+  if deleted == 0 { fail error.not_found() }
 }
 
 fn insert_corners(edit tx: Tx, building_id: Int, shape: Outline) {

@@ -54,5 +54,28 @@ pub Migrations is db.Schema {
         create index waypoint_by_point on waypoint (point_id, footpath_id)
         """,
     ),
+    // A repair replaces a building's corners, so `entrance_on_outline` waits for the commit.
+    db.step(
+      "create_facility",
+      """
+        create table facility (
+          id bigserial primary key,
+          name text not null,
+          kind text not null,
+          point_id bigint references point,
+          check ((kind = 'water_point') = (point_id is not null)));
+        create index facility_by_point on facility (point_id);
+        create table entrance (
+          id bigserial primary key,
+          facility_id bigint not null references facility on delete cascade,
+          point_id bigint not null references point,
+          building_id bigint references building,
+          constraint entrance_on_outline foreign key (point_id, building_id)
+            references corner (point_id, building_id) deferrable initially deferred);
+        create index entrance_by_facility on entrance (facility_id);
+        create index entrance_by_point on entrance (point_id);
+        create index entrance_by_building on entrance (building_id)
+        """,
+    ),
   ]
 }

@@ -11,6 +11,7 @@ import ./access { Role }
 import ./accounts
 import ./buildings
 import ./database
+import ./facilities
 import ./footpaths
 import ./points
 
@@ -19,6 +20,7 @@ fn add_routes(edit router: http.Router<Text>) {
   accounts.add_routes(edit router)
   buildings.add_routes(edit router)
   footpaths.add_routes(edit router)
+  facilities.add_routes(edit router)
   router.health("/healthz", () => true)
 }
 

@@ -55,6 +55,24 @@ fn trace_footpath(line: [Int]) -> Reply {
 
 fn add_footpath(line: [Int]) -> Int { trace_footpath(line).int_at("id") }
 
+fn add_clinic() -> Int {
+  admin().post("/facilities", `{"name":"Clinic","kind":"clinic"}`).int_at("id")
+}
+
+fn add_water_point(point: Int) -> Int {
+  body = json.object().put("name", "Kiosk").put("kind", "water_point").put("point", point)
+  admin().post("/facilities", body.finish()).int_at("id")
+}
+
+fn mark_entrance(facility: Int, point: Int, building: Int? = none) -> Reply {
+  body = json.object().put("facility", facility).put("point", point).put("building", building)
+  admin().post("/entrances", body.finish())
+}
+
+fn add_entrance(facility: Int, point: Int, building: Int? = none) -> Int {
+  mark_entrance(facility, point, building).int_at("id")
+}
+
 // The ids in one of a reply's lists.
 fn ids(reply: Reply, list: Str = "items") -> List<Int> {
   List.filled_by(reply.int_at("{list}.size"), i => reply.int_at("{list}.{i}.id"))
@@ -186,5 +204,61 @@ test "a bad footpath is refused, and nothing is saved" {
     expect refusal(trace_footpath([1, 2, 2])) == "422 repeats_a_point"
     expect refusal(trace_footpath([1, 99])) == "422 no_such_point"
     expect ids(admin().get("/footpaths")) == []
+  })
+}
+
+// ## Facilities
+
+test "a water point stands at a point, which can't be deleted under it" {
+  with_server(() => {
+    add_two_surveys()
+    for body in [`{"name":"A","kind":"water_point"}`, `{"name":"A","kind":"school","point":1}`] {
+      expect admin().post("/facilities", body).status() == 400
+    }
+
+    nowhere = admin().post("/facilities", `{"name":"A","kind":"water_point","point":99}`)
+    expect refusal(nowhere) == "422 no_such_point"
+
+    kiosk = add_water_point(1)
+    expect admin().get("/facilities/{kiosk}").body
+      == `{"id":1,"name":"Kiosk","kind":"water_point","point":1,"entrances":[]}`
+    expect ids(admin().get("/facilities?point=1")) == [kiosk]
+    expect refusal(admin().delete("/points/1")) == "409 point_in_use"
+    expect admin().delete("/facilities/{kiosk}").status() == 204
+    expect admin().delete("/points/1").status() == 204
+  })
+}
+
+test "an entrance is on its building's outline, and keeps the building and the point" {
+  with_server(() => {
+    add_two_surveys()
+    (house, clinic) = (add_building([1, 2, 3, 4]), add_clinic())
+    expect refusal(mark_entrance(clinic, 5, house)) == "422 not_a_corner"
+    expect refusal(mark_entrance(clinic, 1, 99)) == "422 no_such_building"
+    expect refusal(mark_entrance(clinic, 99)) == "422 no_such_point"
+    expect refusal(mark_entrance(99, 1)) == "422 no_such_facility"
+
+    (door, _gate) = (add_entrance(clinic, 1, house), add_entrance(clinic, 5))
+    expect admin().get("/facilities/{clinic}").json_at("entrances")
+      == `[{"id":1,"facility":1,"point":1,"building":1},{"id":2,"facility":1,"point":5}]`
+    expect ids(admin().get("/facilities?point=5")) == [clinic]
+    expect ids(admin().get("/facilities?point=2")) == []
+
+    expect refusal(admin().delete("/buildings/{house}")) == "409 has_entrances"
+    expect admin().delete("/entrances/{door}").status() == 204
+    expect admin().delete("/buildings/{house}").status() == 204
+
+    expect refusal(admin().delete("/points/5")) == "409 point_in_use"
+    expect admin().delete("/facilities/{clinic}").status() == 204
+    expect admin().delete("/points/5").status() == 204
+  })
+}
+
+test "a facility has at most 100 entrances" {
+  with_server(() => {
+    add_points([(0, 0)])
+    clinic = add_clinic()
+    for _ in 0..100 { _ = add_entrance(clinic, 1) }
+    expect refusal(mark_entrance(clinic, 1)) == "409 too_many_entrances"
   })
 }
