@@ -10,6 +10,7 @@ import server/row_ids { Id }
 import server/verbs { Verbs }
 import ./access { Facilities, Volunteer }
 import ./buildings
+import ./footpaths
 import ./names { Name }
 import ./points { PointFilter }
 
@@ -20,6 +21,7 @@ pub fn add_routes(edit router: http.Router<Text>) {
   router.change("DELETE /facilities/:id", delete_facility)
   router.change("POST /entrances", add_entrance)
   router.change("DELETE /entrances/:id", delete_entrance)
+  router.query("GET /reports/unreached-facilities", list_unreached)
 }
 
 type Kind = water_point | toilet | clinic | school | market | other
@@ -119,6 +121,21 @@ fn add_entrance(_: Volunteer, edit tx: Tx, new: NewEntrance) -> Created<Entrance
 
 fn delete_entrance(_: Volunteer, edit tx: Tx, id: Int) {
   tx.must_change("delete from {access.entrances()} where id = {id}")
+}
+
+// ## The report
+
+// The facilities that have no entrance on a footpath, which includes those with no entrance at all.
+// A water point is also reached by a footpath through its own point.
+fn list_unreached(_: Volunteer, edit tx: Tx, paging: Paging) -> Page<Facility> {
+  waypoints = footpaths.waypoints()
+  rows = access.facilities().read_only().where("""
+    not exists (select 1 from {waypoints} where waypoint.point_id = facility.point_id)
+    and not exists (
+      select 1 from {access.entrances()} join {waypoints} on waypoint.point_id = entrance.point_id
+      where entrance.facility_id = facility.id)
+    """)
+  page_of(edit tx, rows, paging)
 }
 
 // ## Storage

@@ -8,7 +8,7 @@ import server/owned
 import server/row
 import server/row_ids { Id }
 import server/verbs { Verbs }
-import ./access { Footpaths, Volunteer }
+import ./access { Footpaths, Volunteer, Waypoints }
 import ./grid { Point }
 import ./names { Name }
 import ./points { PointFilter, PointOf }
@@ -79,6 +79,8 @@ data WaypointRow is Row { footpath_id: Int, position: Int, point_id: Int }
 fn FootpathRow.with(self, line: [Point]) -> Footpath {
   Footpath { id: @id, name: @name, points: copy line }
 }
+
+pub fn waypoints() -> sql.Rows<Waypoints> { access.waypoints().read_only() }
 
 fn passing_through(point_id: Int) -> sql.Rows<Footpaths> {
   access.footpaths().read_only().where("""

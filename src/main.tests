@@ -82,6 +82,8 @@ fn corners_of(building: Int) -> List<Int> { ids(admin().get("/buildings/{buildin
 
 fn points_of(footpath: Int) -> List<Int> { ids(admin().get("/footpaths/{footpath}"), "points") }
 
+fn unreached() -> List<Int> { ids(admin().get("/reports/unreached-facilities")) }
+
 fn refusal(reply: Reply) -> Text { "{reply.status()} {reply.text_at("code")}" }
 
 // ## Accounts
@@ -260,5 +262,40 @@ test "a facility has at most 100 entrances" {
     clinic = add_clinic()
     for _ in 0..100 { _ = add_entrance(clinic, 1) }
     expect refusal(mark_entrance(clinic, 1)) == "409 too_many_entrances"
+  })
+}
+
+// ## The report
+
+test "a facility is reported until a footpath touches one of its entrances" {
+  with_server(() => {
+    add_two_surveys()
+    (house, clinic) = (add_building([1, 2, 3, 4]), add_clinic())
+    expect unreached() == [clinic]
+
+    _ = (add_entrance(clinic, 1, house), add_entrance(clinic, 3, house))
+    _ = add_footpath([5, 2, 4])  // It touches the building, but at neither door.
+    expect unreached() == [clinic]
+
+    lane = add_footpath([6, 3, 8])
+    expect unreached() == []
+    expect admin().delete("/footpaths/{lane}").status() == 204
+    expect unreached() == [clinic]
+  })
+}
+
+test "a water point is reached at its own point or by a gate, but not by a doubled point" {
+  with_server(() => {
+    add_points([(0, 0), (9, 0), (9, 0), (5, 5)])
+    (_on_path, doubled, fenced) = (add_water_point(2), add_water_point(3), add_water_point(4))
+    _ = add_footpath([1, 2])
+    expect unreached() == [doubled, fenced]
+
+    first = admin().get("/reports/unreached-facilities?limit=1")
+    rest = admin().get("/reports/unreached-facilities?after={first.text_at("next")}")
+    expect ids(first) == [doubled] and ids(rest) == [fenced]
+
+    _ = add_entrance(fenced, 1)
+    expect unreached() == [doubled]
   })
 }
