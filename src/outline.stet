@@ -2,6 +2,7 @@
 import ./area { twice_area, twice_enclosed }
 import ./grid { Point }
 import ./segments { Spots, meet_at }
+import ./weld { Weld, has_step }
 
 pub const max_corners = 1000
 
@@ -31,6 +32,11 @@ spec fn walls_keep_clear(ring: [Point], i: Int, j: Int) -> Bool {
   }
 }
 
+// Whether a wall runs from a to b.
+pub spec fn has_wall(ring: [Point], a: Point, b: Point) -> Bool {
+  has_step(ring, a, b) or (ring.last() == a and ring.first() == b)
+}
+
 // The corners may be traced in either direction.
 pub fn Outline.of(corners: [Point]) -> Outline {
   claim if succeeds {
@@ -38,6 +44,29 @@ pub fn Outline.of(corners: [Point]) -> Outline {
   }
 
   Outline.counterclockwise(if twice_area(corners) < 0 { corners.reversed() } else { copy corners })
+}
+
+// If the weld's two points are the ends of one wall, that wall goes.
+pub fn Outline.welded(self, weld: Weld) -> Outline {
+  claim if succeeds { not result.corners.has(weld.remove) }
+  claim if succeeds {
+    every corner in @corners { result.corners.has(weld.moved(corner)) }
+  }
+
+  claim if succeeds {
+    every corner in result.corners { corner == weld.keep or @corners.has(corner) }
+  }
+
+  claim every a: Point, b: Point {
+    if succeeds and has_wall(@corners, a, b) and weld.moved(a) != weld.moved(b) {
+      has_wall(result.corners, weld.moved(a), weld.moved(b))
+        or has_wall(result.corners, weld.moved(b), weld.moved(a))
+    }
+  }
+
+  var ring = weld.applied_to(@corners)
+  if ring.size > 1 and ring.first() == ring.last() { _ = ring.pop() }
+  Outline.of(ring)
 }
 
 fn Outline.counterclockwise(take corners: List<Point>) -> Outline {

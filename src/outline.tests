@@ -50,3 +50,30 @@ test "an outline can cover the whole grid" {
   whole = traced([(-far, -far), (far, -far), (far, far), (-far, far)])
   expect twice_area(whole.corners) == 800_000_000_000_000
 }
+
+// ## Welding
+
+fn weld_of(keep: Point, remove: Point) -> Weld { Weld.of(keep, remove, 100) }
+
+test "welding the ends of a wall removes it, even if it's the one that closes the outline" {
+  ring = through([(0, 0), (9, 0), (9, 8), (8, 9), (0, 9)])
+  start = each(0..5)
+  welded = Outline.of(ring[start..] + ring[..start]).welded(weld_of(at(9, 8), at(8, 9)))
+  expect welded.corners.size == 4 and twice_area(welded.corners) == 153
+}
+
+test "a weld may not pinch, cross, flatten or collapse an outline" {
+  notched = traced([(0, 0), (8, 0), (8, 8), (4, 1), (0, 8)])
+  expect notched.welded(weld_of(at(0, 0), at(8, 8))) fails :crosses_itself
+  expect notched.welded(weld_of(at(4, -1), at(4, 1))) fails :crosses_itself
+  expect notched.welded(weld_of(at(4, 0), at(4, 1))) fails :crosses_itself
+
+  triangle = traced([(0, 0), (8, 0), (4, 1)])
+  expect triangle.welded(weld_of(at(4, 0), at(4, 1))) fails :crosses_itself
+  expect triangle.welded(weld_of(at(0, 0), at(4, 1))) fails :too_few_corners
+}
+
+test "an outline that a weld turns over is counterclockwise again" {
+  welded = traced([(0, 0), (8, 0), (4, 1)]).welded(weld_of(at(4, -1), at(4, 1)))
+  expect welded.corners == through([(4, -1), (8, 0), (0, 0)])
+}

@@ -1,5 +1,6 @@
 // The line that a footpath follows. Unlike an outline, it may loop or cross itself.
 import ./grid { Point }
+import ./weld { Weld }
 
 pub const max_points = 1000
 
@@ -19,4 +20,19 @@ pub fn Track.of(points: [Point]) -> Track {
   }
 
   Track { points: copy points }
+}
+
+// It fails if the whole track would shrink to the kept point.
+pub fn Track.welded(self, weld: Weld) -> Track {
+  claim fails == every point in @points { point == weld.keep or point == weld.remove }
+  claim if succeeds { not result.points.has(weld.remove) }
+  claim if succeeds {
+    every point in @points { result.points.has(weld.moved(point)) }
+  }
+
+  claim if succeeds {
+    every i in 1..@points.size { weld.keeps_step(@points[i - 1], @points[i], result.points) }
+  }
+
+  Track.of(weld.applied_to(@points))
 }

@@ -1,0 +1,71 @@
+// A weld, which replaces one point by another that's near it.
+import ./grid { Point }
+
+// In grid steps.
+pub type Distance = Int where 0 <= it <= 1_000_000
+
+pub type Weld { pub readonly keep: Point, pub readonly remove: Point }
+  claim @keep.id != @remove.id
+
+pub type Refusal = same_point | too_far_apart
+
+pub fn Weld.of(keep: Point, remove: Point, reach: Distance) -> Weld {
+  claim succeeds == (keep.id != remove.id and are_within(keep, remove, reach))
+  claim if succeeds { result.keep == keep and result.remove == remove }
+
+  if keep.id == remove.id { fail Refusal.same_point }
+  if not are_within(keep, remove, reach) { fail Refusal.too_far_apart }
+  Weld { keep, remove }
+}
+
+fn are_within(a: Point, b: Point, reach: Distance) -> Bool {
+  (a.x - b.x) * (a.x - b.x) + (a.y - b.y) * (a.y - b.y) <= reach * reach
+}
+
+// Where a use of `point` ends up.
+pub fn Weld.moved(self, point: Point) -> Point {
+  claim result != @remove
+  claim result == point or (point == @remove and result == @keep)
+
+  if point == @remove { @keep } else { point }
+}
+
+// Whether `line` goes straight from a to b somewhere.
+pub spec fn has_step(line: [Point], a: Point, b: Point) -> Bool {
+  any i in 1..line.size { line[i - 1] == a and line[i] == b }
+}
+
+// Moves the line's points, and leaves out any step from the kept point to itself.
+pub fn Weld.applied_to(self, line: [Point]) -> List<Point> {
+  claim result.size <= line.size
+  claim every point in line { result.has(@moved(point)) }
+  claim every point in result {
+    any was in line { point == @moved(was) }
+  }
+
+  claim if line.size > 0 {
+    result.first() == @moved(line[0]) and result.last() == @moved(line[line.size - 1])
+  }
+
+  claim every i in 1..result.size { result[i - 1] != result[i] }
+  claim every i in 1..line.size { @keeps_step(line[i - 1], line[i], result) }
+
+  var welded = List<Point>()
+  for at, point in line {
+    invariant if at > 0 {
+      welded.size > 0 and welded[welded.size - 1] == @moved(line[at - 1])
+    }
+
+    invariant every i in 1..at { @keeps_step(line[i - 1], line[i], welded) }
+
+    moved = @moved(point)
+    if welded.last() != moved { welded.push(moved) }
+  }
+
+  welded
+}
+
+// The step from a to b is still in `welded`, unless the weld made its ends one point.
+pub spec fn Weld.keeps_step(self, a: Point, b: Point, welded: [Point]) -> Bool {
+  @moved(a) == @moved(b) or has_step(welded, @moved(a), @moved(b))
+}
