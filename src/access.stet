@@ -6,6 +6,7 @@ import server/auth
 import server/http
 import server/row_ids
 import server/tables
+import server/verbs
 
 // ## Callers
 
@@ -14,8 +15,12 @@ pub type Role = volunteer | reviewer | admin
 pub Role is Json
 pub Role is Row
 
+const reviewer_rank = 1
+expect Int(Role.reviewer) == reviewer_rank
+
 // A handler's first parameter is the lowest role that may call it.
 pub type Volunteer = http.SignedIn<Text>
+pub type Reviewer = verbs.HasRole<Text, reviewer_rank>
 pub type Admin = http.Staff<Text>
 
 data TokenOwner is Row { id: Int, role: Role }

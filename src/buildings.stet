@@ -14,6 +14,7 @@ import ./grid { Point }
 import ./names { Name }
 import ./outline { Flaw, Outline }
 import ./points { PointFilter, PointOf }
+import ./weld { Weld }
 
 pub fn add_routes(edit router: http.Router<Text>) {
   router.change("POST /buildings", trace_building)
@@ -69,6 +70,34 @@ fn show_building(_: Volunteer, edit tx: Tx, id: Int) -> Building { error.found(f
 
 // Its points stay on the map.
 fn delete_building(_: Volunteer, edit tx: Tx, id: Int) { remove(edit tx, id) }
+
+// ## Repairs
+
+// Repairs each building that has the removed point as a corner, and returns their ids.
+pub fn apply_weld(edit tx: Tx, weld: Weld) -> List<Int> {
+  ids = tx.all<Int>(
+    "select building_id from {access.corners()} where point_id = {weld.remove.id} order by building_id"
+  )
+  for id in ids {
+    before = look_up(edit tx, id).outline()
+    shape = before.welded(weld) catch flaw {
+      fail error.conflict("Building {id} {describe(flaw)}.", code: "{flaw}")
+    }
+
+    reshape(edit tx, id, shape)
+  }
+
+  ids
+}
+
+fn Building.outline(self) -> Outline {
+  Outline.of(@corners) catch _ { panic("saved corners came from an outline") }
+}
+
+fn reshape(edit tx: Tx, id: Int, shape: Outline) {
+  tx.execute("delete from {access.corners()} where building_id = {id}")
+  insert_corners(edit tx, id, shape)
+}
 
 // ## Storage
 

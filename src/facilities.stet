@@ -13,6 +13,7 @@ import ./buildings
 import ./footpaths
 import ./names { Name }
 import ./points { PointFilter }
+import ./weld { Weld }
 
 pub fn add_routes(edit router: http.Router<Text>) {
   router.change("POST /facilities", add_facility)
@@ -136,6 +137,26 @@ fn list_unreached(_: Volunteer, edit tx: Tx, paging: Paging) -> Page<Facility> {
       where entrance.facility_id = facility.id)
     """)
   page_of(edit tx, rows, paging)
+}
+
+// ## Repairs
+
+// Returns the ids of the water points that moved to the kept point.
+pub fn move_water_points(edit tx: Tx, weld: Weld) -> List<Int> {
+  tx.execute_all<Int>("""
+    update {access.facilities()} set point_id = {weld.keep.id}
+    where point_id = {weld.remove.id} returning id
+    """)
+    .sorted()
+}
+
+// Returns the ids of the entrances that moved to the kept point.
+pub fn move_entrances(edit tx: Tx, weld: Weld) -> List<Int> {
+  tx.execute_all<Int>("""
+    update {access.entrances()} set point_id = {weld.keep.id}
+    where point_id = {weld.remove.id} returning id
+    """)
+    .sorted()
 }
 
 // ## Storage

@@ -13,6 +13,7 @@ import ./grid { Point }
 import ./names { Name }
 import ./points { PointFilter, PointOf }
 import ./track { Flaw, Track }
+import ./weld { Weld }
 
 pub fn add_routes(edit router: http.Router<Text>) {
   router.change("POST /footpaths", trace_footpath)
@@ -69,6 +70,29 @@ fn show_footpath(_: Volunteer, edit tx: Tx, id: Int) -> Footpath {
 // Its points stay on the map.
 fn delete_footpath(_: Volunteer, edit tx: Tx, id: Int) {
   tx.must_change("delete from {access.footpaths()} where id = {id}")
+}
+
+// ## Repairs
+
+// Repairs each footpath that passes through the removed point, and returns their ids.
+pub fn apply_weld(edit tx: Tx, weld: Weld) -> List<Int> {
+  rows = tx.all<FootpathRow>("select * from {passing_through(weld.remove.id)} order by id")
+  for found in rows {
+    id = found.id.value
+    before = with_points(edit tx, [found])[0].track()
+    line = before.welded(weld) catch flaw {
+      fail error.conflict("Footpath {id} {describe(flaw)}.", code: "{flaw}")
+    }
+
+    tx.execute("delete from {access.waypoints()} where footpath_id = {id}")
+    insert_waypoints(edit tx, id, line)
+  }
+
+  rows.map(found => found.id.value)
+}
+
+fn Footpath.track(self) -> Track {
+  Track.of(@points) catch _ { panic("saved waypoints came from a track") }
 }
 
 // ## Storage

@@ -14,6 +14,7 @@ import ./database
 import ./facilities
 import ./footpaths
 import ./points
+import ./welding
 
 fn add_routes(edit router: http.Router<Text>) {
   points.add_routes(edit router)
@@ -21,6 +22,7 @@ fn add_routes(edit router: http.Router<Text>) {
   buildings.add_routes(edit router)
   footpaths.add_routes(edit router)
   facilities.add_routes(edit router)
+  welding.add_routes(edit router)
   router.health("/healthz", () => true)
 }
 
@@ -34,6 +36,7 @@ fn main() {
     fail config.invalid("ADMIN_TOKEN", "it's under 16 bytes, so it could be guessed")
   }
 
+  reach = welding.Reach.from_settings()
   http_config = http.Config { max_body: 65_536, staff_role: Int(Role.admin) }
 
   // Check the settings first, since a migration can't be undone.
@@ -45,7 +48,7 @@ fn main() {
   opened.migrate<database.Migrations>()
 
   cores.each(config.core_count(port), _ => {
-    with Db = opened {
+    with Db = opened, settings.Given = settings.give(reach) {
       http.serve(
         host,
         port,

@@ -73,6 +73,10 @@ fn add_entrance(facility: Int, point: Int, building: Int? = none) -> Int {
   mark_entrance(facility, point, building).int_at("id")
 }
 
+fn weld(keep: Int, remove: Int, client: TestClient = admin()) -> Reply {
+  client.post("/welds", json.object().put("keep", keep).put("remove", remove).finish())
+}
+
 // The ids in one of a reply's lists.
 fn ids(reply: Reply, list: Str = "items") -> List<Int> {
   List.filled_by(reply.int_at("{list}.size"), i => reply.int_at("{list}.{i}.id"))
@@ -83,6 +87,11 @@ fn corners_of(building: Int) -> List<Int> { ids(admin().get("/buildings/{buildin
 fn points_of(footpath: Int) -> List<Int> { ids(admin().get("/footpaths/{footpath}"), "points") }
 
 fn unreached() -> List<Int> { ids(admin().get("/reports/unreached-facilities")) }
+
+fn whole_map() -> List<Text> {
+  lists: List<Text> = ["points", "buildings", "footpaths", "facilities"]
+  lists.map(list => copy admin().get("/{list}").body)
+}
 
 fn refusal(reply: Reply) -> Text { "{reply.status()} {reply.text_at("code")}" }
 
@@ -297,5 +306,83 @@ test "a water point is reached at its own point or by a gate, but not by a doubl
 
     _ = add_entrance(fenced, 1)
     expect unreached() == [doubled]
+  })
+}
+
+// ## Welding
+
+test "a weld repairs every feature that used the removed point" {
+  with_server(() => {
+    add_two_surveys()
+    (west, east) = (add_building([1, 2, 3, 4]), add_building([7, 5, 6, 8]))
+    (west_lane, east_lane) = (add_footpath([1, 2]), add_footpath([2, 7, 5]))
+    (clinic, kiosk) = (add_clinic(), add_water_point(7))
+    _ = add_entrance(clinic, 7, east)
+
+    expect weld(2, 7).body
+      == `{"point":{"id":2,"x":20,"y":0},`
+        + `"buildings":[2],"footpaths":[2],"water_points":[2],"entrances":[1]}`
+    expect corners_of(west) == [1, 2, 3, 4] and corners_of(east) == [2, 5, 6, 8]
+    expect points_of(west_lane) == [1, 2] and points_of(east_lane) == [2, 5]
+    expect admin().get("/facilities/{kiosk}").int_at("point") == 2
+    expect admin().get("/facilities/{clinic}").int_at("entrances.0.point") == 2
+    expect admin().get("/points/7").status() == 404
+  })
+}
+
+test "welding a door to a path that almost meets it takes the facility off the report" {
+  with_server(() => {
+    add_two_surveys()
+    clinic = add_clinic()
+    _ = (add_entrance(clinic, 3, add_building([1, 2, 3, 4])), add_footpath([6, 8]))
+    expect unreached() == [clinic]
+    (keep, remove) = each((3, 8), (8, 3))
+    expect weld(keep, remove).status() == 200
+    expect unreached() == []
+  })
+}
+
+test "a weld that one shape refuses changes nothing" {
+  with_server(() => {
+    add_two_surveys()
+    _ = (add_building([7, 5, 6, 8]), add_water_point(8))
+
+    pinched = add_building([1, 3, 5, 6, 8, 4])
+    before = whole_map()
+    expect weld(3, 8).text_at("error") == "Building {pinched} would cross or touch itself."
+    expect refusal(weld(3, 8)) == "409 crosses_itself" and whole_map() == before
+    _ = admin().delete("/buildings/{pinched}")
+
+    _ = add_footpath([3, 8])
+    with_footpath = whole_map()
+    expect refusal(weld(3, 8)) == "409 too_few_points" and whole_map() == with_footpath
+  })
+}
+
+test "only two different points that are near each other can be welded" {
+  with_server(() => {
+    add_points([(0, 0), (6, 8), (7, 8), (0, 0), (-10, 0), (0, -11)])
+    expect ids(admin().get("/points/1/nearby")) == [2, 4, 5]
+    expect admin().get("/points/99/nearby").status() == 404
+    expect refusal(weld(1, 3)) == "422 too_far_apart"
+    expect refusal(weld(1, 1)) == "422 same_point"
+    expect refusal(weld(1, 99)) == "422 no_such_point"
+    expect weld(1, 2).status() == 200
+  })
+}
+
+test "WELD_DISTANCE says how near that is" {
+  test_db.run(main, database.Migrations.steps, settings: ["WELD_DISTANCE=0"], () => {
+    add_points([(0, 0), (0, 1), (0, 0)])
+    expect ids(admin().get("/points/1/nearby")) == [3]
+    expect refusal(weld(1, 2)) == "422 too_far_apart" and weld(1, 3).status() == 200
+  })
+}
+
+test "a reviewer may weld, and a volunteer may not" {
+  with_server(() => {
+    add_two_surveys()
+    expect weld(2, 7, join_as(:volunteer, "amina")).status() == 403
+    expect weld(2, 7, join_as(:reviewer, "baraka")).status() == 200
   })
 }

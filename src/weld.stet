@@ -2,7 +2,8 @@
 import ./grid { Point }
 
 // In grid steps.
-pub type Distance = Int where 0 <= it <= 1_000_000
+pub const max_distance = 1_000_000
+pub type Distance = Int where 0 <= it <= max_distance
 
 pub type Weld { pub readonly keep: Point, pub readonly remove: Point }
   claim @keep.id != @remove.id

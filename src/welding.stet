@@ -1,0 +1,81 @@
+// A reviewer finds doubled points and welds them. A weld is one transaction, so if any shape
+// refuses it, none changes.
+import error
+import json { Json }
+import settings
+import server/db { Page, Tx }
+import server/http
+import server/owned
+import server/verbs { Verbs }
+import ./access { Reviewer, Volunteer }
+import ./buildings
+import ./facilities
+import ./footpaths
+import ./grid { Point }
+import ./points
+import ./weld { Distance, Weld }
+
+pub fn add_routes(edit router: http.Router<Text>) {
+  router.query("GET /points/:id/nearby", list_nearby)
+  router.change("POST /welds", weld_points)
+}
+
+// How far apart two points may be, and still be welded.
+pub data Reach { steps: Distance }
+
+pub fn Reach.from_settings() -> Reach {
+  Reach { steps: settings.int("WELD_DISTANCE", 0, weld.max_distance) else 10 }
+}
+
+fn reach() -> Distance { settings.Given<Reach>.get().steps }
+
+// The points that are near enough to be welded to this one.
+fn list_nearby(_: Volunteer, edit tx: Tx, id: Int, paging: owned.Wanted<1000>) -> Page<Point> {
+  Point { x, y, .. } = error.found(tx.find<Point>(access.points(), id))
+  steps = reach()
+
+  // The square around the point is only there so that an index can be used.
+  rows = access.points().where("""
+    id <> {id} and x between {x - steps} and {x + steps} and y between {y - steps} and {y + steps}
+    and (x - {x}) * (x - {x}) + (y - {y}) * (y - {y}) <= {steps * steps}
+    """)
+  tx.page<Point>(rows, "id", paging.page())
+}
+
+data NewWeld is Json { keep: Int, remove: Int }
+
+// The kept point, and the ids of the features that were repaired.
+data Welded is Json {
+  point: Point,
+  buildings: List<Int>,
+  footpaths: List<Int>,
+  water_points: List<Int>,
+  entrances: List<Int>,
+}
+
+fn weld_points(_: Reviewer, edit tx: Tx, new: NewWeld) -> Welded {
+  pair = points.look_up(edit tx, [new.keep, new.remove])
+  steps = reach()
+  planned = Weld.of(pair[0], pair[1], steps) catch refusal {
+    fail error.new(
+      422,
+      match refusal {
+        :same_point => "A point can't be welded to itself."
+        :too_far_apart => "The points are more than {steps} steps apart."
+      },
+      code: "{refusal}",
+    )
+  }
+
+  welded = Welded {
+    point: planned.keep,
+    buildings: buildings.apply_weld(edit tx, planned),
+    footpaths: footpaths.apply_weld(edit tx, planned),
+    water_points: facilities.move_water_points(edit tx, planned),
+    entrances: facilities.move_entrances(edit tx, planned),
+  }
+
+  // If a feature had been missed, its foreign key would refuse this.
+  tx.must_change("delete from {access.points()} where id = {planned.remove.id}")
+  welded
+}
