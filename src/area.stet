@@ -32,3 +32,44 @@ pub fn twice_area(ring: [Point]) -> Int {
 
   total
 }
+
+// Putting two lines end to end adds one step, between them.
+pub proof fn swept_of_two(first: [Point], second: [Point]) {
+  require first.size > 0, second.size > 0
+  claim swept(first + second)
+    == swept(first) + wedge(first[first.size - 1], second[0]) + swept(second)
+
+  if second.size > 1 {
+    swept_of_two(first, second[..second.size - 1])
+    prove (first + second)[..first.size + second.size - 1] == first + second[..second.size - 1]
+  }
+}
+
+// The same ring, listed from another corner.
+pub fn starting_at(ring: [Point], start: Size) -> List<Point> {
+  require start < ring.size
+  claim result == ring[start..] + ring[..start]
+  claim twice_enclosed(result) == twice_enclosed(ring)
+
+  prove twice_enclosed(ring[start..] + ring[..start]) == twice_enclosed(ring) by {
+    if start > 0 {
+      swept_of_two(ring[start..], ring[..start])
+      swept_of_two(ring[..start], ring[start..])
+      prove ring[..start] + ring[start..] == ring
+    }
+  }
+
+  ring[start..] + ring[..start]
+}
+
+// The two parts walk the cut in opposite directions, so its wedges cancel.
+pub proof fn cut_keeps_area(ring: [Point], end: Int) {
+  require 0 < end < ring.size
+  claim twice_enclosed(ring[..end + 1]) + twice_enclosed(ring[end..] + [ring[0]])
+    == twice_enclosed(ring)
+
+  swept_of_two(ring[..end], ring[end..])
+  swept_of_two(ring[..end], [ring[end]])
+  swept_of_two(ring[end..], [ring[0]])
+  prove ring[..end] + ring[end..] == ring and ring[..end] + [ring[end]] == ring[..end + 1]
+}

@@ -69,7 +69,8 @@ pub fn Outline.welded(self, weld: Weld) -> Outline {
   Outline.of(ring)
 }
 
-fn Outline.counterclockwise(take corners: List<Point>) -> Outline {
+// Unlike `of`, this refuses corners that run clockwise.
+pub fn Outline.counterclockwise(take corners: List<Point>) -> Outline {
   claim if succeeds { result.corners == old corners }
 
   if corners.size < 3 { fail Flaw.too_few_corners }
