@@ -24,7 +24,7 @@ pub fn add_routes(edit router: http.Router<Text>) {
 }
 
 // In grid squares. It's always a whole number or a half.
-type Area = Decimal(1)
+pub type Area = Decimal(1)
 
 pub data Building is Json { id: Id<Buildings>, name: Text, area: Area, corners: List<Point> }
 
@@ -79,24 +79,25 @@ pub fn apply_weld(edit tx: Tx, weld: Weld) -> List<Int> {
     "select building_id from {access.corners()} where point_id = {weld.remove.id} order by building_id"
   )
   for id in ids {
-    before = look_up(edit tx, id).outline()
-    shape = before.welded(weld) catch flaw {
+    building = look_up(edit tx, id)
+    shape = building.outline().welded(weld) catch flaw {
       fail error.conflict("Building {id} {describe(flaw)}.", code: "{flaw}")
     }
 
-    reshape(edit tx, id, shape)
+    _ = reshape(edit tx, building, shape)
   }
 
   ids
 }
 
-fn Building.outline(self) -> Outline {
+pub fn Building.outline(self) -> Outline {
   Outline.of(@corners) catch _ { panic("saved corners came from an outline") }
 }
 
-fn reshape(edit tx: Tx, id: Int, shape: Outline) {
-  tx.execute("delete from {access.corners()} where building_id = {id}")
-  insert_corners(edit tx, id, shape)
+pub fn reshape(edit tx: Tx, building: Building, shape: Outline) -> Building {
+  tx.execute("delete from {access.corners()} where building_id = {building.id}")
+  insert_corners(edit tx, building.id.value, shape)
+  BuildingRow { id: building.id, name: building.name }.with(shape.corners)
 }
 
 // ## Storage
@@ -133,7 +134,7 @@ pub fn look_up(edit tx: Tx, id: Int) -> Building {
   find(edit tx, id) else fail error.new(422, "There's no building {id}.", code: "no_such_building")
 }
 
-fn add(edit tx: Tx, name: Str, shape: Outline) -> Building {
+pub fn add(edit tx: Tx, name: Str, shape: Outline) -> Building {
   added = row.required(
     tx.execute_one<BuildingRow>(
       "insert into {access.buildings()} (name) values ({name}) returning *"

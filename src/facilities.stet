@@ -9,8 +9,9 @@ import server/row
 import server/row_ids { Id }
 import server/verbs { Verbs }
 import ./access { Facilities, Volunteer }
-import ./buildings
+import ./buildings { Building }
 import ./footpaths
+import ./grid { Point }
 import ./names { Name }
 import ./points { PointFilter }
 import ./weld { Weld }
@@ -157,6 +158,15 @@ pub fn move_entrances(edit tx: Tx, weld: Weld) -> List<Int> {
     where point_id = {weld.remove.id} returning id
     """)
     .sorted()
+}
+
+// Gives one building's entrances at these corners to another.
+pub fn hand_over_entrances(edit tx: Tx, from: Building, to: Building, at: [Point]) {
+  point_ids = at.map(corner => corner.id)
+  tx.execute("""
+    update {access.entrances()} set building_id = {to.id}
+    where building_id = {from.id} and point_id = any({point_ids})
+    """)
 }
 
 // ## Storage

@@ -14,6 +14,7 @@ import ./database
 import ./facilities
 import ./footpaths
 import ./points
+import ./remodeling
 import ./welding
 
 fn add_routes(edit router: http.Router<Text>) {
@@ -23,6 +24,7 @@ fn add_routes(edit router: http.Router<Text>) {
   footpaths.add_routes(edit router)
   facilities.add_routes(edit router)
   welding.add_routes(edit router)
+  remodeling.add_routes(edit router)
   router.health("/healthz", () => true)
 }
 

@@ -77,6 +77,11 @@ fn weld(keep: Int, remove: Int, client: TestClient = admin()) -> Reply {
   client.post("/welds", json.object().put("keep", keep).put("remove", remove).finish())
 }
 
+fn divide(building: Int, from: Int, to: Int, client: TestClient = admin()) -> Reply {
+  body = json.object().put("building", building).put("from", from).put("to", to)
+  client.post("/divisions", body.finish())
+}
+
 // The ids in one of a reply's lists.
 fn ids(reply: Reply, list: Str = "items") -> List<Int> {
   List.filled_by(reply.int_at("{list}.size"), i => reply.int_at("{list}.{i}.id"))
@@ -91,6 +96,12 @@ fn unreached() -> List<Int> { ids(admin().get("/reports/unreached-facilities")) 
 fn whole_map() -> List<Text> {
   lists: List<Text> = ["points", "buildings", "footpaths", "facilities"]
   lists.map(list => copy admin().get("/{list}").body)
+}
+
+// The building that each of a facility's entrances is in.
+fn buildings_entered(facility: Int) -> List<Int> {
+  shown = admin().get("/facilities/{facility}")
+  List.filled_by(shown.int_at("entrances.size"), i => shown.int_at("entrances.{i}.building"))
 }
 
 fn refusal(reply: Reply) -> Text { "{reply.status()} {reply.text_at("code")}" }
@@ -384,5 +395,44 @@ test "a reviewer may weld, and a volunteer may not" {
     add_two_surveys()
     expect weld(2, 7, join_as(:volunteer, "amina")).status() == 403
     expect weld(2, 7, join_as(:reviewer, "baraka")).status() == 200
+  })
+}
+
+// ## Dividing
+
+test "dividing a building keeps its area, and gives each entrance to the part that it's on" {
+  with_server(() => {
+    add_two_surveys()
+    (hall, neighbor) = (add_building([1, 2, 5, 6, 3, 4]), add_building([6, 8, 3]))
+    clinic = add_clinic()
+    for corner in [1, 2, 3, 6] { _ = add_entrance(clinic, corner, hall) }
+    _ = add_entrance(clinic, 6, neighbor)
+
+    divided = divide(hall, 3, 2)
+    added = divided.int_at("added.id")
+    expect divided.json_at("kept") == admin().get("/buildings/{hall}").body
+    expect divided.json_at("added") == admin().get("/buildings/{added}").body
+    expect divided.json_at("kept.area") == "400.0" and divided.json_at("added.area") == "400.0"
+    expect divided.text_at("added.name") == "House"
+    expect corners_of(hall) == [3, 4, 1, 2] and corners_of(added) == [2, 5, 6, 3]
+    expect buildings_entered(clinic) == [hall, hall, hall, added, neighbor]
+
+    named = admin().post("/divisions", `{"building":1,"from":1,"to":3,"name":"Shop"}`)
+    expect named.text_at("kept.name") == "House" and named.text_at("added.name") == "Shop"
+  })
+}
+
+test "a division that's refused changes nothing" {
+  with_server(() => {
+    add_two_surveys()
+    hall = add_building([1, 2, 5, 6, 3, 4])
+    before = whole_map()
+    expect refusal(divide(hall, 1, 5)) == "422 cut_not_inside"
+    expect refusal(divide(hall, 1, 2)) == "422 cut_too_short"
+    expect refusal(divide(hall, 1, 8)) == "422 not_a_corner"
+    expect refusal(divide(99, 2, 3)) == "422 no_such_building"
+    expect divide(hall, 2, 3, join_as(:volunteer, "amina")).status() == 403
+    expect whole_map() == before
+    expect divide(hall, 2, 3, join_as(:reviewer, "baraka")).status() == 200
   })
 }
