@@ -73,3 +73,22 @@ pub proof fn cut_keeps_area(ring: [Point], end: Int) {
   swept_of_two(ring[end..], [ring[0]])
   prove ring[..end] + ring[end..] == ring and ring[..end] + [ring[end]] == ring[..end + 1]
 }
+
+// Two rings leave one corner along the same `shared` walls, the first forward and the second
+// backward. The ring that goes around both has their total area, since those walls' wedges cancel.
+pub proof fn splice_keeps_area(first: [Point], second: [Point], shared: Int) {
+  require 0 <= shared < first.size, shared < second.size, first[0] == second[0]
+  require every i in 1..=shared { first[i] == second[second.size - i] }
+  claim twice_enclosed(first[shared..] + second[..second.size - shared])
+    == twice_enclosed(first) + twice_enclosed(second)
+
+  swept_of_two(first[shared..], second[..second.size - shared])
+  if shared > 0 {
+    splice_keeps_area(first, second, shared - 1)
+    swept_of_two(first[shared - 1..], second[..second.size - shared + 1])
+    swept_of_two([first[shared - 1]], first[shared..])
+    prove [first[shared - 1]] + first[shared..] == first[shared - 1..]
+    prove second[..second.size - shared + 1][..second.size - shared]
+      == second[..second.size - shared]
+  }
+}
