@@ -144,7 +144,7 @@ pub fn add(edit tx: Tx, name: Str, shape: Outline) -> Building {
   added.with(shape.corners)
 }
 
-fn remove(edit tx: Tx, id: Int) {
+pub fn remove(edit tx: Tx, id: Int) {
   deleted = tx.try_execute("delete from {access.buildings()} where id = {id}") catch error.Error {
     cause: :foreign_key(_),
     ..,

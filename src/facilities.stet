@@ -40,7 +40,7 @@ data Facility is Json {
 }
 
 // A door has a `building`, and is at one of its corners. A gate has none.
-data Entrance is Json { id: Int, facility: Int, point: Int, building: Int? }
+pub data Entrance is Json { id: Int, facility: Int, point: Int, building: Int? }
 
 Entrance is Row {
   facility as "facility_id"
@@ -158,6 +158,12 @@ pub fn move_entrances(edit tx: Tx, weld: Weld) -> List<Int> {
     where point_id = {weld.remove.id} returning id
     """)
     .sorted()
+}
+
+pub fn entrances_of(edit tx: Tx, building_ids: [Int]) -> List<Entrance> {
+  tx.all<Entrance>(
+    "select * from {access.entrances()} where building_id = any({building_ids}) order by id"
+  )
 }
 
 // Gives one building's entrances at these corners to another.

@@ -21,7 +21,7 @@ fn with_token(name: Str, token: Str) -> TestClient {
 
 fn admin() -> TestClient { with_token("admin", admin_token) }
 
-fn join_as(role: Role, name: Str) -> TestClient {
+fn add_member(role: Role, name: Str) -> TestClient {
   id = admin()
     .post("/accounts", json.object().put("name", name).put("role", role).finish())
     .int_at("id")
@@ -82,6 +82,10 @@ fn divide(building: Int, from: Int, to: Int, client: TestClient = admin()) -> Re
   client.post("/divisions", body.finish())
 }
 
+fn join(keep: Int, remove: Int, client: TestClient = admin()) -> Reply {
+  client.post("/joins", json.object().put("keep", keep).put("remove", remove).finish())
+}
+
 // The ids in one of a reply's lists.
 fn ids(reply: Reply, list: Str = "items") -> List<Int> {
   List.filled_by(reply.int_at("{list}.size"), i => reply.int_at("{list}.{i}.id"))
@@ -110,7 +114,7 @@ fn refusal(reply: Reply) -> Text { "{reply.status()} {reply.text_at("code")}" }
 
 test "only an admin manages accounts" {
   with_server(() => {
-    member = join_as(each(Role.volunteer, Role.reviewer), "amina")
+    member = add_member(each(Role.volunteer, Role.reviewer), "amina")
     expect member.get("/accounts").status() == 403
     expect member.post("/accounts", `{"name":"eve","role":"admin"}`).status() == 403
     expect member.post("/accounts/1/token", "").status() == 403
@@ -121,7 +125,7 @@ test "only an admin manages accounts" {
 
 test "a token stops working once it's replaced, or its account is removed" {
   with_server(() => {
-    (amina, baraka) = (join_as(:volunteer, "amina"), join_as(:volunteer, "baraka"))
+    (amina, baraka) = (add_member(:volunteer, "amina"), add_member(:volunteer, "baraka"))
     origin = `{"x":0,"y":0}`
     expect admin().post("/accounts/1/token", "").status() == 201
     expect amina.post("/points", origin).status() == 401
@@ -393,8 +397,8 @@ test "WELD_DISTANCE says how near that is" {
 test "a reviewer may weld, and a volunteer may not" {
   with_server(() => {
     add_two_surveys()
-    expect weld(2, 7, join_as(:volunteer, "amina")).status() == 403
-    expect weld(2, 7, join_as(:reviewer, "baraka")).status() == 200
+    expect weld(2, 7, add_member(:volunteer, "amina")).status() == 403
+    expect weld(2, 7, add_member(:reviewer, "baraka")).status() == 200
   })
 }
 
@@ -431,8 +435,65 @@ test "a division that's refused changes nothing" {
     expect refusal(divide(hall, 1, 2)) == "422 cut_too_short"
     expect refusal(divide(hall, 1, 8)) == "422 not_a_corner"
     expect refusal(divide(99, 2, 3)) == "422 no_such_building"
-    expect divide(hall, 2, 3, join_as(:volunteer, "amina")).status() == 403
+    expect divide(hall, 2, 3, add_member(:volunteer, "amina")).status() == 403
     expect whole_map() == before
-    expect divide(hall, 2, 3, join_as(:reviewer, "baraka")).status() == 200
+    expect divide(hall, 2, 3, add_member(:reviewer, "baraka")).status() == 200
+  })
+}
+
+// ## Joining
+
+test "two surveys are welded and then joined, and their entrances and footpaths stay attached" {
+  with_server(() => {
+    add_two_surveys()
+    (west, east) = (add_building([1, 2, 3, 4]), add_building([7, 5, 6, 8]))
+    (clinic, lane) = (add_clinic(), add_footpath([7, 5]))
+    _ = (
+      add_entrance(clinic, 4, west),
+      add_entrance(clinic, 7, east),
+      add_entrance(clinic, 6, east),
+    )
+    for (keep, remove) in [(2, 7), (3, 8)] {
+      expect refusal(join(west, east)) == "409 no_shared_wall"
+      expect weld(keep, remove).status() == 200
+    }
+
+    joined = join(west, east)
+    expect joined.body == admin().get("/buildings/{west}").body
+    expect joined.json_at("area") == "800.0" and corners_of(west) == [3, 4, 1, 2, 5, 6]
+    expect ids(admin().get("/buildings")) == [west]
+    expect buildings_entered(clinic) == [west, west, west]
+    expect points_of(lane) == [2, 5] and unreached() == []
+  })
+}
+
+test "a join is refused while an entrance is in the wall that it would remove" {
+  with_server(() => {
+    add_two_surveys()
+    add_points([(25, 10)])
+    (west, east) = (add_building([1, 2, 9, 3, 4]), add_building([2, 5, 6, 3, 9]))
+    door = add_entrance(add_clinic(), 9, each(west, east))
+    before = whole_map()
+    expect refusal(join(west, east)) == "409 entrance_in_shared_wall" and whole_map() == before
+
+    _ = admin().delete("/entrances/{door}")
+    expect ids(join(west, east), "corners") == [3, 4, 1, 2, 5, 6]
+    expect admin().get("/points/9").status() == 200
+  })
+}
+
+test "a join that's refused changes nothing" {
+  with_server(() => {
+    add_two_surveys()
+    add_points([(10, 10)])
+    (west, east) = (add_building([1, 2, 3, 4]), add_building([2, 5, 6, 3]))
+    overlapping = add_building([2, 5, 6, 8, 4, 9, 3])
+    before = whole_map()
+    expect refusal(join(west, west)) == "422 same_building"
+    expect refusal(join(west, 99)) == "422 no_such_building"
+    expect refusal(join(west, overlapping)) == "409 not_one_outline"
+    expect join(west, east, add_member(:volunteer, "amina")).status() == 403
+    expect whole_map() == before
+    expect join(west, east, add_member(:reviewer, "baraka")).status() == 200
   })
 }

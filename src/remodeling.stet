@@ -9,11 +9,14 @@ import ./access { Reviewer }
 import ./buildings { Building }
 import ./divide
 import ./facilities
+import ./join
 import ./names { Name }
+import ./outline
 import ./points
 
 pub fn add_routes(edit router: http.Router<Text>) {
   router.change("POST /divisions", divide_building)
+  router.change("POST /joins", join_buildings)
 }
 
 // ## Dividing
@@ -43,5 +46,43 @@ fn why_not_divided(refusal: divide.Refusal) -> error.Sentence {
     :not_a_corner => "Both ends of the cut have to be corners of the building."
     :cut_too_short => "The ends of the cut are one corner, or already have a wall between them."
     :cut_not_inside => "The cut has to stay inside the building, and touch it only at its ends."
+  }
+}
+
+// ## Joining
+
+// The joined building has the id and the name of `keep`.
+data NewJoin is Json { keep: Int, remove: Int }
+
+fn join_buildings(_: Reviewer, edit tx: Tx, new: NewJoin) -> Building {
+  if new.keep == new.remove {
+    fail error.new(422, "A building can't be joined to itself.", code: "same_building")
+  }
+
+  kept = buildings.look_up(edit tx, new.keep)
+  removed = buildings.look_up(edit tx, new.remove)
+  shape = join.join(kept.outline(), removed.outline()) catch refusal {
+    fail error.conflict(why_not_joined(refusal), code: "{refusal}")
+  }
+
+  for entrance in facilities.entrances_of(edit tx, [new.keep, new.remove]) {
+    if not shape.corners.any(corner => corner.id == entrance.point) {
+      fail error.conflict(
+        "Entrance {entrance.id} is in the wall that would be removed.",
+        code: "entrance_in_shared_wall",
+      )
+    }
+  }
+
+  facilities.hand_over_entrances(edit tx, from: removed, to: kept, at: removed.corners)
+  buildings.remove(edit tx, new.remove)
+  buildings.reshape(edit tx, kept, shape)
+}
+
+fn why_not_joined(refusal: join.Refusal) -> error.Sentence {
+  match refusal {
+    :no_shared_wall => "The buildings have no wall between them. Weld any doubled corners first."
+    :not_one_outline => "The buildings overlap, or also touch away from their shared wall."
+    :too_many_corners => "The joined building would have more than {outline.max_corners} corners."
   }
 }
