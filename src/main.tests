@@ -1,9 +1,13 @@
 // These tests run the real server beside an empty database, on a simulated network and clock.
-import json
+import json { Json }
 import keys { FakeKeys }
+import random
+import tasks
 import server/db { Schema }
 import server/scenarios { Reply, TestClient, anonymous, as_user }
 import server/test_db
+import ./grid { Point }
+import ./outline { Outline }
 
 with scenarios
 
@@ -495,5 +499,144 @@ test "a join that's refused changes nothing" {
     expect join(west, east, add_member(:volunteer, "amina")).status() == 403
     expect whole_map() == before
     expect join(west, east, add_member(:reviewer, "baraka")).status() == 200
+  })
+}
+
+// ## Random editing
+// The rules are checked after each edit, on the whole map as a client reads it.
+
+data SeenBuilding is Json { id: Int, area: buildings.Area, corners: List<Point> }
+data SeenFootpath is Json { id: Int, points: List<Point> }
+data SeenEntrance is Json { id: Int, point: Int, building: Int? }
+data SeenFacility is Json { id: Int, point: Int?, entrances: List<SeenEntrance> }
+
+data SeenMap {
+  points: List<Point>,
+  buildings: List<SeenBuilding>,
+  footpaths: List<SeenFootpath>,
+  facilities: List<SeenFacility>,
+}
+
+fn read_map() -> SeenMap {
+  SeenMap {
+    points: json.decode<List<Point>>(admin().get("/points").json_at("items")),
+    buildings: json.decode<List<SeenBuilding>>(admin().get("/buildings").json_at("items")),
+    footpaths: json.decode<List<SeenFootpath>>(admin().get("/footpaths").json_at("items")),
+    facilities: json.decode<List<SeenFacility>>(admin().get("/facilities").json_at("items")),
+  }
+}
+
+// Each feature, and a point that it uses.
+fn SeenMap.point_uses(self) -> List<(Text, Int)> {
+  var found = List<(Text, Int)>()
+  for building in @buildings {
+    for corner in building.corners { found.push(("building {building.id}", corner.id)) }
+  }
+
+  for footpath in @footpaths {
+    for point in footpath.points { found.push(("footpath {footpath.id}", point.id)) }
+  }
+
+  for facility in @facilities {
+    if facility.point is some(point) { found.push(("water point {facility.id}", point)) }
+    for entrance in facility.entrances { found.push(("entrance {entrance.id}", entrance.point)) }
+  }
+
+  found
+}
+
+fn SeenMap.total_area(self) -> buildings.Area { @buildings.sum(building => building.area) }
+
+fn SeenMap.uses_outside_buildings(self) -> List<(Text, Int)> {
+  @point_uses().filter(((feature, _)) => not feature.starts_with("building"))
+}
+
+fn SeenMap.expect_sound(self) {
+  for building in @buildings { expect Outline.counterclockwise(building.corners) succeeds }
+
+  var cut_off = List<Int>()
+  for facility in @facilities {
+    for entrance in facility.entrances {
+      id = entrance.building else continue
+      expect @point_uses().has(("building {id}", entrance.point))
+    }
+
+    is_reached = @footpaths.any(footpath => footpath.points.any(point => {
+      facility.point == point.id or facility.entrances.any(entrance => entrance.point == point.id)
+    }))
+
+    if not is_reached { cut_off.push(facility.id) }
+  }
+
+  expect unreached() == cut_off
+}
+
+// Four rooms in a block, each with a door, and some stray points among their corners.
+//   7---8---9
+//   | 3 | 4 |
+//   4---5---6
+//   | 1 | 2 |
+//   1---2---3
+fn add_block() {
+  add_points(List.filled_by(9, i => (i % 3 * 8, i / 3 * 8)) + [(9, 9), (8, 0), (-1, 7), (12, 4)])
+  for low in [1, 2, 4, 5] {
+    _ = add_entrance(add_clinic(), low, add_building([low, low + 1, low + 4, low + 3]))
+  }
+
+  _ = (add_footpath([12, 10, 13]), add_footpath([11, 3]), add_water_point(10), add_water_point(9))
+}
+
+fn pick<T: Copy + Owned>(edit rng: random.Rng, choices: [T]) -> T {
+  choices[rng.below(choices.size)]
+}
+
+// Makes one edit, and returns the map as it then is.
+fn edit_at_random(edit rng: random.Rng, before: SeenMap) -> SeenMap {
+  building = pick(edit rng, before.buildings)
+  point = pick(edit rng, before.points).id
+  (other_point, other_building) =
+    (pick(edit rng, before.points).id, pick(edit rng, before.buildings).id)
+  (from, to) = (pick(edit rng, building.corners).id, pick(edit rng, building.corners).id)
+  kind = pick(edit rng, Edit.all)
+  reply = match kind {
+    :weld => weld(other_point, point)
+    :join => join(building.id, other_building)
+    :divide => divide(building.id, from, to)
+    :delete_point => admin().delete("/points/{point}")
+  }
+
+  after = read_map()
+  is_done = reply.status() is 200 | 204
+  if not is_done { expect reply.status() is 409 | 422 and after == before }
+  match kind {
+    :weld => if is_done {
+      moved = before.point_uses()
+        .map(((feature, id)) => (feature, if id == point { other_point } else { id }))
+      expect Set.of(after.point_uses()) == Set.of(moved)
+    }
+    :join | :divide => {
+      expect after.total_area() == before.total_area()
+      expect after.uses_outside_buildings() == before.uses_outside_buildings()
+    }
+    :delete_point => {
+      expect is_done == before.point_uses().all(((_, id)) => id != point)
+      expect after.point_uses() == before.point_uses()
+    }
+  }
+
+  after
+}
+
+type Edit = weld | join | divide | delete_point
+
+test "no series of edits breaks a rule" (seed: u32) {
+  set_time_limit(120s)
+  with_server(() => {
+    add_block()
+    var rng = random.new(seed), map = read_map()
+    for _ in 0..25 {
+      map = edit_at_random(edit rng, map)
+      map.expect_sound()
+    }
   })
 }
