@@ -4,7 +4,7 @@ import keys { FakeKeys }
 import random
 import tasks
 import server/db { Schema }
-import server/scenarios { Reply, TestClient, anonymous, as_user }
+import server/scenarios { Reply, TestClient, anonymous, as_user, kill, start }
 import server/test_db
 import ./grid { Point }
 import ./outline { Outline }
@@ -638,5 +638,107 @@ test "no series of edits breaks a rule" (seed: u32) {
       map = edit_at_random(edit rng, map)
       map.expect_sound()
     }
+  })
+}
+
+// ## Races and failures
+
+// Sends both requests at once, in a different order in each run, and returns their statuses.
+fn race_of(first: concurrent fn() -> Reply, second: concurrent fn() -> Reply) -> (Int, Int) {
+  statuses = simulate(only: [], () => tasks.map_index(2, i => if i == 0 {
+    first().status()
+  } else {
+    second().status()
+  }))
+
+  (statuses[0], statuses[1])
+}
+
+test "of two welds that would cross a building's walls together, only one is made" {
+  with_server(() => {
+    // An hourglass, whose waist is between 2 and 5. Each weld moves one of them past the middle.
+    add_points([(0, 0), (20, 16), (40, 0), (40, 40), (20, 24), (0, 40), (20, 21), (20, 19)])
+    _ = add_building([1, 2, 3, 4, 5, 6])
+    expect race_of(() => weld(7, 2), () => weld(8, 5)) is (200, 409) | (409, 200)
+    read_map().expect_sound()
+  })
+}
+
+test "two reviewers can't each weld away the point that the other keeps" {
+  with_server(() => {
+    add_two_surveys()
+    _ = (add_water_point(2), add_water_point(7))
+    expect race_of(() => weld(2, 7), () => weld(7, 2)) is (200, 422) | (422, 200)
+    map = read_map()
+    expect map.points.size == 7 and map.facilities[0].point == map.facilities[1].point
+  })
+}
+
+test "a footpath that's traced during a weld is either repaired or refused" {
+  with_server(() => {
+    add_two_surveys()
+    statuses = race_of(() => weld(2, 7), () => trace_footpath([7, 5]))
+    expect statuses is (200, 201) | (200, 422)
+    lines = read_map().footpaths.map(footpath => footpath.points.map(point => point.id))
+    expect if statuses.1 == 201 { lines.size == 1 and lines[0] == [2, 5] } else { lines.is_empty() }
+  })
+}
+
+test "a point is either deleted or traced through, and never both" {
+  with_server(() => {
+    add_two_surveys()
+    statuses = race_of(() => admin().delete("/points/1"), () => trace_building([1, 2, 3, 4]))
+    expect statuses is (204, 422) | (409, 201)
+    expect read_map().buildings.size == if statuses.1 == 201 { 1 } else { 0 }
+  })
+}
+
+test "a building that two neighbors join at once is only counted once" {
+  with_server(() => {
+    add_block()
+    expect race_of(() => join(2, 1), () => join(3, 1)) is (200, 422) | (422, 200)
+    map = read_map()
+    map.expect_sound()
+    expect map.buildings.size == 3 and map.total_area() == 256
+  })
+}
+
+test "an entrance that's marked during a division ends up on the right part, or is refused" {
+  with_server(() => {
+    add_two_surveys()
+    (hall, clinic) = (add_building([1, 2, 5, 6, 3, 4]), add_clinic())
+    statuses = race_of(() => divide(hall, 3, 2), () => mark_entrance(clinic, 5, hall))
+    expect statuses is (200, 201) | (200, 422)
+    read_map().expect_sound()
+    expect buildings_entered(clinic).size == if statuses.1 == 201 { 1 } else { 0 }
+  })
+}
+
+test "whatever fails during a weld, it's made in full or not at all" {
+  set_time_limit(120s)
+  with_server(() => {
+    add_block()
+    before = read_map()
+    reply = simulate(() => weld(10, 5))
+    kill()
+    start([])
+
+    after = read_map()
+    if reply.end is :status(200) or after != before {
+      moved = before.point_uses().map(((feature, id)) => (feature, if id == 5 { 10 } else { id }))
+      expect after.point_uses() == moved and after.points.size == before.points.size - 1
+    }
+  })
+}
+
+test "a retry doesn't divide a building again, even if a reply is lost" {
+  with_server(() => {
+    add_two_surveys()
+    hall = add_building([1, 2, 5, 6, 3, 4])
+    reviewer = add_member(:reviewer, "baraka").with_header("idempotency-key", "k")
+    _ = simulate(only: [:lost_reply], () => divide(hall, 3, 2, reviewer))
+    expect divide(hall, 3, 2, reviewer).status() == 200
+    map = read_map()
+    expect map.buildings.size == 2 and map.total_area() == 800
   })
 }
