@@ -1,0 +1,117 @@
+#!/usr/bin/env python3
+"""Sends the built server the largest shapes that it takes, and many edits at once."""
+import json
+import math
+import os
+import secrets
+import subprocess
+import time
+import urllib.error
+import urllib.request
+from concurrent.futures import ThreadPoolExecutor
+
+TOKEN = secrets.token_hex(16)
+MOST = 1000  # corners of a building, or points of a footpath
+PAGE = 100
+
+
+def call(method, path, body=None, status=200):
+    request = urllib.request.Request(
+        os.environ["URL"] + path,
+        method=method,
+        data=None if body is None else json.dumps(body).encode(),
+        headers={"Authorization": f"Bearer {TOKEN}", "Content-Type": "application/json"},
+    )
+    try:
+        reply = urllib.request.urlopen(request, timeout=60)
+    except urllib.error.HTTPError as refusal:
+        reply = refusal
+    text = reply.read()
+    assert reply.status == status, (method, path, reply.status, text[:200])
+    return json.loads(text) if text else None
+
+
+def timed(label, *args, **options):
+    start = time.monotonic()
+    reply = call(*args, **options)
+    print(f"{label}: {time.monotonic() - start:.2f} s", flush=True)
+    return reply
+
+
+def add(collection, **fields):
+    return call("POST", f"/{collection}", fields, 201)["id"]
+
+
+def wait_until_up(server):
+    for _ in range(600):
+        assert server.poll() is None, "the server stopped"
+        try:
+            return urllib.request.urlopen(os.environ["URL"] + "/healthz")
+        except OSError:
+            time.sleep(0.1)
+    raise TimeoutError("the server didn't start")
+
+
+def largest_shapes():
+    # A star as wide as the grid. Its long walls lie close together, which is slowest to check.
+    def corner(i):
+        radius, angle = (10_000_000 if i % 2 else 100_000), 2 * math.pi * i / MOST
+        return add("points", x=round(radius * math.cos(angle)), y=round(radius * math.sin(angle)))
+
+    star = [corner(i) for i in range(MOST)]
+    ids = [add("buildings", name="Star", corners=star) for _ in range(PAGE)]
+    for _ in range(PAGE):
+        add("footpaths", name="Star", points=star)
+    too_long = star + star[:1]
+    assert call("POST", "/buildings", {"name": "A", "corners": too_long}, 422)["code"] == "too_many_corners"
+    assert call("POST", "/footpaths", {"name": "A", "points": too_long}, 422)["code"] == "too_many_points"
+    full_body = {"name": "A", "corners": star[:9] * 2400}
+    assert call("POST", "/buildings", full_body, 422)["code"] == "too_many_corners"
+
+    assert len(timed("a page of buildings", "GET", "/buildings")["items"]) == PAGE
+    assert len(timed("a page of footpaths", "GET", "/footpaths")["items"]) == PAGE
+
+    weld = {"keep": add("points", x=100_001, y=0), "remove": star[0]}
+    welded = timed("a weld of them all", "POST", "/welds", weld)
+    assert welded["buildings"] == ids and len(welded["footpaths"]) == PAGE
+
+    area = call("GET", f"/buildings/{ids[0]}")["area"]
+    parts = timed("a division", "POST", "/divisions", {"building": ids[0], "from": star[2], "to": star[502]})
+    assert parts["kept"]["area"] + parts["added"]["area"] == area
+    joined = timed("a join", "POST", "/joins", {"keep": ids[0], "remove": parts["added"]["id"]})
+    assert joined["area"] == area and len(joined["corners"]) == MOST
+
+
+def survey_and_review(plot):
+    """Traces two rooms with doubled corners, and makes them one building."""
+    places = [(0, 0), (50, 0), (50, 50), (0, 50), (51, 0), (100, 0), (100, 50), (51, 50)]
+    points = [add("points", x=x + 200 * plot, y=y) for x, y in places]
+    west, east = (add("buildings", name="Room", corners=room) for room in (points[:4], points[4:]))
+    clinic = add("facilities", name="Clinic", kind="clinic")
+    add("entrances", facility=clinic, point=points[4], building=east)
+    if plot % 2:
+        add("footpaths", name="Lane", points=points[:2])
+    call("POST", "/welds", {"keep": points[1], "remove": points[4]})
+    call("POST", "/welds", {"keep": points[2], "remove": points[7]})
+    assert call("POST", "/joins", {"keep": west, "remove": east})["area"] == 5000
+    return clinic
+
+
+def many_at_once():
+    start = time.monotonic()
+    with ThreadPoolExecutor(8) as reviewers:
+        clinics = list(reviewers.map(survey_and_review, range(2 * PAGE)))
+    print(f"{len(clinics)} plots, by 8 reviewers: {time.monotonic() - start:.2f} s", flush=True)
+    report = timed("the report", "GET", "/reports/unreached-facilities")
+    assert [facility["id"] for facility in report["items"]] == sorted(clinics[::2])
+
+
+with open("server.log", "w") as log:
+    server = subprocess.Popen([os.environ["PROGRAM"]], env={**os.environ, "ADMIN_TOKEN": TOKEN}, stderr=log)
+try:
+    wait_until_up(server)
+    largest_shapes()
+    many_at_once()
+finally:
+    server.terminate()
+    server.wait()
