@@ -16,13 +16,28 @@ pub fn join(first: Outline, second: Outline) -> Outline {
     every corner in result.corners { first.corners.has(corner) or second.corners.has(corner) }
   }
 
+  // A wall that isn't between them stays, so they're still attached to their other neighbors.
+  claim every a: Point, b: Point {
+    if succeeds and is_outer_wall(first.corners, second.corners, a, b) {
+      has_wall(result.corners, a, b)
+    }
+  }
+
   (i, j) = start_of_shared_walls(first.corners, second.corners) else fail Refusal.no_shared_wall
+  proof rotation_keeps_walls(first.corners, i)
+  proof rotation_keeps_walls(second.corners, j)
   ring = spliced(area.starting_at(first.corners, i), area.starting_at(second.corners, j))
 
   // If they also touch somewhere else, or overlap, the ring crosses or touches itself.
   Outline.counterclockwise(ring) catch flaw {
     fail if flaw is :too_many_corners { Refusal.too_many_corners } else { Refusal.not_one_outline }
   }
+}
+
+// Whether one of the rings has a wall from a to b that the other doesn't have on its far side.
+spec fn is_outer_wall(first: [Point], second: [Point], a: Point, b: Point) -> Bool {
+  (has_wall(first, a, b) and not has_wall(second, b, a))
+    or (has_wall(second, a, b) and not has_wall(first, b, a))
 }
 
 // Finds the corner at which `first` starts to follow `second`, and returns its position in each.
@@ -47,6 +62,9 @@ fn spliced(first: [Point], second: [Point]) -> List<Point> {
   require first.size > 0, second.size > 0, first[0] == second[0]
   claim twice_enclosed(result) == twice_enclosed(first) + twice_enclosed(second)
   claim every corner in result { first.has(corner) or second.has(corner) }
+  claim every a: Point, b: Point {
+    if is_outer_wall(first, second, a, b) { has_wall(result, a, b) }
+  }
 
   var shared = 0
   while shared + 1 < min(first.size, second.size)
@@ -58,4 +76,11 @@ fn spliced(first: [Point], second: [Point]) -> List<Point> {
 
   proof area.splice_keeps_area(first, second, shared)
   first[shared..] + second[..second.size - shared]
+}
+
+proof fn rotation_keeps_walls(ring: [Point], start: Int) {
+  require 0 <= start < ring.size
+  claim every a: Point, b: Point {
+    has_wall(ring[start..] + ring[..start], a, b) == has_wall(ring, a, b)
+  }
 }
