@@ -1,8 +1,10 @@
 // These tests run the real server beside an empty database, on a simulated network and clock.
+import error
 import json { Json }
 import keys { FakeKeys }
 import random
 import tasks
+import server/access_test { Customer }
 import server/db { Schema }
 import server/scenarios { Reply, TestClient, anonymous, as_user, kill, start }
 import server/test_db
@@ -740,5 +742,49 @@ test "a retry doesn't divide a building again, even if a reply is lost" {
     expect divide(hall, 3, 2, reviewer).status() == 200
     map = read_map()
     expect map.buildings.size == 2 and map.total_area() == 800
+  })
+}
+
+// ## Rules that cover every route
+
+fn set_up_volunteer(name: Str) -> Customer {
+  (volunteer, reviewer) = (add_member(:volunteer, name), add_member(:reviewer, "{name} reviewer"))
+  places = [(0, 0), (9, 0), (9, 9), (0, 9), (1, 0)]
+  at = places.map(
+    ((x, y)) => volunteer.post("/points", json.object().put("x", x).put("y", y).finish())
+      .int_at("id")
+  )
+  house = volunteer.post(
+    "/buildings",
+    json.object().put("name", name).put("corners", at[..4]).finish(),
+  ).int_at("id")
+  _ = volunteer.post("/footpaths", json.object().put("name", name).put("points", at[3..]).finish())
+  _ = add_entrance(add_clinic(), at[0], house)
+  _ = weld(at[0], at[4], reviewer)
+  _ = join(house, divide(house, at[0], at[2], reviewer).int_at("added.id"), reviewer)
+  Customer {
+    people: [reviewer, volunteer],
+    refused: [(volunteer, "POST /welds /joins /divisions")],
+  }
+}
+
+// This finds each route by itself, including any that's added later.
+test "the map is closed to strangers, and a volunteer can't repair it" {
+  set_time_limit(5m)
+  access_test.run(with_server, set_up_volunteer, [:shared("/*"), :untested("/accounts/*")])
+}
+
+test "the database itself refuses to leave an entrance off its building's outline" {
+  with_server(() => {
+    add_block()
+    with db.Pool = db.new_pool(), db.Db = test_db.of_scene() {
+      expect db.execute(
+        "update {access.entrances()} set point_id = 9 where id = 1"
+      ) fails error.Error { cause: :foreign_key("entrance_on_outline"), .. }
+      expect db.execute("delete from {access.corners()} where point_id = 1") fails error.Error {
+        cause: :foreign_key("entrance_on_outline"),
+        ..,
+      }
+    }
   })
 }
