@@ -12,3 +12,6 @@ limits src/main.stet
   only src/buildings may use src/access.corners, src/access.buildings
   only src/footpaths may use src/access.waypoints, src/access.footpaths
   nobody may use db.unchecked
+
+  // Every route of the map needs a token.
+  nobody may use http.Anyone.admit

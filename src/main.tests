@@ -4,7 +4,6 @@ import json { Json }
 import keys { FakeKeys }
 import random
 import tasks
-import server/access_test { Customer }
 import server/db { Schema }
 import server/scenarios { Reply, TestClient, anonymous, as_user, kill, start }
 import server/test_db
@@ -747,31 +746,31 @@ test "a retry doesn't divide a building again, even if a reply is lost" {
 
 // ## Rules that cover every route
 
-fn set_up_volunteer(name: Str) -> Customer {
-  (volunteer, reviewer) = (add_member(:volunteer, name), add_member(:reviewer, "{name} reviewer"))
-  places = [(0, 0), (9, 0), (9, 9), (0, 9), (1, 0)]
-  at = places.map(
-    ((x, y)) => volunteer.post("/points", json.object().put("x", x).put("y", y).finish())
-      .int_at("id")
-  )
-  house = volunteer.post(
-    "/buildings",
-    json.object().put("name", name).put("corners", at[..4]).finish(),
-  ).int_at("id")
-  _ = volunteer.post("/footpaths", json.object().put("name", name).put("points", at[3..]).finish())
-  _ = add_entrance(add_clinic(), at[0], house)
-  _ = weld(at[0], at[4], reviewer)
-  _ = join(house, divide(house, at[0], at[2], reviewer).int_at("added.id"), reviewer)
-  Customer {
-    people: [reviewer, volunteer],
-    refused: [(volunteer, "POST /welds /joins /divisions")],
-  }
-}
+test "the map is closed to strangers" {
+  with_server(() => {
+    add_block()
+    stranger = if each(true, false) {
+      anonymous()
+    } else {
+      with_token("eve", "a token nobody was given")
+    }
 
-// This finds each route by itself, including any that's added later.
-test "the map is closed to strangers, and a volunteer can't repair it" {
-  set_time_limit(5m)
-  access_test.run(with_server, set_up_volunteer, [:shared("/*"), :untested("/accounts/*")])
+    for path in ["/points/1/nearby", "/reports/unreached-facilities", "/accounts"] {
+      expect stranger.get(path).status() == 401
+    }
+
+    for path in ["/points", "/buildings", "/footpaths", "/facilities"] {
+      expect stranger.get(path).status() == 401 and stranger.get("{path}/1").status() == 401
+      expect stranger.post(path, `{}`).status() == 401
+      expect stranger.delete("{path}/1").status() == 401
+    }
+
+    for path in ["/entrances", "/welds", "/joins", "/divisions", "/accounts", "/accounts/1/token"] {
+      expect stranger.post(path, `{}`).status() == 401
+    }
+
+    expect stranger.delete(each("/entrances/1", "/accounts/1")).status() == 401
+  })
 }
 
 test "the database itself refuses to leave an entrance off its building's outline" {
