@@ -43,6 +43,8 @@ pub fn Outline.of(corners: [Point]) -> Outline {
     result.corners == corners or result.corners == corners.reversed()
   }
 
+  // This comes first, since the area of a long enough list could overflow.
+  if corners.size > max_corners { fail Flaw.too_many_corners }
   Outline.counterclockwise(if twice_area(corners) < 0 { corners.reversed() } else { copy corners })
 }
 

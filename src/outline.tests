@@ -51,6 +51,12 @@ test "an outline can cover the whole grid" {
   expect twice_area(whole.corners) == 800_000_000_000_000
 }
 
+test "a list that circles the grid too often to measure is refused" {
+  far = 10_000_000
+  lap = through([(-far, -far), (far, -far), (far, far), (-far, far)])
+  expect Outline.of(List.filled_by(50_000, i => lap[i % 4])) fails :too_many_corners
+}
+
 // ## Welding
 
 fn weld_of(keep: Point, remove: Point) -> Weld { Weld.of(keep, remove, 100) }
