@@ -16,3 +16,20 @@
 5. An entrance is never lost in a repair, and is always on the outline of its building.
 6. The report lists every facility that no footpath reaches, and no other.
 7. Only a reviewer welds, joins or divides.
+
+## Other rules
+- Any volunteer may delete any feature, whoever added it. There's no history.
+- A point never moves, and a shape isn't edited by hand. To retrace one, delete it and add it again.
+- Two points may be in the same place. They stay different points until they're welded.
+- A building's corners are shown counterclockwise, with y pointing up, so a clockwise tracing comes back reversed. A corner may lie on a straight wall. Its area is in grid squares.
+- A footpath may loop or cross itself, but may not list one point twice in a row.
+- A weld leaves the kept point where it is, and deletes the other. It may change a building's area.
+- A weld that would shrink a footpath to one point is refused, and doesn't delete the footpath.
+- Two entrances that a weld brings to one point both stay.
+- A joined building has the id and the name of `keep`. Points inside the removed wall stay on the map.
+- A join that would enclose a courtyard is refused, since a building has one outline.
+- In a division, the part that runs counterclockwise from `from` to `to` keeps the id and the name, and any entrance at an end of the cut. The added part has the same name, unless one is given.
+- A cut may not pass through a third corner.
+- A building can't be deleted while it has entrances. Deleting a facility deletes its entrances. No deletion removes the points that a feature used.
+- One entrance on a footpath is enough to keep a facility off the report. A facility with no entrances is on it, unless it's a water point on a footpath.
+- A name has 1 to 200 characters, and needn't be unique.

@@ -1,3 +1,96 @@
 # Shared Corners and Footpaths
 
-An HTTP service for a community map, which keeps its data in Postgres. SPEC.md says what it's for.
+An HTTP service for a community map, which keeps its data in Postgres. Volunteers trace buildings and footpaths through shared points on a whole-number grid. Reviewers weld nearby points, join buildings and divide them, and the service repairs every feature that's affected. NOTES.md has the rules, and the questions that SPEC.md leaves open.
+
+## Running it
+It's written in Stet, and needs Postgres 14 or later. `stet build` writes the program to tmp/main.
+
+    export ADMIN_TOKEN=$(openssl rand -hex 16)
+    kit/bin/with-database tmp/main &
+
+That serves http://127.0.0.1:8080 from a development database. With DATABASE_URL set, run tmp/main by itself.
+
+| Setting | What it is |
+|-|-|
+| `ADMIN_TOKEN` | The first admin's token, of at least 16 bytes |
+| `DATABASE_URL` | The Postgres database. The server creates its own tables |
+| `WELD_DISTANCE` | How many grid steps apart two points may be and still be welded. It's 10 by default |
+| `HOST`, `PORT`, `HOSTS` | Where it listens, and the host names that it answers to |
+
+On an empty map, this adds a reviewer, who traces two rooms with a doubled corner and makes them one clinic:
+
+    api() { curl -s -w '\n' -H "Authorization: Bearer $TOKEN" "127.0.0.1:8080$@"; }
+    TOKEN=$ADMIN_TOKEN
+    api /accounts --json '{"name":"Amina","role":"reviewer"}'
+    TOKEN=$(api /accounts/1/token -X POST | cut -d '"' -f 4)
+
+    for p in 0,0 20,0 20,20 0,20 21,0 40,0 40,20; do api /points --json "{\"x\":${p%,*},\"y\":${p#*,}}"; done
+    api /buildings --json '{"name":"Clinic","corners":[1,2,3,4]}'
+    api /buildings --json '{"name":"Annex","corners":[5,6,7,3]}'
+    api /facilities --json '{"name":"Clinic","kind":"clinic"}'
+    api /entrances --json '{"facility":1,"point":5,"building":2}'
+    api /footpaths --json '{"name":"Lane","points":[1,2]}'
+
+    api /reports/unreached-facilities            # the clinic, whose door just misses the lane
+    api /welds --json '{"keep":2,"remove":5}'
+    api /joins --json '{"keep":1,"remove":2}'    # one building, whose area is 800.0
+    api /reports/unreached-facilities            # nothing
+    api /divisions --json '{"building":1,"from":3,"to":2}'
+
+## Routes
+Every route but `GET /healthz` needs a bearer token. A reviewer can do all that a volunteer can, and an admin can do everything. A field with a `?` is optional.
+
+| Role | Route | Body | What it does |
+|-|-|-|-|
+| volunteer | `POST /points` | `x`, `y` | Adds a point. Coordinates are within ±10,000,000 |
+| volunteer | `POST /buildings` | `name`, `corners` | Traces an outline through 3 to 1,000 points. List each once, since it closes by itself |
+| volunteer | `POST /footpaths` | `name`, `points` | Traces a line through 2 to 1,000 points |
+| volunteer | `POST /facilities` | `name`, `kind`, `point?` | Adds a `water_point`, which needs a point, or a `toilet`, `clinic`, `school`, `market` or `other` |
+| volunteer | `POST /entrances` | `facility`, `point`, `building?` | Adds a door at one of a building's corners, or a gate with no building. A facility has up to 100 |
+| volunteer | `GET /points`, `/buildings`, `/footpaths`, `/facilities` | | Lists them. The last three take `?point=ID`, for those that use that point |
+| volunteer | `GET` or `DELETE` one of those, with `/ID` | | Shows or deletes one. A facility is shown with its entrances |
+| volunteer | `DELETE /entrances/ID` | | Deletes an entrance |
+| volunteer | `GET /points/ID/nearby` | | Lists the points that are near enough to weld to it |
+| volunteer | `GET /reports/unreached-facilities` | | Lists the facilities whose entrances touch no footpath |
+| reviewer | `POST /welds` | `keep`, `remove` | Replaces one point by the other everywhere, and lists what it repaired |
+| reviewer | `POST /joins` | `keep`, `remove` | Joins two buildings that share a wall, and returns the result |
+| reviewer | `POST /divisions` | `building`, `from`, `to`, `name?` | Divides a building between two corners, and returns the `kept` and `added` parts |
+| admin | `POST /accounts` | `name`, `role` | Adds a `volunteer`, a `reviewer` or an `admin` |
+| admin | `POST /accounts/ID/token` | | Returns a new token for the account, and ends its last one |
+| admin | `GET /accounts`, `DELETE /accounts/ID` | | Lists accounts, or removes one |
+
+A list is `{"items": […], "next": "…"}`. Pass `next` as `?after=` for the following page, and `?limit=` for a shorter one. A write that's repeated with the same `idempotency-key` header is only done once, except for a new token.
+
+A refusal changes nothing, and has an `error` that says why. A malformed request gets 400, and these also have a `code`:
+
+| Status | When | Codes |
+|-|-|-|
+| 422 | The body names something that isn't there | `no_such_point`, `no_such_building`, `no_such_facility`, `not_a_corner` |
+| 422 | A traced shape is invalid | `crosses_itself`, `too_few_corners`, `too_many_corners`, `too_few_points`, `too_many_points`, `repeats_a_point` |
+| 422 | A repair can't be made with what it names | `same_point`, `too_far_apart`, `same_building`, `cut_too_short`, `cut_not_inside` |
+| 409 | A weld would break a shape | `crosses_itself`, `too_few_corners`, `too_few_points` |
+| 409 | Two buildings can't be joined | `no_shared_wall`, `not_one_outline`, `too_many_corners`, `entrance_in_shared_wall` |
+| 409 | Something is in use, or full | `point_in_use`, `has_entrances`, `too_many_entrances` |
+
+## How the rules are checked
+**Checked on every call, by a check that's proved.** Each outline that's traced, welded, joined or divided is checked before it's saved. It's proved that one which passes has at least three corners, and that no two of its walls have any spot in common but the corner between them.
+
+**Proved,** of the shapes that the server works out:
+- A joined outline has exactly the area of the two, and the two parts of a division add up to exactly the whole. Area here is the shoelace formula.
+- A join keeps every wall that wasn't between the two buildings, and invents no corner. A division keeps every corner, and its cut is a wall of both parts.
+- A welded outline or footpath has the kept point in place of the removed one. It keeps all its other points, and every wall or step except one between those two.
+
+**Enforced by the database,** and tested: a point that's in use can't be deleted, and a door is at a corner of its building.
+
+**Only tested:**
+- That valid outlines, welds, joins and cuts are accepted. Crossings, joins and cuts are compared with slow models.
+- Finding, loading and saving the shapes, and showing their areas.
+- Reattaching water points and entrances, the report, and who may call what.
+- That the rules hold when requests race, and that a weld is made in full or not at all when the server or the database fails.
+
+test/largest.py runs the built server on the largest shapes. A weld of a point that 100 buildings and 100 footpaths share, each of 1,000 points, takes about 5 seconds.
+
+## The code
+- The geometry has no I/O: grid, segments, area, outline, track, weld, join and divide, in src/.
+- The routes and their SQL are in points, buildings, footpaths, facilities, welding, remodeling and accounts.
+- database has the tables, and access has the roles.
