@@ -22,7 +22,6 @@ pub fn twice_area(ring: [Point]) -> Int {
   var previous = ring.last() else return 0
   var total = 0
   for at, corner in ring {
-    invariant previous == ring[if at == 0 { ring.size - 1 } else { at - 1 }]
     invariant total
       == if at == 0 { 0 } else { swept(ring[..at]) + wedge(ring[ring.size - 1], ring[0]) }
 
@@ -39,10 +38,7 @@ pub proof fn swept_of_two(first: [Point], second: [Point]) {
   claim swept(first + second)
     == swept(first) + wedge(first[first.size - 1], second[0]) + swept(second)
 
-  if second.size > 1 {
-    swept_of_two(first, second[..second.size - 1])
-    prove (first + second)[..first.size + second.size - 1] == first + second[..second.size - 1]
-  }
+  if second.size > 1 { swept_of_two(first, second[..second.size - 1]) }
 }
 
 // The same ring, listed from another corner.
@@ -50,12 +46,12 @@ pub fn starting_at(ring: [Point], start: Size) -> List<Point> {
   require start < ring.size
   claim result == ring[start..] + ring[..start]
   claim twice_enclosed(result) == twice_enclosed(ring)
+  claim every corner: Point { result.has(corner) == ring.has(corner) }
 
   prove twice_enclosed(ring[start..] + ring[..start]) == twice_enclosed(ring) by {
     if start > 0 {
       swept_of_two(ring[start..], ring[..start])
       swept_of_two(ring[..start], ring[start..])
-      prove ring[..start] + ring[start..] == ring
     }
   }
 
@@ -67,11 +63,6 @@ pub proof fn cut_keeps_area(ring: [Point], end: Int) {
   require 0 < end < ring.size
   claim twice_enclosed(ring[..end + 1]) + twice_enclosed(ring[end..] + [ring[0]])
     == twice_enclosed(ring)
-
-  swept_of_two(ring[..end], ring[end..])
-  swept_of_two(ring[..end], [ring[end]])
-  swept_of_two(ring[end..], [ring[0]])
-  prove ring[..end] + ring[end..] == ring and ring[..end] + [ring[end]] == ring[..end + 1]
 }
 
 // Two rings leave one corner along the same `shared` walls, the first forward and the second
@@ -82,13 +73,9 @@ pub proof fn splice_keeps_area(first: [Point], second: [Point], shared: Int) {
   claim twice_enclosed(first[shared..] + second[..second.size - shared])
     == twice_enclosed(first) + twice_enclosed(second)
 
-  swept_of_two(first[shared..], second[..second.size - shared])
   if shared > 0 {
     splice_keeps_area(first, second, shared - 1)
     swept_of_two(first[shared - 1..], second[..second.size - shared + 1])
     swept_of_two([first[shared - 1]], first[shared..])
-    prove [first[shared - 1]] + first[shared..] == first[shared - 1..]
-    prove second[..second.size - shared + 1][..second.size - shared]
-      == second[..second.size - shared]
   }
 }

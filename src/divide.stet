@@ -28,6 +28,11 @@ pub fn divide(whole: Outline, from: Point, to: Point) -> (Outline, Outline) {
   end = ring.find(to) else fail Refusal.not_a_corner
   if end < 2 or end > ring.size - 2 { fail Refusal.cut_too_short }
 
+  // Each corner is on one side of the cut or the other.
+  prove every corner: Point {
+    ring.has(corner) == (ring[..end + 1].has(corner) or ring[end..].has(corner))
+  }
+
   // If the cut crosses or touches a wall, one part crosses itself. If it runs wholly outside, one
   // part is clockwise.
   proof area.cut_keeps_area(ring, end)

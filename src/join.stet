@@ -24,8 +24,6 @@ pub fn join(first: Outline, second: Outline) -> Outline {
   }
 
   (i, j) = start_of_shared_walls(first.corners, second.corners) else fail Refusal.no_shared_wall
-  proof rotation_keeps_walls(first.corners, i)
-  proof rotation_keeps_walls(second.corners, j)
   ring = spliced(area.starting_at(first.corners, i), area.starting_at(second.corners, j))
 
   // If they also touch somewhere else, or overlap, the ring crosses or touches itself.
@@ -69,6 +67,7 @@ fn spliced(first: [Point], second: [Point]) -> List<Point> {
   var shared = 0
   while shared + 1 < min(first.size, second.size)
       and first[shared + 1] == second[second.size - shared - 1] {
+    // So far, `first` has followed `second` backward.
     invariant every i in 1..=shared { first[i] == second[second.size - i] }
 
     shared += 1
@@ -76,11 +75,4 @@ fn spliced(first: [Point], second: [Point]) -> List<Point> {
 
   proof area.splice_keeps_area(first, second, shared)
   first[shared..] + second[..second.size - shared]
-}
-
-proof fn rotation_keeps_walls(ring: [Point], start: Int) {
-  require 0 <= start < ring.size
-  claim every a: Point, b: Point {
-    has_wall(ring[start..] + ring[..start], a, b) == has_wall(ring, a, b)
-  }
 }

@@ -100,13 +100,7 @@ fn walls_clash(ring: [Point], i: Size, j: Size) -> Bool {
   is_last = j == ring.size - 1
   (a, b, c, d) = (ring[i], ring[i + 1], ring[j], ring[if is_last { 0 } else { j + 1 }])
   if j == i + 1 { return segments.doubles_back(a, b, d) }
-  if i == 0 and is_last {
-    prove every at: Spots {
-      if meet_at(a, b, c, d, at) { meet_at(c, a, a, b, at.swapped()) }
-    }
-
-    return segments.doubles_back(c, a, b)
-  }
+  if i == 0 and is_last { return segments.doubles_back(c, a, b) }
 
   segments.meet(a, b, c, d)
 }

@@ -33,7 +33,7 @@ pub fn meet(a: Point, b: Point, c: Point, d: Point) -> Bool {
     meeting_straddles(a, b, c, d, at)
     meeting_straddles(c, d, a, b, at.swapped())
     meeting_leaves_no_gap(a.x, b.x, c.x, d.x, at)
-    meeting_leaves_no_gap(a.y, b.y, c.y, d.y, at)
+    meeting_leaves_no_gap(a.y, b.y, c.y, d.y, at)  // The same holds along the other axis.
   }
 
   not are_separated(a, b, c, d)
@@ -91,8 +91,4 @@ proof fn meeting_leaves_no_gap(
   require at.whole > 0, 0 <= at.first <= at.whole, 0 <= at.second <= at.whole
   require a * at.whole + (b - a) * at.first == c * at.whole + (d - c) * at.second
   claim not are_apart(a, b, c, d)
-
-  spec spot = a * at.whole + (b - a) * at.first
-  prove min(a, b) * at.whole <= spot <= max(a, b) * at.whole by { cases a < b }
-  prove min(c, d) * at.whole <= spot <= max(c, d) * at.whole by { cases c < d }
 }

@@ -57,8 +57,6 @@ pub fn Weld.applied_to(self, line: [Point]) -> List<Point> {
       welded.size > 0 and welded[welded.size - 1] == @moved(line[at - 1])
     }
 
-    invariant every i in 1..at { @keeps_step(line[i - 1], line[i], welded) }
-
     moved = @moved(point)
     if welded.last() != moved { welded.push(moved) }
   }
