@@ -41,6 +41,23 @@ pub proof fn swept_of_two(first: [Point], second: [Point]) {
   if second.size > 1 { swept_of_two(first, second[..second.size - 1]) }
 }
 
+pub proof fn reversing_negates_area(ring: [Point]) {
+  claim twice_enclosed(ring.reversed()) == -twice_enclosed(ring)
+
+  reversing_negates_swept(ring)
+}
+
+proof fn reversing_negates_swept(line: [Point]) {
+  claim swept(line.reversed()) == -swept(line)
+
+  if line.size >= 2 {
+    rest = line[..line.size - 1]
+    reversing_negates_swept(rest)
+    prove line.reversed() == [line[line.size - 1]] + rest.reversed()
+    swept_of_two([line[line.size - 1]], rest.reversed())
+  }
+}
+
 // The same ring, listed from another corner.
 pub fn starting_at(ring: [Point], start: Size) -> List<Point> {
   require start < ring.size

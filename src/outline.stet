@@ -1,7 +1,7 @@
 // A building's outline. Only this module can make one, so every outline obeys the claims below.
 import ./area { twice_area, twice_enclosed }
 import ./grid { Point }
-import ./segments { Spots, meet_at }
+import ./segments { Spots, meet_at, overlap }
 import ./weld { Weld, has_step }
 
 pub const max_corners = 1000
@@ -32,6 +32,14 @@ spec fn walls_keep_clear(ring: [Point], i: Int, j: Int) -> Bool {
   }
 }
 
+// Whether a ring can be an outline just as it's listed.
+pub spec fn is_sound(ring: [Point]) -> Bool { is_traceable(ring) and twice_enclosed(ring) > 0 }
+
+// Whether it can be one in either direction.
+pub spec fn is_traceable(ring: [Point]) -> Bool {
+  3 <= ring.size <= 1000 and never_crosses(ring) and twice_enclosed(ring) != 0
+}
+
 // Whether a wall runs from a to b.
 pub spec fn has_wall(ring: [Point], a: Point, b: Point) -> Bool {
   has_step(ring, a, b) or (ring.last() == a and ring.first() == b)
@@ -39,9 +47,12 @@ pub spec fn has_wall(ring: [Point], a: Point, b: Point) -> Bool {
 
 // The corners may be traced in either direction.
 pub fn Outline.of(corners: [Point]) -> Outline {
+  claim succeeds == is_traceable(corners)
   claim if succeeds {
     result.corners == corners or result.corners == corners.reversed()
   }
+
+  proof direction_is_ignored(corners)
 
   // This comes first, since the area of a long enough list could overflow.
   if corners.size > max_corners { fail Flaw.too_many_corners }
@@ -73,6 +84,7 @@ pub fn Outline.welded(self, weld: Weld) -> Outline {
 
 // Unlike `of`, this refuses corners that run clockwise.
 pub fn Outline.counterclockwise(take corners: List<Point>) -> Outline {
+  claim succeeds == is_sound(old corners)
   claim if succeeds { result.corners == old corners }
 
   if corners.size < 3 { fail Flaw.too_few_corners }
@@ -82,7 +94,8 @@ pub fn Outline.counterclockwise(take corners: List<Point>) -> Outline {
 }
 
 fn crosses_itself(ring: [Point]) -> Bool {
-  claim if not result { never_crosses(ring) }
+  require ring.size >= 3
+  claim result == not never_crosses(ring)
 
   for j in 0..ring.size {
     for i in 0..j {
@@ -94,13 +107,71 @@ fn crosses_itself(ring: [Point]) -> Bool {
 }
 
 fn walls_clash(ring: [Point], i: Size, j: Size) -> Bool {
-  require i < j < ring.size
-  claim if not result { walls_keep_clear(ring, i, j) }
+  require i < j < ring.size, ring.size >= 3
+  claim result == not walls_keep_clear(ring, i, j)
 
   is_last = j == ring.size - 1
   (a, b, c, d) = (ring[i], ring[i + 1], ring[j], ring[if is_last { 0 } else { j + 1 }])
   if j == i + 1 { return segments.doubles_back(a, b, d) }
-  if i == 0 and is_last { return segments.doubles_back(c, a, b) }
+  if i == 0 and is_last {
+    prove meet_at(a, b, c, d, overlap(c, a, b).swapped()) == meet_at(c, a, a, b, overlap(c, a, b))
+    return segments.doubles_back(c, a, b)
+  }
 
   segments.meet(a, b, c, d)
+}
+
+// ## Tracing in the other direction
+
+proof fn direction_is_ignored(ring: [Point]) {
+  claim is_traceable(ring.reversed()) == is_traceable(ring)
+  claim twice_enclosed(ring.reversed()) == -twice_enclosed(ring)
+
+  area.reversing_negates_area(ring)
+  if ring.size >= 3 and never_crosses(ring) { reversed_never_crosses(ring, ring.reversed()) }
+  if ring.size >= 3 and never_crosses(ring.reversed()) {
+    reversed_never_crosses(ring.reversed(), ring)
+  }
+}
+
+proof fn reversed_never_crosses(ring: [Point], back: [Point]) {
+  require ring.size >= 3, never_crosses(ring), back.size == ring.size
+  require every i in 0..ring.size { back[i] == ring[ring.size - 1 - i] }
+  claim never_crosses(back)
+
+  prove every j in 0..ring.size {
+    every i in 0..j { walls_keep_clear(back, i, j) }
+  } by {
+    reversed_walls_keep_clear(ring, back, i, j)
+  }
+}
+
+// Each wall of `back` is one of the ring's, walked from its other end.
+proof fn reversed_walls_keep_clear(ring: [Point], back: [Point], i: Int, j: Int) {
+  require ring.size >= 3, never_crosses(ring), back.size == ring.size, 0 <= i < j < ring.size
+  require every k in 0..ring.size { back[k] == ring[ring.size - 1 - k] }
+  claim walls_keep_clear(back, i, j)
+
+  n = ring.size
+  if j == n - 1 {
+    prove walls_keep_clear(ring, n - 2 - i, j)
+    prove every at: Spots {
+      if meet_at(back[i], back[i + 1], back[j], back[0], at) {
+        meet_at(ring[n - 2 - i], ring[n - 1 - i], ring[j], ring[0], at.reversed())
+      }
+    }
+  } else {
+    prove walls_keep_clear(ring, n - 2 - j, n - 2 - i)
+    prove every at: Spots {
+      if meet_at(back[i], back[i + 1], back[j], back[j + 1], at) {
+        meet_at(
+          ring[n - 2 - j],
+          ring[n - 1 - j],
+          ring[n - 2 - i],
+          ring[n - 1 - i],
+          at.reversed().swapped(),
+        )
+      }
+    }
+  }
 }

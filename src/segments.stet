@@ -21,11 +21,18 @@ pub spec fn Spots.is_joint(self) -> Bool { @first == @whole and @second == 0 }
 // The same spots, with the segments taken in the other order.
 pub spec fn Spots.swapped(self) -> Spots { Spots { ..self, first: @second, second: @first } }
 
+// The same spots, with each segment walked from its other end.
+pub spec fn Spots.reversed(self) -> Spots {
+  Spots { ..self, first: @whole - @first, second: @whole - @second }
+}
+
 // Whether the segments from a to b and from c to d cross, touch or overlap.
 pub fn meet(a: Point, b: Point, c: Point, d: Point) -> Bool {
   claim if not result {
     every at: Spots { not meet_at(a, b, c, d, at) }
   }
+
+  claim if result { meet_at(a, b, c, d, meeting(a, b, c, d)) }
 
   prove every at: Spots {
     if meet_at(a, b, c, d, at) { not are_separated(a, b, c, d) }
@@ -36,6 +43,7 @@ pub fn meet(a: Point, b: Point, c: Point, d: Point) -> Bool {
     meeting_leaves_no_gap(a.y, b.y, c.y, d.y, at)  // The same holds along the other axis.
   }
 
+  proof if not are_separated(a, b, c, d) { unseparated_meet(a, b, c, d) }
   not are_separated(a, b, c, d)
 }
 
@@ -47,6 +55,15 @@ pub fn doubles_back(a: Point, b: Point, c: Point) -> Bool {
     }
   }
 
+  claim if result {
+    meet_at(a, b, b, c, overlap(a, b, c)) and not overlap(a, b, c).is_joint()
+  }
+
+  proof if turns_back(a, b, c) { turning_back_overlaps(a, b, c) }
+  turns_back(a, b, c)
+}
+
+fn turns_back(a: Point, b: Point, c: Point) -> Bool {
   turn(a, b, c) == 0 and (b.x - a.x) * (c.x - b.x) + (b.y - a.y) * (c.y - b.y) <= 0
 }
 
@@ -91,4 +108,114 @@ proof fn meeting_leaves_no_gap(
   require at.whole > 0, 0 <= at.first <= at.whole, 0 <= at.second <= at.whole
   require a * at.whole + (b - a) * at.first == c * at.whole + (d - c) * at.second
   claim not are_apart(a, b, c, d)
+}
+
+// ## Where segments meet
+// A refusal is proved right by naming a spot that the two segments have in common.
+
+// If the segments aren't parallel, it's where their lines cross. Otherwise it's an end of one.
+pub spec fn meeting(a: Point, b: Point, c: Point, d: Point) -> Spots {
+  opaque
+
+  whole = turn(a, b, d) - turn(a, b, c)
+  if whole > 0 {
+    return Spots { first: turn(c, d, a), second: -turn(a, b, c), whole }
+  }
+
+  if whole < 0 {
+    return Spots { first: -turn(c, d, a), second: turn(a, b, c), whole: -whole }
+  }
+
+  if is_in_box(a, b, c) { return at_start(a, b, c) }
+  if is_in_box(a, b, d) { at_end(a, b, d) } else { at_start(c, d, a).swapped() }
+}
+
+// A spot that's covered twice by a line from a to b that turns back toward c.
+pub spec fn overlap(a: Point, b: Point, c: Point) -> Spots {
+  opaque
+
+  if is_in_box(a, b, c) { at_end(a, b, c) } else { at_start(b, c, a).swapped() }
+}
+
+// Where the segment from a to b meets one that starts at p.
+spec fn at_start(a: Point, b: Point, p: Point) -> Spots {
+  if a.x != b.x {
+    return Spots { first: (p.x - a.x).abs(), second: 0, whole: (b.x - a.x).abs() }
+  }
+
+  if a.y != b.y {
+    return Spots { first: (p.y - a.y).abs(), second: 0, whole: (b.y - a.y).abs() }
+  }
+
+  Spots { first: 0, second: 0, whole: 1 }
+}
+
+// Where it meets one that ends at p.
+spec fn at_end(a: Point, b: Point, p: Point) -> Spots {
+  at = at_start(a, b, p)
+  Spots { ..at, second: at.whole }
+}
+
+spec fn is_between(a: Int, b: Int, n: Int) -> Bool { a <= n <= b or b <= n <= a }
+
+spec fn is_in_box(a: Point, b: Point, p: Point) -> Bool {
+  is_between(a.x, b.x, p.x) and is_between(a.y, b.y, p.y)
+}
+
+proof fn unseparated_meet(a: Point, b: Point, c: Point, d: Point) {
+  require not are_separated(a, b, c, d)
+  claim meet_at(a, b, c, d, meeting(a, b, c, d))
+
+  prove turn(a, b, d) - turn(a, b, c) == turn(c, d, a) - turn(c, d, b)
+
+  if turn(a, b, c) != turn(a, b, d) {
+    lines_cross(a, b, c, d)
+  } else if is_in_box(a, b, c) {
+    lies_on(a, b, c, d)
+  } else if is_in_box(a, b, d) {
+    lies_on(a, b, d, c)
+  } else {
+    one_axis_decides(a, b, c)
+    one_axis_decides(a, b, d)
+    one_axis_decides(c, d, a)
+    lies_on(c, d, a, b)
+  }
+}
+
+proof fn turning_back_overlaps(a: Point, b: Point, c: Point) {
+  require turns_back(a, b, c)
+  claim meet_at(a, b, b, c, overlap(a, b, c)) and not overlap(a, b, c).is_joint()
+
+  prove turn(b, c, a) == 0
+
+  if is_in_box(a, b, c) {
+    lies_on(a, b, c, b)
+  } else {
+    one_axis_decides(a, b, c)
+    one_axis_decides(b, c, a)
+    prove is_in_box(b, c, a)
+    lies_on(b, c, a, b)
+  }
+}
+
+// This is Cramer's rule.
+proof fn lines_cross(a: Point, b: Point, c: Point, d: Point) {
+  claim a.x * (turn(a, b, d) - turn(a, b, c)) + (b.x - a.x) * turn(c, d, a)
+    == c.x * (turn(a, b, d) - turn(a, b, c)) - (d.x - c.x) * turn(a, b, c)
+  claim a.y * (turn(a, b, d) - turn(a, b, c)) + (b.y - a.y) * turn(c, d, a)
+    == c.y * (turn(a, b, d) - turn(a, b, c)) - (d.y - c.y) * turn(a, b, c)
+}
+
+// If p is on the segment from a to b, so is that end of any segment between p and q.
+proof fn lies_on(a: Point, b: Point, p: Point, q: Point) {
+  require turn(a, b, p) == 0, is_in_box(a, b, p)
+  claim meet_at(a, b, p, q, at_start(a, b, p))
+  claim meet_at(a, b, q, p, at_end(a, b, p))
+}
+
+// A point on the line through a and b is between them if it is along an axis on which they differ.
+proof fn one_axis_decides(a: Point, b: Point, p: Point) {
+  require turn(a, b, p) == 0
+  claim if a.x != b.x and is_between(a.x, b.x, p.x) { is_in_box(a, b, p) }
+  claim if a.y != b.y and is_between(a.y, b.y, p.y) { is_in_box(a, b, p) }
 }

@@ -11,6 +11,8 @@ pub type Track { pub readonly points: List<Point> }
 pub type Flaw = too_few_points | too_many_points | repeats_a_point
 
 pub fn Track.of(points: [Point]) -> Track {
+  claim succeeds
+    == (2 <= points.size <= 1000 and every i in 1..points.size { points[i - 1] != points[i] })
   claim if succeeds { result.points == points }
 
   if points.size < 2 { fail Flaw.too_few_points }
