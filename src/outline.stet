@@ -77,9 +77,38 @@ pub fn Outline.welded(self, weld: Weld) -> Outline {
     }
   }
 
-  var ring = weld.applied_to(@corners)
-  if ring.size > 1 and ring.first() == ring.last() { _ = ring.pop() }
+  // It gains no wall.
+  claim every a: Point, b: Point {
+    if succeeds and has_wall(result.corners, a, b) {
+      comes_from_wall(weld, @corners, a, b) or comes_from_wall(weld, @corners, b, a)
+    }
+  }
+
+  ring = welded_ring(weld, @corners)
+  proof reversing_turns_walls(ring)
   Outline.of(ring)
+}
+
+// A wall from a to b is one of the ring's own, with its ends moved.
+pub spec fn comes_from_wall(weld: Weld, ring: [Point], a: Point, b: Point) -> Bool {
+  weld.comes_from_step(ring, a, b)
+    or (ring.size > 0 and a == weld.moved(ring[ring.size - 1]) and b == weld.moved(ring[0]))
+}
+
+fn welded_ring(weld: Weld, corners: [Point]) -> List<Point> {
+  claim every a: Point, b: Point {
+    if has_wall(corners, a, b) and weld.moved(a) != weld.moved(b) {
+      has_wall(result, weld.moved(a), weld.moved(b))
+    }
+  }
+
+  claim every a: Point, b: Point {
+    if has_wall(result, a, b) { comes_from_wall(weld, corners, a, b) }
+  }
+
+  var ring = weld.applied_to(corners)
+  if ring.size > 1 and ring.first() == ring.last() { _ = ring.pop() }
+  ring
 }
 
 // Unlike `of`, this refuses corners that run clockwise.
@@ -132,6 +161,10 @@ proof fn direction_is_ignored(ring: [Point]) {
   if ring.size >= 3 and never_crosses(ring.reversed()) {
     reversed_never_crosses(ring.reversed(), ring)
   }
+}
+
+proof fn reversing_turns_walls(ring: [Point]) {
+  claim every a: Point, b: Point { has_wall(ring.reversed(), a, b) == has_wall(ring, b, a) }
 }
 
 proof fn reversed_never_crosses(ring: [Point], back: [Point]) {

@@ -36,5 +36,24 @@ pub fn Track.welded(self, weld: Weld) -> Track {
     every i in 1..@points.size { weld.keeps_step(@points[i - 1], @points[i], result.points) }
   }
 
+  // It gains no point or step, and still runs between the same ends.
+  claim if succeeds {
+    every point in result.points {
+      any was in @points { point == weld.moved(was) }
+    }
+  }
+
+  claim if succeeds {
+    every i in 1..result.points.size {
+      weld.comes_from_step(@points, result.points[i - 1], result.points[i])
+    }
+  }
+
+  claim if succeeds { result.points.size <= @points.size }
+  claim if succeeds {
+    result.points.first() == weld.moved(@points[0])
+      and result.points.last() == weld.moved(@points[@points.size - 1])
+  }
+
   Track.of(weld.applied_to(@points))
 }

@@ -50,6 +50,7 @@ pub fn Weld.applied_to(self, line: [Point]) -> List<Point> {
 
   claim every i in 1..result.size { result[i - 1] != result[i] }
   claim every i in 1..line.size { @keeps_step(line[i - 1], line[i], result) }
+  claim every i in 1..result.size { @comes_from_step(line, result[i - 1], result[i]) }
 
   var welded = List<Point>()
   for at, point in line {
@@ -67,4 +68,9 @@ pub fn Weld.applied_to(self, line: [Point]) -> List<Point> {
 // The step from a to b is still in `welded`, unless the weld made its ends one point.
 pub spec fn Weld.keeps_step(self, a: Point, b: Point, welded: [Point]) -> Bool {
   @moved(a) == @moved(b) or has_step(welded, @moved(a), @moved(b))
+}
+
+// A step from a to b is one of the line's own, with its ends moved.
+pub spec fn Weld.comes_from_step(self, line: [Point], a: Point, b: Point) -> Bool {
+  any i in 1..line.size { a == @moved(line[i - 1]) and b == @moved(line[i]) }
 }
