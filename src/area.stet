@@ -1,6 +1,6 @@
 // Areas, by the shoelace formula. A ring is a list of corners whose last is joined to its first.
 // Areas are kept doubled, since on the grid that's always a whole number.
-import ./grid { Point }
+import ./grid { Point, is_same_place }
 
 // Twice the signed area of the triangle from the origin to a and b.
 pub spec fn wedge(a: Point, b: Point) -> Int { a.x * b.y - b.x * a.y }
@@ -55,6 +55,15 @@ proof fn reversing_negates_swept(line: [Point]) {
     reversing_negates_swept(rest)
     prove line.reversed() == [line[line.size - 1]] + rest.reversed()
     swept_of_two([line[line.size - 1]], rest.reversed())
+  }
+}
+
+pub proof fn only_places_are_swept(line: [Point], double: [Point]) {
+  require double.size == line.size, every i in 0..line.size { is_same_place(line[i], double[i]) }
+  claim swept(double) == swept(line)
+
+  if line.size >= 2 {
+    only_places_are_swept(line[..line.size - 1], double[..line.size - 1])
   }
 }
 

@@ -1,6 +1,8 @@
 // A building's outline. Only this module can make one, so every outline obeys the claims below.
+part proofs/outline
+
 import ./area { twice_area, twice_enclosed }
-import ./grid { Point }
+import ./grid { Point, is_same_place }
 import ./segments { Spots, meet_at, overlap }
 import ./weld { Weld, has_step }
 
@@ -61,6 +63,7 @@ pub fn Outline.of(corners: [Point]) -> Outline {
 
 // If the weld's two points are the ends of one wall, that wall goes.
 pub fn Outline.welded(self, weld: Weld) -> Outline {
+  claim succeeds == is_traceable(after_weld(weld, @corners))
   claim if succeeds { not result.corners.has(weld.remove) }
   claim if succeeds {
     every corner in @corners { result.corners.has(weld.moved(corner)) }
@@ -95,7 +98,56 @@ pub spec fn comes_from_wall(weld: Weld, ring: [Point], a: Point, b: Point) -> Bo
     or (ring.size > 0 and a == weld.moved(ring[ring.size - 1]) and b == weld.moved(ring[0]))
 }
 
+// Whether `point` is the corner just before or just after `ring[at]`.
+pub spec fn is_beside(ring: [Point], at: Int, point: Point) -> Bool {
+  require 0 <= at < ring.size
+
+  ring[if at == 0 { ring.size - 1 } else { at - 1 }] == point
+    or ring[if at == ring.size - 1 { 0 } else { at + 1 }] == point
+}
+
+// Which welds an outline accepts, in terms that don't follow the code.
+pub proof fn accepted_welds(shape: Outline, weld: Weld) {
+  // Unless both points are corners, it's those whose moved corners could be traced.
+  claim if not (shape.corners.has(weld.keep) and shape.corners.has(weld.remove)) {
+    is_traceable(after_weld(weld, shape.corners)) == is_traceable(weld.all_moved(shape.corners))
+  }
+
+  // If they're the ends of a wall, it's those whose other corners could be traced.
+  claim every at in 0..shape.corners.size {
+    if shape.corners[at] == weld.remove and is_beside(shape.corners, at, weld.keep) {
+      is_traceable(after_weld(weld, shape.corners)) == is_traceable(shape.corners.without(at))
+    }
+  } by {
+    weld_along_wall(weld, shape.corners, at)
+  }
+
+  // A corner can always be welded to a double of it, in the same place.
+  claim if is_same_place(weld.keep, weld.remove) { is_traceable(after_weld(weld, shape.corners)) }
+
+  corners_differ(shape.corners)
+  if not (shape.corners.has(weld.keep) and shape.corners.has(weld.remove)) {
+    weld_of_one_corner(weld, shape.corners)
+  }
+
+  if is_same_place(weld.keep, weld.remove) {
+    only_places_matter(shape.corners, weld.all_moved(shape.corners))
+  }
+}
+
+// The moved corners, without any that repeats the one before it on the way around.
+pub spec fn after_weld(weld: Weld, ring: [Point]) -> [Point] {
+  line = weld.merged(ring)
+  if line.size > 1 and line.first() == line.last() { line[..line.size - 1] } else { line }
+}
+
 fn welded_ring(weld: Weld, corners: [Point]) -> List<Point> {
+  claim result == after_weld(weld, corners)
+  claim every corner in corners { result.has(weld.moved(corner)) }
+  claim every corner in result {
+    corner != weld.remove and (corner == weld.keep or corners.has(corner))
+  }
+
   claim every a: Point, b: Point {
     if has_wall(corners, a, b) and weld.moved(a) != weld.moved(b) {
       has_wall(result, weld.moved(a), weld.moved(b))
@@ -148,63 +200,4 @@ fn walls_clash(ring: [Point], i: Size, j: Size) -> Bool {
   }
 
   segments.meet(a, b, c, d)
-}
-
-// ## Tracing in the other direction
-
-proof fn direction_is_ignored(ring: [Point]) {
-  claim is_traceable(ring.reversed()) == is_traceable(ring)
-  claim twice_enclosed(ring.reversed()) == -twice_enclosed(ring)
-
-  area.reversing_negates_area(ring)
-  if ring.size >= 3 and never_crosses(ring) { reversed_never_crosses(ring, ring.reversed()) }
-  if ring.size >= 3 and never_crosses(ring.reversed()) {
-    reversed_never_crosses(ring.reversed(), ring)
-  }
-}
-
-proof fn reversing_turns_walls(ring: [Point]) {
-  claim every a: Point, b: Point { has_wall(ring.reversed(), a, b) == has_wall(ring, b, a) }
-}
-
-proof fn reversed_never_crosses(ring: [Point], back: [Point]) {
-  require ring.size >= 3, never_crosses(ring), back.size == ring.size
-  require every i in 0..ring.size { back[i] == ring[ring.size - 1 - i] }
-  claim never_crosses(back)
-
-  prove every j in 0..ring.size {
-    every i in 0..j { walls_keep_clear(back, i, j) }
-  } by {
-    reversed_walls_keep_clear(ring, back, i, j)
-  }
-}
-
-// Each wall of `back` is one of the ring's, walked from its other end.
-proof fn reversed_walls_keep_clear(ring: [Point], back: [Point], i: Int, j: Int) {
-  require ring.size >= 3, never_crosses(ring), back.size == ring.size, 0 <= i < j < ring.size
-  require every k in 0..ring.size { back[k] == ring[ring.size - 1 - k] }
-  claim walls_keep_clear(back, i, j)
-
-  n = ring.size
-  if j == n - 1 {
-    prove walls_keep_clear(ring, n - 2 - i, j)
-    prove every at: Spots {
-      if meet_at(back[i], back[i + 1], back[j], back[0], at) {
-        meet_at(ring[n - 2 - i], ring[n - 1 - i], ring[j], ring[0], at.reversed())
-      }
-    }
-  } else {
-    prove walls_keep_clear(ring, n - 2 - j, n - 2 - i)
-    prove every at: Spots {
-      if meet_at(back[i], back[i + 1], back[j], back[j + 1], at) {
-        meet_at(
-          ring[n - 2 - j],
-          ring[n - 1 - j],
-          ring[n - 2 - i],
-          ring[n - 1 - i],
-          at.reversed().swapped(),
-        )
-      }
-    }
-  }
 }

@@ -51,9 +51,11 @@ pub fn Weld.applied_to(self, line: [Point]) -> List<Point> {
   claim every i in 1..result.size { result[i - 1] != result[i] }
   claim every i in 1..line.size { @keeps_step(line[i - 1], line[i], result) }
   claim every i in 1..result.size { @comes_from_step(line, result[i - 1], result[i]) }
+  claim result == @merged(line)
 
   var welded = List<Point>()
   for at, point in line {
+    invariant welded == @merged(line[..at])
     invariant if at > 0 {
       welded.size > 0 and welded[welded.size - 1] == @moved(line[at - 1])
     }
@@ -73,4 +75,36 @@ pub spec fn Weld.keeps_step(self, a: Point, b: Point, welded: [Point]) -> Bool {
 // A step from a to b is one of the line's own, with its ends moved.
 pub spec fn Weld.comes_from_step(self, line: [Point], a: Point, b: Point) -> Bool {
   any i in 1..line.size { a == @moved(line[i - 1]) and b == @moved(line[i]) }
+}
+
+// ## What a weld makes of a line
+
+// The line with all of its points moved, and none left out.
+pub spec fn Weld.all_moved(self, line: [Point]) -> [Point] { line.map(point => @moved(point)) }
+
+// The same, without any point that repeats the one before it.
+pub spec fn Weld.merged(self, line: [Point]) -> [Point] {
+  last = line.last() else return []
+  before = @merged(line[..line.size - 1])
+  if before.last() == @moved(last) { before } else { before + [@moved(last)] }
+}
+
+// Whether the weld makes one point of the step that ends at `line[at]`.
+pub spec fn Weld.closes_step(self, line: [Point], at: Int) -> Bool {
+  1 <= at < line.size and @moved(line[at - 1]) == @moved(line[at])
+}
+
+pub proof fn Weld.closing_no_step(self, line: [Point]) {
+  require every i in 1..line.size { not @closes_step(line, i) }
+  claim @merged(line) == @all_moved(line)
+
+  if line.size > 0 { @closing_no_step(line[..line.size - 1]) }
+}
+
+pub proof fn Weld.closing_one_step(self, line: [Point], at: Int) {
+  require @closes_step(line, at), every i in 1..line.size { i == at or not @closes_step(line, i) }
+  claim @merged(line) == @all_moved(line).without(at)
+
+  rest = line[..line.size - 1]
+  if at == rest.size { @closing_no_step(rest) } else { @closing_one_step(rest, at) }
 }

@@ -1,0 +1,195 @@
+// The lemmas behind the claims about outlines.
+part of outline
+
+// ## Tracing in the other direction
+
+proof fn direction_is_ignored(ring: [Point]) {
+  claim is_traceable(ring.reversed()) == is_traceable(ring)
+  claim twice_enclosed(ring.reversed()) == -twice_enclosed(ring)
+
+  area.reversing_negates_area(ring)
+  if ring.size >= 3 and never_crosses(ring) { reversed_never_crosses(ring, ring.reversed()) }
+  if ring.size >= 3 and never_crosses(ring.reversed()) {
+    reversed_never_crosses(ring.reversed(), ring)
+  }
+}
+
+proof fn reversing_turns_walls(ring: [Point]) {
+  claim every a: Point, b: Point { has_wall(ring.reversed(), a, b) == has_wall(ring, b, a) }
+}
+
+proof fn reversed_never_crosses(ring: [Point], back: [Point]) {
+  require ring.size >= 3, never_crosses(ring), back.size == ring.size
+  require every i in 0..ring.size { back[i] == ring[ring.size - 1 - i] }
+  claim never_crosses(back)
+
+  prove every j in 0..ring.size {
+    every i in 0..j { walls_keep_clear(back, i, j) }
+  } by {
+    reversed_walls_keep_clear(ring, back, i, j)
+  }
+}
+
+// Each wall of `back` is one of the ring's, walked from its other end.
+proof fn reversed_walls_keep_clear(ring: [Point], back: [Point], i: Int, j: Int) {
+  require ring.size >= 3, never_crosses(ring), back.size == ring.size, 0 <= i < j < ring.size
+  require every k in 0..ring.size { back[k] == ring[ring.size - 1 - k] }
+  claim walls_keep_clear(back, i, j)
+
+  n = ring.size
+  if j == n - 1 {
+    prove walls_keep_clear(ring, n - 2 - i, j)
+    prove every at: Spots {
+      if meet_at(back[i], back[i + 1], back[j], back[0], at) {
+        meet_at(ring[n - 2 - i], ring[n - 1 - i], ring[j], ring[0], at.reversed())
+      }
+    }
+  } else {
+    prove walls_keep_clear(ring, n - 2 - j, n - 2 - i)
+    prove every at: Spots {
+      if meet_at(back[i], back[i + 1], back[j], back[j + 1], at) {
+        meet_at(
+          ring[n - 2 - j],
+          ring[n - 1 - j],
+          ring[n - 2 - i],
+          ring[n - 1 - i],
+          at.reversed().swapped(),
+        )
+      }
+    }
+  }
+}
+
+// ## No corner is repeated
+
+pub spec fn all_differ(ring: [Point]) -> Bool {
+  every j in 0..ring.size {
+    every i in 0..j { not is_same_place(ring[i], ring[j]) }
+  }
+}
+
+// Two walls that started in the same place would meet there.
+pub proof fn corners_differ(ring: [Point]) {
+  require never_crosses(ring)
+  claim all_differ(ring)
+
+  prove every j in 0..ring.size {
+    every i in 0..j { not is_same_place(ring[i], ring[j]) }
+  } by {
+    prove walls_keep_clear(ring, i, j)
+    prove not meet_at(
+      ring[i],
+      ring[i + 1],
+      ring[j],
+      ring[if j == ring.size - 1 { 0 } else { j + 1 }],
+      Spots { first: 0, second: 0, whole: 1 },
+    )
+  }
+}
+
+// ## Starting at another corner
+
+pub proof fn start_is_ignored(ring: [Point], start: Int) {
+  require 0 <= start < ring.size
+  claim is_traceable(ring[start..] + ring[..start]) == is_traceable(ring)
+
+  turned = ring[start..] + ring[..start]
+  if start > 0 {
+    area.swept_of_two(ring[start..], ring[..start])
+    area.swept_of_two(ring[..start], ring[start..])
+    prove twice_enclosed(turned) == twice_enclosed(ring)
+    if never_crosses(ring) { turned_never_crosses(ring, turned, start) }
+    if never_crosses(turned) { turned_never_crosses(turned, ring, ring.size - start) }
+  } else {
+    prove turned == ring
+  }
+}
+
+spec fn wrapped(at: Int, size: Int) -> Int {
+  if at < size { at } else { at - size }
+}
+
+proof fn turned_never_crosses(ring: [Point], turned: [Point], start: Int) {
+  require never_crosses(ring), turned.size == ring.size, 0 < start < ring.size
+  require every k in 0..ring.size { turned[k] == ring[wrapped(k + start, ring.size)] }
+  claim never_crosses(turned)
+
+  prove every j in 0..ring.size {
+    every i in 0..j { walls_keep_clear(turned, i, j) }
+  } by {
+    turned_walls_keep_clear(ring, turned, start, i, j)
+  }
+}
+
+proof fn turned_walls_keep_clear(ring: [Point], turned: [Point], start: Int, i: Int, j: Int) {
+  require never_crosses(ring),
+    turned.size == ring.size,
+    0 < start < ring.size,
+    0 <= i < j < ring.size
+  require every k in 0..ring.size { turned[k] == ring[wrapped(k + start, ring.size)] }
+  claim walls_keep_clear(turned, i, j)
+
+  n = ring.size
+  (p, q) = (wrapped(i + start, n), wrapped(j + start, n))
+  (a, b, c, d) = (ring[p], ring[wrapped(p + 1, n)], ring[q], ring[wrapped(q + 1, n)])
+  prove turned[i] == a and turned[i + 1] == b and turned[j] == c and turned[wrapped(j + 1, n)] == d
+  if p < q {
+    prove walls_keep_clear(ring, p, q)
+  } else {
+    prove walls_keep_clear(ring, q, p)
+    prove every at: Spots {
+      if meet_at(a, b, c, d, at) { meet_at(c, d, a, b, at.swapped()) }
+    }
+  }
+}
+
+// ## Welding
+
+proof fn weld_of_one_corner(weld: Weld, ring: [Point]) {
+  require all_differ(ring), not (ring.has(weld.keep) and ring.has(weld.remove))
+  claim after_weld(weld, ring) == weld.all_moved(ring)
+
+  weld.closing_no_step(ring)
+}
+
+proof fn weld_along_wall(weld: Weld, ring: [Point], at: Int) {
+  require ring.size >= 3, never_crosses(ring), 0 <= at < ring.size
+  require ring[at] == weld.remove, is_beside(ring, at, weld.keep)
+  claim is_traceable(after_weld(weld, ring)) == is_traceable(ring.without(at))
+
+  corners_differ(ring)
+  rest = ring.without(at)
+  if at > 0 and ring[at - 1] == weld.keep {
+    weld.closing_one_step(ring, at)
+    prove weld.merged(ring) == rest
+  } else if at < ring.size - 1 and ring[at + 1] == weld.keep {
+    weld.closing_one_step(ring, at + 1)
+    prove weld.merged(ring) == rest
+  } else if at > 0 {
+    weld.closing_no_step(ring)
+    prove after_weld(weld, ring) == rest
+  } else {
+    weld.closing_no_step(ring)
+    prove after_weld(weld, ring) == rest[rest.size - 1..] + rest[..rest.size - 1]
+    start_is_ignored(rest, rest.size - 1)
+  }
+}
+
+proof fn only_places_matter(ring: [Point], double: [Point]) {
+  require is_traceable(ring), double.size == ring.size
+  require every i in 0..ring.size { is_same_place(ring[i], double[i]) }
+  claim is_traceable(double)
+
+  area.only_places_are_swept(ring, double)
+  prove every j in 0..ring.size {
+    every i in 0..j { walls_keep_clear(double, i, j) }
+  } by {
+    prove walls_keep_clear(ring, i, j)
+    k = wrapped(j + 1, ring.size)
+    prove every at: Spots {
+      if meet_at(double[i], double[i + 1], double[j], double[k], at) {
+        meet_at(ring[i], ring[i + 1], ring[j], ring[k], at)
+      }
+    }
+  }
+}
