@@ -1,7 +1,7 @@
 // Dividing an outline in two, by a straight wall between two of its corners.
 import ./area { twice_enclosed }
 import ./grid { Point }
-import ./outline { Outline, has_wall }
+import ./outline { Outline, all_differ, has_wall }
 
 pub type Refusal = not_a_corner | cut_too_short | cut_not_inside
 
@@ -23,6 +23,21 @@ pub fn divide(whole: Outline, from: Point, to: Point) -> (Outline, Outline) {
     has_wall(result.0.corners, to, from) and has_wall(result.1.corners, from, to)
   }
 
+  // Each wall of the whole is a wall of just one part, so its neighbors are still attached.
+  claim every a: Point, b: Point {
+    if succeeds and has_wall(whole.corners, a, b) {
+      has_wall(result.0.corners, a, b) != has_wall(result.1.corners, a, b)
+    }
+  }
+
+  // The cut is the only new wall.
+  claim every a: Point, b: Point {
+    if succeeds and not has_wall(whole.corners, a, b) {
+      has_wall(result.0.corners, a, b) == (a == to and b == from)
+        and has_wall(result.1.corners, a, b) == (a == from and b == to)
+    }
+  }
+
   start = whole.corners.find(from) else fail Refusal.not_a_corner
   ring = area.starting_at(whole.corners, start)
   end = ring.find(to) else fail Refusal.not_a_corner
@@ -33,6 +48,10 @@ pub fn divide(whole: Outline, from: Point, to: Point) -> (Outline, Outline) {
     ring.has(corner) == (ring[..end + 1].has(corner) or ring[end..].has(corner))
   }
 
+  proof outline.corners_differ(whole.corners)
+  proof outline.turning_keeps_walls(whole.corners, start)
+  proof cut_shares_out_walls(ring, end)
+
   // If the cut crosses or touches a wall, one part crosses itself. If it runs wholly outside, one
   // part is clockwise.
   proof area.cut_keeps_area(ring, end)
@@ -41,5 +60,17 @@ pub fn divide(whole: Outline, from: Point, to: Point) -> (Outline, Outline) {
     Outline.counterclockwise(ring[end..] + [from]),
   ) catch _ {
     fail Refusal.cut_not_inside
+  }
+}
+
+proof fn cut_shares_out_walls(ring: [Point], end: Int) {
+  require all_differ(ring), 2 <= end <= ring.size - 2
+  claim every a: Point, b: Point {
+    if has_wall(ring, a, b) {
+      has_wall(ring[..end + 1], a, b) != has_wall(ring[end..] + [ring[0]], a, b)
+    } else {
+      has_wall(ring[..end + 1], a, b) == (a == ring[end] and b == ring[0])
+        and has_wall(ring[end..] + [ring[0]], a, b) == (a == ring[0] and b == ring[end])
+    }
   }
 }

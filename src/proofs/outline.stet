@@ -105,6 +105,13 @@ pub proof fn start_is_ignored(ring: [Point], start: Int) {
   }
 }
 
+pub proof fn turning_keeps_walls(ring: [Point], start: Int) {
+  require 0 <= start < ring.size
+  claim every a: Point, b: Point {
+    has_wall(ring[start..] + ring[..start], a, b) == has_wall(ring, a, b)
+  }
+}
+
 spec fn wrapped(at: Int, size: Int) -> Int {
   if at < size { at } else { at - size }
 }
