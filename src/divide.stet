@@ -1,7 +1,7 @@
 // Dividing an outline in two, by a straight wall between two of its corners.
 import ./area { twice_enclosed }
 import ./grid { Point }
-import ./outline { Outline, all_differ, has_wall }
+import ./outline { Outline, all_differ, has_wall, is_sound }
 
 pub type Refusal = not_a_corner | cut_too_short | cut_not_inside
 
@@ -38,9 +38,24 @@ pub fn divide(whole: Outline, from: Point, to: Point) -> (Outline, Outline) {
     }
   }
 
+  // A cut between two corners is accepted exactly if it leaves a sound outline on each side.
+  claim if succeeds { whole.corners.has(from) and whole.corners.has(to) }
+  claim every i in 0..whole.corners.size {
+    every j in 0..whole.corners.size {
+      if whole.corners[i] == from and whole.corners[j] == to {
+        succeeds == (is_sound(arc(whole.corners, i, j)) and is_sound(arc(whole.corners, j, i)))
+      }
+    }
+  }
+
+  proof outline.corners_differ(whole.corners)
   start = whole.corners.find(from) else fail Refusal.not_a_corner
   ring = area.starting_at(whole.corners, start)
   end = ring.find(to) else fail Refusal.not_a_corner
+  spec stop = if start + end < ring.size { start + end } else { start + end - ring.size }
+  prove whole.corners[stop] == to
+  prove arc(whole.corners, start, stop) == ring[..end + 1]
+  prove if end > 0 { arc(whole.corners, stop, start) == ring[end..] + [from] }
   if end < 2 or end > ring.size - 2 { fail Refusal.cut_too_short }
 
   // Each corner is on one side of the cut or the other.
@@ -48,7 +63,6 @@ pub fn divide(whole: Outline, from: Point, to: Point) -> (Outline, Outline) {
     ring.has(corner) == (ring[..end + 1].has(corner) or ring[end..].has(corner))
   }
 
-  proof outline.corners_differ(whole.corners)
   proof outline.turning_keeps_walls(whole.corners, start)
   proof cut_shares_out_walls(ring, end)
 
@@ -61,6 +75,13 @@ pub fn divide(whole: Outline, from: Point, to: Point) -> (Outline, Outline) {
   ) catch _ {
     fail Refusal.cut_not_inside
   }
+}
+
+// The corners from `ring[i]` onward to `ring[j]`, including both.
+pub spec fn arc(ring: [Point], i: Int, j: Int) -> [Point] {
+  require 0 <= i < ring.size, 0 <= j < ring.size
+
+  if i <= j { ring[i..j + 1] } else { ring[i..] + ring[..j + 1] }
 }
 
 proof fn cut_shares_out_walls(ring: [Point], end: Int) {
