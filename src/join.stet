@@ -1,7 +1,9 @@
 // Joining two outlines into one, by removing the walls that they share.
+part proofs/join
+
 import ./area { twice_enclosed }
 import ./grid { Point }
-import ./outline { Outline, has_wall }
+import ./outline { Outline, all_differ, has_wall, is_sound }
 
 pub type Refusal = no_shared_wall | not_one_outline | too_many_corners
 
@@ -23,7 +25,30 @@ pub fn join(first: Outline, second: Outline) -> Outline {
     }
   }
 
+  // It has no other wall.
+  claim every a: Point, b: Point {
+    if succeeds and has_wall(result.corners, a, b) {
+      has_wall(first.corners, a, b) or has_wall(second.corners, a, b)
+    }
+  }
+
+  // It's accepted if they share a run of walls, and the rest of their walls make a sound outline.
+  claim every run: Run {
+    if run.is_removable(first.corners, second.corners) { succeeds }
+  }
+
+  proof outline.corners_differ(second.corners)
+  prove every run: Run {
+    if run.is_removable(first.corners, second.corners) {
+      run.is_the_only_one(first.corners, second.corners)
+    }
+  } by {
+    removable_run_is_alone(first.corners, second.corners, run)
+  }
+
   (i, j) = start_of_shared_walls(first.corners, second.corners) else fail Refusal.no_shared_wall
+  proof outline.turning_keeps_walls(first.corners, i)
+  proof outline.turning_keeps_walls(second.corners, j)
   ring = spliced(area.starting_at(first.corners, i), area.starting_at(second.corners, j))
 
   // If they also touch somewhere else, or overlap, the ring crosses or touches itself.
@@ -38,9 +63,45 @@ spec fn is_outer_wall(first: [Point], second: [Point], a: Point, b: Point) -> Bo
     or (has_wall(second, a, b) and not has_wall(first, b, a))
 }
 
+// A number of walls in a row, and where they start in each of two rings.
+pub spec data Run { in_first: Int, in_second: Int, walls: Int }
+
+// Whether both rings have the run, and would make one sound outline without it.
+pub spec fn Run.is_removable(self, first: [Point], second: [Point]) -> Bool {
+  if not (0 <= @in_first < first.size and 0 <= @in_second < second.size) { return false }
+  (one, other) = (turned(first, @in_first), turned(second, @in_second))
+  @walls >= 1 and share_walls(one, other, @walls) and is_sound(around(one, other, @walls))
+}
+
+spec fn turned(ring: [Point], start: Int) -> [Point] {
+  require 0 <= start < ring.size
+
+  ring[start..] + ring[..start]
+}
+
+// Whether the first ring starts with the walls that the second ends with, walked the other way.
+spec fn share_walls(first: [Point], second: [Point], walls: Int) -> Bool {
+  0 <= walls < min(first.size, second.size)
+    and first[0] == second[0]
+    and every i in 1..=walls { first[i] == second[second.size - i] }
+}
+
+// The way around both rings without those walls.
+spec fn around(first: [Point], second: [Point], walls: Int) -> [Point] {
+  require 0 <= walls < min(first.size, second.size)
+
+  first[walls..] + second[..second.size - walls]
+}
+
 // Finds the corner at which `first` starts to follow `second`, and returns its position in each.
 fn start_of_shared_walls(first: [Point], second: [Point]) -> (Size, Size)? {
-  claim if result is some((i, j)) { i < first.size and j < second.size and first[i] == second[j] }
+  proved require all_differ(second)
+  claim if result is some((i, j)) { starts_sharing(first, second, i, j) }
+  claim every i in 0..first.size {
+    every j in 0..second.size {
+      if starts_sharing(first, second, i, j) { result is not none }
+    }
+  }
 
   for i, corner in first {
     j = second.find(corner) else continue
@@ -52,8 +113,19 @@ fn start_of_shared_walls(first: [Point], second: [Point]) -> (Size, Size)? {
   none
 }
 
-fn next(ring: [Point], at: Size) -> Point { ring[(at + 1) % ring.size] }
-fn previous(ring: [Point], at: Size) -> Point { ring[(at + ring.size - 1) % ring.size] }
+fn next(ring: [Point], at: Size) -> Point {
+  require at < ring.size
+  claim result == ring[after(at, ring.size)]
+
+  ring[(at + 1) % ring.size]
+}
+
+fn previous(ring: [Point], at: Size) -> Point {
+  require at < ring.size
+  claim result == ring[before(at, ring.size)]
+
+  ring[(at + ring.size - 1) % ring.size]
+}
 
 // Goes around both rings, leaving out the walls that they share from their first corner on.
 fn spliced(first: [Point], second: [Point]) -> List<Point> {
@@ -62,6 +134,16 @@ fn spliced(first: [Point], second: [Point]) -> List<Point> {
   claim every corner in result { first.has(corner) or second.has(corner) }
   claim every a: Point, b: Point {
     if is_outer_wall(first, second, a, b) { has_wall(result, a, b) }
+  }
+
+  claim every a: Point, b: Point {
+    if has_wall(result, a, b) { has_wall(first, a, b) or has_wall(second, a, b) }
+  }
+
+  claim every walls in 0..first.size {
+    if share_walls(first, second, walls) and not share_walls(first, second, walls + 1) {
+      result == around(first, second, walls)
+    }
   }
 
   var shared = 0

@@ -1,0 +1,101 @@
+// Why `join` finds the run of walls that it has to remove.
+part of join
+
+spec fn after(at: Int, size: Int) -> Int {
+  if at == size - 1 { 0 } else { at + 1 }
+}
+
+spec fn before(at: Int, size: Int) -> Int {
+  if at == 0 { size - 1 } else { at - 1 }
+}
+
+// Whether the rings have a corner here, from which they share the next wall but not the last one.
+spec fn starts_sharing(first: [Point], second: [Point], i: Int, j: Int) -> Bool {
+  0 <= i < first.size
+    and 0 <= j < second.size
+    and first[i] == second[j]
+    and first[after(i, first.size)] == second[before(j, second.size)]
+    and first[before(i, first.size)] != second[after(j, second.size)]
+}
+
+// The rings start to share walls where the run starts and nowhere else, and stop where it stops.
+spec fn Run.is_the_only_one(self, first: [Point], second: [Point]) -> Bool {
+  starts_sharing(first, second, @in_first, @in_second)
+    and not share_walls(turned(first, @in_first), turned(second, @in_second), @walls + 1)
+    and every i in 0..first.size {
+      every j in 0..second.size {
+        if starts_sharing(first, second, i, j) { i == @in_first and j == @in_second }
+      }
+    }
+}
+
+// Any other corner that the rings had in common would be in the joined outline twice.
+proof fn removable_run_is_alone(first: [Point], second: [Point], run: Run) {
+  require is_sound(first), is_sound(second), run.is_removable(first, second)
+  claim run.is_the_only_one(first, second)
+
+  (one, other) = (turned(first, run.in_first), turned(second, run.in_second))
+  outline.start_is_ignored(first, run.in_first)
+  outline.start_is_ignored(second, run.in_second)
+  outline.corners_differ(one)
+  outline.corners_differ(other)
+  outline.corners_differ(around(one, other, run.walls))
+  only_start_is_first(one, other, run.walls)
+  turning_moves_start(first, second, run.in_first, run.in_second, run.in_first, run.in_second)
+  prove every i in 0..first.size {
+    every j in 0..second.size {
+      if starts_sharing(first, second, i, j) { i == run.in_first and j == run.in_second }
+    }
+  } by {
+    turning_moves_start(first, second, run.in_first, run.in_second, i, j)
+  }
+}
+
+proof fn only_start_is_first(one: [Point], other: [Point], walls: Int) {
+  require one.size >= 3, other.size >= 3, walls >= 1, share_walls(one, other, walls)
+  require all_differ(one), all_differ(other)
+  require around(one, other, walls).size >= 3, all_differ(around(one, other, walls))
+  claim not share_walls(one, other, walls + 1)
+  claim every i in 0..one.size {
+    every j in 0..other.size { starts_sharing(one, other, i, j) == (i == 0 and j == 0) }
+  }
+
+  ring = around(one, other, walls)
+  prove every i in walls..one.size { one[i] == ring[i - walls] }
+  prove every j in 0..other.size - walls { other[j] == ring[one.size - walls + j] }
+  prove every j in other.size - walls..other.size { other[j] == one[other.size - j] }
+  prove every i in 0..one.size {
+    every j in 0..other.size {
+      if one[i] == other[j] {
+        (i == 0 and j == 0) or (1 <= i <= walls and j == other.size - i)
+      }
+    }
+  }
+}
+
+// Where position `at` ends up, once a ring is listed from `start`.
+spec fn counted_from(start: Int, at: Int, size: Int) -> Int {
+  if at >= start { at - start } else { at - start + size }
+}
+
+proof fn turning_moves_start(first: [Point], second: [Point], p: Int, q: Int, i: Int, j: Int) {
+  require 0 <= p < first.size, 0 <= i < first.size, 0 <= q < second.size, 0 <= j < second.size
+  claim starts_sharing(first, second, i, j) == starts_sharing(
+    turned(first, p),
+    turned(second, q),
+    counted_from(p, i, first.size),
+    counted_from(q, j, second.size),
+  )
+
+  turning_keeps_neighbors(first, p, i)
+  turning_keeps_neighbors(second, q, j)
+}
+
+proof fn turning_keeps_neighbors(ring: [Point], start: Int, at: Int) {
+  require 0 <= start < ring.size, 0 <= at < ring.size
+
+  spec now = counted_from(start, at, ring.size)
+  claim turned(ring, start)[now] == ring[at]
+  claim turned(ring, start)[after(now, ring.size)] == ring[after(at, ring.size)]
+  claim turned(ring, start)[before(now, ring.size)] == ring[before(at, ring.size)]
+}
