@@ -8,7 +8,7 @@ import server/owned
 import server/row
 import server/row_ids { Id }
 import server/verbs { Verbs }
-import ./access { Buildings, Volunteer }
+import ./access { Buildings, Corners, Volunteer }
 import ./area { twice_area }
 import ./grid { Point }
 import ./names { Name }
@@ -55,10 +55,10 @@ fn list_buildings(
   filter: PointFilter,
   paging: owned.Wanted<100>,
 ) -> Page<Building> {
-  var rows = access.buildings()
+  var rows = all_buildings()
   if filter.point is some(id) {
     rows = rows.where(
-      "id in (select corner.building_id from {access.corners()} where corner.point_id = {id})"
+      "id in (select corner.building_id from {all_corners()} where corner.point_id = {id})"
     )
   }
 
@@ -76,7 +76,7 @@ fn delete_building(_: Volunteer, edit tx: Tx, id: Int) { remove(edit tx, id) }
 // Repairs each building that has the removed point as a corner, and returns their ids.
 pub fn apply_weld(edit tx: Tx, weld: Weld) -> List<Int> {
   ids = tx.all<Int>(
-    "select building_id from {access.corners()} where point_id = {weld.remove.id} order by building_id"
+    "select building_id from {all_corners()} where point_id = {weld.remove.id} order by building_id"
   )
   for id in ids {
     building = look_up(edit tx, id)
@@ -95,7 +95,14 @@ pub fn Building.outline(self) -> Outline {
 }
 
 pub fn reshape(edit tx: Tx, building: Building, shape: Outline) -> Building {
-  tx.execute("delete from {access.corners()} where building_id = {building.id}")
+  claim before delete_corners(_, id) { id == building.id.value }
+  claim before insert_corners(_, id, saved) {
+    id == building.id.value and saved.corners == shape.corners and delete_corners called
+  }
+
+  claim if succeeds { insert_corners returned _ }
+
+  delete_corners(edit tx, building.id.value)
   insert_corners(edit tx, building.id.value, shape)
   BuildingRow { id: building.id, name: building.name }.with(shape.corners)
 }
@@ -104,6 +111,10 @@ pub fn reshape(edit tx: Tx, building: Building, shape: Outline) -> Building {
 
 data BuildingRow is Row { id: Id<Buildings>, name: Text }
 data CornerRow is Row { building_id: Int, position: Int, point_id: Int }
+
+// Reads go through these, so that main's claims can name every function that writes.
+fn all_buildings() -> sql.Rows<Buildings> { access.buildings().read_only() }
+fn all_corners() -> sql.Rows<Corners> { access.corners().read_only() }
 
 fn BuildingRow.with(self, corners: [Point]) -> Building {
   Building {
@@ -118,14 +129,14 @@ fn with_corners(edit tx: Tx, rows: [BuildingRow]) -> List<Building> {
   ids = rows.map(found => found.id.value)
   corners = points.by_shape(tx.all<PointOf>("""
     select corner.building_id as shape_id, point.*
-    from {access.corners()} join {access.points()} on point.id = corner.point_id
+    from {all_corners()} join {access.points()} on point.id = corner.point_id
     where corner.building_id = any({ids}) order by corner.building_id, corner.position
     """))
   rows.map(found => found.with(corners.get(found.id.value) else panic("a building has corners")))
 }
 
 fn find(edit tx: Tx, id: Int) -> Building? {
-  found = try tx.find<BuildingRow>(access.buildings(), id)
+  found = try tx.find<BuildingRow>(all_buildings(), id)
   with_corners(edit tx, [found])[0]
 }
 
@@ -135,6 +146,9 @@ pub fn look_up(edit tx: Tx, id: Int) -> Building {
 }
 
 pub fn add(edit tx: Tx, name: Str, shape: Outline) -> Building {
+  claim before insert_corners(_, _, saved) { saved.corners == shape.corners }
+  claim if succeeds { insert_corners.calls.size == 1 and insert_corners returned _ }
+
   added = row.required(
     tx.execute_one<BuildingRow>(
       "insert into {access.buildings()} (name) values ({name}) returning *"
@@ -155,7 +169,17 @@ pub fn remove(edit tx: Tx, id: Int) {
   if deleted == 0 { fail error.not_found() }
 }
 
+fn delete_corners(edit tx: Tx, building_id: Int) {
+  tx.execute("delete from {access.corners()} where building_id = {building_id}")
+}
+
 fn insert_corners(edit tx: Tx, building_id: Int, shape: Outline) {
+  claim before Tx.insert_all<Corners, sql.Everyone, CornerRow>(_, _, sent, _) {
+    are_sound_corners(sent, building_id, shape.corners)
+  }
+
+  claim if succeeds { Tx.insert_all returned _ }
+
   rows = List.filled_by(shape.corners.size, position => CornerRow {
     building_id,
     position,
@@ -163,4 +187,11 @@ fn insert_corners(edit tx: Tx, building_id: Int, shape: Outline) {
   })
 
   _ = tx.insert_all(access.corners(), rows)
+}
+
+// Whether the rows give one building all the corners of a sound ring, in order.
+spec fn are_sound_corners(rows: [CornerRow], building_id: Int, ring: [Point]) -> Bool {
+  outline.is_sound(ring) and rows.size == ring.size and every i in 0..ring.size {
+    rows[i].building_id == building_id and rows[i].position == i and rows[i].point_id == ring[i].id
+  }
 }

@@ -17,6 +17,18 @@ import ./points
 import ./remodeling
 import ./welding
 
+// ## Rules for every route, including those that are added later
+
+// Corners are only added by the function that's proved to send a sound outline, and only removed to
+// make way for another, or along with their building.
+claim never uses access.corners except [
+  buildings.all_corners,
+  buildings.insert_corners,
+  buildings.delete_corners,
+]
+
+claim never uses buildings.delete_corners except [buildings.reshape]
+
 fn add_routes(edit router: http.Router<Text>) {
   points.add_routes(edit router)
   accounts.add_routes(edit router)
