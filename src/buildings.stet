@@ -9,7 +9,7 @@ import server/row
 import server/row_ids { Id }
 import server/verbs { Verbs }
 import ./access { Buildings, Corners, Volunteer }
-import ./area { twice_area }
+import ./area { twice_area, twice_enclosed }
 import ./grid { Point }
 import ./names { Name }
 import ./outline { Flaw, Outline }
@@ -90,11 +90,54 @@ pub fn apply_weld(edit tx: Tx, weld: Weld) -> List<Int> {
   ids
 }
 
-pub fn Building.outline(self) -> Outline {
-  Outline.of(@corners) catch _ { panic("saved corners came from an outline") }
+// Gives `whole` the first outline, and adds a building with the second. It returns the two.
+pub fn save_division(
+  edit tx: Tx,
+  whole: Building,
+  first: Outline,
+  second: Outline,
+  name: Str,
+) -> (Building, Building) {
+  proved require twice_enclosed(first.corners) + twice_enclosed(second.corners)
+    == twice_enclosed(whole.corners)
+  claim before reshape(_, building, shape) {
+    building.id == whole.id and shape.corners == first.corners
+  }
+
+  claim before add(_, _, shape) { shape.corners == second.corners }
+  claim if succeeds {
+    reshape returned _ and add returned _ and add.calls.size == 1
+  }
+
+  claim remove never called
+
+  (reshape(edit tx, whole, first), add(edit tx, name, second))
 }
 
-pub fn reshape(edit tx: Tx, building: Building, shape: Outline) -> Building {
+// Deletes `removed`, which must have no entrances left, and gives `kept` the joined outline.
+pub fn save_join(edit tx: Tx, kept: Building, removed: Building, joined: Outline) -> Building {
+  require kept.id != removed.id
+  proved require twice_enclosed(joined.corners)
+    == twice_enclosed(kept.corners) + twice_enclosed(removed.corners)
+  claim before remove(_, id) { id == removed.id.value }
+  claim before reshape(_, building, shape) {
+    building.id == kept.id and shape.corners == joined.corners
+  }
+
+  claim if succeeds { remove returned _ and reshape returned _ }
+  claim add never called
+
+  remove(edit tx, removed.id.value)
+  reshape(edit tx, kept, joined)
+}
+
+pub fn Building.outline(self) -> Outline {
+  claim result.corners == @corners
+
+  Outline.counterclockwise(@corners) catch _ { panic("saved corners came from an outline") }
+}
+
+fn reshape(edit tx: Tx, building: Building, shape: Outline) -> Building {
   claim before delete_corners(_, id) { id == building.id.value }
   claim before insert_corners(_, id, saved) {
     id == building.id.value and saved.corners == shape.corners and delete_corners called
@@ -117,6 +160,8 @@ fn all_buildings() -> sql.Rows<Buildings> { access.buildings().read_only() }
 fn all_corners() -> sql.Rows<Corners> { access.corners().read_only() }
 
 fn BuildingRow.with(self, corners: [Point]) -> Building {
+  claim result.corners == corners and 2 * result.area.units == 10 * twice_enclosed(corners)
+
   Building {
     id: @id,
     name: @name,
@@ -145,7 +190,7 @@ pub fn look_up(edit tx: Tx, id: Int) -> Building {
   find(edit tx, id) else fail error.new(422, "There's no building {id}.", code: "no_such_building")
 }
 
-pub fn add(edit tx: Tx, name: Str, shape: Outline) -> Building {
+fn add(edit tx: Tx, name: Str, shape: Outline) -> Building {
   claim before insert_corners(_, _, saved) { saved.corners == shape.corners }
   claim if succeeds { insert_corners.calls.size == 1 and insert_corners returned _ }
 
@@ -158,7 +203,7 @@ pub fn add(edit tx: Tx, name: Str, shape: Outline) -> Building {
   added.with(shape.corners)
 }
 
-pub fn remove(edit tx: Tx, id: Int) {
+fn remove(edit tx: Tx, id: Int) {
   deleted = tx.try_execute("delete from {access.buildings()} where id = {id}") catch error.Error {
     cause: :foreign_key(_),
     ..,

@@ -15,6 +15,7 @@ import ./facilities
 import ./footpaths
 import ./points
 import ./remodeling
+import ./weld
 import ./welding
 
 // ## Rules for every route, including those that are added later
@@ -28,6 +29,24 @@ claim never uses access.corners except [
 ]
 
 claim never uses buildings.delete_corners except [buildings.reshape]
+
+// The saved area only changes when a building is traced, deleted or welded. Any other write goes
+// through `save_join` or `save_division`, whose callers have to prove that they keep the area.
+claim never uses access.buildings except [buildings.all_buildings, buildings.add, buildings.remove]
+claim never uses buildings.remove except [buildings.delete_building, buildings.save_join]
+claim never uses buildings.add except [buildings.trace_building, buildings.save_division]
+
+claim never uses buildings.insert_corners except [
+  buildings.trace_building,
+  buildings.apply_weld,
+  buildings.save_join,
+  buildings.save_division,
+]
+
+// Only the three handlers that take a Reviewer make repairs.
+claim never uses buildings.save_join except [remodeling.join_buildings]
+claim never uses buildings.save_division except [remodeling.divide_building]
+claim never uses weld.Weld.of except [welding.weld_points]
 
 fn add_routes(edit router: http.Router<Text>) {
   points.add_routes(edit router)

@@ -19,6 +19,11 @@ pub fn add_routes(edit router: http.Router<Text>) {
   router.change("POST /joins", join_buildings)
 }
 
+// Whether this is the building with that id, just as the database returned it.
+spec fn was_read(id: Int, building: Building) -> Bool {
+  any buildings.look_up(_, asked) returned found { asked == id and found == building }
+}
+
 // ## Dividing
 
 // `name` is for the added building, which otherwise has the same one.
@@ -26,14 +31,18 @@ data NewDivision is Json { building: Int, from: Int, to: Int, name: Name? }
 data Divided is Json { kept: Building, added: Building }
 
 fn divide_building(_: Reviewer, edit tx: Tx, new: NewDivision) -> Divided {
+  // It divides the building that it read, once.
+  claim before buildings.save_division(_, saved, _, _, _) { was_read(new.building, saved) }
+  claim buildings.save_division.calls.size <= 1
+  claim if succeeds { buildings.save_division returned _ }
+
   whole = buildings.look_up(edit tx, new.building)
   ends = points.look_up(edit tx, [new.from, new.to])
   (first, second) = divide.divide(whole.outline(), ends[0], ends[1]) catch refusal {
     fail error.new(422, why_not_divided(refusal), code: "{refusal}")
   }
 
-  kept = buildings.reshape(edit tx, whole, first)
-  added = buildings.add(edit tx, new.name else whole.name, second)
+  (kept, added) = buildings.save_division(edit tx, whole, first, second, new.name else whole.name)
 
   // An entrance at an end of the cut is on both parts, and stays where it was.
   moving = second.corners.filter(corner => not first.corners.has(corner))
@@ -55,6 +64,14 @@ fn why_not_divided(refusal: divide.Refusal) -> error.Sentence {
 data NewJoin is Json { keep: Int, remove: Int }
 
 fn join_buildings(_: Reviewer, edit tx: Tx, new: NewJoin) -> Building {
+  // It joins the buildings that it read, once.
+  claim before buildings.save_join(_, first, second, _) {
+    was_read(new.keep, first) and was_read(new.remove, second)
+  }
+
+  claim buildings.save_join.calls.size <= 1
+  claim if succeeds { buildings.save_join returned _ }
+
   if new.keep == new.remove {
     fail error.new(422, "A building can't be joined to itself.", code: "same_building")
   }
@@ -75,8 +92,7 @@ fn join_buildings(_: Reviewer, edit tx: Tx, new: NewJoin) -> Building {
   }
 
   facilities.hand_over_entrances(edit tx, from: removed, to: kept, at: removed.corners)
-  buildings.remove(edit tx, new.remove)
-  buildings.reshape(edit tx, kept, shape)
+  buildings.save_join(edit tx, kept, removed, shape)
 }
 
 fn why_not_joined(refusal: join.Refusal) -> error.Sentence {
