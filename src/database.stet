@@ -1,5 +1,6 @@
 // The tables.
 import server/db
+import server/db_rules
 import server/idempotency_sql
 
 pub type Migrations {}
@@ -75,6 +76,18 @@ pub Migrations is db.Schema {
         create index entrance_by_facility on entrance (facility_id);
         create index entrance_by_point on entrance (point_id);
         create index entrance_by_building on entrance (building_id)
+        """,
+    ),
+    // These two keep a saved outline from being bent or broken open, whichever program writes.
+    // Crossings are left to Outline, since checking them here makes the largest weld four times as
+    // slow.
+    db_rules.on_update("point_never_moves", "point", "new.x = old.x and new.y = old.y"),
+    db_rules.always(
+      "building_is_closed",
+      "building",
+      """
+        (select count(*) >= 3 and min(corner.position) = 0 and max(corner.position) = count(*) - 1
+          from corner where corner.building_id = building.id)
         """,
     ),
   ]

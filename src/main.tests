@@ -3,6 +3,7 @@ import error
 import json { Json }
 import keys { FakeKeys }
 import random
+import sql
 import tasks
 import server/db { Schema }
 import server/scenarios { Reply, TestClient, anonymous, as_user, kill, start }
@@ -785,5 +786,47 @@ test "the database itself refuses to leave an entrance off its building's outlin
         ..,
       }
     }
+  })
+}
+
+// Sends a statement straight to the database, and returns why it was refused.
+fn database_refusal(statement: sql.Statement) -> Text {
+  with db.Pool = db.new_pool(), db.Db = test_db.of_scene() {
+    _ = db.execute(statement) catch e { return "{e.reason}" }
+  }
+
+  "it was saved"
+}
+
+test "the database itself refuses to move a point, or to break an outline open" {
+  with_server(() => {
+    add_two_surveys()
+    _ = add_building([1, 2, 3, 4])
+    before = whole_map()
+    (moved, broken) =
+      ("it broke the rule point_never_moves", "it broke the rule building_is_closed")
+    expect database_refusal("update point set x = 30 where id = 4") == moved
+    expect database_refusal("update point set y = -1 where id = 4") == moved
+    expect database_refusal("insert into building (name) values ('Bare')") == broken
+    expect database_refusal("update corner set position = -1 where position = 1") == broken
+    for (first, last) in [(0, 0), (1, 1), (2, 3), (0, 3)] {
+      expect database_refusal("delete from corner where position between {first} and {last}")
+        == broken
+    }
+
+    expect whole_map() == before
+  })
+}
+
+test "a map that was saved before those rules can still be repaired" {
+  old_steps = database.Migrations.steps[..7]
+  inserts: [Sql] = [
+    "insert into point (x, y) values (0, 0), (8, 0), (8, 8), (0, 8)",
+    "insert into building (name) values ('House')",
+    "insert into corner select 1, id - 1, id from point",
+  ]
+  test_db.run(main, old_steps, inserts: inserts, () => {
+    expect divide(1, 1, 3).status() == 200 and join(1, 2).json_at("area") == "64.0"
+    expect database_refusal("delete from corner") == "it broke the rule building_is_closed"
   })
 }
