@@ -9,6 +9,7 @@ import server/db { Schema }
 import server/scenarios { Reply, TestClient, anonymous, as_user, kill, start }
 import server/test_db
 import ./grid { Point }
+import ./model { Edit, Refused, SeenBuilding, SeenFacility, SeenFootpath, SeenMap }
 import ./outline { Outline }
 
 with scenarios
@@ -505,19 +506,7 @@ test "a join that's refused changes nothing" {
 }
 
 // ## Random editing
-// The rules are checked after each edit, on the whole map as a client reads it.
-
-data SeenBuilding is Json { id: Int, area: buildings.Area, corners: List<Point> }
-data SeenFootpath is Json { id: Int, points: List<Point> }
-data SeenEntrance is Json { id: Int, point: Int, building: Int? }
-data SeenFacility is Json { id: Int, point: Int?, entrances: List<SeenEntrance> }
-
-data SeenMap {
-  points: List<Point>,
-  buildings: List<SeenBuilding>,
-  footpaths: List<SeenFootpath>,
-  facilities: List<SeenFacility>,
-}
+// After each edit, the whole map is compared with the model's, and the rules are checked on it.
 
 fn read_map() -> SeenMap {
   SeenMap {
@@ -526,25 +515,6 @@ fn read_map() -> SeenMap {
     footpaths: json.decode<List<SeenFootpath>>(admin().get("/footpaths").json_at("items")),
     facilities: json.decode<List<SeenFacility>>(admin().get("/facilities").json_at("items")),
   }
-}
-
-// Each feature, and a point that it uses.
-fn SeenMap.point_uses(self) -> List<(Text, Int)> {
-  var found = List<(Text, Int)>()
-  for building in @buildings {
-    for corner in building.corners { found.push(("building {building.id}", corner.id)) }
-  }
-
-  for footpath in @footpaths {
-    for point in footpath.points { found.push(("footpath {footpath.id}", point.id)) }
-  }
-
-  for facility in @facilities {
-    if facility.point is some(point) { found.push(("water point {facility.id}", point)) }
-    for entrance in facility.entrances { found.push(("entrance {entrance.id}", entrance.point)) }
-  }
-
-  found
 }
 
 fn SeenMap.total_area(self) -> buildings.Area { @buildings.sum(building => building.area) }
@@ -592,53 +562,80 @@ fn pick<T: Copy + Owned>(edit rng: random.Rng, choices: [T]) -> T {
   choices[rng.below(choices.size)]
 }
 
-// Makes one edit, and returns the map as it then is.
-fn edit_at_random(edit rng: random.Rng, before: SeenMap) -> SeenMap {
-  building = pick(edit rng, before.buildings)
-  point = pick(edit rng, before.points).id
-  (other_point, other_building) =
-    (pick(edit rng, before.points).id, pick(edit rng, before.buildings).id)
-  (from, to) = (pick(edit rng, building.corners).id, pick(edit rng, building.corners).id)
-  kind = pick(edit rng, Edit.all)
-  reply = match kind {
-    :weld => weld(other_point, point)
-    :join => join(building.id, other_building)
-    :divide => divide(building.id, from, to)
-    :delete_point => admin().delete("/points/{point}")
+// Half of the welds and joins name things that are close together, since few others can be made.
+fn random_edit(edit rng: random.Rng, map: SeenMap) -> Edit {
+  (building, point) = (pick(edit rng, map.buildings), pick(edit rng, map.points))
+  reach = pick(edit rng, [8, 100])
+  points = map.points.filter(other => is_within(reach, point, other))
+  neighbors =
+    map.buildings.filter(other => other.corners.count(corner => building.corners.has(corner)) >= 2)
+  match rng.below(7) {
+    0 | 1 => :weld(pick(edit rng, points).id, point.id)
+    2 => :join(building.id, pick(edit rng, map.buildings).id)
+    3 => :join(building.id, pick(edit rng, neighbors).id)
+    4 | 5 =>
+      :divide(building.id, pick(edit rng, building.corners).id, pick(edit rng, building.corners).id)
+    else => :delete_point(point.id)
   }
+}
 
+fn is_within(reach: Int, a: Point, b: Point) -> Bool {
+  (a.x - b.x).abs() <= reach and (a.y - b.y).abs() <= reach
+}
+
+fn send(change: Edit) -> Reply {
+  match change {
+    :weld(keep, remove) => weld(keep, remove)
+    :join(keep, remove) => join(keep, remove)
+    :divide(building, from, to) => divide(building, from, to)
+    :delete_point(id) => admin().delete("/points/{id}")
+  }
+}
+
+// The database chooses the id of a division's new building, which is then the last one.
+fn SeenMap.last_id(self) -> Int { @buildings[@buildings.size - 1].id }
+
+// Makes one edit, expects just what the model does, and returns the map as it then is.
+fn edit_as_modeled(before: SeenMap, change: Edit) -> SeenMap {
+  reply = send(change)
   after = read_map()
-  is_done = reply.status() is 200 | 204
-  if not is_done { expect reply.status() is 409 | 422 and after == before }
-  match kind {
-    :weld => if is_done {
-      moved = before.point_uses()
-        .map(((feature, id)) => (feature, if id == point { other_point } else { id }))
-      expect Set.of(after.point_uses()) == Set.of(moved)
-    }
-    :join | :divide => {
-      expect after.total_area() == before.total_area()
-      expect after.uses_outside_buildings() == before.uses_outside_buildings()
-    }
-    :delete_point => {
-      expect is_done == before.point_uses().all(((_, id)) => id != point)
-      expect after.point_uses() == before.point_uses()
-    }
+  expected = before.after(change, after.last_id()) catch Refused(refused) {
+    expect refusal(reply) == refused.reply and after == before
+    return after
   }
 
+  expect reply.status() == if change is :delete_point(_) { 204 } else { 200 }
+  expect after.from_lowest_corners() == expected
   after
 }
 
-type Edit = weld | join | divide | delete_point
+// These don't depend on the model, so they'd notice a mistake that it shared with the server.
+fn expect_nothing_lost(before: SeenMap, change: Edit, after: SeenMap) {
+  match change {
+    :weld(keep, remove) => if after != before {
+      moved =
+        before.point_uses().map(((feature, id)) => (feature, if id == remove { keep } else { id }))
+      expect Set.of(after.point_uses()) == Set.of(moved)
+    }
+    :join(_, _) | :divide(_, _, _) => {
+      expect after.total_area() == before.total_area()
+      expect after.uses_outside_buildings() == before.uses_outside_buildings()
+    }
+    :delete_point(_) => { expect after.point_uses() == before.point_uses() }
+  }
+}
 
-test "no series of edits breaks a rule" (seed: u32) {
+test "no series of edits breaks a rule, and each is made or refused as the model says" (seed: u32) {
   set_time_limit(120s)
   with_server(() => {
     add_block()
     var rng = random.new(seed), map = read_map()
     for _ in 0..25 {
-      map = edit_at_random(edit rng, map)
-      map.expect_sound()
+      change = random_edit(edit rng, map)
+      after = edit_as_modeled(map, change)
+      expect_nothing_lost(map, change, after)
+      after.expect_sound()
+      map = after
     }
   })
 }

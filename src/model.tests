@@ -1,0 +1,221 @@
+// A slow, plain model of the map, written from NOTES.md. It calls none of the server's geometry.
+import json { Json }
+import ./buildings { Area }
+import ./grid { Point }
+
+pub data SeenBuilding is Json { id: Int, area: Area, corners: List<Point> }
+pub data SeenFootpath is Json { id: Int, points: List<Point> }
+pub data SeenEntrance is Json { id: Int, point: Int, building: Int? }
+pub data SeenFacility is Json { id: Int, point: Int?, entrances: List<SeenEntrance> }
+
+// The whole map, as a client reads it.
+pub data SeenMap {
+  points: List<Point>,
+  buildings: List<SeenBuilding>,
+  footpaths: List<SeenFootpath>,
+  facilities: List<SeenFacility>,
+}
+
+pub type Edit =
+  | weld(keep: Int, remove: Int)
+  | join(keep: Int, remove: Int)
+  | divide(building: Int, from: Int, to: Int)
+  | delete_point(Int)
+
+// A status and a code, such as "409 point_in_use".
+pub data Refused { reply: Text }
+
+// The map after an edit. A division's new building gets `new_id`.
+pub fn SeenMap.after(self, change: Edit, new_id: Int) -> SeenMap {
+  var map = copy self
+  match change {
+    :weld(keep, remove) => map.weld(@point(keep), @point(remove))
+    :join(keep, remove) => map.join(keep, remove)
+    :divide(building, from, to) => map.divide(@building(building), @point(from), @point(to), new_id)
+    :delete_point(id) => map.delete_point(id)
+  }
+
+  map.from_lowest_corners()
+}
+
+// The rules don't say which corner of a repaired building is listed first.
+pub fn SeenMap.from_lowest_corners(self) -> SeenMap {
+  SeenMap {
+    ..copy self,
+    buildings: @buildings.map(building => {
+      start = building.corners.find_min_by(corner => corner.id) else panic("it has corners")
+      SeenBuilding { ..building, corners: building.corners[start..] + building.corners[..start] }
+    }),
+  }
+}
+
+// Each feature, and a point that it uses.
+pub fn SeenMap.point_uses(self) -> List<(Text, Int)> {
+  var found = List<(Text, Int)>()
+  for building in @buildings {
+    for corner in building.corners { found.push(("building {building.id}", corner.id)) }
+  }
+
+  for footpath in @footpaths {
+    for point in footpath.points { found.push(("footpath {footpath.id}", point.id)) }
+  }
+
+  for facility in @facilities {
+    if facility.point is some(point) { found.push(("water point {facility.id}", point)) }
+    for entrance in facility.entrances { found.push(("entrance {entrance.id}", entrance.point)) }
+  }
+
+  found
+}
+
+// ## Edits
+
+fn SeenMap.weld(edit self, keep: Point, remove: Point) {
+  if keep == remove { fail Refused { reply: "422 same_point" } }
+  if (keep.x - remove.x).pow(2) + (keep.y - remove.y).pow(2) > 10 * 10 {
+    fail Refused { reply: "422 too_far_apart" }
+  }
+
+  for edit building in @buildings {
+    var ring = replaced(building.corners, remove, keep)
+    if ring.first() == ring.last() { _ = ring.pop() }
+    if ring.size < 3 { fail Refused { reply: "409 too_few_corners" } }
+    if not is_simple(ring) { fail Refused { reply: "409 crosses_itself" } }
+    building = drawn(building.id, if area_of(ring) < 0 { ring.reversed() } else { ring })
+  }
+
+  for edit footpath in @footpaths {
+    footpath.points = replaced(footpath.points, remove, keep)
+    if footpath.points.size < 2 { fail Refused { reply: "409 too_few_points" } }
+  }
+
+  for edit facility in @facilities {
+    if facility.point == remove.id { facility.point = keep.id }
+    for edit entrance in facility.entrances {
+      if entrance.point == remove.id { entrance.point = keep.id }
+    }
+  }
+
+  @points.retain(point => point != remove)
+}
+
+fn SeenMap.join(edit self, keep: Int, remove: Int) {
+  if keep == remove { fail Refused { reply: "422 same_building" } }
+  both = walls(@building(keep).corners) + walls(@building(remove).corners)
+  outer = both.filter(((a, b)) => not both.has((b, a)))
+  if outer.size == both.size { fail Refused { reply: "409 no_shared_wall" } }
+
+  // Follow the walls that are left. If they make several loops, this repeats a corner.
+  var ring: List<Point> = [outer[0].0]
+  while ring.size < outer.size {
+    ring.push((outer.first_where(wall => wall.0 == ring.last()) else panic("walls lead on")).1)
+  }
+
+  if not is_simple(ring) { fail Refused { reply: "409 not_one_outline" } }
+  for edit facility in @facilities {
+    for edit entrance in facility.entrances {
+      if entrance.building != keep and entrance.building != remove { continue }
+      if not has_id(ring, entrance.point) { fail Refused { reply: "409 entrance_in_shared_wall" } }
+      entrance.building = keep
+    }
+  }
+
+  @buildings.retain(building => building.id != remove)
+  @redraw(keep, ring)
+}
+
+fn SeenMap.divide(edit self, whole: SeenBuilding, from: Point, to: Point, new_id: Int) {
+  if not whole.corners.has(from) or not whole.corners.has(to) {
+    fail Refused { reply: "422 not_a_corner" }
+  }
+
+  (kept, added) = (walk(whole.corners, from, to), walk(whole.corners, to, from))
+  if kept.size < 3 or added.size < 3 { fail Refused { reply: "422 cut_too_short" } }
+  if not (is_simple(kept) and is_simple(added) and area_of(kept) > 0 and area_of(added) > 0) {
+    fail Refused { reply: "422 cut_not_inside" }
+  }
+
+  @redraw(whole.id, kept)
+  @buildings.push(drawn(new_id, added))
+  for edit facility in @facilities {
+    for edit entrance in facility.entrances {
+      if entrance.building == whole.id and not has_id(kept, entrance.point) {
+        entrance.building = new_id
+      }
+    }
+  }
+}
+
+fn SeenMap.delete_point(edit self, id: Int) {
+  if @point_uses().any(((_, used)) => used == id) { fail Refused { reply: "409 point_in_use" } }
+  @points.retain(point => point.id != id)
+}
+
+fn SeenMap.point(self, id: Int) -> Point {
+  @points.first_where(point => point.id == id) else fail Refused { reply: "422 no_such_point" }
+}
+
+fn SeenMap.building(self, id: Int) -> SeenBuilding {
+  @buildings.first_where(building => building.id == id)
+    else fail Refused { reply: "422 no_such_building" }
+}
+
+fn SeenMap.redraw(edit self, id: Int, ring: [Point]) {
+  for edit building in @buildings {
+    if building.id == id { building = drawn(id, ring) }
+  }
+}
+
+// ## Geometry
+
+fn drawn(id: Int, ring: [Point]) -> SeenBuilding {
+  SeenBuilding { id, area: area_of(ring), corners: copy ring }
+}
+
+fn has_id(ring: [Point], id: Int) -> Bool { ring.any(corner => corner.id == id) }
+
+fn replaced(line: [Point], remove: Point, keep: Point) -> List<Point> {
+  var moved = line.map(point => if point == remove { keep } else { point })
+  moved.dedup()
+  moved
+}
+
+fn walls(ring: [Point]) -> List<(Point, Point)> {
+  List.filled_by(ring.size, i => (ring[i], ring[(i + 1) % ring.size]))
+}
+
+fn walk(ring: [Point], from: Point, to: Point) -> List<Point> {
+  var at = ring.find(from) else panic("it's a corner")
+  var passed: List<Point> = [from]
+  while ring[at] != to {
+    at = (at + 1) % ring.size
+    passed.push(ring[at])
+  }
+
+  passed
+}
+
+// It adds up the trapezoids under the walls, and is negative for a clockwise ring.
+fn area_of(ring: [Point]) -> Area {
+  Area.units(5 * walls(ring).sum(((a, b)) => (a.x - b.x) * (a.y + b.y)))
+}
+
+// No corner lies on a wall other than its own two, and no two walls cross.
+fn is_simple(ring: [Point]) -> Bool {
+  for i, (a, b) in walls(ring) {
+    for j, (c, d) in walls(ring) {
+      if j != i and j != (i + 1) % ring.size and lies_on(c, a, b) { return false }
+      if side(a, b, c) * side(a, b, d) < 0 and side(c, d, a) * side(c, d, b) < 0 { return false }
+    }
+  }
+
+  true
+}
+
+fn side(a: Point, b: Point, p: Point) -> Int {
+  ((a.x - p.x) * (b.y - p.y) - (a.y - p.y) * (b.x - p.x)).sign()
+}
+
+fn lies_on(p: Point, a: Point, b: Point) -> Bool {
+  side(a, b, p) == 0 and (a.x - p.x) * (b.x - p.x) + (a.y - p.y) * (b.y - p.y) <= 0
+}
