@@ -583,12 +583,12 @@ fn is_within(reach: Int, a: Point, b: Point) -> Bool {
   (a.x - b.x).abs() <= reach and (a.y - b.y).abs() <= reach
 }
 
-fn send(change: Edit) -> Reply {
+fn send(change: Edit, client: TestClient = admin()) -> Reply {
   match change {
-    :weld(keep, remove) => weld(keep, remove)
-    :join(keep, remove) => join(keep, remove)
-    :divide(building, from, to) => divide(building, from, to)
-    :delete_point(id) => admin().delete("/points/{id}")
+    :weld(keep, remove) => weld(keep, remove, client)
+    :join(keep, remove) => join(keep, remove, client)
+    :divide(building, from, to) => divide(building, from, to, client)
+    :delete_point(id) => client.delete("/points/{id}")
   }
 }
 
@@ -726,7 +726,124 @@ test "whatever fails during a weld, it's made in full or not at all" {
     if reply.end is :status(200) or after != before {
       moved = before.point_uses().map(((feature, id)) => (feature, if id == 5 { 10 } else { id }))
       expect after.point_uses() == moved and after.points.size == before.points.size - 1
+      expect_made(before, a_weld, after)
     }
+  })
+}
+
+// The block, with a second door in each room. Each of the repairs below then has to move some
+// doors, and leave others.
+fn add_block_with_doors() {
+  add_block()
+  for room in 1..=4 { _ = add_entrance(room, 5, room) }
+}
+
+const a_weld: Edit = :weld(10, 5)
+const a_join: Edit = :join(1, 2)
+const a_division: Edit = :divide(1, 2, 4)
+
+fn expect_all_or_nothing(change: Edit) {
+  with_server(() => {
+    add_block_with_doors()
+    before = read_map()
+    reviewer = admin().with_header("idempotency-key", "k")
+    reply = simulate(() => send(change, reviewer))
+    kill()
+    start([])
+
+    after = read_map()
+    if reply.end is :status(200) or after != before { expect_made(before, change, after) }
+
+    // Either way, it has been made once after a retry.
+    expect send(change, reviewer).status() == 200
+    expect_made(before, change, read_map())
+  })
+}
+
+test "whatever fails during a join, it's made in full or not at all" {
+  set_time_limit(120s)
+  expect_all_or_nothing(a_join)
+}
+
+test "whatever fails during a division, it's made in full or not at all" {
+  set_time_limit(120s)
+  expect_all_or_nothing(a_division)
+}
+
+fn expect_made(before: SeenMap, change: Edit, after: SeenMap) {
+  expect after.from_lowest_corners() == before.after(change, after.last_id())
+  expect_nothing_lost(before, change, after)
+}
+
+// While the table `broken` lists a kind of write, such as "UPDATE entrance", the database rejects
+// it.
+const breakable_writes: Sql = """
+  create table broken (write text);
+  grant all on broken to public;
+  create function fail_if_broken() returns trigger language plpgsql as $$
+    begin
+      if tg_op || ' ' || tg_table_name in (select write from broken) then raise 'broken'; end if;
+      return null;
+    end $$;
+  do $$
+    declare name text;
+    begin
+      foreach name in array array['point', 'building', 'corner', 'waypoint', 'facility', 'entrance'] loop
+        execute 'create trigger breakable after insert or update or delete on ' || name
+          || ' for each row execute function fail_if_broken()';
+      end loop;
+    end $$
+  """
+
+test "whichever of a repair's writes the database rejects, none of them is kept" {
+  test_db.run(main, database.Migrations.steps, inserts: [breakable_writes], () => {
+    add_block_with_doors()
+    _ = (add_footpath([1, 5]), add_water_point(5))
+    (before, change) = (read_map(), each(a_weld, a_join, a_division))
+    own_writes: List<Text> = match change {
+      :weld(_, _) => ["DELETE waypoint", "INSERT waypoint", "UPDATE facility", "DELETE point"]
+      :join(_, _) => ["DELETE building"]
+      else => ["INSERT building"]
+    }
+
+    for write in own_writes + ["DELETE corner", "INSERT corner", "UPDATE entrance"] {
+      send_to_database("insert into broken values ({write})")
+      expect send(change).status() == 500 and read_map() == before
+      send_to_database("delete from broken")
+    }
+
+    expect send(change).status() == 200
+    expect_made(before, change, read_map())
+  })
+}
+
+// The map after the edits in this order, and which of them were made.
+fn in_order(before: SeenMap, changes: [Edit], new_id: Int) -> (SeenMap, List<Bool>) {
+  var map = before.from_lowest_corners(), made = List<Bool>()
+  for change in changes {
+    map = map.after(change, new_id) catch Refused(_) {
+      made.push(false)
+      continue
+    }
+
+    made.push(true)
+  }
+
+  (map, made)
+}
+
+test "two different repairs of one building end as if one had come first" {
+  with_server(() => {
+    add_block_with_doors()
+    before = read_map()
+    (first, second) = each((a_weld, a_join), (a_join, a_division), (a_division, a_weld))
+    statuses = race_of(() => send(first), () => send(second))
+    expect statuses is (200, 200 | 409 | 422) | (409 | 422, 200)
+
+    after = read_map()
+    (map, made) = (after.from_lowest_corners(), [statuses.0 == 200, statuses.1 == 200])
+    expect in_order(before, [first, second], after.last_id()) == (copy map, copy made[..])
+      or in_order(before, [second, first], after.last_id()) == (copy map, made.reversed())
   })
 }
 
@@ -786,12 +903,12 @@ test "the database itself refuses to leave an entrance off its building's outlin
   })
 }
 
-// Sends a statement straight to the database, and returns why it was refused.
-fn database_refusal(statement: sql.Statement) -> Text {
-  with db.Pool = db.new_pool(), db.Db = test_db.of_scene() {
-    _ = db.execute(statement) catch e { return "{e.reason}" }
-  }
+fn send_to_database(statement: sql.Statement) {
+  with db.Pool = db.new_pool(), db.Db = test_db.of_scene() { _ = db.execute(statement) }
+}
 
+fn database_refusal(statement: sql.Statement) -> Text {
+  send_to_database(statement) catch e { return "{e.reason}" }
   "it was saved"
 }
 
