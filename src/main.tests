@@ -888,6 +888,29 @@ test "the map is closed to strangers" {
   })
 }
 
+test "a volunteer may add, read and delete every kind of feature" {
+  with_server(() => {
+    add_two_surveys()
+    amina = add_member(:volunteer, "amina")
+    additions = [
+      ("/points", `{"x":1,"y":1}`),
+      ("/buildings", `{"name":"House","corners":[1,2,3]}`),
+      ("/footpaths", `{"name":"Lane","points":[1,2]}`),
+      ("/facilities", `{"name":"Clinic","kind":"clinic"}`),
+      ("/entrances", `{"facility":1,"point":1,"building":1}`),
+    ]
+    for (path, body) in additions { expect amina.post(path, body).status() == 201 }
+
+    for path in ["/points", "/buildings", "/footpaths", "/facilities"] {
+      expect amina.get(path).status() == 200 and amina.get("{path}/1").status() == 200
+    }
+
+    expect amina.get("/points/1/nearby").status() == 200
+    expect amina.get("/reports/unreached-facilities").status() == 200
+    for (path, _) in additions.reversed() { expect amina.delete("{path}/1").status() == 204 }
+  })
+}
+
 test "the database itself refuses to leave an entrance off its building's outline" {
   with_server(() => {
     add_block()
