@@ -1,6 +1,6 @@
 // Areas, by the shoelace formula. A ring is a list of corners whose last is joined to its first.
 // Areas are kept doubled, since on the grid that's always a whole number.
-import ./grid { Point, is_same_place }
+import ./grid { Point }
 
 // Twice the signed area of the triangle from the origin to a and b.
 pub spec fn wedge(a: Point, b: Point) -> Int { a.x * b.y - b.x * a.y }
@@ -53,17 +53,7 @@ proof fn reversing_negates_swept(line: [Point]) {
   if line.size >= 2 {
     rest = line[..line.size - 1]
     reversing_negates_swept(rest)
-    prove line.reversed() == [line[line.size - 1]] + rest.reversed()
     swept_of_two([line[line.size - 1]], rest.reversed())
-  }
-}
-
-pub proof fn only_places_are_swept(line: [Point], double: [Point]) {
-  require double.size == line.size, every i in 0..line.size { is_same_place(line[i], double[i]) }
-  claim swept(double) == swept(line)
-
-  if line.size >= 2 {
-    only_places_are_swept(line[..line.size - 1], double[..line.size - 1])
   }
 }
 
@@ -75,6 +65,7 @@ pub fn starting_at(ring: [Point], start: Size) -> List<Point> {
   claim every corner: Point { result.has(corner) == ring.has(corner) }
 
   prove twice_enclosed(ring[start..] + ring[..start]) == twice_enclosed(ring) by {
+    // Both orders have the same two pieces, and the same two steps between them.
     if start > 0 {
       swept_of_two(ring[start..], ring[..start])
       swept_of_two(ring[..start], ring[start..])

@@ -59,6 +59,12 @@ pub fn doubles_back(a: Point, b: Point, c: Point) -> Bool {
     meet_at(a, b, b, c, overlap(a, b, c)) and not overlap(a, b, c).is_joint()
   }
 
+  prove every at: Spots {
+    if meet_at(a, b, b, c, at) and not turns_back(a, b, c) { at.is_joint() }
+  } by {
+    going_on_meets_once(a, b, c, at)
+  }
+
   proof if turns_back(a, b, c) { turning_back_overlaps(a, b, c) }
   turns_back(a, b, c)
 }
@@ -95,6 +101,26 @@ proof fn meeting_straddles(a: Point, b: Point, c: Point, d: Point, at: Spots) {
   claim not are_on_one_side(a, b, c, d)
 
   prove turn(a, b, c) * (at.whole - at.second) + turn(a, b, d) * at.second == 0
+}
+
+// A second spot would be both behind b on the way from a, and ahead of it on the way to c.
+proof fn going_on_meets_once(a: Point, b: Point, c: Point, at: Spots) {
+  require meet_at(a, b, b, c, at), not turns_back(a, b, c)
+  claim at.is_joint()
+
+  (behind, ahead) = (at.whole - at.first, at.second)
+  (ux, uy, vx, vy) = (b.x - a.x, b.y - a.y, c.x - b.x, c.y - b.y)
+  prove turn(a, b, c) * behind == 0 and turn(a, b, c) * ahead == 0
+  if turn(a, b, c) == 0 {
+    first_is_zero(ux * vx + uy * vy, behind, vx * vx + vy * vy, ahead)
+    first_is_zero(ux * vx + uy * vy, ahead, ux * ux + uy * uy, behind)
+  }
+}
+
+proof fn first_is_zero(weight: Int, first: Int, other_weight: Int, other: Int) {
+  require weight > 0, first >= 0, other_weight >= 0, other >= 0
+  require weight * first + other_weight * other == 0
+  claim first == 0
 }
 
 // Along each axis, the spot where the segments meet is between the ends of both.
@@ -166,8 +192,7 @@ proof fn unseparated_meet(a: Point, b: Point, c: Point, d: Point) {
   require not are_separated(a, b, c, d)
   claim meet_at(a, b, c, d, meeting(a, b, c, d))
 
-  prove turn(a, b, d) - turn(a, b, c) == turn(c, d, a) - turn(c, d, b)
-
+  // Either their lines cross, or they're on one line and an end of one segment lies on the other.
   if turn(a, b, c) != turn(a, b, d) {
     lines_cross(a, b, c, d)
   } else if is_in_box(a, b, c) {
@@ -186,8 +211,7 @@ proof fn turning_back_overlaps(a: Point, b: Point, c: Point) {
   require turns_back(a, b, c)
   claim meet_at(a, b, b, c, overlap(a, b, c)) and not overlap(a, b, c).is_joint()
 
-  prove turn(b, c, a) == 0
-
+  // Either c stops short of a, or it goes past a.
   if is_in_box(a, b, c) {
     lies_on(a, b, c, b)
   } else {

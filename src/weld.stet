@@ -55,7 +55,6 @@ pub fn Weld.applied_to(self, line: [Point]) -> List<Point> {
 
   var welded = List<Point>()
   for at, point in line {
-    invariant welded == @merged(line[..at])
     invariant if at > 0 {
       welded.size > 0 and welded[welded.size - 1] == @moved(line[at - 1])
     }

@@ -35,11 +35,14 @@ proof fn removable_run_is_alone(first: [Point], second: [Point], run: Run) {
   claim run.is_the_only_one(first, second)
 
   (one, other) = (turned(first, run.in_first), turned(second, run.in_second))
+
+  // None of the three rings repeats a corner.
   outline.start_is_ignored(first, run.in_first)
-  outline.start_is_ignored(second, run.in_second)
+  outline.start_is_ignored(second, run.in_second)  // as for the first
   outline.corners_differ(one)
-  outline.corners_differ(other)
-  outline.corners_differ(around(one, other, run.walls))
+  outline.corners_differ(other)                          // as for the first
+  outline.corners_differ(around(one, other, run.walls))  // the joined one
+
   only_start_is_first(one, other, run.walls)
   turning_moves_start(first, second, run.in_first, run.in_second, run.in_first, run.in_second)
   prove every i in 0..first.size {
@@ -59,18 +62,6 @@ proof fn only_start_is_first(one: [Point], other: [Point], walls: Int) {
   claim every i in 0..one.size {
     every j in 0..other.size { starts_sharing(one, other, i, j) == (i == 0 and j == 0) }
   }
-
-  ring = around(one, other, walls)
-  prove every i in walls..one.size { one[i] == ring[i - walls] }
-  prove every j in 0..other.size - walls { other[j] == ring[one.size - walls + j] }
-  prove every j in other.size - walls..other.size { other[j] == one[other.size - j] }
-  prove every i in 0..one.size {
-    every j in 0..other.size {
-      if one[i] == other[j] {
-        (i == 0 and j == 0) or (1 <= i <= walls and j == other.size - i)
-      }
-    }
-  }
 }
 
 // Where position `at` ends up, once a ring is listed from `start`.
@@ -86,16 +77,4 @@ proof fn turning_moves_start(first: [Point], second: [Point], p: Int, q: Int, i:
     counted_from(p, i, first.size),
     counted_from(q, j, second.size),
   )
-
-  turning_keeps_neighbors(first, p, i)
-  turning_keeps_neighbors(second, q, j)
-}
-
-proof fn turning_keeps_neighbors(ring: [Point], start: Int, at: Int) {
-  require 0 <= start < ring.size, 0 <= at < ring.size
-
-  spec now = counted_from(start, at, ring.size)
-  claim turned(ring, start)[now] == ring[at]
-  claim turned(ring, start)[after(now, ring.size)] == ring[after(at, ring.size)]
-  claim turned(ring, start)[before(now, ring.size)] == ring[before(at, ring.size)]
 }

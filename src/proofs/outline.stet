@@ -76,7 +76,6 @@ pub proof fn corners_differ(ring: [Point]) {
   prove every j in 0..ring.size {
     every i in 0..j { not is_same_place(ring[i], ring[j]) }
   } by {
-    prove walls_keep_clear(ring, i, j)
     prove not meet_at(
       ring[i],
       ring[i + 1],
@@ -95,13 +94,9 @@ pub proof fn start_is_ignored(ring: [Point], start: Int) {
 
   turned = ring[start..] + ring[..start]
   if start > 0 {
-    area.swept_of_two(ring[start..], ring[..start])
     area.swept_of_two(ring[..start], ring[start..])
-    prove twice_enclosed(turned) == twice_enclosed(ring)
     if never_crosses(ring) { turned_never_crosses(ring, turned, start) }
     if never_crosses(turned) { turned_never_crosses(turned, ring, ring.size - start) }
-  } else {
-    prove turned == ring
   }
 }
 
@@ -140,9 +135,9 @@ proof fn turned_walls_keep_clear(ring: [Point], turned: [Point], start: Int, i: 
   (p, q) = (wrapped(i + start, n), wrapped(j + start, n))
   (a, b, c, d) = (ring[p], ring[wrapped(p + 1, n)], ring[q], ring[wrapped(q + 1, n)])
   prove turned[i] == a and turned[i + 1] == b and turned[j] == c and turned[wrapped(j + 1, n)] == d
-  if p < q {
-    prove walls_keep_clear(ring, p, q)
-  } else {
+
+  // If the two walls have changed places, so have the spots on them.
+  if q < p {
     prove walls_keep_clear(ring, q, p)
     prove every at: Spots {
       if meet_at(a, b, c, d, at) { meet_at(c, d, a, b, at.swapped()) }
@@ -156,7 +151,7 @@ proof fn weld_of_one_corner(weld: Weld, ring: [Point]) {
   require all_differ(ring), not (ring.has(weld.keep) and ring.has(weld.remove))
   claim after_weld(weld, ring) == weld.all_moved(ring)
 
-  weld.closing_no_step(ring)
+  weld.closing_no_step(ring)  // No two corners become one.
 }
 
 proof fn weld_along_wall(weld: Weld, ring: [Point], at: Int) {
@@ -173,7 +168,7 @@ proof fn weld_along_wall(weld: Weld, ring: [Point], at: Int) {
     weld.closing_one_step(ring, at + 1)
     prove weld.merged(ring) == rest
   } else if at > 0 {
-    weld.closing_no_step(ring)
+    weld.closing_no_step(ring)  // It's the last wall, which isn't a step of the list.
     prove after_weld(weld, ring) == rest
   } else {
     weld.closing_no_step(ring)
@@ -187,16 +182,7 @@ proof fn only_places_matter(ring: [Point], double: [Point]) {
   require every i in 0..ring.size { is_same_place(ring[i], double[i]) }
   claim is_traceable(double)
 
-  area.only_places_are_swept(ring, double)
   prove every j in 0..ring.size {
     every i in 0..j { walls_keep_clear(double, i, j) }
-  } by {
-    prove walls_keep_clear(ring, i, j)
-    k = wrapped(j + 1, ring.size)
-    prove every at: Spots {
-      if meet_at(double[i], double[i + 1], double[j], double[k], at) {
-        meet_at(ring[i], ring[i + 1], ring[j], ring[k], at)
-      }
-    }
   }
 }
