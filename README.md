@@ -73,24 +73,40 @@ A refusal changes nothing, and has an `error` that says why. A malformed request
 | 409 | Something is in use, or full | `point_in_use`, `has_entrances`, `too_many_entrances` |
 
 ## How the rules are checked
-**Checked on every call, by a check that's proved.** Each outline that's traced, welded, joined or divided is checked before it's saved. It's proved that one which passes has at least three corners, and that no two of its walls have any spot in common but the corner between them.
+A *sound* outline has 3 to 1,000 corners and some area, and no two of its walls have any spot in common but the corner between them. Area is the shoelace formula.
+
+**Checked on every call, by a check that's proved.** Each outline that's traced, welded, joined or divided is checked before it's saved. It's proved that one which passes is sound, and that a sound tracing passes in either direction.
 
 **Proved,** of the shapes that the server works out:
-- A joined outline has exactly the area of the two, and the two parts of a division add up to exactly the whole. Area here is the shoelace formula.
-- A join keeps every wall that wasn't between the two buildings, and invents no corner. A division keeps every corner, and its cut is a wall of both parts.
-- A welded outline or footpath has the kept point in place of the removed one. It keeps all its other points, and every wall or step except one between those two.
+- A joined outline has exactly the area of the two, and the two parts of a division add up to exactly the whole.
+- A join keeps every wall that wasn't between the two buildings, and adds no wall or corner.
+- A division keeps every corner. Each wall of the whole is a wall of just one part, and the only new wall is the cut, which both parts have.
+- A welded outline or footpath has the kept point in place of the removed one. It keeps all its other points, and every wall or step except one between those two. It gains no other point, wall or step, and a footpath keeps its ends.
+- Two outlines can be joined if they share a run of walls and their other walls make a sound outline. A cut between two corners can be made exactly if it leaves a sound, counterclockwise outline on each side.
+- An outline accepts a weld exactly if it's sound afterward, and always if the two points are in the same place. A footpath accepts one unless it would shrink to a point.
 
-**Enforced by the database,** and tested: a point that's in use can't be deleted, and a door is at a corner of its building.
+**Proved,** of what's sent to the database, by today's routes and any that are added:
+- The corners that are sent for a building are those of a sound outline, in order.
+- A join or a division sends outlines that have exactly the area of the buildings that it read and replaces.
+- Nothing else writes a building or its corners, except to trace, delete or weld it. Only the three reviewers' handlers weld, join or divide.
+
+Those proofs stop at the statements. They don't say which rows a statement reads or changes, and don't cover migrations or other programs. So psql could still save an outline that crosses itself, and the server would then answer a repair of it with 500.
+
+**Enforced by the database** for any program, and tested:
+- A point never moves, and can't be deleted while it's in use.
+- A building has at least three corners, with no gap in their numbering.
+- A door is at a corner of its building.
 
 **Only tested:**
-- That valid outlines, welds, joins and cuts are accepted. Crossings, joins and cuts are compared with slow models.
-- Finding, loading and saving the shapes, and showing their areas.
-- Reattaching water points and entrances, the report, and who may call what.
-- That the rules hold when requests race, and that a weld is made in full or not at all when the server or the database fails.
+- That the statements find, load and save the right shapes, so that a valid request is accepted and the map is then right. After each of a series of random welds, joins, divisions and deletions, the whole map or the exact refusal is compared with a slow model.
+- That the cuts which are accepted are those that lie inside the building, and that buildings which overlap aren't joined. Both are compared with slow models.
+- How near two points have to be, reattaching water points and entrances, the report, and which role each route asks for.
+- That the rules hold when requests race, and that a weld, a join or a division is made in full or not at all when the server or the database fails.
 
-test/largest.py runs the built server on the largest shapes. A weld of a point that 100 buildings and 100 footpaths share, each of 1,000 points, takes about 5 seconds.
+test/largest.py runs the built server on the largest shapes. A weld of a point that 100 buildings and 100 footpaths share, each of 1,000 points, takes about 6 seconds.
 
 ## The code
-- The geometry has no I/O: grid, segments, area, outline, track, weld, join and divide, in src/.
+- The geometry has no I/O: grid, segments, area, outline, track, weld, join and divide, in src/. The longer lemmas are in src/proofs/.
 - The routes and their SQL are in points, buildings, footpaths, facilities, welding, remodeling and accounts.
-- database has the tables, and access has the roles.
+- database has the tables and their rules, and access has the roles. main has the claims that cover every route.
+- model.tests is the slow model of the map.
