@@ -103,7 +103,7 @@ Those proofs stop at the statements. They don't say which rows a statement reads
 - How near two points have to be, reattaching water points and entrances, the report, and which role each route asks for.
 - That the rules hold when requests race, and that a weld, a join or a division is made in full or not at all when the server or the database fails.
 
-test/largest.py runs the built server on the largest shapes. A weld of a point that 100 buildings and 100 footpaths share, each of 1,000 points, takes about 6 seconds.
+test/largest.py runs the built server on the largest shapes. A weld of a point that 100 buildings and 100 footpaths share, each of 1,000 points, takes 6 or 7 seconds.
 
 ## The code
 - The geometry has no I/O: grid, segments, area, outline, track, weld, join and divide, in src/. The longer lemmas are in src/proofs/.
