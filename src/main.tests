@@ -6,7 +6,7 @@ import random
 import sql
 import tasks
 import server/db { Schema }
-import server/scenarios { Reply, TestClient, anonymous, as_user, kill, start }
+import server/scenarios { Reply, TestClient, anonymous, as_user, kill, start, wait }
 import server/test_db
 import ./grid { Point }
 import ./model { Edit, Refused, SeenBuilding, SeenFacility, SeenFootpath, SeenMap }
@@ -139,6 +139,35 @@ test "a token stops working once it's replaced, or its account is removed" {
     expect baraka.post("/points", origin).status() == 201
     expect admin().delete("/accounts/2").status() == 204
     expect baraka.post("/points", origin).status() == 401
+  })
+}
+
+// Sends a request whose body takes two seconds to arrive, and does something else halfway through.
+// The library itself signs in a much slower one again.
+fn send_slowly(
+  client: TestClient,
+  request: concurrent fn(TestClient) -> Reply,
+  halfway: concurrent fn() -> Reply,
+) -> (Reply, Reply) {
+  replies = tasks.map_index(2, i => {
+    if i == 0 { return request(client.with_slow_body(2s)) }
+    wait(1s)
+    halfway()
+  })
+
+  (replies[0], replies[1])
+}
+
+test "whoever has a leaked token can't take its account back once it's replaced" {
+  with_server(() => {
+    thief = add_member(:admin, "amina")
+    (held, replaced) = send_slowly(
+      thief,
+      slow => slow.post("/accounts/1/token", `{}`),
+      () => admin().post("/accounts/1/token", ""),
+    )
+    expect held.status() == 401
+    expect with_token("amina", replaced.text_at("token")).get("/accounts").status() == 200
   })
 }
 
