@@ -18,3 +18,7 @@ limits src/main.stet
 
   // Every route of the map needs a token.
   nobody may use http.Anyone.admit
+
+  // The library's callers are only checked as a request arrives, and its token may end after that.
+  nobody may use http.SignedIn.admit, http.Staff.admit, http.MaybeStaff.admit, verbs.HasRole.admit
+  nobody may use http.IfSignedIn.admit, http.Visitor.admit

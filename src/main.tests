@@ -6,7 +6,7 @@ import random
 import sql
 import tasks
 import server/db { Schema }
-import server/scenarios { Reply, TestClient, anonymous, as_user, kill, start, wait }
+import server/scenarios { Reply, TestClient, anonymous, as_user, kill, served_routes, start, wait }
 import server/test_db
 import ./grid { Point }
 import ./model { Edit, Refused, SeenBuilding, SeenFacility, SeenFootpath, SeenMap }
@@ -914,6 +914,44 @@ test "the map is closed to strangers" {
     }
 
     expect stranger.delete(each("/entrances/1", "/accounts/1")).status() == 401
+  })
+}
+
+test "no route serves a request whose token ended while it was being sent" {
+  with_server(() => {
+    add_block()
+    before = whole_map()
+    is_removed = each(true, false)
+    routes = served_routes().filter(((_, pattern)) => pattern != "/healthz")
+    expect routes.size >= 26
+    for at, (method, pattern) in routes {
+      account = "/accounts/{at + 1}"
+      (held, ending) = send_slowly(
+        add_member(:admin, "amina"),
+        slow => slow.call(method, pattern.replace(":id", "1"), `{}`),
+        () => if is_removed {
+          admin().delete(account)
+        } else {
+          admin().post("{account}/token", "")
+        },
+      )
+      expect ending.status() == if is_removed { 204 } else { 201 }
+      expect held.status() == 401
+    }
+
+    expect whole_map() == before
+  })
+}
+
+test "a slow request is served if only someone else's token ends" {
+  with_server(() => {
+    (amina, _baraka) = (add_member(:volunteer, "amina"), add_member(:volunteer, "baraka"))
+    (held, removal) = send_slowly(
+      if each(true, false) { amina } else { admin() },
+      slow => slow.post("/points", `{"x":0,"y":0}`),
+      () => admin().delete("/accounts/2"),
+    )
+    expect removal.status() == 204 and held.status() == 201
   })
 }
 
