@@ -16,6 +16,7 @@
 5. An entrance is never lost in a repair, and is always on the outline of its building.
 6. The report lists every facility that no footpath reaches, and no other.
 7. Only a reviewer welds, joins or divides.
+8. A token that has been replaced, or whose account has been removed, starts no more work, even for a request that was already arriving. Work that had started may finish.
 
 ## Other rules
 - Any volunteer may delete any feature, whoever added it. There's no history.

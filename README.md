@@ -101,6 +101,7 @@ Those proofs stop at the statements. They don't say which rows a statement reads
 - That the statements find, load and save the right shapes, so that a valid request is accepted and the map is then right. After each of a series of random welds, joins, divisions and deletions, the whole map or the exact refusal is compared with a slow model.
 - That the cuts which are accepted are those that lie inside the building, and that buildings which overlap aren't joined. Both are compared with slow models.
 - How near two points have to be, reattaching water points and entrances, the report, and which role each route asks for.
+- That a token which has ended is refused, even in the middle of sending a request. Every route is tried.
 - That the rules hold when requests race, and that a weld, a join or a division is made in full or not at all when the server or the database fails.
 
 test/largest.py runs the built server on the largest shapes. A weld of a point that 100 buildings and 100 footpaths share, each of 1,000 points, takes 6 or 7 seconds.

@@ -1,8 +1,10 @@
 // Who is calling, and the tables that they reach.
+import error
 import json { Json }
 import keys
 import sql { Row }
 import server/auth
+import server/db { Tx }
 import server/http
 import server/row_ids
 import server/tables
@@ -15,28 +17,81 @@ pub type Role = volunteer | reviewer | admin
 pub Role is Json
 pub Role is Row
 
-const reviewer_rank = 1
-expect Int(Role.reviewer) == reviewer_rank
+// The token that a request came with. The first admin's is a setting. Every other is stored, as its
+// hash.
+pub type Token = from_setting | issued(account_id: Int, hash: [u8; 32])
 
-// A handler's first parameter is the lowest role that may call it.
-pub type Volunteer = http.SignedIn<Text>
-pub type Reviewer = verbs.HasRole<Text, reviewer_rank>
-pub type Admin = http.Staff<Text>
+fn Token.owner_id(self) -> Text {
+  match self {
+    :from_setting => "ADMIN_TOKEN"
+    :issued(account_id, _) => "{account_id}"
+  }
+}
 
 data TokenOwner is Row { id: Int, role: Role }
 
-// The first admin's token is a setting. Every other is stored, as its hash.
-pub fn sign_in(request: http.SignInRequest, admin_token: keys.Key) -> auth.SignIn<Text> {
+pub fn sign_in(request: http.SignInRequest, admin_token: keys.Key) -> auth.SignIn<Token> {
   proof = auth.verify_key("ADMIN_TOKEN", request.bearer(), admin_token) catch e {
     return auth.key_unavailable(e)
   }
 
-  if proof is not none { return auth.by_proof(proof, Int(Role.admin)) }
+  if proof is not none {
+    return auth.by_proof_lookup_with_id(
+      proof,
+      _ => :found(Token.from_setting, Int(Role.admin)),
+      token => token.owner_id(),
+    )
+  }
 
-  auth.by_hash(request.bearer(), hash => {
-    owner = Accounts.whole().find_by_token<TokenOwner>("token_hash", hash) else return :unknown
-    :found("{owner.id}", Int(owner.role))
-  })
+  auth.by_hash_with_id(
+    request.bearer(),
+    hash => {
+      owner = Accounts.whole().find_by_token<TokenOwner>("token_hash", hash) else return :unknown
+      :found(Token.issued(owner.id, hash), Int(owner.role))
+    },
+    token => token.owner_id(),
+  )
+}
+
+// A token can end between `sign_in` and the handler, as while a body arrives, so each caller below
+// looks it up again in the handler's transaction. That takes no lock, or someone could hold off
+// their own removal by keeping requests running.
+fn confirm_token(edit tx: Tx, by: http.SignedIn<Token>) {
+  :issued(_, hash) = by.id else return
+  own = Accounts.readable(by.owner())
+  if tx.one<Int>("select id from {own} where token_hash = {hash}") is none {
+    fail error.new(401, "sign in to do this")
+  }
+}
+
+// A handler's first parameter is the lowest role that may call it.
+pub check Volunteer {}
+pub check Reviewer {}
+pub check Admin { staff: http.Staff<Token> }
+
+pub Volunteer is verbs.Caller<Token> {
+  checks = ["token"]
+  fn admit(take by: http.SignedIn<Token>, _: (), edit tx: Tx) -> Volunteer {
+    confirm_token(edit tx, by)
+    Volunteer {}
+  }
+}
+
+pub Reviewer is verbs.Caller<Token> {
+  checks = ["token"]
+  role = Int(Role.reviewer)
+  fn admit(take by: http.SignedIn<Token>, _: (), edit tx: Tx) -> Reviewer {
+    confirm_token(edit tx, by)
+    Reviewer {}
+  }
+}
+
+pub Admin is verbs.Caller<Token> {
+  checks = ["token"]
+  fn admit(take by: http.Staff<Token>, _: (), edit tx: Tx) -> Admin {
+    confirm_token(edit tx, http.caller_of_staff(by))
+    Admin { staff: by }
+  }
 }
 
 // ## Accounts
@@ -49,7 +104,7 @@ Accounts is tables.OfMember {
 }
 
 pub fn accounts(admin: Admin) -> sql.Writable<Accounts, sql.Everyone> {
-  Accounts.whole().for_staff(admin)
+  Accounts.whole().for_staff(admin.staff)
 }
 
 // ## The map

@@ -8,7 +8,7 @@ import server/owned
 import server/row
 import server/row_ids { Id }
 import server/verbs { Verbs }
-import ./access { Buildings, Corners, Volunteer }
+import ./access { Buildings, Corners, Token, Volunteer }
 import ./area { twice_area, twice_enclosed }
 import ./grid { Point }
 import ./names { Name }
@@ -16,7 +16,7 @@ import ./outline { Flaw, Outline }
 import ./points { PointFilter, PointOf }
 import ./weld { Weld }
 
-pub fn add_routes(edit router: http.Router<Text>) {
+pub fn add_routes(edit router: http.Router<Token>) {
   router.change("POST /buildings", trace_building)
   router.query("GET /buildings", list_buildings)
   router.query("GET /buildings/:id", show_building)

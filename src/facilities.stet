@@ -8,7 +8,7 @@ import server/owned
 import server/row
 import server/row_ids { Id }
 import server/verbs { Verbs }
-import ./access { Facilities, Volunteer }
+import ./access { Facilities, Token, Volunteer }
 import ./buildings { Building }
 import ./footpaths
 import ./grid { Point }
@@ -16,7 +16,7 @@ import ./names { Name }
 import ./points { PointFilter }
 import ./weld { Weld }
 
-pub fn add_routes(edit router: http.Router<Text>) {
+pub fn add_routes(edit router: http.Router<Token>) {
   router.change("POST /facilities", add_facility)
   router.query("GET /facilities", list_facilities)
   router.query("GET /facilities/:id", show_facility)

@@ -8,14 +8,14 @@ import server/owned
 import server/row
 import server/row_ids { Id }
 import server/verbs { Verbs }
-import ./access { Footpaths, Volunteer, Waypoints }
+import ./access { Footpaths, Token, Volunteer, Waypoints }
 import ./grid { Point }
 import ./names { Name }
 import ./points { PointFilter, PointOf }
 import ./track { Flaw, Track }
 import ./weld { Weld }
 
-pub fn add_routes(edit router: http.Router<Text>) {
+pub fn add_routes(edit router: http.Router<Token>) {
   router.change("POST /footpaths", trace_footpath)
   router.query("GET /footpaths", list_footpaths)
   router.query("GET /footpaths/:id", show_footpath)

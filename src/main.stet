@@ -7,7 +7,7 @@ import system
 import server/config
 import server/db { Db }
 import server/http
-import ./access { Role }
+import ./access { Role, Token }
 import ./accounts
 import ./buildings
 import ./database
@@ -48,7 +48,7 @@ claim never uses buildings.save_join except [remodeling.join_buildings]
 claim never uses buildings.save_division except [remodeling.divide_building]
 claim never uses weld.Weld.of except [welding.weld_points]
 
-fn add_routes(edit router: http.Router<Text>) {
+fn add_routes(edit router: http.Router<Token>) {
   points.add_routes(edit router)
   accounts.add_routes(edit router)
   buildings.add_routes(edit router)

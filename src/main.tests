@@ -742,6 +742,16 @@ test "an entrance that's marked during a division ends up on the right part, or 
   })
 }
 
+test "the admin's replacement of a token wins a race with that token's holder" {
+  with_server(() => {
+    clients = [add_member(:admin, "amina"), admin()]
+    replies =
+      simulate(only: [], () => tasks.map_index(2, i => clients[i].post("/accounts/1/token", "")))
+    expect replies[0].status() is 201 | 401
+    expect with_token("amina", replies[1].text_at("token")).get("/accounts").status() == 200
+  })
+}
+
 test "whatever fails during a weld, it's made in full or not at all" {
   set_time_limit(120s)
   with_server(() => {

@@ -7,10 +7,10 @@ import server/http { Created }
 import server/owned
 import server/row
 import server/verbs { Verbs }
-import ./access { Volunteer }
+import ./access { Token, Volunteer }
 import ./grid { Coordinate, Point }
 
-pub fn add_routes(edit router: http.Router<Text>) {
+pub fn add_routes(edit router: http.Router<Token>) {
   router.change("POST /points", add_point)
   router.read("GET /points", list_points)
   router.query("GET /points/:id", show_point)

@@ -5,7 +5,7 @@ import json { Json }
 import server/db { Tx }
 import server/http
 import server/verbs { Verbs }
-import ./access { Reviewer }
+import ./access { Reviewer, Token }
 import ./buildings { Building }
 import ./divide
 import ./facilities
@@ -14,7 +14,7 @@ import ./names { Name }
 import ./outline
 import ./points
 
-pub fn add_routes(edit router: http.Router<Text>) {
+pub fn add_routes(edit router: http.Router<Token>) {
   router.change("POST /divisions", divide_building)
   router.change("POST /joins", join_buildings)
 }

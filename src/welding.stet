@@ -7,7 +7,7 @@ import server/db { Page, Tx }
 import server/http
 import server/owned
 import server/verbs { Verbs }
-import ./access { Reviewer, Volunteer }
+import ./access { Reviewer, Token, Volunteer }
 import ./buildings
 import ./facilities
 import ./footpaths
@@ -15,7 +15,7 @@ import ./grid { Point }
 import ./points
 import ./weld { Distance, Weld }
 
-pub fn add_routes(edit router: http.Router<Text>) {
+pub fn add_routes(edit router: http.Router<Token>) {
   router.query("GET /points/:id/nearby", list_nearby)
   router.change("POST /welds", weld_points)
 }
