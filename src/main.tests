@@ -5,6 +5,7 @@ import keys { FakeKeys }
 import random
 import sql
 import tasks
+import server/access_test { Customer }
 import server/db { Schema }
 import server/scenarios { Reply, TestClient, anonymous, as_user, kill, served_routes, start, wait }
 import server/test_db
@@ -925,6 +926,38 @@ test "the map is closed to strangers" {
 
     expect stranger.delete(each("/entrances/1", "/accounts/1")).status() == 401
   })
+}
+
+// Everyone shares the map, so this is for the roles. It finds the routes by itself.
+test "no route lets a role do more than it may" {
+  set_time_limit(5m)
+  access_test.run(with_server, set_up_team, [:shared("/*")], read_rows: test_db.rows)
+}
+
+fn set_up_team(name: Str) -> Customer {
+  (reviewer, volunteer) = (add_member(:reviewer, name), add_member(:volunteer, "{name}'s helper"))
+  at = [(0, 0), (20, 0), (20, 20), (0, 20), (1, 0), (9, 9)].map(((x, y)) => {
+    volunteer.post("/points", json.object().put("x", x).put("y", y).finish()).int_at("id")
+  })
+
+  (house, _lane) = (add_building(at[..4]), add_footpath([at[4], at[1]]))
+  _ = add_entrance(add_clinic(), at[2], house)
+  expect volunteer.delete("/points/{at[5]}").status() == 204
+  expect weld(at[0], at[4], reviewer).status() == 200
+  added = divide(house, at[0], at[2], reviewer).int_at("added.id")
+  expect join(house, added, reviewer).status() == 200
+
+  Customer {
+    people: [reviewer, volunteer],
+    staff: [admin()],
+    staff_only: ["/accounts/*"],
+    refused: [
+      (volunteer, "POST PUT PATCH /* except /points /buildings /footpaths /facilities /entrances"),
+    ],
+    never_changes: [
+      ([reviewer, volunteer], "select id, name, role, token_hash::text from account"),
+    ],
+  }
 }
 
 test "no route serves a request whose token ended while it was being sent" {
