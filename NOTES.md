@@ -2,11 +2,15 @@
 
 ## Open questions about the spec
 - **How near is "nearby"?** The spec gives no distance, and no size for a grid step. Two points can be welded if they're at most `WELD_DISTANCE` steps apart, which is 10 unless it's set.
-- **When does an entrance touch a path?** Here, only if the path lists the entrance's point. One that passes over the same spot through other points is a doubled survey that still needs a weld, so the report goes on listing it.
-- **When do buildings adjoin?** Here, only if they share a wall, which means that both list its two corners one after the other. A corner that just lies on a neighbor's wall doesn't count.
+- **When does an entrance touch a path?** Here, only if the path lists the entrance's point. One that passes over the same spot through other points is a doubled survey that still needs a weld, so the report goes on listing it. If the entrance is in the middle of a long step, there's no point to weld it to, and the path has to be retraced. The alternative is to count any entrance that lies on a path's line.
+- **When do buildings adjoin?** Here, only if they share a wall, which means that both list its two corners one after the other. A corner that just lies on a neighbor's wall doesn't count. So a short room against a long wall can't be joined until the long one is retraced through that corner. The alternative is for a join to add the corner itself.
 - **What is a facility?** Here, a water point, which stands at a point, or a place such as a clinic. Either may have entrances. A water point's own point counts as one of them in the report.
-- **What happens to an entrance in the wall that a join removes?** It would be on no outline, so the join is refused until someone deletes that entrance.
+- **What happens to an entrance in the wall that a join removes?** A door of either building would be on no outline, so the join is refused until someone deletes that door. A gate, a water point or a footpath there belongs to no building, so it keeps its point and ends up indoors, with no warning. The alternative is to refuse for those too.
 - **May two buildings overlap?** The spec only forbids an outline to cross itself, and separate surveys do overlap, so they may. Overlapping buildings can't be joined.
+- **May a weld turn a building over?** Here, yes, if its outline is sound afterward. Welding the tip of the triangle (0,0), (20,0), (10,4) to (10,-4) puts the whole building on the other side of its long wall, on top of any neighbor there. The alternative is to refuse that weld.
+- **Who may delete a feature?** Here, any volunteer, whoever added it. There's no history, so one mistake or one leaked token can erase the map. Nor is there a limit on how much they add. The alternative is to leave deletions to reviewers and a feature's author.
+- **How large a weld has to work while others are editing?** A weld rewrites each shape in full, and starts again if it conflicts with another write. With a volunteer tracing a building elsewhere every second, a point that 3 buildings and 3 footpaths of 1,000 points share is welded in 0.3 s. With 20 of each it takes 6 to 10 s or gets 503, and with 100 it gets 503. Nothing changes then. The alternative is to write only the changed corners, which the proofs about saved outlines would have to follow.
+- **Will other programs write to the database?** Here it's assumed that they won't, so the database doesn't check that an outline never crosses itself, or that a footpath has points. The check for crossings would make the largest weld four times as slow.
 
 ## Rules that must always hold
 1. Every building is a closed outline that never crosses or touches itself.
@@ -19,7 +23,6 @@
 8. A token that has been replaced, or whose account has been removed, starts no more work, even for a request that was already arriving. Work that had started may finish.
 
 ## Other rules
-- Any volunteer may delete any feature, whoever added it. There's no history.
 - A point never moves, and a shape isn't edited by hand. To retrace one, delete it and add it again.
 - Two points may be in the same place. They stay different points until they're welded.
 - A building's corners are shown counterclockwise, with y pointing up, so a clockwise tracing comes back reversed. A corner may lie on a straight wall. Its area is in grid squares.

@@ -59,7 +59,7 @@ Every route but `GET /healthz` needs a bearer token. A reviewer can do all that 
 | admin | `POST /accounts/ID/token` | | Returns a new token for the account, and ends its last one |
 | admin | `GET /accounts`, `DELETE /accounts/ID` | | Lists accounts, or removes one |
 
-A list is `{"items": […], "next": "…"}`. Pass `next` as `?after=` for the following page, and `?limit=` for a shorter one. A write that's repeated with the same `idempotency-key` header is only done once, except for a new token.
+A list is `{"items": […], "next": "…"}`. Pass `next` as `?after=` for the following page, and `?limit=` for a shorter one. A write that's repeated with the same `idempotency-key` header within a day is only done once, except for a new token.
 
 A refusal changes nothing, and has an `error` that says why. A malformed request gets 400, and these also have a `code`:
 
@@ -83,17 +83,17 @@ A *sound* outline has 3 to 1,000 corners and some area, and no two of its walls 
 - A division keeps every corner. Each wall of the whole is a wall of just one part, and the only new wall is the cut, which both parts have.
 - A welded outline or footpath has the kept point in place of the removed one. It keeps all its other points, and every wall or step except one between those two. It gains no other point, wall or step, and a footpath keeps its ends.
 - Two outlines can be joined if they share a run of walls and their other walls make a sound outline. A cut between two corners can be made exactly if it leaves a sound, counterclockwise outline on each side.
-- An outline accepts a weld exactly if it's sound afterward, and always if the two points are in the same place. A footpath accepts one unless it would shrink to a point.
+- An outline accepts a weld exactly if it's sound afterward, even if it has turned over, and always if the two points are in the same place. A footpath accepts one unless it would shrink to a point.
 
 **Proved,** of what's sent to the database, by today's routes and any that are added:
 - The corners that are sent for a building are those of a sound outline, in order.
 - A join or a division sends outlines that have exactly the area of the buildings that it read and replaces.
 - Nothing else writes a building or its corners, except to trace, delete or weld it. Only the three reviewers' handlers weld, join or divide.
 
-Those proofs stop at the statements. They don't say which rows a statement reads or changes, and don't cover migrations or other programs. So psql could still save an outline that crosses itself, and the server would then answer a repair of it with 500.
+Those proofs stop at the statements. They don't say which rows a statement reads or changes, and don't cover migrations or other programs. So psql could still save an outline that crosses itself, or a footpath with no points. Until someone deleted it, the server would answer 500 to a repair of that outline, or to a list with that footpath.
 
 **Enforced by the database** for any program, and tested:
-- A point never moves, and can't be deleted while it's in use.
+- A point's coordinates can't be updated, and it can't be deleted while it's in use. A statement that deletes it and adds another with its id gets past both.
 - A building has at least three corners, with no gap in their numbering.
 - A door is at a corner of its building.
 
@@ -104,7 +104,7 @@ Those proofs stop at the statements. They don't say which rows a statement reads
 - That a token which has ended is refused, even in the middle of sending a request. Every route is tried.
 - That the rules hold when requests race, and that a weld, a join or a division is made in full or not at all when the server or the database fails.
 
-test/largest.py runs the built server on the largest shapes. A weld of a point that 100 buildings and 100 footpaths share, each of 1,000 points, takes 6 or 7 seconds.
+test/largest.py runs the built server on the largest shapes. A weld of a point that 100 buildings and 100 footpaths share, each of 1,000 points, takes 6 to 11 seconds on an idle server. It can fail with 503 if others are tracing buildings meanwhile (see NOTES.md).
 
 ## The code
 - The geometry has no I/O: grid, segments, area, outline, track, weld, join and divide, in src/. The longer lemmas are in src/proofs/.
