@@ -43,6 +43,15 @@ fn add_points(places: [(Int, Int)]) {
   }
 }
 
+// The id of the point in this place, which is added if there's none yet.
+fn point_at(x: Int, y: Int) -> Int {
+  known = json.decode<List<Point>>(admin().get("/points").json_at("items"))
+  if known.first_where(point => point.x == x and point.y == y) is some(found) { return found.id }
+  admin().post("/points", json.object().put("x", x).put("y", y).finish()).int_at("id")
+}
+
+fn points_at(places: [(Int, Int)]) -> List<Int> { places.map(((x, y)) => point_at(x, y)) }
+
 // Two rooms side by side. The second survey doubled their shared corners, as 7 and 8.
 //   4---3 8---6
 //   |   | |   |
@@ -408,6 +417,44 @@ test "a weld that one shape refuses changes nothing" {
     _ = add_footpath([3, 8])
     with_footpath = whole_map()
     expect refusal(weld(3, 8)) == "409 too_few_points" and whole_map() == with_footpath
+  })
+}
+
+fn add_kiosk() -> Int { add_building(points_at([(0, 0), (20, 0), (10, 4)])) }
+
+test "a weld may not turn a kiosk over, into the house next door" {
+  with_server(() => {
+    house = add_building(points_at([(0, -20), (20, -20), (20, 0), (0, 0)]))
+    (kiosk, tip, in_house) = (add_kiosk(), point_at(10, 4), point_at(10, -4))
+    before = whole_map()
+    refused = weld(in_house, tip)
+    expect refused.status() == 409 and refused.text_at("code") == "turns_over"
+    expect refused.text_at("error") == "Building {kiosk} would turn over."
+    expect whole_map() == before
+    expect join(house, kiosk).json_at("area") == "440.0"
+  })
+}
+
+test "a weld may bring a corner close to the far wall, but not onto it" {
+  with_server(() => {
+    (kiosk, tip) = (add_kiosk(), point_at(10, 4))
+    expect refusal(weld(point_at(10, 0), tip)) == "409 crosses_itself"
+    expect weld(point_at(10, 1), tip).status() == 200
+    expect admin().get("/buildings/{kiosk}").json_at("area") == "10.0"
+  })
+}
+
+test "a weld of two of a building's own corners may not turn it over" {
+  with_server(() => {
+    shed = add_building(points_at([(0, 0), (10, 2), (20, 0), (4, 6)]))
+    expect admin().get("/buildings/{shed}").json_at("area") == "40.0"
+    before = whole_map()
+    refused = weld(point_at(0, 0), point_at(4, 6))
+    expect refused.status() == 409 and refused.text_at("code") == "turns_over"
+    expect whole_map() == before
+
+    expect weld(point_at(4, 6), point_at(0, 0)).status() == 200
+    expect corners_of(shed).size == 3 and admin().get("/buildings/{shed}").json_at("area") == "14.0"
   })
 }
 
