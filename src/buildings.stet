@@ -75,6 +75,12 @@ fn delete_building(_: Volunteer, edit tx: Tx, id: Int) { remove(edit tx, id) }
 
 // Repairs each building that has the removed point as a corner, and returns their ids.
 pub fn apply_weld(edit tx: Tx, weld: Weld) -> List<Int> {
+  // Each is saved with its corners in the order that they had. An Outline runs counterclockwise, so
+  // none has turned over.
+  claim before reshape(_, building, shape) {
+    shape.corners == outline.after_weld(weld, building.corners)
+  }
+
   ids = tx.all<Int>(
     "select building_id from {all_corners()} where point_id = {weld.remove.id} order by building_id"
   )

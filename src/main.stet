@@ -13,6 +13,7 @@ import ./buildings
 import ./database
 import ./facilities
 import ./footpaths
+import ./outline
 import ./points
 import ./remodeling
 import ./weld
@@ -42,6 +43,10 @@ claim never uses buildings.insert_corners except [
   buildings.save_join,
   buildings.save_division,
 ]
+
+// Only a tracing may be reversed to make it counterclockwise. A repair that did that would put the
+// building on the other side of its walls.
+claim never uses outline.Outline.of except [buildings.trace_building]
 
 // Only the three handlers that take a Reviewer make repairs.
 claim never uses buildings.save_join except [remodeling.join_buildings]

@@ -81,7 +81,8 @@ fn SeenMap.weld(edit self, keep: Point, remove: Point) {
     if ring.first() == ring.last() { _ = ring.pop() }
     if ring.size < 3 { fail Refused { reply: "409 too_few_corners" } }
     if not is_simple(ring) { fail Refused { reply: "409 crosses_itself" } }
-    building = drawn(building.id, if area_of(ring) < 0 { ring.reversed() } else { ring })
+    if area_of(ring) < 0 { fail Refused { reply: "409 turns_over" } }
+    building = drawn(building.id, ring)
   }
 
   for edit footpath in @footpaths {

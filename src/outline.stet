@@ -63,7 +63,8 @@ pub fn Outline.of(corners: [Point]) -> Outline {
 
 // If the weld's two points are the ends of one wall, that wall goes.
 pub fn Outline.welded(self, weld: Weld) -> Outline {
-  claim succeeds == is_traceable(after_weld(weld, @corners))
+  claim succeeds == is_sound(after_weld(weld, @corners))
+  claim if succeeds { result.corners == after_weld(weld, @corners) }
   claim if succeeds { not result.corners.has(weld.remove) }
   claim if succeeds {
     every corner in @corners { result.corners.has(weld.moved(corner)) }
@@ -73,18 +74,17 @@ pub fn Outline.welded(self, weld: Weld) -> Outline {
     every corner in result.corners { corner == weld.keep or @corners.has(corner) }
   }
 
+  // The inside is to the left of every wall, so a wall that keeps its direction has the building on
+  // the same side as before.
   claim every a: Point, b: Point {
     if succeeds and has_wall(@corners, a, b) and weld.moved(a) != weld.moved(b) {
       has_wall(result.corners, weld.moved(a), weld.moved(b))
-        or has_wall(result.corners, weld.moved(b), weld.moved(a))
     }
   }
 
   // It gains no wall.
   claim every a: Point, b: Point {
-    if succeeds and has_wall(result.corners, a, b) {
-      comes_from_wall(weld, @corners, a, b) or comes_from_wall(weld, @corners, b, a)
-    }
+    if succeeds and has_wall(result.corners, a, b) { comes_from_wall(weld, @corners, a, b) }
   }
 
   ring = welded_ring(weld, @corners)
@@ -108,22 +108,22 @@ pub spec fn is_beside(ring: [Point], at: Int, point: Point) -> Bool {
 
 // Which welds an outline accepts, in terms that don't follow the code.
 pub proof fn accepted_welds(shape: Outline, weld: Weld) {
-  // Unless both points are corners, it's those whose moved corners could be traced.
+  // Unless both points are corners, it's those whose moved corners are sound.
   claim if not (shape.corners.has(weld.keep) and shape.corners.has(weld.remove)) {
-    is_traceable(after_weld(weld, shape.corners)) == is_traceable(weld.all_moved(shape.corners))
+    is_sound(after_weld(weld, shape.corners)) == is_sound(weld.all_moved(shape.corners))
   }
 
-  // If they're the ends of a wall, it's those whose other corners could be traced.
+  // If they're the ends of a wall, it's those whose other corners are sound.
   claim every at in 0..shape.corners.size {
     if shape.corners[at] == weld.remove and is_beside(shape.corners, at, weld.keep) {
-      is_traceable(after_weld(weld, shape.corners)) == is_traceable(shape.corners.without(at))
+      is_sound(after_weld(weld, shape.corners)) == is_sound(shape.corners.without(at))
     }
   } by {
     weld_along_wall(weld, shape.corners, at)
   }
 
   // A corner can always be welded to a double of it, in the same place.
-  claim if is_same_place(weld.keep, weld.remove) { is_traceable(after_weld(weld, shape.corners)) }
+  claim if is_same_place(weld.keep, weld.remove) { is_sound(after_weld(weld, shape.corners)) }
 
   corners_differ(shape.corners)
   if not (shape.corners.has(weld.keep) and shape.corners.has(weld.remove)) {

@@ -91,6 +91,7 @@ pub proof fn corners_differ(ring: [Point]) {
 pub proof fn start_is_ignored(ring: [Point], start: Int) {
   require 0 <= start < ring.size
   claim is_traceable(ring[start..] + ring[..start]) == is_traceable(ring)
+  claim twice_enclosed(ring[start..] + ring[..start]) == twice_enclosed(ring)
 
   turned = ring[start..] + ring[..start]
   if start > 0 {
@@ -157,7 +158,7 @@ proof fn weld_of_one_corner(weld: Weld, ring: [Point]) {
 proof fn weld_along_wall(weld: Weld, ring: [Point], at: Int) {
   require ring.size >= 3, never_crosses(ring), 0 <= at < ring.size
   require ring[at] == weld.remove, is_beside(ring, at, weld.keep)
-  claim is_traceable(after_weld(weld, ring)) == is_traceable(ring.without(at))
+  claim is_sound(after_weld(weld, ring)) == is_sound(ring.without(at))
 
   corners_differ(ring)
   rest = ring.without(at)
@@ -178,9 +179,9 @@ proof fn weld_along_wall(weld: Weld, ring: [Point], at: Int) {
 }
 
 proof fn only_places_matter(ring: [Point], double: [Point]) {
-  require is_traceable(ring), double.size == ring.size
+  require is_sound(ring), double.size == ring.size
   require every i in 0..ring.size { is_same_place(ring[i], double[i]) }
-  claim is_traceable(double)
+  claim is_sound(double)
 
   prove every j in 0..ring.size {
     every i in 0..j { walls_keep_clear(double, i, j) }
