@@ -7,7 +7,6 @@
 - **What is a facility?** Here, a water point, which stands at a point, or a place such as a clinic. Either may have entrances. A water point's own point counts as one of them in the report.
 - **What happens to an entrance in the wall that a join removes?** A door of either building would be on no outline, so the join is refused until someone deletes that door. A gate, a water point or a footpath there belongs to no building, so it keeps its point and ends up indoors, with no warning. The alternative is to refuse for those too.
 - **May two buildings overlap?** The spec only forbids an outline to cross itself, and separate surveys do overlap, so they may. Overlapping buildings can't be joined.
-- **May a weld turn a building over?** Here, yes, if its outline is sound afterward. Welding the tip of the triangle (0,0), (20,0), (10,4) to (10,-4) puts the whole building on the other side of its long wall, on top of any neighbor there. The alternative is to refuse that weld.
 - **Who may delete a feature?** Here, any volunteer, whoever added it. There's no history, so one mistake or one leaked token can erase the map. Nor is there a limit on how much they add. The alternative is to leave deletions to reviewers and a feature's author.
 - **How large a weld has to work while others are editing?** A weld rewrites each shape in full, and starts again if it conflicts with another write. With a volunteer tracing a building elsewhere every second, a point that 3 buildings and 3 footpaths of 1,000 points share is welded in 0.3 s. With 20 of each it takes 6 to 10 s or gets 503, and with 100 it gets 503. Nothing changes then. The alternative is to write only the changed corners, which the proofs about saved outlines would have to follow.
 - **Will other programs write to the database?** Here it's assumed that they won't, so the database doesn't check that an outline never crosses itself, or that a footpath has points. The check for crossings would make the largest weld four times as slow.
@@ -21,6 +20,7 @@
 6. The report lists every facility that no footpath reaches, and no other.
 7. Only a reviewer welds, joins or divides.
 8. A token that has been replaced, or whose account has been removed, starts no more work, even for a request that was already arriving. Work that had started may finish.
+9. No weld turns a building over, which is to leave its corners, in the order that they had, as a sound outline that runs clockwise.
 
 ## Other rules
 - A point never moves, and a shape isn't edited by hand. To retrace one, delete it and add it again.
@@ -28,6 +28,7 @@
 - A building's corners are shown counterclockwise, with y pointing up, so a clockwise tracing comes back reversed. A corner may lie on a straight wall. Its area is in grid squares.
 - A footpath may loop or cross itself, but may not list one point twice in a row.
 - A weld leaves the kept point where it is, and deletes the other. It may change a building's area.
+- If several shapes would refuse a weld, it gets the refusal of any one. An outline that wouldn't be sound in either direction never gets `turns_over`.
 - A weld that would shrink a footpath to one point is refused, and doesn't delete the footpath.
 - Two entrances that a weld brings to one point both stay.
 - A joined building has the id and the name of `keep`. Points inside the removed wall stay on the map.

@@ -68,7 +68,7 @@ A refusal changes nothing, and has an `error` that says why. A malformed request
 | 422 | The body names something that isn't there | `no_such_point`, `no_such_building`, `no_such_facility`, `not_a_corner` |
 | 422 | A traced shape is invalid | `crosses_itself`, `too_few_corners`, `too_many_corners`, `too_few_points`, `too_many_points`, `repeats_a_point` |
 | 422 | A repair can't be made with what it names | `same_point`, `too_far_apart`, `same_building`, `cut_too_short`, `cut_not_inside` |
-| 409 | A weld would break a shape | `crosses_itself`, `too_few_corners`, `too_few_points` |
+| 409 | A weld would break a shape | `crosses_itself`, `turns_over`, `too_few_corners`, `too_few_points` |
 | 409 | Two buildings can't be joined | `no_shared_wall`, `not_one_outline`, `too_many_corners`, `entrance_in_shared_wall` |
 | 409 | Something is in use, or full | `point_in_use`, `has_entrances`, `too_many_entrances` |
 
@@ -83,10 +83,11 @@ A *sound* outline has 3 to 1,000 corners and some area, and no two of its walls 
 - A division keeps every corner. Each wall of the whole is a wall of just one part, and the only new wall is the cut, which both parts have.
 - A welded outline or footpath has the kept point in place of the removed one. It keeps all its other points, and every wall or step except one between those two. It gains no other point, wall or step, and a footpath keeps its ends.
 - Two outlines can be joined if they share a run of walls and their other walls make a sound outline. A cut between two corners can be made exactly if it leaves a sound, counterclockwise outline on each side.
-- An outline accepts a weld exactly if it's sound afterward, even if it has turned over, and always if the two points are in the same place. A footpath accepts one unless it would shrink to a point.
+- No weld turns a building over. An outline accepts one exactly if its corners, in the order that they had, are then sound and counterclockwise, and always if the two points are in the same place. It's refused as `turns_over` exactly if they're sound and clockwise. A footpath accepts one unless it would shrink to a point.
 
 **Proved,** of what's sent to the database, by today's routes and any that are added:
 - The corners that are sent for a building are those of a sound outline, in order.
+- A weld sends the corners of each building that it read in the order that they had, with the kept point in place of the removed one.
 - A join or a division sends outlines that have exactly the area of the buildings that it read and replaces.
 - Nothing else writes a building or its corners, except to trace, delete or weld it. Only the three reviewers' handlers weld, join or divide.
 

@@ -46,6 +46,7 @@ pub fn describe(flaw: Flaw) -> error.Sentence {
     :too_few_corners => "would have fewer than 3 corners"
     :too_many_corners => "would have more than {outline.max_corners} corners"
     :crosses_itself => "would cross or touch itself"
+    :turns_over => "would turn over"
   }
 }
 
@@ -79,6 +80,7 @@ pub fn apply_weld(edit tx: Tx, weld: Weld) -> List<Int> {
   // none has turned over.
   claim before reshape(_, building, shape) {
     shape.corners == outline.after_weld(weld, building.corners)
+      and any look_up(_, _) returned found { found == building }
   }
 
   ids = tx.all<Int>(

@@ -14,7 +14,7 @@ pub type Outline { pub readonly corners: List<Point> }
   claim never_crosses(@corners)
   claim twice_enclosed(@corners) > 0  // It runs counterclockwise.
 
-pub type Flaw = too_few_corners | too_many_corners | crosses_itself
+pub type Flaw = too_few_corners | too_many_corners | crosses_itself | turns_over
 
 // No two walls have any spot in common, except the corner where one ends and the next begins.
 pub spec fn never_crosses(ring: [Point]) -> Bool {
@@ -42,6 +42,9 @@ pub spec fn is_traceable(ring: [Point]) -> Bool {
   3 <= ring.size <= 1000 and never_crosses(ring) and twice_enclosed(ring) != 0
 }
 
+// Whether it would be sound, but for its direction.
+spec fn is_clockwise(ring: [Point]) -> Bool { is_traceable(ring) and twice_enclosed(ring) < 0 }
+
 // Whether a wall runs from a to b.
 pub spec fn has_wall(ring: [Point], a: Point, b: Point) -> Bool {
   has_step(ring, a, b) or (ring.last() == a and ring.first() == b)
@@ -64,6 +67,7 @@ pub fn Outline.of(corners: [Point]) -> Outline {
 // If the weld's two points are the ends of one wall, that wall goes.
 pub fn Outline.welded(self, weld: Weld) -> Outline {
   claim succeeds == is_sound(after_weld(weld, @corners))
+  claim (fails Flaw.turns_over) == is_clockwise(after_weld(weld, @corners))
   claim if succeeds { result.corners == after_weld(weld, @corners) }
   claim if succeeds { not result.corners.has(weld.remove) }
   claim if succeeds {
@@ -87,9 +91,7 @@ pub fn Outline.welded(self, weld: Weld) -> Outline {
     if succeeds and has_wall(result.corners, a, b) { comes_from_wall(weld, @corners, a, b) }
   }
 
-  ring = welded_ring(weld, @corners)
-  proof reversing_turns_walls(ring)
-  Outline.of(ring)
+  Outline.counterclockwise(welded_ring(weld, @corners))
 }
 
 // A wall from a to b is one of the ring's own, with its ends moved.
@@ -166,11 +168,14 @@ fn welded_ring(weld: Weld, corners: [Point]) -> List<Point> {
 // Unlike `of`, this refuses corners that run clockwise.
 pub fn Outline.counterclockwise(take corners: List<Point>) -> Outline {
   claim succeeds == is_sound(old corners)
+  claim (fails Flaw.turns_over) == is_clockwise(old corners)
   claim if succeeds { result.corners == old corners }
 
   if corners.size < 3 { fail Flaw.too_few_corners }
   if corners.size > max_corners { fail Flaw.too_many_corners }
-  if twice_area(corners) <= 0 or crosses_itself(corners) { fail Flaw.crosses_itself }
+  enclosed = twice_area(corners)
+  if enclosed == 0 or crosses_itself(corners) { fail Flaw.crosses_itself }
+  if enclosed < 0 { fail Flaw.turns_over }
   Outline { corners }
 }
 

@@ -14,10 +14,6 @@ proof fn direction_is_ignored(ring: [Point]) {
   }
 }
 
-proof fn reversing_turns_walls(ring: [Point]) {
-  claim every a: Point, b: Point { has_wall(ring.reversed(), a, b) == has_wall(ring, b, a) }
-}
-
 proof fn reversed_never_crosses(ring: [Point], back: [Point]) {
   require ring.size >= 3, never_crosses(ring), back.size == ring.size
   require every i in 0..ring.size { back[i] == ring[ring.size - 1 - i] }
