@@ -566,6 +566,123 @@ test "a join is refused while an entrance is in the wall that it would remove" {
   })
 }
 
+// West and East, whose shared wall runs from (20,0) to (20,20) by way of these corners.
+fn add_west_and_east(middle: [(Int, Int)] = [(20, 10)]) -> (Int, Int) {
+  (
+    add_building(points_at([(0, 0), (20, 0)] + middle + [(20, 20), (0, 20)])),
+    add_building(points_at([(20, 0), (40, 0), (40, 20), (20, 20)] + middle.reversed())),
+  )
+}
+
+fn add_toilet() -> Int {
+  admin().post("/facilities", `{"name":"Toilet","kind":"toilet"}`).int_at("id")
+}
+
+// Expects a refusal that changes nothing, and returns its code and its error.
+fn refused_join(keep: Int, remove: Int) -> (Text, Text) {
+  before = whole_map()
+  reply = join(keep, remove)
+  expect reply.status() == 409 and whole_map() == before
+  (reply.text_at("code"), reply.text_at("error"))
+}
+
+fn stopped_by_entrance(id: Int) -> (Text, Text) {
+  ("entrance_in_shared_wall", "Entrance {id} is in the wall that would be removed.")
+}
+
+fn stopped_by_footpath(id: Int) -> (Text, Text) {
+  ("footpath_in_shared_wall", "Footpath {id} is in the wall that would be removed.")
+}
+
+test "a join may not build over an alley, or a gate on it" {
+  with_server(() => {
+    (west, east) = add_west_and_east()
+    alley = add_footpath(points_at([(20, -10), (20, 0), (20, 10), (20, 20), (20, 30)]))
+    gate = add_entrance(add_toilet(), point_at(20, 10))
+    expect refused_join(west, east) == stopped_by_entrance(gate)
+    expect admin().delete("/entrances/{gate}").status() == 204
+    expect refused_join(west, east) == stopped_by_footpath(alley)
+    expect admin().delete("/footpaths/{alley}").status() == 204
+    expect join(west, east).json_at("area") == "800.0"
+  })
+}
+
+test "a third building's door stops a join, at a corner that would be indoors" {
+  with_server(() => {
+    (west, east) = add_west_and_east()
+    third = add_building(points_at([(20, 10), (25, 8), (25, 12)]))
+    door = add_entrance(add_clinic(), point_at(20, 10), third)
+    expect refused_join(west, east) == stopped_by_entrance(door)
+  })
+}
+
+test "a footpath stops a join if it only ends at a corner that would be indoors" {
+  with_server(() => {
+    (west, east) = add_west_and_east()
+    lane = add_footpath(points_at([(10, 10), (20, 10)]))
+    expect refused_join(west, east) == stopped_by_footpath(lane)
+  })
+}
+
+test "a footpath along a single shared wall stops a join, in either direction" {
+  with_server(() => {
+    (west, east) = add_west_and_east(middle: [])
+    line = points_at([(20, 20), (20, 0)])
+    alley = add_footpath(if each(true, false) { line } else { line.reversed() })
+    expect refused_join(west, east) == stopped_by_footpath(alley)
+    expect refused_join(east, west) == stopped_by_footpath(alley)
+  })
+}
+
+test "a join isn't stopped by what's at the ends of the shared wall, or by a water point in it" {
+  with_server(() => {
+    (west, east) = add_west_and_east()
+    _ = add_footpath(points_at([(0, 0), (20, 0), (40, 0)]))
+    _ = add_footpath(points_at([(20, 30), (20, 20)]))
+    _ = add_entrance(add_toilet(), point_at(20, 0))
+    tap = add_water_point(point_at(20, 10))
+    before = read_map()
+    expect unreached() == [tap]
+
+    expect join(west, east).json_at("area") == "800.0"
+    after = read_map()
+    expect after.footpaths == before.footpaths and after.facilities == before.facilities
+    expect unreached() == [tap]
+  })
+}
+
+test "a footpath between the ends of the shared wall doesn't stop a join, along a wall that stays" {
+  with_server(() => {
+    hall = add_building(points_at([
+      (0, 0),
+      (10, 0),
+      (10, 10),
+      (20, 10),
+      (20, 0),
+      (30, 0),
+      (30, 20),
+      (0, 20),
+    ]))
+    stall = add_building(points_at([(10, 0), (20, 0), (20, 10), (10, 10)]))
+    _ = add_footpath(points_at([(10, 0), (20, 0)]))
+    expect join(hall, stall).json_at("area") == "600.0"
+  })
+}
+
+test "a footpath over the same ground doesn't stop a join, unless it lists the wall's own corners" {
+  with_server(() => {
+    (west, east) = if each(true, false) {
+      _ = add_footpath(points_at([(20, 0), (20, 20)]))
+      add_west_and_east()
+    } else {
+      _ = add_footpath(points_at([(20, 0), (20, 10), (20, 20)]))
+      add_west_and_east(middle: [])
+    }
+
+    expect join(west, east).json_at("area") == "800.0"
+  })
+}
+
 test "a join that's refused changes nothing" {
   with_server(() => {
     add_two_surveys()
