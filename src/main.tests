@@ -717,6 +717,29 @@ fn SeenMap.uses_outside_buildings(self) -> List<(Text, Int)> {
   @point_uses().filter(((feature, _)) => not feature.starts_with("building"))
 }
 
+// The entrances, and the points and steps of footpaths, that are on these buildings' outlines.
+fn SeenMap.along_outlines(self, building_ids: [Int]) -> Set<Text> {
+  var found = Set<Text>()
+  for building in @buildings.filter(building => building_ids.has(building.id)) {
+    ring = building.corners.map(corner => corner.id)
+    for (feature, id) in @uses_outside_buildings() {
+      if ring.has(id) and not feature.starts_with("water point") { found.add("{feature} at {id}") }
+    }
+
+    for footpath in @footpaths {
+      for step in 1..footpath.points.size {
+        from = ring.find(footpath.points[step - 1].id) else continue
+        to = ring.find(footpath.points[step].id) else continue
+        if (from - to).abs() == 1 or (from - to).abs() == ring.size - 1 {
+          found.add("step {step} of footpath {footpath.id}")
+        }
+      }
+    }
+  }
+
+  found
+}
+
 fn SeenMap.expect_sound(self) {
   for building in @buildings { expect Outline.counterclockwise(building.corners) succeeds }
 
@@ -795,6 +818,8 @@ fn edit_as_modeled(before: SeenMap, change: Edit) -> SeenMap {
   after = read_map()
   expected = before.after(change, after.last_id()) catch Refused(refused) {
     expect refusal(reply) == refused.reply and after == before
+    expect refused.culprits.is_empty()
+      or refused.culprits.any(culprit => reply.text_at("error").starts_with("{culprit} "))
     return after
   }
 
@@ -805,6 +830,10 @@ fn edit_as_modeled(before: SeenMap, change: Edit) -> SeenMap {
 
 // These don't depend on the model, so they'd notice a mistake that it shared with the server.
 fn expect_nothing_lost(before: SeenMap, change: Edit, after: SeenMap) {
+  if change is :join(keep, remove) {
+    expect after.along_outlines([keep, remove]) == before.along_outlines([keep, remove])
+  }
+
   match change {
     :weld(keep, remove) => if after != before {
       moved =
@@ -830,6 +859,59 @@ test "no series of edits breaks a rule, and each is made or refused as the model
       expect_nothing_lost(map, change, after)
       after.expect_sound()
       map = after
+    }
+  })
+}
+
+// Two buildings whose shared wall may bend at 7, or at 7 and 8. Each starts at a random corner.
+//   4---5---6
+//   |  7    |
+//   |  8    |
+//   1---2---3
+fn add_neighbors(edit rng: random.Rng) {
+  add_points([(0, 0), (9, 0), (18, 0), (0, 9), (9, 9), (18, 9), (7, 6), (7, 3)])
+  bends = List.filled_by(rng.below(3), i => 7 + i)
+  for ring in [[5, 4, 1, 2] + bends.reversed(), [2, 3, 6, 5] + bends] {
+    first = rng.below(ring.size)
+    _ = add_building(ring[first..] + ring[..first])
+  }
+}
+
+// Adds a footpath or an entrance, most often by the shared wall, and returns its path.
+fn add_obstacle(edit rng: random.Rng, map: SeenMap) -> Text {
+  choices = [2, 2, 2, 5, 5, 5, 7, 8, 1, 6]
+  if rng.below(4) == 0 {
+    (point, building) = (pick(edit rng, choices), pick(edit rng, map.buildings))
+    is_door = building.corners.any(corner => corner.id == point) and rng.below(2) == 0
+    return "/entrances/{add_entrance(add_clinic(), point, if is_door { building.id } else { none })}"
+  }
+
+  var line: List<Int> = [pick(edit rng, choices)]
+  for _ in 0..=rng.below(3) {
+    line.push(pick(edit rng, choices.filter(id => id != line.last())))
+  }
+
+  "/footpaths/{add_footpath(line)}"
+}
+
+test "whatever is drawn by a shared wall, a join waits for just what it would build over" (
+  seed: u32,
+) {
+  set_time_limit(120s)
+  with_server(() => {
+    var rng = random.new(seed)
+    add_neighbors(edit rng)
+    _ = (add_building([7, 8, 3]), add_water_point(7))
+    bare = read_map()
+    var obstacles = List.filled_by(4, _ => add_obstacle(edit rng, bare))
+    change: Edit = if rng.below(2) == 0 { :join(1, 2) } else { :join(2, 1) }
+    loop {
+      before = read_map()
+      after = edit_as_modeled(before, change)
+      expect_nothing_lost(before, change, after)
+      if after != before { break }
+      expect admin().delete(obstacles.pop() else panic("nothing is left in the way")).status()
+        == 204
     }
   })
 }

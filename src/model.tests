@@ -22,8 +22,9 @@ pub type Edit =
   | divide(building: Int, from: Int, to: Int)
   | delete_point(Int)
 
-// A status and a code, such as "409 point_in_use".
-pub data Refused { reply: Text }
+// A status and a code, such as "409 point_in_use". If there are culprits, the error has to name
+// one, as in "Footpath 3".
+pub data Refused { reply: Text, culprits: List<Text> = [] }
 
 // The map after an edit. A division's new building gets `new_id`.
 pub fn SeenMap.after(self, change: Edit, new_id: Int) -> SeenMap {
@@ -81,7 +82,10 @@ fn SeenMap.weld(edit self, keep: Point, remove: Point) {
     if ring.first() == ring.last() { _ = ring.pop() }
     if ring.size < 3 { fail Refused { reply: "409 too_few_corners" } }
     if not is_simple(ring) { fail Refused { reply: "409 crosses_itself" } }
-    if area_of(ring) < 0 { fail Refused { reply: "409 turns_over" } }
+    if area_of(ring) < 0 {
+      fail Refused { reply: "409 turns_over", culprits: ["Building {building.id}"] }
+    }
+
     building = drawn(building.id, ring)
   }
 
@@ -113,11 +117,29 @@ fn SeenMap.join(edit self, keep: Int, remove: Int) {
   }
 
   if not is_simple(ring) { fail Refused { reply: "409 not_one_outline" } }
+  inner = both.map(wall => wall.0).filter(corner => not ring.has(corner))
+  entrances = @facilities
+    .flat_map(facility => facility.entrances)
+    .filter(entrance => has_id(inner, entrance.point))
+    .map(entrance => "Entrance {entrance.id}")
+  if entrances.size > 0 {
+    fail Refused { reply: "409 entrance_in_shared_wall", culprits: entrances }
+  }
+
+  shared = both.filter(wall => not outer.has(wall))
+  footpaths = @footpaths
+    .filter(
+      footpath => footpath.points.any(point => inner.has(point))
+        or steps(footpath.points).any(step => shared.has(step))
+    )
+    .map(footpath => "Footpath {footpath.id}")
+  if footpaths.size > 0 {
+    fail Refused { reply: "409 footpath_in_shared_wall", culprits: footpaths }
+  }
+
   for edit facility in @facilities {
     for edit entrance in facility.entrances {
-      if entrance.building != keep and entrance.building != remove { continue }
-      if not has_id(ring, entrance.point) { fail Refused { reply: "409 entrance_in_shared_wall" } }
-      entrance.building = keep
+      if entrance.building == remove { entrance.building = keep }
     }
   }
 
@@ -183,6 +205,10 @@ fn replaced(line: [Point], remove: Point, keep: Point) -> List<Point> {
 
 fn walls(ring: [Point]) -> List<(Point, Point)> {
   List.filled_by(ring.size, i => (ring[i], ring[(i + 1) % ring.size]))
+}
+
+fn steps(line: [Point]) -> List<(Point, Point)> {
+  List.filled_by(line.size - 1, i => (line[i], line[i + 1]))
 }
 
 fn walk(ring: [Point], from: Point, to: Point) -> List<Point> {
