@@ -5,7 +5,6 @@
 - **When does an entrance touch a path?** Here, only if the path lists the entrance's point. One that passes over the same spot through other points is a doubled survey that still needs a weld, so the report goes on listing it. If the entrance is in the middle of a long step, there's no point to weld it to, and the path has to be retraced. The alternative is to count any entrance that lies on a path's line.
 - **When do buildings adjoin?** Here, only if they share a wall, which means that both list its two corners one after the other. A corner that just lies on a neighbor's wall doesn't count. So a short room against a long wall can't be joined until the long one is retraced through that corner. The alternative is for a join to add the corner itself.
 - **What is a facility?** Here, a water point, which stands at a point, or a place such as a clinic. Either may have entrances. A water point's own point counts as one of them in the report.
-- **What happens to an entrance in the wall that a join removes?** A door of either building would be on no outline, so the join is refused until someone deletes that door. A gate, a water point or a footpath there belongs to no building, so it keeps its point and ends up indoors, with no warning. The alternative is to refuse for those too.
 - **May two buildings overlap?** The spec only forbids an outline to cross itself, and separate surveys do overlap, so they may. Overlapping buildings can't be joined.
 - **Who may delete a feature?** Here, any volunteer, whoever added it. There's no history, so one mistake or one leaked token can erase the map. Nor is there a limit on how much they add. The alternative is to leave deletions to reviewers and a feature's author.
 - **How large a weld has to work while others are editing?** A weld rewrites each shape in full, and starts again if it conflicts with another write. With a volunteer tracing a building elsewhere every second, a point that 3 buildings and 3 footpaths of 1,000 points share is welded in 0.3 s. With 20 of each it takes 6 to 10 s or gets 503, and with 100 it gets 503. Nothing changes then. The alternative is to write only the changed corners, which the proofs about saved outlines would have to follow.
@@ -15,12 +14,14 @@
 1. Every building is a closed outline that never crosses or touches itself.
 2. Joining or dividing buildings never gains or loses any area.
 3. A point can't be deleted while a building, a footpath, a water point or an entrance uses it.
-4. A weld disconnects nothing: whatever used either point uses the kept one afterward. If it's refused, nothing changes.
+4. A weld disconnects nothing: whatever used either point uses the kept one afterward.
 5. An entrance is never lost in a repair, and is always on the outline of its building.
 6. The report lists every facility that no footpath reaches, and no other.
 7. Only a reviewer welds, joins or divides.
 8. A token that has been replaced, or whose account has been removed, starts no more work, even for a request that was already arriving. Work that had started may finish.
 9. No weld turns a building over, which is to leave its corners, in the order that they had, as a sound outline that runs clockwise.
+10. No join removes a wall that a footpath steps along, or a corner that a footpath or an entrance uses.
+11. A refused weld or join changes nothing.
 
 ## Other rules
 - A point never moves, and a shape isn't edited by hand. To retrace one, delete it and add it again.
@@ -32,6 +33,9 @@
 - A weld that would shrink a footpath to one point is refused, and doesn't delete the footpath.
 - Two entrances that a weld brings to one point both stay.
 - A joined building has the id and the name of `keep`. Points inside the removed wall stay on the map.
+- A corner is *inner* if either building has it and the joined one wouldn't. Any entrance there stops the join, even a gate or a third building's door. So does a footpath that lists it, or that steps either way between the two corners of a removed wall.
+- A join's refusals about the outline come first, then entrances, and then footpaths. The error names one that's in the way.
+- A join isn't stopped by an entrance or a footpath that only touches an end of the shared wall, or by a footpath along a wall that stays. Nor is it by a water point, which keeps its point, since a tap may be indoors.
 - A join that would enclose a courtyard is refused, since a building has one outline.
 - In a division, the part that runs counterclockwise from `from` to `to` keeps the id and the name, and any entrance at an end of the cut. The added part has the same name, unless one is given.
 - A cut may not pass through a third corner.

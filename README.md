@@ -69,8 +69,10 @@ A refusal changes nothing, and has an `error` that says why. A malformed request
 | 422 | A traced shape is invalid | `crosses_itself`, `too_few_corners`, `too_many_corners`, `too_few_points`, `too_many_points`, `repeats_a_point` |
 | 422 | A repair can't be made with what it names | `same_point`, `too_far_apart`, `same_building`, `cut_too_short`, `cut_not_inside` |
 | 409 | A weld would break a shape | `crosses_itself`, `turns_over`, `too_few_corners`, `too_few_points` |
-| 409 | Two buildings can't be joined | `no_shared_wall`, `not_one_outline`, `too_many_corners`, `entrance_in_shared_wall` |
+| 409 | Two buildings can't be joined | `no_shared_wall`, `not_one_outline`, `too_many_corners`, `entrance_in_shared_wall`, `footpath_in_shared_wall` |
 | 409 | Something is in use, or full | `point_in_use`, `has_entrances`, `too_many_entrances` |
+
+A join won't build over a footpath or an entrance, but only listed points count, as in the report. A footpath that passes over the same ground through other points doesn't stop a join, and ends up indoors. The same goes for a gate at a doubled corner, unless it's welded first.
 
 ## How the rules are checked
 A *sound* outline has 3 to 1,000 corners and some area, and no two of its walls have any spot in common but the corner between them. Area is the shoelace formula.
@@ -89,6 +91,7 @@ A *sound* outline has 3 to 1,000 corners and some area, and no two of its walls 
 - The corners that are sent for a building are those of a sound outline, in order.
 - A weld sends the corners of each building that it read in the order that they had, with the kept point in place of the removed one.
 - A join or a division sends outlines that have exactly the area of the buildings that it read and replaces.
+- A join is only saved after it has asked for the entrances and footpaths at each corner that it removes, and the footpaths along each wall that it removes, and found none. Finding them is only tested.
 - Nothing else writes a building or its corners, except to trace, delete or weld it. Only the three reviewers' handlers weld, join or divide.
 
 Those proofs stop at the statements. They don't say which rows a statement reads or changes, and don't cover migrations or other programs. So psql could still save an outline that crosses itself, or a footpath with no points. Until someone deleted it, the server would answer 500 to a repair of that outline, or to a list with that footpath.
@@ -100,6 +103,7 @@ Those proofs stop at the statements. They don't say which rows a statement reads
 
 **Only tested:**
 - That the statements find, load and save the right shapes, so that a valid request is accepted and the map is then right. After each of a series of random welds, joins, divisions and deletions, the whole map or the exact refusal is compared with a slow model.
+- That a join finds the entrances and footpaths that are in its way, and names one. Random ones are drawn by a shared wall, and the answer is compared with the model's.
 - That the cuts which are accepted are those that lie inside the building, and that buildings which overlap aren't joined. Both are compared with slow models.
 - How near two points have to be, reattaching water points and entrances, the report, and which role each route asks for.
 - That a token which has ended is refused, even in the middle of sending a request. Every route is tried.

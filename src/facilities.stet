@@ -160,10 +160,10 @@ pub fn move_entrances(edit tx: Tx, weld: Weld) -> List<Int> {
     .sorted()
 }
 
-pub fn entrances_of(edit tx: Tx, building_ids: [Int]) -> List<Entrance> {
-  tx.all<Entrance>(
-    "select * from {access.entrances()} where building_id = any({building_ids}) order by id"
-  )
+// The ids of the doors and gates at these points.
+pub fn entrances_at(edit tx: Tx, places: [Point]) -> List<Int> {
+  point_ids = places.map(point => point.id)
+  tx.all<Int>("select id from {access.entrances()} where point_id = any({point_ids}) order by id")
 }
 
 // Gives one building's entrances at these corners to another.

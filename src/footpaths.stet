@@ -91,6 +91,34 @@ pub fn apply_weld(edit tx: Tx, weld: Weld) -> List<Int> {
   rows.map(found => found.id.value)
 }
 
+// The ids of the footpaths that list any of these points.
+pub fn listing(edit tx: Tx, places: [Point]) -> List<Int> {
+  point_ids = places.map(point => point.id)
+  tx.all<Int>("""
+    select distinct footpath_id from {waypoints()} where point_id = any({point_ids})
+    order by footpath_id
+    """)
+}
+
+// The ids of the footpaths that step between the corners of any of these walls, in either
+// direction.
+pub fn stepping_along(edit tx: Tx, walls: [(Point, Point)]) -> List<Int> {
+  steps = walls.flat_map(((a, b)) => [(a.id, b.id), (b.id, a.id)])
+  (starts, ends) = (steps.map(step => step.0), steps.map(step => step.1))
+
+  // The subquery finds the next point by its key. A join could compare every two visits that a
+  // footpath makes to the wall's corners.
+  tx.all<Int>("""
+    select distinct here.footpath_id from {waypoints()} here
+    where here.point_id = any({starts})
+      and (here.point_id, (
+        select onward.point_id from {waypoints()} onward
+        where onward.footpath_id = here.footpath_id and onward.position = here.position + 1
+      )) in (select * from unnest({starts}::bigint[], {ends}::bigint[]))
+    order by here.footpath_id
+    """)
+}
+
 fn Footpath.track(self) -> Track {
   Track.of(@points) catch _ { panic("saved waypoints came from a track") }
 }

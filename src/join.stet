@@ -57,6 +57,37 @@ pub fn join(first: Outline, second: Outline) -> Outline {
   }
 }
 
+// What a join takes off the outlines, and leaves indoors.
+pub data Seam { corners: List<Point>, walls: List<(Point, Point)> }
+
+pub fn Seam.of(first: [Point], second: [Point], joined: [Point]) -> Seam {
+  claim result.is_left_by(first, second, joined)
+
+  kept_walls = walls_of(joined)
+  Seam {
+    corners: (first + second).filter(corner => not joined.has(corner)),
+    walls: (walls_of(first) + walls_of(second)).filter(wall => not kept_walls.has(wall)),
+  }
+}
+
+// Whether it has just the corners and the walls that either ring has, and the joined one doesn't.
+pub spec fn Seam.is_left_by(self, first: [Point], second: [Point], joined: [Point]) -> Bool {
+  has_inner_corners = every corner: Point {
+    @corners.has(corner) == ((first.has(corner) or second.has(corner)) and not joined.has(corner))
+  }
+
+  has_inner_corners and every a: Point, b: Point {
+    @walls.has((a, b))
+      == ((has_wall(first, a, b) or has_wall(second, a, b)) and not has_wall(joined, a, b))
+  }
+}
+
+fn walls_of(ring: [Point]) -> List<(Point, Point)> {
+  claim every a: Point, b: Point { result.has((a, b)) == has_wall(ring, a, b) }
+
+  List.filled_by(ring.size, at => (ring[at], next(ring, at)))
+}
+
 // Whether one of the rings has a wall from a to b that the other doesn't have on its far side.
 spec fn is_outer_wall(first: [Point], second: [Point], a: Point, b: Point) -> Bool {
   (has_wall(first, a, b) and not has_wall(second, b, a))

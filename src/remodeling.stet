@@ -1,5 +1,6 @@
 // A reviewer divides a building, or joins two. No point moves or goes, so neighbors, footpaths and
-// water points stay connected, and only entrances have to be given to the right building.
+// water points stay connected, and only entrances have to be given to the right building. A join is
+// refused if it would build over a footpath or an entrance.
 import error
 import json { Json }
 import server/db { Tx }
@@ -9,7 +10,8 @@ import ./access { Reviewer, Token }
 import ./buildings { Building }
 import ./divide
 import ./facilities
-import ./join
+import ./footpaths
+import ./join { Seam }
 import ./names { Name }
 import ./outline
 import ./points
@@ -69,6 +71,13 @@ fn join_buildings(_: Reviewer, edit tx: Tx, new: NewJoin) -> Building {
     was_read(new.keep, first) and was_read(new.remove, second)
   }
 
+  // Each corner and wall that goes was looked up, and nothing was found there.
+  claim before buildings.save_join(_, first, second, joined) {
+    any check_clear(_, seam) returned _ {
+      seam.is_left_by(first.corners, second.corners, joined.corners)
+    }
+  }
+
   claim buildings.save_join.calls.size <= 1
   claim if succeeds { buildings.save_join returned _ }
 
@@ -82,17 +91,40 @@ fn join_buildings(_: Reviewer, edit tx: Tx, new: NewJoin) -> Building {
     fail error.conflict(why_not_joined(refusal), code: "{refusal}")
   }
 
-  for entrance in facilities.entrances_of(edit tx, [new.keep, new.remove]) {
-    if not shape.corners.any(corner => corner.id == entrance.point) {
-      fail error.conflict(
-        "Entrance {entrance.id} is in the wall that would be removed.",
-        code: "entrance_in_shared_wall",
-      )
-    }
-  }
-
+  check_clear(edit tx, Seam.of(kept.corners, removed.corners, shape.corners))
   facilities.hand_over_entrances(edit tx, from: removed, to: kept, at: removed.corners)
   buildings.save_join(edit tx, kept, removed, shape)
+}
+
+// A water point isn't looked for, since a tap may be indoors.
+fn check_clear(edit tx: Tx, seam: Seam) {
+  claim if succeeds {
+    (any facilities.entrances_at(_, asked) returned ids {
+      asked == seam.corners and ids.is_empty()
+    })
+      and (any footpaths.listing(_, asked) returned ids {
+        asked == seam.corners and ids.is_empty()
+      })
+      and (any footpaths.stepping_along(_, asked) returned ids {
+        asked == seam.walls and ids.is_empty()
+      })
+  }
+
+  if facilities.entrances_at(edit tx, seam.corners).first() is some(id) {
+    fail error.conflict(
+      "Entrance {id} is in the wall that would be removed.",
+      code: "entrance_in_shared_wall",
+    )
+  }
+
+  footpath = footpaths.listing(edit tx, seam.corners).first()
+    else footpaths.stepping_along(edit tx, seam.walls).first()
+  if footpath is some(id) {
+    fail error.conflict(
+      "Footpath {id} is in the wall that would be removed.",
+      code: "footpath_in_shared_wall",
+    )
+  }
 }
 
 fn why_not_joined(refusal: join.Refusal) -> error.Sentence {

@@ -82,6 +82,25 @@ def largest_shapes():
     assert joined["area"] == area and len(joined["corners"]) == MOST
 
 
+def longest_shared_wall():
+    wall = [add("points", x=0, y=y) for y in range(MOST - 1)]
+    west_tip, east_tip = (add("points", x=x, y=500) for x in (-1, 1))
+    west, east = (add("buildings", name="Sliver", corners=wall + [tip]) for tip in (west_tip, east_tip))
+    weld = {"keep": east_tip, "remove": west_tip}
+    assert timed("a weld that turns one over", "POST", "/welds", weld, 409)["code"] == "turns_over"
+
+    join = {"keep": west, "remove": east}
+    alleys = [add("footpaths", name="Alley", points=wall) for _ in range(PAGE)]
+    assert timed("a join over alleys", "POST", "/joins", join, 409)["code"] == "footpath_in_shared_wall"
+    for alley in alleys:
+        call("DELETE", f"/footpaths/{alley}", status=204)
+
+    # These keep coming back to both ends of the wall, and never step along it.
+    for _ in range(PAGE):
+        add("footpaths", name="Circuit", points=[wall[0], east_tip, wall[-1], west_tip] * (MOST // 4))
+    assert timed("a join inside circuits", "POST", "/joins", join)["area"] == MOST - 2
+
+
 def survey_and_review(plot):
     """Traces two rooms with doubled corners, and makes them one building."""
     places = [(0, 0), (50, 0), (50, 50), (0, 50), (51, 0), (100, 0), (100, 50), (51, 50)]
@@ -111,6 +130,7 @@ with open("server.log", "w") as log:
 try:
     wait_until_up(server)
     largest_shapes()
+    longest_shared_wall()
     many_at_once()
 finally:
     server.terminate()
