@@ -989,6 +989,32 @@ test "an entrance that's marked during a division ends up on the right part, or 
   })
 }
 
+test "a door that's marked in a wall during its join either stops the join, or is refused" {
+  with_server(() => {
+    ((west, east), clinic) = (add_west_and_east(), add_clinic())
+    middle = point_at(20, 10)
+    statuses = race_of(() => join(west, east), () => mark_entrance(clinic, middle, west))
+    expect statuses is (200, 422) | (409, 201)
+    expect read_map().buildings.size == if statuses.0 == 200 { 1 } else { 2 }
+  })
+}
+
+test "a footpath that's welded to a wall during its join stops the join, unless it comes too late" {
+  with_server(() => {
+    (west, east) = add_west_and_east()
+    (middle, end) = (point_at(20, 10), point_at(21, 10))
+    _ = add_footpath([point_at(30, 10), end])
+    (before, both) = (read_map(), [Edit.join(west, east), Edit.weld(end, middle)])
+    replies = simulate(only: [], () => tasks.map_index(2, i => send(both[i])))
+
+    // The weld only finds buildings to repair if it's first.
+    is_weld_first = replies[1].int_at("buildings.size") > 0
+    expect replies[0].status() == if is_weld_first { 409 } else { 200 }
+    expect read_map().from_lowest_corners()
+      == in_order(before, if is_weld_first { both.reversed() } else { copy both[..] }, east).0
+  })
+}
+
 test "the admin's replacement of a token wins a race with that token's holder" {
   with_server(() => {
     clients = [add_member(:admin, "amina"), admin()]
