@@ -106,8 +106,8 @@ pub fn stepping_along(edit tx: Tx, walls: [(Point, Point)]) -> List<Int> {
   steps = walls.flat_map(((a, b)) => [(a.id, b.id), (b.id, a.id)])
   (starts, ends) = (steps.map(step => step.0), steps.map(step => step.1))
 
-  // The subquery finds the next point by its key. A join could compare every two visits that a
-  // footpath makes to the wall's corners.
+  // The subquery finds the next point by its key. If the table were joined to itself, the database
+  // might compare every two visits that a footpath makes to the wall's corners.
   tx.all<Int>("""
     select distinct here.footpath_id from {waypoints()} here
     where here.point_id = any({starts})

@@ -99,15 +99,15 @@ fn join_buildings(_: Reviewer, edit tx: Tx, new: NewJoin) -> Building {
 // A water point isn't looked for, since a tap may be indoors.
 fn check_clear(edit tx: Tx, seam: Seam) {
   claim if succeeds {
-    (any facilities.entrances_at(_, asked) returned ids {
-      asked == seam.corners and ids.is_empty()
-    })
-      and (any footpaths.listing(_, asked) returned ids {
-        asked == seam.corners and ids.is_empty()
-      })
-      and (any footpaths.stepping_along(_, asked) returned ids {
-        asked == seam.walls and ids.is_empty()
-      })
+    any facilities.entrances_at(_, asked) returned ids { asked == seam.corners and ids.is_empty() }
+  }
+
+  claim if succeeds {
+    any footpaths.listing(_, asked) returned ids { asked == seam.corners and ids.is_empty() }
+  }
+
+  claim if succeeds {
+    any footpaths.stepping_along(_, asked) returned ids { asked == seam.walls and ids.is_empty() }
   }
 
   if facilities.entrances_at(edit tx, seam.corners).first() is some(id) {
