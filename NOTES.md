@@ -1,14 +1,7 @@
 # Notes
 
 ## Open questions about the spec
-- **How near is "nearby"?** The spec gives no distance, and no size for a grid step. Two points can be welded if they're at most `WELD_DISTANCE` steps apart, which is 10 unless it's set.
-- **When does an entrance touch a path?** Here, only if the path lists the entrance's point. One that passes over the same spot through other points is a doubled survey that still needs a weld, so the report goes on listing it. If the entrance is in the middle of a long step, there's no point to weld it to, and the path has to be retraced. The alternative is to count any entrance that lies on a path's line.
-- **When do buildings adjoin?** Here, only if they share a wall, which means that both list its two corners one after the other. A corner that just lies on a neighbor's wall doesn't count. So a short room against a long wall can't be joined until the long one is retraced through that corner. The alternative is for a join to add the corner itself.
-- **What is a facility?** Here, a water point, which stands at a point, or a place such as a clinic. Either may have entrances. A water point's own point counts as one of them in the report.
-- **May two buildings overlap?** The spec only forbids an outline to cross itself, and separate surveys do overlap, so they may. Overlapping buildings can't be joined.
-- **Who may delete a feature?** Here, any volunteer, whoever added it. There's no history, so one mistake or one leaked token can erase the map. Nor is there a limit on how much they add. The alternative is to leave deletions to reviewers and a feature's author.
-- **How large a weld has to work while others are editing?** A weld rewrites each shape in full, and starts again if it conflicts with another write. With a volunteer tracing a building elsewhere every second, a point that 3 buildings and 3 footpaths of 1,000 points share is welded in 0.3 s. With 20 of each it takes 6 to 10 s or gets 503, and with 100 it gets 503. Nothing changes then. The alternative is to write only the changed corners, which the proofs about saved outlines would have to follow.
-- **Will other programs write to the database?** Here it's assumed that they won't, so the database doesn't check that an outline never crosses itself, or that a footpath has points. The check for crossings would make the largest weld four times as slow.
+None.
 
 ## Rules that must always hold
 1. Every building is a closed outline that never crosses or touches itself.
@@ -26,12 +19,16 @@
 ## Other rules
 - A point never moves, and a shape isn't edited by hand. To retrace one, delete it and add it again.
 - Two points may be in the same place. They stay different points until they're welded.
+- Buildings may overlap, but those that do can't be joined.
 - A building's corners are shown counterclockwise, with y pointing up, so a clockwise tracing comes back reversed. A corner may lie on a straight wall. Its area is in grid squares.
 - A footpath may loop or cross itself, but may not list one point twice in a row.
+- Two points can be welded if they're at most `WELD_DISTANCE` steps apart, which is 10 unless it's set.
 - A weld leaves the kept point where it is, and deletes the other. It may change a building's area.
 - If several shapes would refuse a weld, it gets the refusal of any one. An outline that wouldn't be sound in either direction never gets `turns_over`.
 - A weld that would shrink a footpath to one point is refused, and doesn't delete the footpath.
 - Two entrances that a weld brings to one point both stay.
+- A very large weld may get 503 while others are editing, and then changes nothing.
+- Buildings adjoin only if both list a wall's two corners one after the other. A corner that just lies on a neighbor's wall doesn't count, so the neighbor has to be retraced through it.
 - A joined building has the id and the name of `keep`. Points inside the removed wall stay on the map.
 - A corner is *inner* if either building has it and the joined one wouldn't. Any entrance there stops the join, even a gate or a third building's door. So does a footpath that lists it, or that steps either way between the two corners of a removed wall.
 - A join's refusals about the outline come first, then entrances, and then footpaths. The error names one that's in the way.
@@ -40,5 +37,9 @@
 - In a division, the part that runs counterclockwise from `from` to `to` keeps the id and the name, and any entrance at an end of the cut. The added part has the same name, unless one is given.
 - A cut may not pass through a third corner.
 - A building can't be deleted while it has entrances. Deleting a facility deletes its entrances. No deletion removes the points that a feature used.
+- Any volunteer may delete any feature, whoever added it, and there's no history.
+- A facility is a water point, which stands at a point, or a place such as a clinic. Either may have entrances, and a water point's own point counts as one in the report.
+- An entrance touches a footpath only if the footpath lists its point. Passing over the same spot through other points doesn't count.
 - One entrance on a footpath is enough to keep a facility off the report. A facility with no entrances is on it, unless it's a water point on a footpath.
 - A name has 1 to 200 characters, and needn't be unique.
+- No other program writes to the database, so the database itself doesn't check that an outline never crosses itself, or that a footpath has points.

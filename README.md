@@ -1,6 +1,6 @@
 # Shared Corners and Footpaths
 
-An HTTP service for a community map, which keeps its data in Postgres. Volunteers trace buildings and footpaths through shared points on a whole-number grid. Reviewers weld nearby points, join buildings and divide them, and the service repairs every feature that's affected. NOTES.md has the rules, and the questions that SPEC.md leaves open.
+An HTTP service for a community map, which keeps its data in Postgres. Volunteers trace buildings and footpaths through shared points on a whole-number grid. Reviewers weld nearby points, join buildings and divide them, and the service repairs every feature that's affected. NOTES.md has the rules.
 
 ## Running it
 It's written in Stet, and needs Postgres 14 or later. `stet build` writes the program to tmp/main.
@@ -84,7 +84,7 @@ A *sound* outline has 3 to 1,000 corners and some area, and no two of its walls 
 - A join keeps every wall that wasn't between the two buildings, and adds no wall or corner.
 - A division keeps every corner. Each wall of the whole is a wall of just one part, and the only new wall is the cut, which both parts have.
 - A welded outline or footpath has the kept point in place of the removed one. It keeps all its other points, and every wall or step except one between those two. It gains no other point, wall or step, and a footpath keeps its ends.
-- Two outlines can be joined if they share a run of walls and their other walls make a sound outline. A cut between two corners can be made exactly if it leaves a sound, counterclockwise outline on each side.
+- Two outlines can be joined if they share a run of walls and their other walls make a sound outline, though an entrance or a footpath may still stop the join. A cut between two corners can be made exactly if it leaves a sound, counterclockwise outline on each side.
 - No weld turns a building over. An outline accepts one exactly if its corners, in the order that they had, are then sound and counterclockwise, and always if the two points are in the same place. It's refused as `turns_over` exactly if they're sound and clockwise. A footpath accepts one unless it would shrink to a point.
 
 **Proved,** of what's sent to the database, by today's routes and any that are added:
@@ -109,7 +109,7 @@ Those proofs stop at the statements. They don't say which rows a statement reads
 - That a token which has ended is refused, even in the middle of sending a request. Every route is tried.
 - That the rules hold when requests race, and that a weld, a join or a division is made in full or not at all when the server or the database fails.
 
-test/largest.py runs the built server on the largest shapes. A weld of a point that 100 buildings and 100 footpaths share, each of 1,000 points, takes 6 to 11 seconds on an idle server. It can fail with 503 if others are tracing buildings meanwhile (see NOTES.md).
+test/largest.py runs the built server on the largest shapes. A weld of a point that 100 buildings and 100 footpaths share, each of 1,000 points, takes 6 to 11 seconds on an idle server. It can fail with 503 if others are tracing buildings meanwhile, and then changes nothing.
 
 ## The code
 - The geometry has no I/O: grid, segments, area, outline, track, weld, join and divide, in src/. The longer lemmas are in src/proofs/.
