@@ -47,6 +47,8 @@ pub fn join(first: Outline, second: Outline) -> Outline {
   }
 
   (i, j) = start_of_shared_walls(first.corners, second.corners) else fail Refusal.no_shared_wall
+
+  // Starting at another corner changes no wall.
   proof outline.turning_keeps_walls(first.corners, i)
   proof outline.turning_keeps_walls(second.corners, j)  // The same holds of the other ring.
   ring = spliced(area.starting_at(first.corners, i), area.starting_at(second.corners, j))

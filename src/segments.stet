@@ -39,7 +39,7 @@ pub fn meet(a: Point, b: Point, c: Point, d: Point) -> Bool {
   } by {
     meeting_straddles(a, b, c, d, at)
     meeting_straddles(c, d, a, b, at.swapped())
-    meeting_leaves_no_gap(a.x, b.x, c.x, d.x, at)
+    meeting_leaves_no_gap(a.x, b.x, c.x, d.x, at)  // Their ranges of x overlap.
     meeting_leaves_no_gap(a.y, b.y, c.y, d.y, at)  // The same holds along the other axis.
   }
 
@@ -113,6 +113,8 @@ proof fn going_on_meets_once(a: Point, b: Point, c: Point, at: Spots) {
   prove turn(a, b, c) * behind == 0 and turn(a, b, c) * ahead == 0
   if turn(a, b, c) == 0 {
     first_is_zero(ux * vx + uy * vy, behind, vx * vx + vy * vy, ahead)
+
+    // The same, for the other wall.
     first_is_zero(ux * vx + uy * vy, ahead, ux * ux + uy * uy, behind)
   }
 }
