@@ -89,7 +89,7 @@ A *sound* outline has 3 to 1,000 corners and some area, and no two of its walls 
 
 **Proved,** of what's sent to the database, by today's routes and any that are added:
 - The corners that are sent for a building are those of a sound outline, in order.
-- A weld sends the corners of each building that it read in the order that they had, with the kept point in place of the removed one.
+- The corners that a weld sends are those of a building that it read, in the order that they had, with the kept point in place of the removed one.
 - A join or a division sends outlines that have exactly the area of the buildings that it read and replaces.
 - A join is only saved after it has asked for the entrances and footpaths at each corner that it removes, and the footpaths along each wall that it removes, and found none. Finding them is only tested.
 - Nothing else writes a building or its corners, except to trace, delete or weld it. Only the three reviewers' handlers weld, join or divide.
