@@ -10,11 +10,13 @@ None.
 4. A weld disconnects nothing: whatever used either point uses the kept one afterward.
 5. An entrance is never lost in a repair, and is always on the outline of its building.
 6. The report lists every facility that no footpath reaches, and no other.
-7. Only a reviewer welds, joins or divides.
+7. Only a reviewer welds, attaches, joins or divides.
 8. A token that has been replaced, or whose account has been removed, starts no more work, even for a request that was already arriving. Work that had started may finish.
-9. No weld turns a building over, which is to leave its corners, in the order that they had, as a sound outline that runs clockwise.
+9. No weld or attachment turns a building over, which is to leave its corners, in the order that they had, as a sound outline that runs clockwise.
 10. No join removes a wall that a footpath steps along, or a corner that a footpath or an entrance uses.
-11. A refused weld or join changes nothing.
+11. A refused weld, attachment or join changes nothing.
+12. An attachment opens no gap, even while others are editing: every shape that had the edge has both new edges in its place, and nothing else changes.
+13. In an attachment, two buildings on opposite sides of the edge keep their total area exactly. A point that's exactly on the edge changes no building's area.
 
 ## Other rules
 - A point never moves, and a shape isn't edited by hand. To retrace one, delete it and add it again.
@@ -27,8 +29,16 @@ None.
 - If several shapes would refuse a weld, it gets the refusal of any one. An outline that wouldn't be sound in either direction never gets `turns_over`.
 - A weld that would shrink a footpath to one point is refused, and doesn't delete the footpath.
 - Two entrances that a weld brings to one point both stay.
-- A very large weld may get 503 while others are editing, and then changes nothing.
-- Buildings adjoin only if both list a wall's two corners one after the other. A corner that just lies on a neighbor's wall doesn't count, so the neighbor has to be retraced through it.
+- An *edge* is two points that some building has as a wall, or that some footpath steps between, in either direction.
+- A point is *beside* an edge if the nearest spot on the edge lies strictly between its ends, and is at most `WELD_DISTANCE` steps away. That's exact. Nothing is beside an edge whose ends are in one place.
+- An attachment puts the point between the edge's ends in every shape that has the edge, and each time that a footpath takes that step. The footpath may already list the point elsewhere.
+- An attachment moves, adds and deletes no point, so the edge bends, and a building's area may change. Shapes keep their ids, names and direction, and a gate at the point stays a gate.
+- An attachment gets the first that applies of `no_such_point`, `same_point`, `no_such_edge` and `not_beside_edge`, and only then the refusal of any one shape.
+- A building refuses an attachment with `too_many_corners` ahead of `crosses_itself` or `turns_over`. One that already has the point as a corner would touch itself.
+- A shape can still be traced straight between the ends of an edge that was bent. One that's traced during the attachment either gets the point and is in its answer, or counts as traced afterward.
+- A point's nearby edges are all those that it's beside, even if a shape would refuse it. Each is listed once, with the lower id as `from`, in order of `from` and then `to`.
+- A very large weld or attachment may get 503 while others are editing, and then changes nothing.
+- Buildings adjoin only if both list a wall's two corners one after the other. A corner that just lies on a neighbor's wall doesn't count, until it's attached to that wall.
 - A joined building has the id and the name of `keep`. Points inside the removed wall stay on the map.
 - A corner is *inner* if either building has it and the joined one wouldn't. Any entrance there stops the join, even a gate or a third building's door. So does a footpath that lists it, or that steps either way between the two corners of a removed wall.
 - A join's refusals about the outline come first, then entrances, and then footpaths. The error names one that's in the way.
