@@ -45,3 +45,29 @@ fn is_beside(point: Point, from: Point, to: Point, reach: Distance) -> Bool {
   0 < along < length_squared
     and i128(across) * i128(across) <= i128(reach * reach) * i128(length_squared)
 }
+
+// Whether a step from a to b is along the edge, in either direction.
+pub fn Attachment.is_edge(self, a: Point, b: Point) -> Bool {
+  (a == @from and b == @to) or (a == @to and b == @from)
+}
+
+// Puts the point in the middle of each of the line's steps along the edge.
+pub fn Attachment.applied_to(self, line: [Point]) -> List<Point> {
+  claim result == @bent(line)
+
+  var attached = List<Point>()
+  for at, point in line {
+    invariant attached == @bent(line[..at])
+
+    if at > 0 and @is_edge(line[at - 1], point) { attached.push(@point) }
+    attached.push(point)
+  }
+
+  attached
+}
+
+pub spec fn Attachment.bent(self, line: [Point]) -> [Point] {
+  if line.size < 2 { return line }
+  (rest, last) = (line[..line.size - 1], line[line.size - 1])
+  @bent(rest) + if @is_edge(rest[rest.size - 1], last) { [@point, last] } else { [last] }
+}

@@ -2,6 +2,7 @@
 part proofs/outline
 
 import ./area { twice_area, twice_enclosed }
+import ./attach { Attachment }
 import ./grid { Point, is_same_place }
 import ./segments { Spots, meet_at, overlap }
 import ./weld { Weld, has_step }
@@ -163,6 +164,24 @@ fn welded_ring(weld: Weld, corners: [Point]) -> List<Point> {
   var ring = weld.applied_to(corners)
   if ring.size > 1 and ring.first() == ring.last() { _ = ring.pop() }
   ring
+}
+
+// The edge has to be one of its walls.
+pub fn Outline.attached(self, attachment: Attachment) -> Outline {
+  for at in 0..@corners.size {
+    if is_bent_wall(attachment, @corners, at) {
+      return Outline.counterclockwise(@corners[..at + 1] + [attachment.point] + @corners[at + 1..])
+    }
+  }
+
+  panic("the edge is one of its walls")
+}
+
+// Whether the wall that starts at `ring[at]` is the attachment's edge.
+fn is_bent_wall(attachment: Attachment, ring: [Point], at: Size) -> Bool {
+  require at < ring.size
+
+  attachment.is_edge(ring[at], ring[if at == ring.size - 1 { 0 } else { at + 1 }])
 }
 
 // Unlike `of`, this refuses corners that run clockwise.

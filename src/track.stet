@@ -1,4 +1,5 @@
 // The line that a footpath follows. Unlike an outline, it may loop or cross itself.
+import ./attach { Attachment }
 import ./grid { Point }
 import ./weld { Weld }
 
@@ -56,4 +57,11 @@ pub fn Track.welded(self, weld: Weld) -> Track {
   }
 
   Track.of(weld.applied_to(@points))
+}
+
+// It fails if the track would have too many points.
+pub fn Track.attached(self, attachment: Attachment) -> Track {
+  claim if succeeds { result.points == attachment.bent(@points) }
+
+  Track.of(attachment.applied_to(@points))
 }
