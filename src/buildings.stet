@@ -13,7 +13,7 @@ import ./area { twice_area, twice_enclosed }
 import ./grid { Point }
 import ./names { Name }
 import ./outline { Flaw, Outline }
-import ./points { PointFilter, PointOf }
+import ./points { EdgeOf, PointFilter, PointOf }
 import ./weld { Weld }
 
 pub fn add_routes(edit router: http.Router<Token>) {
@@ -166,6 +166,15 @@ data CornerRow is Row { building_id: Int, position: Int, point_id: Int }
 // Reads go through these, so that main's claims can name every function that writes.
 fn all_buildings() -> sql.Rows<Buildings> { access.buildings().read_only() }
 fn all_corners() -> sql.Rows<Corners> { access.corners().read_only() }
+
+// Every building's walls, including the one from its last corner back to its first.
+pub fn all_walls() -> sql.Rows<EdgeOf> {
+  """
+    select building_id as shape_id, point_id as from_id,
+      coalesce(lead(point_id) over ring, first_value(point_id) over ring) as to_id
+    from {all_corners()} window ring as (partition by building_id order by position)
+    """
+}
 
 fn BuildingRow.with(self, corners: [Point]) -> Building {
   claim result.corners == corners and 2 * result.area.units == 10 * twice_enclosed(corners)

@@ -11,7 +11,7 @@ import server/verbs { Verbs }
 import ./access { Footpaths, Token, Volunteer, Waypoints }
 import ./grid { Point }
 import ./names { Name }
-import ./points { PointFilter, PointOf }
+import ./points { EdgeOf, PointFilter, PointOf }
 import ./track { Flaw, Track }
 import ./weld { Weld }
 
@@ -133,6 +133,17 @@ fn FootpathRow.with(self, line: [Point]) -> Footpath {
 }
 
 pub fn waypoints() -> sql.Rows<Waypoints> { access.waypoints().read_only() }
+
+// Every footpath's steps.
+pub fn all_steps() -> sql.Rows<EdgeOf> {
+  """
+    select * from (
+      select footpath_id as shape_id, point_id as from_id,
+        lead(point_id) over (partition by footpath_id order by position) as to_id
+      from {waypoints()}
+    ) onward where to_id is not null
+    """
+}
 
 fn passing_through(point_id: Int) -> sql.Rows<Footpaths> {
   access.footpaths().read_only().where("""

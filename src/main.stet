@@ -9,6 +9,7 @@ import server/db { Db }
 import server/http
 import ./access { Role, Token }
 import ./accounts
+import ./attaching
 import ./buildings
 import ./database
 import ./facilities
@@ -60,6 +61,7 @@ fn add_routes(edit router: http.Router<Token>) {
   footpaths.add_routes(edit router)
   facilities.add_routes(edit router)
   welding.add_routes(edit router)
+  attaching.add_routes(edit router)
   remodeling.add_routes(edit router)
   router.health("/healthz", () => true)
 }

@@ -10,7 +10,7 @@ import server/db { Schema }
 import server/scenarios { Reply, TestClient, anonymous, as_user, kill, served_routes, start, wait }
 import server/test_db
 import ./grid { Point }
-import ./model { Edit, Refused, SeenBuilding, SeenFacility, SeenFootpath, SeenMap }
+import ./model { Edit, Refused, SeenBuilding, SeenEdge, SeenFacility, SeenFootpath, SeenMap }
 import ./outline { Outline }
 
 with scenarios
@@ -483,6 +483,65 @@ test "a reviewer may weld, and a volunteer may not" {
     add_two_surveys()
     expect weld(2, 7, add_member(:volunteer, "amina")).status() == 403
     expect weld(2, 7, add_member(:reviewer, "baraka")).status() == 200
+  })
+}
+
+// ## Finding an edge
+
+// Each edge of a page, as in "(0,0) to (20,0): [1, 2] []", with its buildings and its footpaths.
+fn edges_in(page: Reply) -> List<Text> {
+  json.decode<List<SeenEdge>>(page.json_at("items")).map(edge => {
+    "({edge.from.x},{edge.from.y}) to ({edge.to.x},{edge.to.y}): {edge.buildings} {edge.footpaths}"
+  })
+}
+
+fn edges_near(x: Int, y: Int) -> List<Text> {
+  edges_in(admin().get("/points/{point_at(x, y)}/nearby-edges"))
+}
+
+test "a nearby edge is listed once, from its lower id, with each shape that has it" {
+  with_server(() => {
+    add_points([(0, 0), (40, 0), (40, 40), (40, -40), (20, 1)])
+    _ = (add_building([2, 3, 1]), add_building([1, 4, 2]))  // It's the last wall of each.
+    _ = (add_footpath([2, 1, 2, 1]), add_footpath([1, 3, 2]), add_footpath([3, 1, 2]))
+    expect admin().get("/points/5/nearby-edges").body
+      == `{"items":[{"from":{"id":1,"x":0,"y":0},"to":{"id":2,"x":40,"y":0},`
+        + `"buildings":[1,2],"footpaths":[1,3]}]}`
+    expect admin().get("/points/99/nearby-edges").status() == 404
+  })
+}
+
+test "a footpath's ends, a building's diagonal and a step between doubles aren't nearby edges" {
+  with_server(() => {
+    add_points([(0, 0), (60, 0), (60, 60), (0, 60), (30, 30), (30, 30)])
+    _ = (
+      add_building([1, 2, 3, 4]),
+      add_footpath([1, 2, 3]),
+      add_footpath([1, 4]),
+      add_footpath([5, 6]),
+    )
+    expect edges_near(30, 30) == [] and edges_near(31, 29) == []
+  })
+}
+
+test "nearby edges are paged by both of their ids" {
+  with_server(() => {
+    add_points([(0, 0), (0, 1), (40, 0), (40, 1), (20, 0)])
+    _ = add_footpath([4, 2, 3, 1, 4])
+    var listed = List<Text>(), after = ""
+    for at in 0..4 {
+      page = admin().get("/points/5/nearby-edges?limit=1&after={after}")
+      listed += edges_in(page)
+      expect page.contains("next") == (at < 3)
+      if at < 3 { after = page.text_at("next") }
+    }
+
+    expect listed == [
+      "(0,0) to (40,0): [] [1]",
+      "(0,0) to (40,1): [] [1]",
+      "(0,1) to (40,0): [] [1]",
+      "(0,1) to (40,1): [] [1]",
+    ]
   })
 }
 
@@ -1182,7 +1241,9 @@ test "the map is closed to strangers" {
       with_token("eve", "a token nobody was given")
     }
 
-    for path in ["/points/1/nearby", "/reports/unreached-facilities", "/accounts"] {
+    for path in [
+      "/points/1/nearby", "/points/1/nearby-edges", "/reports/unreached-facilities", "/accounts",
+    ] {
       expect stranger.get(path).status() == 401
     }
 
@@ -1288,6 +1349,7 @@ test "a volunteer may add, read and delete every kind of feature" {
     }
 
     expect amina.get("/points/1/nearby").status() == 200
+    expect amina.get("/points/1/nearby-edges").status() == 200
     expect amina.get("/reports/unreached-facilities").status() == 200
     for (path, _) in additions.reversed() { expect amina.delete("{path}/1").status() == 204 }
   })

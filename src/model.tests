@@ -8,6 +8,8 @@ pub data SeenFootpath is Json { id: Int, points: List<Point> }
 pub data SeenEntrance is Json { id: Int, point: Int, building: Int? }
 pub data SeenFacility is Json { id: Int, point: Int?, entrances: List<SeenEntrance> }
 
+pub data SeenEdge is Json { from: Point, to: Point, buildings: List<Int>, footpaths: List<Int> }
+
 // The whole map, as a client reads it.
 pub data SeenMap {
   points: List<Point>,

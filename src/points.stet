@@ -63,6 +63,9 @@ pub fn look_up(edit tx: Tx, ids: [Int]) -> List<Point> {
 // One point of a building or a footpath.
 pub data PointOf is Row { shape_id: Int, point: Point }
 
+// One wall of a building, or one step of a footpath.
+pub data EdgeOf is Row { shape_id: Int, from_id: Int, to_id: Int }
+
 // Gathers each shape's points, keeping their order.
 pub fn by_shape(rows: [PointOf]) -> Map<Int, List<Point>> {
   var shapes = Map<Int, List<Point>>()

@@ -20,14 +20,14 @@ pub fn add_routes(edit router: http.Router<Token>) {
   router.change("POST /welds", weld_points)
 }
 
-// How far apart two points may be, and still be welded.
+// How far a point may be from the point that it's welded to, or the edge that it's attached to.
 pub data Reach { steps: Distance }
 
 pub fn Reach.from_settings() -> Reach {
   Reach { steps: settings.int("WELD_DISTANCE", 0, weld.max_distance) else 10 }
 }
 
-fn reach() -> Distance { settings.Given<Reach>.get().steps }
+pub fn reach() -> Distance { settings.Given<Reach>.get().steps }
 
 // The points that are near enough to be welded to this one.
 fn list_nearby(_: Volunteer, edit tx: Tx, id: Int, paging: owned.Wanted<1000>) -> Page<Point> {
