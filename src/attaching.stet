@@ -7,14 +7,17 @@ import server/db { Page, Tx }
 import server/http
 import server/owned
 import server/verbs { Verbs }
-import ./access { Token, Volunteer }
+import ./access { Reviewer, Token, Volunteer }
+import ./attach { Attachment }
 import ./buildings
 import ./footpaths
 import ./grid { Coordinate, Point }
+import ./points
 import ./welding { reach }
 
 pub fn add_routes(edit router: http.Router<Token>) {
   router.query("GET /points/:id/nearby-edges", list_nearby_edges)
+  router.change("POST /attachments", attach_point)
 }
 
 // ## Finding the edge
@@ -72,4 +75,36 @@ fn list_nearby_edges(_: Volunteer, edit tx: Tx, id: Int, paging: owned.Wanted<10
     """
   page = tx.page<EdgeRow>(rows, "from_id, to_id", paging.page())
   Page { items: page.items.map(found => found.edge()), next: page.next }
+}
+
+// ## Attaching
+
+data NewAttachment is Json { point: Int, from: Int, to: Int }
+
+// The point, and the ids of the shapes that gained it.
+data Attached is Json { point: Point, buildings: List<Int>, footpaths: List<Int> }
+
+fn attach_point(_: Reviewer, edit tx: Tx, new: NewAttachment) -> Attached {
+  named = points.look_up(edit tx, [new.point, new.from, new.to])
+  (point, from, to) = (named[0], named[1], named[2])
+  building_ids = buildings.with_wall(edit tx, from, to)
+  footpath_ids = footpaths.stepping_along(edit tx, [(from, to)])
+  is_on_map = building_ids.size + footpath_ids.size > 0
+  steps = reach()
+  planned = Attachment.of(point, from, to, is_on_map, steps) catch refusal {
+    fail error.new(
+      422,
+      match refusal {
+        :same_point => "An attachment needs three different points."
+        :no_such_edge => "No wall or footpath runs straight between points {from.id} and {to.id}."
+        :not_beside_edge =>
+          "The point has to be between the edge's ends, and within {steps} steps of it."
+      },
+      code: "{refusal}",
+    )
+  }
+
+  for id in building_ids { buildings.apply_attachment(edit tx, id, planned) }
+  for id in footpath_ids { footpaths.apply_attachment(edit tx, id, planned) }
+  Attached { point, buildings: building_ids, footpaths: footpath_ids }
 }

@@ -10,6 +10,7 @@ import server/row_ids { Id }
 import server/verbs { Verbs }
 import ./access { Buildings, Corners, Token, Volunteer }
 import ./area { twice_area, twice_enclosed }
+import ./attach { Attachment }
 import ./grid { Point }
 import ./names { Name }
 import ./outline { Flaw, Outline }
@@ -96,6 +97,29 @@ pub fn apply_weld(edit tx: Tx, weld: Weld) -> List<Int> {
   }
 
   ids
+}
+
+// The ids of the buildings that have a wall between these points, in either direction.
+pub fn with_wall(edit tx: Tx, a: Point, b: Point) -> List<Int> {
+  // Its corners are either next to each other in the list, or the first and the last.
+  tx.all<Int>("""
+    select here.building_id
+    from {all_corners()} here join {all_corners()} there on there.building_id = here.building_id
+    where here.point_id = {a.id} and there.point_id = {b.id}
+      and abs(here.position - there.position) in (1, (
+        select max(own.position) from {all_corners()} own where own.building_id = here.building_id))
+    order by here.building_id
+    """)
+}
+
+// Adds the point to a building that has the edge as a wall.
+pub fn apply_attachment(edit tx: Tx, id: Int, attachment: Attachment) {
+  building = look_up(edit tx, id)
+  shape = building.outline().attached(attachment) catch flaw {
+    fail error.conflict("Building {id} {describe(flaw)}.", code: "{flaw}")
+  }
+
+  _ = reshape(edit tx, building, shape)
 }
 
 // Gives `whole` the first outline, and adds a building with the second. It returns the two.

@@ -9,6 +9,7 @@ import server/row
 import server/row_ids { Id }
 import server/verbs { Verbs }
 import ./access { Footpaths, Token, Volunteer, Waypoints }
+import ./attach { Attachment }
 import ./grid { Point }
 import ./names { Name }
 import ./points { EdgeOf, PointFilter, PointOf }
@@ -62,10 +63,7 @@ fn list_footpaths(
   Page { items: with_points(edit tx, page.items), next: page.next }
 }
 
-fn show_footpath(_: Volunteer, edit tx: Tx, id: Int) -> Footpath {
-  found = error.found(tx.find<FootpathRow>(access.footpaths(), id))
-  with_points(edit tx, [found])[0]
-}
+fn show_footpath(_: Volunteer, edit tx: Tx, id: Int) -> Footpath { error.found(find(edit tx, id)) }
 
 // Its points stay on the map.
 fn delete_footpath(_: Volunteer, edit tx: Tx, id: Int) {
@@ -84,11 +82,20 @@ pub fn apply_weld(edit tx: Tx, weld: Weld) -> List<Int> {
       fail error.conflict("Footpath {id} {describe(flaw)}.", code: "{flaw}")
     }
 
-    tx.execute("delete from {access.waypoints()} where footpath_id = {id}")
-    insert_waypoints(edit tx, id, line)
+    reroute(edit tx, id, line)
   }
 
   rows.map(found => found.id.value)
+}
+
+// Adds the point to a footpath that steps along the edge.
+pub fn apply_attachment(edit tx: Tx, id: Int, attachment: Attachment) {
+  footpath = find(edit tx, id) else panic("it was found in this transaction")
+  line = footpath.track().attached(attachment) catch flaw {
+    fail error.conflict("Footpath {id} {describe(flaw)}.", code: "{flaw}")
+  }
+
+  reroute(edit tx, id, line)
 }
 
 // The ids of the footpaths that list any of these points.
@@ -121,6 +128,11 @@ pub fn stepping_along(edit tx: Tx, walls: [(Point, Point)]) -> List<Int> {
 
 fn Footpath.track(self) -> Track {
   Track.of(@points) catch _ { panic("saved waypoints came from a track") }
+}
+
+fn reroute(edit tx: Tx, id: Int, line: Track) {
+  tx.execute("delete from {access.waypoints()} where footpath_id = {id}")
+  insert_waypoints(edit tx, id, line)
 }
 
 // ## Storage
@@ -159,6 +171,11 @@ fn with_points(edit tx: Tx, rows: [FootpathRow]) -> List<Footpath> {
     where waypoint.footpath_id = any({ids}) order by waypoint.footpath_id, waypoint.position
     """))
   rows.map(found => found.with(lines.get(found.id.value) else panic("a footpath has points")))
+}
+
+fn find(edit tx: Tx, id: Int) -> Footpath? {
+  found = try tx.find<FootpathRow>(access.footpaths(), id)
+  with_points(edit tx, [found])[0]
 }
 
 fn insert_waypoints(edit tx: Tx, footpath_id: Int, line: Track) {

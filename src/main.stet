@@ -9,6 +9,7 @@ import server/db { Db }
 import server/http
 import ./access { Role, Token }
 import ./accounts
+import ./attach
 import ./attaching
 import ./buildings
 import ./database
@@ -32,8 +33,9 @@ claim never uses access.corners except [
 
 claim never uses buildings.delete_corners except [buildings.reshape]
 
-// The saved area only changes when a building is traced, deleted or welded. Any other write goes
-// through `save_join` or `save_division`, whose callers have to prove that they keep the area.
+// The saved area only changes when a building is traced, deleted, welded or attached to. Any other
+// write goes through `save_join` or `save_division`, whose callers have to prove that they keep the
+// area.
 claim never uses access.buildings except [buildings.all_buildings, buildings.add, buildings.remove]
 claim never uses buildings.remove except [buildings.delete_building, buildings.save_join]
 claim never uses buildings.add except [buildings.trace_building, buildings.save_division]
@@ -41,6 +43,7 @@ claim never uses buildings.add except [buildings.trace_building, buildings.save_
 claim never uses buildings.insert_corners except [
   buildings.trace_building,
   buildings.apply_weld,
+  buildings.apply_attachment,
   buildings.save_join,
   buildings.save_division,
 ]
@@ -49,10 +52,11 @@ claim never uses buildings.insert_corners except [
 // building on the other side of its walls.
 claim never uses outline.Outline.of except [buildings.trace_building]
 
-// Only the three handlers that take a Reviewer make repairs.
+// Only the four handlers that take a Reviewer make repairs.
 claim never uses buildings.save_join except [remodeling.join_buildings]
 claim never uses buildings.save_division except [remodeling.divide_building]
 claim never uses weld.Weld.of except [welding.weld_points]
+claim never uses attach.Attachment.of except [attaching.attach_point]
 
 fn add_routes(edit router: http.Router<Token>) {
   points.add_routes(edit router)

@@ -94,6 +94,13 @@ fn weld(keep: Int, remove: Int, client: TestClient = admin()) -> Reply {
   client.post("/welds", json.object().put("keep", keep).put("remove", remove).finish())
 }
 
+fn attach(point: Int, from: Int, to: Int, client: TestClient = admin()) -> Reply {
+  client.post(
+    "/attachments",
+    json.object().put("point", point).put("from", from).put("to", to).finish(),
+  )
+}
+
 fn divide(building: Int, from: Int, to: Int, client: TestClient = admin()) -> Reply {
   body = json.object().put("building", building).put("from", from).put("to", to)
   client.post("/divisions", body.finish())
@@ -542,6 +549,212 @@ test "nearby edges are paged by both of their ids" {
       "(0,1) to (40,0): [] [1]",
       "(0,1) to (40,1): [] [1]",
     ]
+  })
+}
+
+// ## Attaching
+
+fn attach_at(
+  place: (Int, Int),
+  from: (Int, Int),
+  to: (Int, Int),
+  client: TestClient = admin(),
+) -> Reply {
+  named = points_at([place, from, to])
+  attach(named[0], named[1], named[2], client)
+}
+
+// The buildings and the footpaths that an attachment changed, as in "[1, 2] []".
+fn changed_by(reply: Reply) -> Text {
+  expect reply.status() == 200
+  "{json.decode<List<Int>>(reply.json_at("buildings"))} {json.decode<List<Int>>(reply.json_at("footpaths"))}"
+}
+
+fn area_of(building: Int) -> Text { admin().get("/buildings/{building}").json_at("area") }
+
+test "a tap halfway along a lane is reached once it's attached" {
+  with_server(() => {
+    lane = add_footpath(points_at([(0, 0), (100, 0)]))
+    tap = add_water_point(point_at(50, 4))
+    expect unreached() == [tap] and edges_near(50, 4) == ["(0,0) to (100,0): [] [{lane}]"]
+    expect attach_at((50, 4), (100, 0), (0, 0), add_member(:volunteer, "amina")).status() == 403
+
+    reviewer = add_member(:reviewer, "baraka")
+    attached = attach_at((50, 4), (100, 0), (0, 0), reviewer)
+    expect attached.status() == 200
+    expect attached.body == `{"point":{"id":3,"x":50,"y":4},"buildings":[],"footpaths":[1]}`
+    expect points_of(lane) == points_at([(0, 0), (50, 4), (100, 0)])
+    expect admin().get("/footpaths/{lane}").text_at("name") == "Lane"
+    expect unreached() == [] and edges_near(50, 4) == []
+    expect refusal(attach_at((50, 4), (100, 0), (0, 0), reviewer)) == "422 no_such_edge"
+  })
+}
+
+test "attached points let a lean-to be joined, and a door go in the middle of a wall" {
+  with_server(() => {
+    hall = add_building(points_at([(0, 0), (60, 0), (60, 60), (0, 60)]))
+    lean_to = add_building(points_at([(60, 0), (100, 0), (100, 30), (60, 30)]))
+    expect refusal(join(hall, lean_to)) == "409 no_shared_wall"
+    expect changed_by(attach_at((60, 30), (60, 0), (60, 60))) == "[{hall}] []"
+    expect area_of(hall) == "3600.0"
+
+    expect changed_by(attach_at((0, 30), (0, 0), (0, 60))) == "[{hall}] []"
+    clinic = add_clinic()
+    expect mark_entrance(clinic, point_at(0, 30), hall).status() == 201
+    expect join(hall, lean_to).json_at("area") == "4800.0"
+    expect buildings_entered(clinic) == [hall] and corners_of(hall).has(point_at(0, 30))
+  })
+}
+
+test "an attachment bends a shared wall for both buildings, and for the alley along it" {
+  with_server(() => {
+    (west, east) = add_west_and_east(middle: [])
+    alley = add_footpath(points_at([(20, 30), (20, 20), (20, 0)]))
+    edges: List<Text> = [
+      "(20,0) to (20,20): [{west}, {east}] [{alley}]",
+      "(20,0) to (40,0): [{east}] []",
+    ]
+    expect edges_near(23, 5) == edges
+
+    path = "/points/{point_at(23, 5)}/nearby-edges?limit=1"
+    first = admin().get(path)
+    expect edges_in(first) == edges[..1]
+    expect edges_in(admin().get("{path}&after={first.text_at("next")}")) == edges[1..]
+
+    expect changed_by(attach_at((23, 5), (20, 0), (20, 20))) == "[{west}, {east}] [{alley}]"
+    expect area_of(west) == "430.0" and area_of(east) == "370.0"
+    expect points_of(alley) == points_at([(20, 30), (20, 20), (23, 5), (20, 0)])
+    expect refusal(join(west, east)) == "409 footpath_in_shared_wall"
+    expect admin().delete("/footpaths/{alley}").status() == 204
+    expect join(west, east).json_at("area") == "800.0"
+  })
+}
+
+test "an attachment that one building refuses changes nothing" {
+  with_server(() => {
+    // If the house is first, it has been saved by the time that the kiosk refuses.
+    house_corners = points_at([(0, -20), (20, -20), (20, 0), (0, 0)])
+    (house, kiosk) = if each(true, false) {
+      (add_building(house_corners), add_kiosk())
+    } else {
+      first = add_kiosk()
+      (add_building(house_corners), first)
+    }
+
+    _ = (add_footpath(points_at([(0, 0), (20, 0)])), points_at([(10, 8), (4, 6)]))
+    before = whole_map()
+    for (place, code, why) in [
+      ((10, 8), "turns_over", "turn over"),
+      ((4, 6), "crosses_itself", "cross or touch itself"),
+      ((10, 4), "crosses_itself", "cross or touch itself"),
+    ] {
+      refused = attach_at(place, (0, 0), (20, 0))
+      expect refusal(refused) == "409 {code}" and whole_map() == before
+      expect refused.text_at("error") == "Building {kiosk} would {why}."
+    }
+
+    expect changed_by(attach_at((10, 2), (0, 0), (20, 0))) == "[1, 2] [1]"
+    expect area_of(kiosk) == "20.0" and area_of(house) == "420.0"
+  })
+}
+
+fn expect_not_beside(place: (Int, Int), from: (Int, Int), to: (Int, Int)) {
+  expect edges_near(place.0, place.1) == []
+  expect refusal(attach_at(place, from, to)) == "422 not_beside_edge"
+}
+
+test "a point has to be within the distance of an edge, and between its ends" {
+  with_server(() => {
+    from = (0, 0)
+    to = (80, 60)
+    _ = add_footpath(points_at([from, to]))
+    for place in [(34, 39), (-3, 4), (84, 63), (83, 56)] { expect_not_beside(place, from, to) }
+    expect refusal(attach_at((0, 0), from, to)) == "422 same_point"
+    expect edges_near(34, 38) == ["(0,0) to (80,60): [] [1]"]
+    expect attach_at((34, 38), from, to).status() == 200
+  })
+}
+
+test "that's exact for an edge across the whole grid" {
+  with_server(() => {
+    far = 10_000_000
+    from = (-far, -far)
+    to = (far, far)
+    _ = add_footpath(points_at([from, to]))
+    for place in [(0, 15), (far, -far)] { expect_not_beside(place, from, to) }
+    expect edges_near(0, 14) == ["({-far},{-far}) to ({far},{far}): [] [1]"]
+    expect attach_at((0, 14), from, to).status() == 200
+  })
+}
+
+test "WELD_DISTANCE says how far from an edge a point may be" {
+  (steps, far) = (each(0, 1_000_000), 10_000_000)
+  test_db.run(main, database.Migrations.steps, settings: ["WELD_DISTANCE={steps}"], () => {
+    place = (1 - far, steps)
+    west = (-far, 0)
+    level = (far, 0)
+    sloping = (far, -1)
+    _ = add_footpath(points_at([west, sloping]))
+    expect_not_beside(place, west, sloping)  // It's less than a millionth of a step too far.
+
+    _ = add_footpath(points_at([west, level]))
+    expect edges_near(place.0, place.1) == ["({-far},0) to ({far},0): [] [2]"]
+    expect attach_at(place, west, level).status() == 200
+  })
+}
+
+test "a footpath gets the point each time that it takes the step, even if it already lists it" {
+  with_server(() => {
+    back = add_footpath(points_at([(0, 0), (40, 0), (0, 0)]))
+    circuit = add_footpath(points_at([(0, 0), (40, 0), (40, 40), (20, 2)]))
+    expect refusal(attach_at((20, 2), (0, 0), (40, 40))) == "422 no_such_edge"
+    expect edges_near(20, 2) == ["(0,0) to (40,0): [] [{back}, {circuit}]"]
+    expect changed_by(attach_at((20, 2), (0, 0), (40, 0))) == "[] [{back}, {circuit}]"
+    expect points_of(back) == points_at([(0, 0), (20, 2), (40, 0), (20, 2), (0, 0)])
+    expect points_of(circuit) == points_at([(0, 0), (20, 2), (40, 0), (40, 40), (20, 2)])
+  })
+}
+
+test "an attachment may not take a shape past 1,000 points" {
+  inserts: [Sql] = [
+    "insert into point (x, y) values (0, 0), (40, 0)",
+    "insert into point (x, y) select 0, generate_series(20, 19920, 20)",  // These are 3 to 998.
+    "insert into point (x, y) select generate_series(100, 2096, 2), 0",   // 999 to 1,997
+    "insert into point (x, y) values (100, 50), (20, 0), (0, 30), (101, 0)",
+  ]
+  test_db.run(main, database.Migrations.steps, inserts: inserts, () => {
+    lane = add_footpath([1, 2, 1] + List.filled_by(996, i => 3 + i))
+    too_long = attach(1999, 1, 2)
+    expect refusal(too_long) == "409 too_many_points" and points_of(lane).size == 999
+    expect too_long.text_at("error") == "Footpath {lane} would have more than 1000 points."
+    expect attach(2000, 3, 4).status() == 200 and points_of(lane).size == 1000
+
+    hall = add_building(List.filled_by(1000, i => 999 + i))
+    too_large = attach(2001, 999, 1000)
+    expect refusal(too_large) == "409 too_many_corners"
+    expect too_large.text_at("error") == "Building {hall} would have more than 1000 corners."
+  })
+}
+
+test "an attachment gets the first refusal that applies" {
+  with_server(() => {
+    add_points([(0, 0), (20, 0), (20, 20), (0, 20), (10, 50), (0, 0), (1, 0)])
+    _ = (add_building([1, 2, 3, 4]), add_footpath([1, 6]))
+    before = whole_map()
+    for (point, from, to, code) in [
+      (99, 1, 1, "no_such_point"),
+      (1, 99, 99, "no_such_point"),
+      (5, 1, 99, "no_such_point"),
+      (5, 1, 1, "same_point"),
+      (3, 1, 3, "same_point"),
+      (5, 1, 3, "no_such_edge"),
+      (3, 1, 2, "not_beside_edge"),  // The building would refuse it too.
+      (7, 1, 6, "not_beside_edge"),  // Its ends are in one place.
+    ] {
+      expect refusal(attach(point, from, to)) == "422 {code}"
+    }
+
+    expect whole_map() == before
   })
 }
 
@@ -1253,7 +1466,10 @@ test "the map is closed to strangers" {
       expect stranger.delete("{path}/1").status() == 401
     }
 
-    for path in ["/entrances", "/welds", "/joins", "/divisions", "/accounts", "/accounts/1/token"] {
+    for path in [
+      "/entrances", "/welds", "/attachments", "/joins", "/divisions", "/accounts",
+      "/accounts/1/token",
+    ] {
       expect stranger.post(path, `{}`).status() == 401
     }
 
@@ -1269,7 +1485,7 @@ test "no route lets a role do more than it may" {
 
 fn set_up_team(name: Str) -> Customer {
   (reviewer, volunteer) = (add_member(:reviewer, name), add_member(:volunteer, "{name}'s helper"))
-  at = [(0, 0), (20, 0), (20, 20), (0, 20), (1, 0), (9, 9)].map(((x, y)) => {
+  at = [(0, 0), (20, 0), (20, 20), (0, 20), (1, 0), (9, 9), (10, 21)].map(((x, y)) => {
     volunteer.post("/points", json.object().put("x", x).put("y", y).finish()).int_at("id")
   })
 
@@ -1277,6 +1493,7 @@ fn set_up_team(name: Str) -> Customer {
   _ = add_entrance(add_clinic(), at[2], house)
   expect volunteer.delete("/points/{at[5]}").status() == 204
   expect weld(at[0], at[4], reviewer).status() == 200
+  expect attach(at[6], at[2], at[3], reviewer).status() == 200
   added = divide(house, at[0], at[2], reviewer).int_at("added.id")
   expect join(house, added, reviewer).status() == 200
 
@@ -1299,7 +1516,7 @@ test "no route serves a request whose token ended while it was being sent" {
     before = whole_map()
     is_removed = each(true, false)
     routes = served_routes().filter(((_, pattern)) => pattern != "/healthz")
-    expect routes.size >= 26
+    expect routes.size >= 28
     for at, (method, pattern) in routes {
       account = "/accounts/{at + 1}"
       (held, ending) = send_slowly(
