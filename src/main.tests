@@ -594,7 +594,8 @@ test "attached points let a lean-to be joined, and a door go in the middle of a 
   with_server(() => {
     hall = add_building(points_at([(0, 0), (60, 0), (60, 60), (0, 60)]))
     lean_to = add_building(points_at([(60, 0), (100, 0), (100, 30), (60, 30)]))
-    expect refusal(join(hall, lean_to)) == "409 no_shared_wall"
+    (code, why) = refused_join(hall, lean_to)
+    expect code == "no_shared_wall" and why.contains("Weld") and why.contains("attach")
     expect changed_by(attach_at((60, 30), (60, 0), (60, 60))) == "[{hall}] []"
     expect area_of(hall) == "3600.0"
 

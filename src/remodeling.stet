@@ -129,7 +129,7 @@ fn check_clear(edit tx: Tx, seam: Seam) {
 
 fn why_not_joined(refusal: join.Refusal) -> error.Sentence {
   match refusal {
-    :no_shared_wall => "The buildings have no wall between them. Weld any doubled corners first."
+    :no_shared_wall => "The buildings have no wall between them. Weld any doubled corners, or attach a corner to a wall."
     :not_one_outline => "The buildings overlap, or also touch away from their shared wall."
     :too_many_corners => "The joined building would have more than {outline.max_corners} corners."
   }
