@@ -1059,13 +1059,29 @@ fn random_edit(edit rng: random.Rng, map: SeenMap) -> Edit {
   points = map.points.filter(other => is_within(reach, point, other))
   neighbors =
     map.buildings.filter(other => other.corners.count(corner => building.corners.has(corner)) >= 2)
-  match rng.below(7) {
+  match rng.below(9) {
     0 | 1 => :weld(pick(edit rng, points).id, point.id)
     2 => :join(building.id, pick(edit rng, map.buildings).id)
     3 => :join(building.id, pick(edit rng, neighbors).id)
     4 | 5 =>
       :divide(building.id, pick(edit rng, building.corners).id, pick(edit rng, building.corners).id)
+    6 | 7 => random_attachment(edit rng, map, point)
     else => :delete_point(point.id)
+  }
+}
+
+// Most name an edge that the point is beside, and a few name any two points.
+fn random_attachment(edit rng: random.Rng, map: SeenMap, point: Point) -> Edit {
+  if rng.below(8) == 0 {
+    return :attach(point.id, pick(edit rng, map.points).id, pick(edit rng, map.points).id)
+  }
+
+  near = map.edges_near(point)
+  edge = pick(edit rng, if near.is_empty() or rng.below(6) == 0 { map.edges() } else { near })
+  if rng.below(2) == 0 {
+    :attach(point.id, edge.from.id, edge.to.id)
+  } else {
+    :attach(point.id, edge.to.id, edge.from.id)
   }
 }
 
@@ -1076,6 +1092,7 @@ fn is_within(reach: Int, a: Point, b: Point) -> Bool {
 fn send(change: Edit, client: TestClient = admin()) -> Reply {
   match change {
     :weld(keep, remove) => weld(keep, remove, client)
+    :attach(point, from, to) => attach(point, from, to, client)
     :join(keep, remove) => join(keep, remove, client)
     :divide(building, from, to) => divide(building, from, to, client)
     :delete_point(id) => client.delete("/points/{id}")
@@ -1098,6 +1115,11 @@ fn edit_as_modeled(before: SeenMap, change: Edit) -> SeenMap {
 
   expect reply.status() == if change is :delete_point(_) { 204 } else { 200 }
   expect after.from_lowest_corners() == expected
+  if change is :attach(_, from, to) {
+    edge = before.edge(before.point(from), before.point(to))
+    expect changed_by(reply) == "{edge.buildings} {edge.footpaths}"
+  }
+
   after
 }
 
@@ -1113,6 +1135,7 @@ fn expect_nothing_lost(before: SeenMap, change: Edit, after: SeenMap) {
         before.point_uses().map(((feature, id)) => (feature, if id == remove { keep } else { id }))
       expect Set.of(after.point_uses()) == Set.of(moved)
     }
+    :attach(point, from, to) => if after != before { expect_no_gap(before, point, from, to, after) }
     :join(_, _) | :divide(_, _, _) => {
       expect after.total_area() == before.total_area()
       expect after.uses_outside_buildings() == before.uses_outside_buildings()
@@ -1121,13 +1144,81 @@ fn expect_nothing_lost(before: SeenMap, change: Edit, after: SeenMap) {
   }
 }
 
+// Each shape's walls or steps, in order, by the ids of their ends.
+fn SeenMap.strokes(self) -> List<(Text, Int, Int)> {
+  of_buildings = @buildings.flat_map(
+    building => model.walls(building.corners)
+      .map(((a, b)) => ("building {building.id}", a.id, b.id))
+  )
+  of_buildings + @footpaths.flat_map(
+    footpath => model.steps(footpath.points).map(((a, b)) => ("footpath {footpath.id}", a.id, b.id))
+  )
+}
+
+fn expect_no_gap(before: SeenMap, point: Int, from: Int, to: Int, after: SeenMap) {
+  var bent = List<(Text, Int, Int)>()
+  for (shape, a, b) in before.strokes() {
+    if (a, b) == (from, to) or (a, b) == (to, from) {
+      bent.push((shape, a, point))
+      bent.push((shape, point, b))
+    } else {
+      bent.push((shape, a, b))
+    }
+  }
+
+  expect after.strokes() == bent
+  expect after.points == before.points and after.facilities == before.facilities
+
+  // If the edge has as many buildings on each side, what those on one gain the others lose.
+  walls =
+    before.strokes().filter(stroke => stroke.0.starts_with("building")).map(((_, a, b)) => (a, b))
+  if walls.count(wall => wall == (from, to)) == walls.count(wall => wall == (to, from)) {
+    expect after.total_area() == before.total_area()
+  }
+}
+
 test "no series of edits breaks a rule, and each is made or refused as the model says" (seed: u32) {
   set_time_limit(120s)
   with_server(() => {
     add_block()
     var rng = random.new(seed), map = read_map()
-    for _ in 0..25 {
+    for _ in 0..32 {
       change = random_edit(edit rng, map)
+      after = edit_as_modeled(map, change)
+      expect_nothing_lost(map, change, after)
+      after.expect_sound()
+      map = after
+    }
+  })
+}
+
+test "whatever is drawn, a point's nearby edges and its attachments are as the model says" (
+  seed: u32,
+) {
+  set_time_limit(120s)
+  with_server(() => {
+    var rng = random.new(seed)
+
+    // On so coarse a grid, many points are level with an end, on an edge or just 10 from one.
+    add_points(
+      [(0, 0), (20, 0), (10, 5), (10, -15)]
+        + List.filled_by(6, _ => (5 * rng.below(7) - 5, 5 * rng.below(7) - 15))
+    )
+    _ = (add_building([1, 2, 3]), add_building([1, 4, 2]))
+    _ = (add_entrance(add_clinic(), 1, 1), add_entrance(add_clinic(), 5), add_water_point(6))
+    for _ in 0..3 {
+      // A tracing that's refused just leaves fewer shapes.
+      _ = trace_building(List.filled_by(3 + rng.below(2), _ => 1 + rng.below(10)))
+      _ = trace_footpath(List.filled_by(2 + rng.below(4), _ => 1 + rng.below(6)))
+    }
+
+    var map = read_map()
+    for _ in 0..10 {
+      point = pick(edit rng, map.points)
+      listed = admin().get("/points/{point.id}/nearby-edges").json_at("items")
+      expect json.decode<List<SeenEdge>>(listed) == map.edges_near(point)
+
+      change = random_attachment(edit rng, map, point)
       after = edit_as_modeled(map, change)
       expect_nothing_lost(map, change, after)
       after.expect_sound()

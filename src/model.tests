@@ -20,6 +20,7 @@ pub data SeenMap {
 
 pub type Edit =
   | weld(keep: Int, remove: Int)
+  | attach(point: Int, from: Int, to: Int)
   | join(keep: Int, remove: Int)
   | divide(building: Int, from: Int, to: Int)
   | delete_point(Int)
@@ -33,6 +34,7 @@ pub fn SeenMap.after(self, change: Edit, new_id: Int) -> SeenMap {
   var map = copy self
   match change {
     :weld(keep, remove) => map.weld(@point(keep), @point(remove))
+    :attach(point, from, to) => map.attach(@point(point), @point(from), @point(to))
     :join(keep, remove) => map.join(keep, remove)
     :divide(building, from, to) => map.divide(@building(building), @point(from), @point(to), new_id)
     :delete_point(id) => map.delete_point(id)
@@ -71,6 +73,36 @@ pub fn SeenMap.point_uses(self) -> List<(Text, Int)> {
   found
 }
 
+// Every edge once, in the order that they're listed.
+pub fn SeenMap.edges(self) -> List<SeenEdge> {
+  var ends = (
+    @buildings.flat_map(building => walls(building.corners))
+      + @footpaths.flat_map(footpath => steps(footpath.points))
+  )
+    .map(((a, b)) => (min(a.id, b.id), max(a.id, b.id)))
+    .sorted()
+  ends.dedup()
+  ends.map(((from, to)) => @edge(@point(from), @point(to)))
+}
+
+pub fn SeenMap.edges_near(self, point: Point) -> List<SeenEdge> {
+  @edges().filter(edge => is_beside(point, edge.from, edge.to))
+}
+
+// Its lists are empty if no shape has it.
+pub fn SeenMap.edge(self, from: Point, to: Point) -> SeenEdge {
+  SeenEdge {
+    from,
+    to,
+    buildings: @buildings
+      .filter(building => walls(building.corners).any(wall => runs_between(wall, from, to)))
+      .map(building => building.id),
+    footpaths: @footpaths
+      .filter(footpath => steps(footpath.points).any(step => runs_between(step, from, to)))
+      .map(footpath => footpath.id),
+  }
+}
+
 // ## Edits
 
 fn SeenMap.weld(edit self, keep: Point, remove: Point) {
@@ -104,6 +136,29 @@ fn SeenMap.weld(edit self, keep: Point, remove: Point) {
   }
 
   @points.retain(point => point != remove)
+}
+
+fn SeenMap.attach(edit self, point: Point, from: Point, to: Point) {
+  if Set.of([point.id, from.id, to.id]).size < 3 { fail Refused { reply: "422 same_point" } }
+  edge = @edge(from, to)
+  if edge.buildings.is_empty() and edge.footpaths.is_empty() {
+    fail Refused { reply: "422 no_such_edge" }
+  }
+
+  if not is_beside(point, from, to) { fail Refused { reply: "422 not_beside_edge" } }
+
+  for edit building in @buildings {
+    ring = starts_by_way_of(walls(building.corners), point, from, to)
+    culprits: List<Text> = ["Building {building.id}"]
+    if not is_simple(ring) { fail Refused { reply: "409 crosses_itself", culprits } }
+    if area_of(ring) < 0 { fail Refused { reply: "409 turns_over", culprits } }
+    building = drawn(building.id, ring)
+  }
+
+  for edit footpath in @footpaths {
+    footpath.points =
+      starts_by_way_of(steps(footpath.points), point, from, to) + footpath.points.last_items(1)
+  }
 }
 
 fn SeenMap.join(edit self, keep: Int, remove: Int) {
@@ -176,7 +231,7 @@ fn SeenMap.delete_point(edit self, id: Int) {
   @points.retain(point => point.id != id)
 }
 
-fn SeenMap.point(self, id: Int) -> Point {
+pub fn SeenMap.point(self, id: Int) -> Point {
   @points.first_where(point => point.id == id) else fail Refused { reply: "422 no_such_point" }
 }
 
@@ -205,13 +260,38 @@ fn replaced(line: [Point], remove: Point, keep: Point) -> List<Point> {
   moved
 }
 
-fn walls(ring: [Point]) -> List<(Point, Point)> {
+pub fn walls(ring: [Point]) -> List<(Point, Point)> {
   List.filled_by(ring.size, i => (ring[i], ring[(i + 1) % ring.size]))
 }
 
-fn steps(line: [Point]) -> List<(Point, Point)> {
+pub fn steps(line: [Point]) -> List<(Point, Point)> {
   List.filled_by(line.size - 1, i => (line[i], line[i + 1]))
 }
+
+fn runs_between(step: (Point, Point), from: Point, to: Point) -> Bool {
+  step == (from, to) or step == (to, from)
+}
+
+// Where each step starts, once those between `from` and `to` go by way of the point.
+fn starts_by_way_of(line: [(Point, Point)], point: Point, from: Point, to: Point) -> List<Point> {
+  var starts = List<Point>()
+  for step in line {
+    starts.push(step.0)
+    if runs_between(step, from, to) { starts.push(point) }
+  }
+
+  starts
+}
+
+// The triangle has a sharp angle at each end of the edge, and by Heron's formula it's at most 10
+// high. The three lengths are squared.
+fn is_beside(point: Point, from: Point, to: Point) -> Bool {
+  (base, p, q) =
+    (squared_distance(from, to), squared_distance(point, from), squared_distance(point, to))
+  (p - q).abs() < base and 4 * p * q - (p + q - base).pow(2) <= 4 * base * 10 * 10
+}
+
+fn squared_distance(a: Point, b: Point) -> Int { (a.x - b.x).pow(2) + (a.y - b.y).pow(2) }
 
 fn walk(ring: [Point], from: Point, to: Point) -> List<Point> {
   var at = ring.find(from) else panic("it's a corner")
