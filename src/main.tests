@@ -1407,14 +1407,16 @@ test "whatever fails during a weld, it's made in full or not at all" {
   })
 }
 
-// The block, with a second door in each room. Each of the repairs below then has to move some
-// doors, and leave others.
+// The block, with a second door in each room. A weld, a join or a division below then has to move
+// some doors, and leave others. The attachment bends a wall of two rooms, and a footpath along it.
 fn add_block_with_doors() {
   add_block()
   for room in 1..=4 { _ = add_entrance(room, 5, room) }
+  _ = add_footpath([6, 5])
 }
 
 const a_weld: Edit = :weld(10, 5)
+const an_attachment: Edit = :attach(13, 5, 6)
 const a_join: Edit = :join(1, 2)
 const a_division: Edit = :divide(1, 2, 4)
 
@@ -1446,6 +1448,11 @@ test "whatever fails during a division, it's made in full or not at all" {
   expect_all_or_nothing(a_division)
 }
 
+test "whatever fails during an attachment, it's made in full or not at all" {
+  set_time_limit(120s)
+  expect_all_or_nothing(an_attachment)
+}
+
 fn expect_made(before: SeenMap, change: Edit, after: SeenMap) {
   expect after.from_lowest_corners() == before.after(change, after.last_id())
   expect_nothing_lost(before, change, after)
@@ -1475,14 +1482,17 @@ test "whichever of a repair's writes the database rejects, none of them is kept"
   test_db.run(main, database.Migrations.steps, inserts: [breakable_writes], () => {
     add_block_with_doors()
     _ = (add_footpath([1, 5]), add_water_point(5))
-    (before, change) = (read_map(), each(a_weld, a_join, a_division))
+    (before, change) = (read_map(), each(a_weld, an_attachment, a_join, a_division))
     own_writes: List<Text> = match change {
-      :weld(_, _) => ["DELETE waypoint", "INSERT waypoint", "UPDATE facility", "DELETE point"]
-      :join(_, _) => ["DELETE building"]
-      else => ["INSERT building"]
+      :weld(_, _) => [
+        "DELETE waypoint", "INSERT waypoint", "UPDATE facility", "DELETE point", "UPDATE entrance",
+      ]
+      :attach(_, _, _) => ["DELETE waypoint", "INSERT waypoint"]
+      :join(_, _) => ["DELETE building", "UPDATE entrance"]
+      else => ["INSERT building", "UPDATE entrance"]
     }
 
-    for write in own_writes + ["DELETE corner", "INSERT corner", "UPDATE entrance"] {
+    for write in own_writes + ["DELETE corner", "INSERT corner"] {
       send_to_database("insert into broken values ({write})")
       expect send(change).status() == 500 and read_map() == before
       send_to_database("delete from broken")
@@ -1511,15 +1521,91 @@ fn in_order(before: SeenMap, changes: [Edit], new_id: Int) -> (SeenMap, List<Boo
 test "two different repairs of one building end as if one had come first" {
   with_server(() => {
     add_block_with_doors()
-    before = read_map()
     (first, second) = each((a_weld, a_join), (a_join, a_division), (a_division, a_weld))
-    statuses = race_of(() => send(first), () => send(second))
-    expect statuses is (200, 200 | 409 | 422) | (409 | 422, 200)
+    expect_one_comes_first(first, second)
+  })
+}
 
-    after = read_map()
-    (map, made) = (after.from_lowest_corners(), [statuses.0 == 200, statuses.1 == 200])
-    expect in_order(before, [first, second], after.last_id()) == (copy map, copy made[..])
-      or in_order(before, [second, first], after.last_id()) == (copy map, made.reversed())
+fn expect_one_comes_first(first: Edit, second: Edit) {
+  before = read_map()
+  statuses = race_of(() => send(first), () => send(second))
+  expect statuses is (200, 200 | 409 | 422) | (409 | 422, 200)
+
+  after = read_map()
+  (map, made) = (after.from_lowest_corners(), [statuses.0 == 200, statuses.1 == 200])
+  expect in_order(before, [first, second], after.last_id()) == (copy map, copy made[..])
+    or in_order(before, [second, first], after.last_id()) == (copy map, made.reversed())
+}
+
+test "an attachment and another repair of its shapes end as if one had come first" {
+  set_time_limit(120s)
+  with_server(() => {
+    add_block_with_doors()
+    _ = add_footpath([10, 6])
+    expect_one_comes_first(
+      an_attachment,
+      each(
+        Edit.attach(10, 5, 6),  // The same edge.
+        Edit.attach(13, 2, 3),  // Either is fine alone, but together they'd pinch room 2.
+        Edit.weld(10, 5),       // This takes an end of the edge away.
+        Edit.weld(5, 10),       // This gives the edge to another footpath.
+        Edit.weld(10, 13),      // This takes the point away.
+        Edit.join(1, 2),
+        Edit.divide(2, 3, 5),  // The cut runs through the point.
+      ),
+    )
+  })
+}
+
+test "a shape that's traced during an attachment is either bent and listed, or left as traced" {
+  with_server(() => {
+    add_points([(0, 0), (20, 0), (10, 20), (10, 2)])
+    _ = add_footpath([1, 2])
+    is_building = each(true, false)
+    replies = simulate(only: [], () => tasks.map_index(2, i => {
+      if i == 0 { return attach(4, 1, 2) }
+      if is_building { trace_building([1, 2, 3]) } else { trace_footpath([1, 2, 3]) }
+    }))
+
+    expect replies[1].status() == 201 and points_of(1) == [1, 4, 2]
+    traced = if is_building { corners_of(1) } else { points_of(2) }
+    if changed_by(replies[0]) == "[] [1]" {
+      expect traced == [1, 2, 3]
+    } else {
+      expect changed_by(replies[0]) == if is_building { "[1] [1]" } else { "[] [1, 2]" }
+      expect traced == [1, 4, 2, 3]
+    }
+  })
+}
+
+test "a point is either deleted or attached, and never both" {
+  with_server(() => {
+    add_points([(0, 0), (20, 0), (10, 2)])
+    lane = add_footpath([1, 2])
+    statuses = race_of(() => admin().delete("/points/3"), () => attach(3, 1, 2))
+    expect statuses is (204, 422) | (409, 200)
+    expect points_of(lane).size == if statuses.1 == 200 { 3 } else { 2 }
+  })
+}
+
+test "a footpath that's deleted during an attachment stays deleted" {
+  with_server(() => {
+    add_points([(0, 0), (20, 0), (10, 2)])
+    lane = add_footpath([1, 2])
+    expect race_of(() => admin().delete("/footpaths/{lane}"), () => attach(3, 1, 2))
+      is (204, 200 | 422)
+    expect read_map().footpaths.is_empty() and admin().delete("/points/3").status() == 204
+  })
+}
+
+test "a retry of an attachment gets the first answer" {
+  with_server(() => {
+    add_block_with_doors()
+    reviewer = add_member(:reviewer, "baraka").with_header("idempotency-key", "k")
+    first = send(an_attachment, reviewer)
+    after = whole_map()
+    expect changed_by(first) == "[2, 4] [3]"
+    expect send(an_attachment, reviewer).body == first.body and whole_map() == after
   })
 }
 
