@@ -85,6 +85,21 @@ data NewAttachment is Json { point: Int, from: Int, to: Int }
 data Attached is Json { point: Point, buildings: List<Int>, footpaths: List<Int> }
 
 fn attach_point(_: Reviewer, edit tx: Tx, new: NewAttachment) -> Attached {
+  // Every shape that's found with the edge is bent, and is in the answer.
+  claim if succeeds {
+    any buildings.with_wall(_, _, _) returned ids { ids == result.buildings }
+      and every id in result.buildings {
+        any buildings.apply_attachment(_, bent, _) returned _ { bent == id }
+      }
+  }
+
+  claim if succeeds {
+    any footpaths.stepping_along(_, _) returned ids { ids == result.footpaths }
+      and every id in result.footpaths {
+        any footpaths.apply_attachment(_, bent, _) returned _ { bent == id }
+      }
+  }
+
   named = points.look_up(edit tx, [new.point, new.from, new.to])
   (point, from, to) = (named[0], named[1], named[2])
   building_ids = buildings.with_wall(edit tx, from, to)

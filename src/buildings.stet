@@ -114,6 +114,14 @@ pub fn with_wall(edit tx: Tx, a: Point, b: Point) -> List<Int> {
 
 // Adds the point to a building that has the edge as a wall.
 pub fn apply_attachment(edit tx: Tx, id: Int, attachment: Attachment) {
+  // It's saved with its corners in the order that they had, and so hasn't turned over.
+  claim before reshape(_, building, shape) {
+    outline.is_bent_from(attachment, building.corners, shape.corners)
+      and any look_up(_, asked) returned found { asked == id and found == building }
+  }
+
+  claim if succeeds { reshape returned _ }
+
   building = look_up(edit tx, id)
   shape = building.outline().attached(attachment) catch flaw {
     fail error.conflict("Building {id} {describe(flaw)}.", code: "{flaw}")

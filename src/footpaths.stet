@@ -90,6 +90,14 @@ pub fn apply_weld(edit tx: Tx, weld: Weld) -> List<Int> {
 
 // Adds the point to a footpath that steps along the edge.
 pub fn apply_attachment(edit tx: Tx, id: Int, attachment: Attachment) {
+  claim before reroute(_, saved_id, line) {
+    saved_id == id and any find(_, asked) returned found {
+      asked == id and found is some(footpath) and line.points == attachment.bent(footpath.points)
+    }
+  }
+
+  claim if succeeds { reroute returned _ }
+
   footpath = find(edit tx, id) else panic("it was found in this transaction")
   line = footpath.track().attached(attachment) catch flaw {
     fail error.conflict("Footpath {id} {describe(flaw)}.", code: "{flaw}")
@@ -127,6 +135,8 @@ pub fn stepping_along(edit tx: Tx, walls: [(Point, Point)]) -> List<Int> {
 }
 
 fn Footpath.track(self) -> Track {
+  claim result.points == @points
+
   Track.of(@points) catch _ { panic("saved waypoints came from a track") }
 }
 

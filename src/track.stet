@@ -1,7 +1,7 @@
 // The line that a footpath follows. Unlike an outline, it may loop or cross itself.
 import ./attach { Attachment }
 import ./grid { Point }
-import ./weld { Weld }
+import ./weld { Weld, has_step }
 
 pub const max_points = 1000
 
@@ -15,6 +15,7 @@ pub fn Track.of(points: [Point]) -> Track {
   claim succeeds
     == (2 <= points.size <= 1000 and every i in 1..points.size { points[i - 1] != points[i] })
   claim if succeeds { result.points == points }
+  claim if points.size > 1000 { fails Flaw.too_many_points }
 
   if points.size < 2 { fail Flaw.too_few_points }
   if points.size > max_points { fail Flaw.too_many_points }
@@ -61,7 +62,26 @@ pub fn Track.welded(self, weld: Weld) -> Track {
 
 // It fails if the track would have too many points.
 pub fn Track.attached(self, attachment: Attachment) -> Track {
+  claim succeeds == (@points.size + attachment.times_taken(@points) <= 1000)
+  claim if fails { fails Flaw.too_many_points }
   claim if succeeds { result.points == attachment.bent(@points) }
+
+  // It has both new steps in place of the edge, the same way round, and no other step changes.
+  claim every a: Point, b: Point {
+    if succeeds {
+      has_step(result.points, a, b) == attachment.leaves_step(
+        a,
+        b,
+        has_step(@points, a, b),
+        has_step(@points, attachment.from, attachment.to),
+        has_step(@points, attachment.to, attachment.from),
+      )
+    }
+  }
+
+  claim if succeeds {
+    result.points.first() == @points.first() and result.points.last() == @points.last()
+  }
 
   Track.of(attachment.applied_to(@points))
 }

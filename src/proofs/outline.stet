@@ -183,3 +183,45 @@ proof fn only_places_matter(ring: [Point], double: [Point]) {
     every i in 0..j { walls_keep_clear(double, i, j) }
   }
 }
+
+// ## Attaching
+
+// The area between the edge and the two that replace it, doubled and with a sign.
+spec fn twice_triangle(attachment: Attachment) -> Int {
+  wedge(attachment.from, attachment.point)
+    + wedge(attachment.point, attachment.to)
+    - wedge(attachment.from, attachment.to)
+}
+
+proof fn bending_adds_triangle(attachment: Attachment, ring: [Point], bent: [Point]) {
+  require ring.size >= 3, never_crosses(ring), is_bent_from(attachment, ring, bent)
+
+  spec gain = twice_enclosed(bent) - twice_enclosed(ring)
+  claim gain == twice_triangle(attachment) or gain == -twice_triangle(attachment)
+  claim if has_wall(ring, attachment.from, attachment.to) { gain == twice_triangle(attachment) }
+  claim if has_wall(ring, attachment.to, attachment.from) { gain == -twice_triangle(attachment) }
+
+  corners_differ(ring)
+  prove every at in 0..ring.size {
+    twice_enclosed(with_corner(ring, at, attachment.point)) - twice_enclosed(ring)
+      == wedge(ring[at], attachment.point)
+        + wedge(attachment.point, ring[wrapped(at + 1, ring.size)])
+        - wedge(ring[at], ring[wrapped(at + 1, ring.size)])
+  } by {
+    if at < ring.size - 1 {
+      area.swept_of_two(ring[..at + 1], ring[at + 1..])
+      area.swept_of_two(ring[..at + 1] + [attachment.point], ring[at + 1..])
+    }
+  }
+}
+
+proof fn repeated_corner_touches(ring: [Point], at: Int, point: Point) {
+  require 0 <= at < ring.size
+  claim if ring.has(point) { not never_crosses(with_corner(ring, at, point)) }
+
+  bent = with_corner(ring, at, point)
+  if never_crosses(bent) and ring.find(point) is some(first) {
+    corners_differ(bent)
+    prove bent[at + 1] == point and bent[if first <= at { first } else { first + 1 }] == point
+  }
+}
