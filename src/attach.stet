@@ -85,14 +85,12 @@ pub fn Attachment.is_edge(self, a: Point, b: Point) -> Bool {
   (a == @from and b == @to) or (a == @to and b == @from)
 }
 
-// Puts the point in the middle of each of the line's steps along the edge.
+// Puts the point between the ends of each of the line's steps along the edge.
 pub fn Attachment.applied_to(self, line: [Point]) -> List<Point> {
   claim result == @bent(line)
 
   var attached = List<Point>()
   for at, point in line {
-    invariant attached == @bent(line[..at])
-
     if at > 0 and @is_edge(line[at - 1], point) { attached.push(@point) }
     attached.push(point)
   }
@@ -100,6 +98,7 @@ pub fn Attachment.applied_to(self, line: [Point]) -> List<Point> {
   attached
 }
 
+// What an attachment makes of a line.
 pub spec fn Attachment.bent(self, line: [Point]) -> [Point] {
   claim result.size == line.size + @times_taken(line)
   claim result.first() == line.first() and result.last() == line.last()

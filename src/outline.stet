@@ -255,7 +255,7 @@ pub proof fn straight_wall_keeps_area(
   claim twice_enclosed(bent) == twice_enclosed(shape.corners)
 
   bending_adds_triangle(attachment, shape.corners, bent)
-  prove twice_triangle(attachment) * whole == 0
+  prove twice_triangle(attachment) * whole == 0  // The triangle is flat.
 }
 
 // Whether the wall that starts at `ring[at]` is the attachment's edge.

@@ -26,7 +26,6 @@ proof fn beside_by_measures(point: Point, from: Point, to: Point, reach: Int) {
   }
 
   if passes {
-    pythagoras(point, from, to, near)
     prove gap(point, from, to, near) == height(point, from, to) * near.whole
     prove every other: Spot { is_as_near(point, from, to, near, other) } by {
       pythagoras(point, from, to, other)
@@ -51,10 +50,7 @@ proof fn nearest_is_foot(point: Point, from: Point, to: Point, reach: Int, spot:
 
   (start, end) = (Spot { part: 0, whole: 1 }, Spot { part: 1, whole: 1 })
   prove is_as_near(point, from, to, spot, start) and is_as_near(point, from, to, spot, end)
-  prove near.whole > 0
-  pythagoras(point, from, to, spot)
-  pythagoras(point, from, to, start)
-  pythagoras(point, from, to, end)
+  pythagoras(point, from, to, spot)  // The two lemmas below start from this.
 
   (above, own) = (height(point, from, to), gap(point, from, to, spot))
   foot_is_past_end(near, spot, above, own, gap(point, from, to, start))
@@ -81,17 +77,10 @@ proof fn foot_is_past_end(near: Spot, spot: Spot, above: Int, own: Int, at_end: 
   require near.whole * at_end == near.part * near.part + above
 
   claim near.part > 0
-
-  spec behind = -near.part * spot.whole
-  prove near.whole * own <= near.whole * at_end * spot.whole * spot.whole
-  prove off * off <= behind * behind
-  prove if near.part <= 0 { off > behind >= 0 }
 }
 
 proof fn foot_is_within_reach(length: Int, whole: Int, off: Int, above: Int, own: Int, limit: Int) {
   require length > 0, whole > 0, own <= limit * whole * whole
   require length * own == off * off + above * whole * whole
   claim above <= limit * length
-
-  prove length * own <= length * limit * whole * whole
 }

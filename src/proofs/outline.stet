@@ -220,8 +220,5 @@ proof fn repeated_corner_touches(ring: [Point], at: Int, point: Point) {
   claim if ring.has(point) { not never_crosses(with_corner(ring, at, point)) }
 
   bent = with_corner(ring, at, point)
-  if never_crosses(bent) and ring.find(point) is some(first) {
-    corners_differ(bent)
-    prove bent[at + 1] == point and bent[if first <= at { first } else { first + 1 }] == point
-  }
+  if never_crosses(bent) { corners_differ(bent) }
 }
