@@ -1,6 +1,6 @@
 # Shared Corners and Footpaths
 
-An HTTP service for a community map, which keeps its data in Postgres. Volunteers trace buildings and footpaths through shared points on a whole-number grid. Reviewers weld nearby points, join buildings and divide them, and the service repairs every feature that's affected. NOTES.md has the rules.
+An HTTP service for a community map, which keeps its data in Postgres. Volunteers trace buildings and footpaths through shared points on a whole-number grid. Reviewers weld nearby points, attach points to walls and footpaths, join buildings and divide them, and the service repairs every feature that's affected. NOTES.md has the rules.
 
 ## Running it
 It's written in Stet, and needs Postgres 14 or later. `stet build` writes the program to tmp/main.
@@ -14,7 +14,7 @@ That serves http://127.0.0.1:8080 from a development database. With DATABASE_URL
 |-|-|
 | `ADMIN_TOKEN` | The first admin's token, of at least 16 bytes |
 | `DATABASE_URL` | The Postgres database. The server creates its own tables |
-| `WELD_DISTANCE` | How many grid steps apart two points may be and still be welded. It's 10 by default |
+| `WELD_DISTANCE` | How many grid steps apart two points may be and still be welded, and how far a point may be from an edge that it's attached to. It's 10 by default |
 | `HOST`, `PORT`, `HOSTS` | Where it listens, and the host names that it answers to |
 
 On an empty map, this adds a reviewer, who traces two rooms with a doubled corner and makes them one clinic:
@@ -37,6 +37,17 @@ On an empty map, this adds a reviewer, who traces two rooms with a doubled corne
     api /reports/unreached-facilities            # nothing
     api /divisions --json '{"building":1,"from":3,"to":2}'
 
+Things only connect at listed points, so a tap halfway along a lane isn't reached until it's attached. An *edge* is a wall or a footpath's step, and attaching a point bends it through that point in every shape that has it:
+
+    for p in 0,-30 100,-30 50,-26; do api /points --json "{\"x\":${p%,*},\"y\":${p#*,}}"; done
+    api /footpaths --json '{"name":"Back Lane","points":[8,9]}'
+    api /facilities --json '{"name":"Tap","kind":"water_point","point":10}'
+
+    api /reports/unreached-facilities            # the tap, at point 10
+    api /points/10/nearby-edges                  # one edge, from 8 to 9, which footpath 2 has
+    api /attachments --json '{"point":10,"from":8,"to":9}'    # the lane is now 8, 10, 9
+    api /reports/unreached-facilities            # nothing
+
 ## Routes
 Every route but `GET /healthz` needs a bearer token. A reviewer can do all that a volunteer can, and an admin can do everything. A field with a `?` is optional.
 
@@ -51,8 +62,10 @@ Every route but `GET /healthz` needs a bearer token. A reviewer can do all that 
 | volunteer | `GET` or `DELETE` one of those, with `/ID` | | Shows or deletes one. A facility is shown with its entrances |
 | volunteer | `DELETE /entrances/ID` | | Deletes an entrance |
 | volunteer | `GET /points/ID/nearby` | | Lists the points that are near enough to weld to it |
+| volunteer | `GET /points/ID/nearby-edges` | | Lists the edges that it's beside. Each has the points `from` and `to`, and the ids of the `buildings` and `footpaths` that have it |
 | volunteer | `GET /reports/unreached-facilities` | | Lists the facilities whose entrances touch no footpath |
 | reviewer | `POST /welds` | `keep`, `remove` | Replaces one point by the other everywhere, and lists what it repaired |
+| reviewer | `POST /attachments` | `point`, `from`, `to` | Puts the point between the ends of an edge that it's beside, and lists the `buildings` and `footpaths` that changed |
 | reviewer | `POST /joins` | `keep`, `remove` | Joins two buildings that share a wall, and returns the result |
 | reviewer | `POST /divisions` | `building`, `from`, `to`, `name?` | Divides a building between two corners, and returns the `kept` and `added` parts |
 | admin | `POST /accounts` | `name`, `role` | Adds a `volunteer`, a `reviewer` or an `admin` |
@@ -65,10 +78,11 @@ A refusal changes nothing, and has an `error` that says why. A malformed request
 
 | Status | When | Codes |
 |-|-|-|
-| 422 | The body names something that isn't there | `no_such_point`, `no_such_building`, `no_such_facility`, `not_a_corner` |
+| 422 | The body names something that isn't there | `no_such_point`, `no_such_building`, `no_such_facility`, `no_such_edge`, `not_a_corner` |
 | 422 | A traced shape is invalid | `crosses_itself`, `too_few_corners`, `too_many_corners`, `too_few_points`, `too_many_points`, `repeats_a_point` |
-| 422 | A repair can't be made with what it names | `same_point`, `too_far_apart`, `same_building`, `cut_too_short`, `cut_not_inside` |
+| 422 | A repair can't be made with what it names | `same_point`, `too_far_apart`, `not_beside_edge`, `same_building`, `cut_too_short`, `cut_not_inside` |
 | 409 | A weld would break a shape | `crosses_itself`, `turns_over`, `too_few_corners`, `too_few_points` |
+| 409 | An attachment would break a shape | `too_many_corners`, `crosses_itself`, `turns_over`, `too_many_points` |
 | 409 | Two buildings can't be joined | `no_shared_wall`, `not_one_outline`, `too_many_corners`, `entrance_in_shared_wall`, `footpath_in_shared_wall` |
 | 409 | Something is in use, or full | `point_in_use`, `has_entrances`, `too_many_entrances` |
 
@@ -77,7 +91,7 @@ A join won't build over a footpath or an entrance, but only listed points count,
 ## How the rules are checked
 A *sound* outline has 3 to 1,000 corners and some area, and no two of its walls have any spot in common but the corner between them. Area is the shoelace formula.
 
-**Checked on every call, by a check that's proved.** Each outline that's traced, welded, joined or divided is checked before it's saved. It's proved that one which passes is sound, and that a sound tracing passes in either direction.
+**Checked on every call, by a check that's proved.** Each outline that's traced, welded, attached to, joined or divided is checked before it's saved. It's proved that one which passes is sound, and that a sound tracing passes in either direction.
 
 **Proved,** of the shapes that the server works out:
 - A joined outline has exactly the area of the two, and the two parts of a division add up to exactly the whole.
@@ -86,13 +100,18 @@ A *sound* outline has 3 to 1,000 corners and some area, and no two of its walls 
 - A welded outline or footpath has the kept point in place of the removed one. It keeps all its other points, and every wall or step except one between those two. It gains no other point, wall or step, and a footpath keeps its ends.
 - Two outlines can be joined if they share a run of walls and their other walls make a sound outline, though an entrance or a footpath may still stop the join. A cut between two corners can be made exactly if it leaves a sound, counterclockwise outline on each side.
 - No weld turns a building over. An outline accepts one exactly if its corners, in the order that they had, are then sound and counterclockwise, and always if the two points are in the same place. It's refused as `turns_over` exactly if they're sound and clockwise. A footpath accepts one unless it would shrink to a point.
+- An attachment takes a point as beside an edge exactly if the edge's nearest spot is strictly between its ends, and within the distance.
+- An outline or a footpath that accepts an attachment has both new edges in place of the old one, in the same direction. It gains or loses no other wall or step, and a footpath keeps its ends.
+- No attachment turns a building over. An outline accepts one exactly if its corners, in the order that they had and with the point in that wall, are sound and counterclockwise. It's refused as `turns_over` exactly if they're sound and clockwise. A footpath accepts one unless it would have more than 1,000 points.
+- Two outlines on opposite sides of an edge have exactly the same total area after an attachment. A point that's exactly on the edge changes no area.
 
 **Proved,** of what's sent to the database, by today's routes and any that are added:
 - The corners that are sent for a building are those of a sound outline, in order.
 - The corners that a weld sends are those of a building that it read, in the order that they had, with the kept point in place of the removed one.
+- The corners that an attachment sends are those of a building that it read, in the order that they had, with the point in that wall. One that succeeds has sent them for each building that it found with the edge. Finding those, and saving footpaths, is only tested.
 - A join or a division sends outlines that have exactly the area of the buildings that it read and replaces.
 - A join is only saved after it has asked for the entrances and footpaths at each corner that it removes, and the footpaths along each wall that it removes, and found none. Finding them is only tested.
-- Nothing else writes a building or its corners, except to trace, delete or weld it. Only the three reviewers' handlers weld, join or divide.
+- Nothing else writes a building or its corners, except to trace, delete, weld or attach to it. Only the four reviewers' handlers weld, attach, join or divide.
 
 Those proofs stop at the statements. They don't say which rows a statement reads or changes, and don't cover migrations or other programs. So psql could still save an outline that crosses itself, or a footpath with no points. Until someone deleted it, the server would answer 500 to a repair of that outline, or to a list with that footpath.
 
@@ -102,17 +121,20 @@ Those proofs stop at the statements. They don't say which rows a statement reads
 - A door is at a corner of its building.
 
 **Only tested:**
-- That the statements find, load and save the right shapes, so that a valid request is accepted and the map is then right. After each of a series of random welds, joins, divisions and deletions, the whole map or the exact refusal is compared with a slow model.
+- That the statements find, load and save the right shapes, so that a valid request is accepted and the map is then right. After each of a series of random welds, attachments, joins, divisions and deletions, the whole map or the exact refusal is compared with a slow model.
+- The list of nearby edges, which the database works out by itself. It's compared with the model's on random maps, and tried at the limits of the grid and of the distance.
 - That a join finds the entrances and footpaths that are in its way, and names one. Random ones are drawn by a shared wall, and the answer is compared with the model's.
 - That the cuts which are accepted are those that lie inside the building, and that buildings which overlap aren't joined. Both are compared with slow models.
 - How near two points have to be, reattaching water points and entrances, the report, and which role each route asks for.
 - That a token which has ended is refused, even in the middle of sending a request. Every route is tried.
-- That the rules hold when requests race, and that a weld, a join or a division is made in full or not at all when the server or the database fails.
+- That the rules hold when requests race, and that a weld, an attachment, a join or a division is made in full or not at all when the server or the database fails.
 
 test/largest.py runs the built server on the largest shapes. A weld of a point that 100 buildings and 100 footpaths share, each of 1,000 points, takes 6 to 11 seconds on an idle server. It can fail with 503 if others are tracing buildings meanwhile, and then changes nothing.
 
+test/attachments.py attaches a point to as many shapes of that size, which takes about as long. It also lists nearby edges on a map of 10,000 buildings and 500 footpaths, which takes about 0.1 seconds. That list looks at every edge, so its time grows with the map.
+
 ## The code
-- The geometry has no I/O: grid, segments, area, outline, track, weld, join and divide, in src/. The longer lemmas are in src/proofs/.
-- The routes and their SQL are in points, buildings, footpaths, facilities, welding, remodeling and accounts.
+- The geometry has no I/O: grid, segments, area, outline, track, weld, attach, join and divide, in src/. The longer lemmas are in src/proofs/.
+- The routes and their SQL are in points, buildings, footpaths, facilities, welding, attaching, remodeling and accounts.
 - database has the tables and their rules, and access has the roles. main has the claims that cover every route.
 - model.tests is the slow model of the map.
