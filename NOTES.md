@@ -1,7 +1,7 @@
 # Notes
 
 ## Open questions about the spec
-None.
+- May a move turn a building over? The ticket for moves doesn't say, and rule 9 only named welds and attachments. For now it's refused with 409 `turns_over`, as the welds that it replaces would be. So a kiosk whose tip was surveyed on the wrong side of its back wall has to be traced again.
 
 ## Rules that must always hold
 1. Every building is a closed outline that never crosses or touches itself.
@@ -10,23 +10,28 @@ None.
 4. A weld disconnects nothing: whatever used either point uses the kept one afterward.
 5. An entrance is never lost in a repair, and is always on the outline of its building.
 6. The report lists every facility that no footpath reaches, and no other.
-7. Only a reviewer welds, attaches, joins or divides.
+7. Only a reviewer or an admin moves a point, welds, attaches, joins or divides.
 8. A token that has been replaced, or whose account has been removed, starts no more work, even for a request that was already arriving. Work that had started may finish.
-9. No weld or attachment turns a building over, which is to leave its corners, in the order that they had, as a sound outline that runs clockwise.
+9. No move, weld or attachment turns a building over, which is to leave its corners, in the order that they had, as a sound outline that runs clockwise.
 10. No join removes a wall that a footpath steps along, or a corner that a footpath or an entrance uses.
-11. A refused weld, attachment or join changes nothing.
+11. A refused move, weld, attachment or join changes nothing.
 12. An attachment opens no gap, even while others are editing: every shape that had the edge has both new edges in its place, and nothing else changes.
 13. In an attachment, two buildings on opposite sides of the edge keep their total area exactly. A point that's exactly on the edge changes no building's area.
+14. A move changes no other point, and disconnects nothing: whatever used the point still uses it.
 
 ## Other rules
-- A point never moves, and a shape isn't edited by hand. To retrace one, delete it and add it again.
+- A shape's list of points isn't edited by hand. To retrace one, delete it and add it again.
+- A move may take a point any distance, and may change a building's area. A move to where the point already is changes nothing.
+- A move connects nothing, even if it lands on another point or on an edge.
+- A move is refused if a building with that corner would cross or touch itself, since rule 1 comes first. That includes landing on another of its own corners or walls. Only where the point ends up counts, and not what it would pass on the way.
+- A footpath never stops a move, even if all of its points end up in one place. Nor does an overlap between two buildings.
 - Two points may be in the same place. They stay different points until they're welded.
 - Buildings may overlap, but those that do can't be joined.
 - A building's corners are shown counterclockwise, with y pointing up, so a clockwise tracing comes back reversed. A corner may lie on a straight wall. Its area is in grid squares.
 - A footpath may loop or cross itself, but may not list one point twice in a row.
 - Two points can be welded if they're at most `WELD_DISTANCE` steps apart, which is 10 unless it's set.
 - A weld leaves the kept point where it is, and deletes the other. It may change a building's area.
-- If several shapes would refuse a weld, it gets the refusal of any one. An outline that wouldn't be sound in either direction never gets `turns_over`.
+- If several shapes would refuse a weld or a move, it gets the refusal of any one. An outline that wouldn't be sound in either direction never gets `turns_over`.
 - A weld that would shrink a footpath to one point is refused, and doesn't delete the footpath.
 - Two entrances that a weld brings to one point both stay.
 - An *edge* is two points that some building has as a wall, or that some footpath steps between, in either direction.
