@@ -265,6 +265,15 @@ fn is_bent_wall(attachment: Attachment, ring: [Point], at: Size) -> Bool {
   attachment.is_edge(ring[at], ring[if at == ring.size - 1 { 0 } else { at + 1 }])
 }
 
+// `point` has the id of the corner that moves, and its new place.
+pub fn Outline.moved(self, point: Point) -> Outline {
+  Outline.counterclockwise(@corners.map(corner => if corner.id == point.id {
+    point
+  } else {
+    corner
+  }))
+}
+
 // Unlike `of`, this refuses corners that run clockwise.
 pub fn Outline.counterclockwise(take corners: List<Point>) -> Outline {
   claim succeeds == is_sound(old corners)
