@@ -111,14 +111,11 @@ pub fn accounts(admin: Admin) -> sql.Writable<Accounts, sql.Everyone> {
 // There's one map, which everyone shares.
 
 pub type Points {}
+Points is tables.Shared { name = "point" }
 
-// A point never moves, so an outline can't come to cross itself without being saved again.
-Points is tables.Shared {
-  name = "point"
-  fixed = ["x", "y"]
-}
-
-pub fn points() -> sql.Writable<Points, sql.Everyone> { Points.rows() }
+// A write to a point can bend an outline, so main's claims name every function that makes one.
+pub fn points() -> sql.Rows<Points> { Points.rows().read_only() }
+pub fn writable_points() -> sql.Writable<Points, sql.Everyone> { Points.rows() }
 
 pub type Buildings {}
 Buildings is tables.Shared { name = "building" }

@@ -75,6 +75,21 @@ fn delete_building(_: Volunteer, edit tx: Tx, id: Int) { remove(edit tx, id) }
 
 // ## Repairs
 
+// The ids of the buildings that have this point as a corner.
+pub fn with_corner(edit tx: Tx, point: Point) -> List<Int> {
+  tx.all<Int>(
+    "select building_id from {all_corners()} where point_id = {point.id} order by building_id"
+  )
+}
+
+// Fails unless the building would still be sound, with that corner in its new place.
+pub fn check_move(edit tx: Tx, id: Int, moved: Point) {
+  building = look_up(edit tx, id)
+  _ = building.outline().moved(moved) catch flaw {
+    fail error.conflict("Building {id} {describe(flaw)}.", code: "{flaw}")
+  }
+}
+
 // Repairs each building that has the removed point as a corner, and returns their ids.
 pub fn apply_weld(edit tx: Tx, weld: Weld) -> List<Int> {
   // Each is saved with its corners in the order that they had. An Outline runs counterclockwise, so
@@ -84,9 +99,7 @@ pub fn apply_weld(edit tx: Tx, weld: Weld) -> List<Int> {
       and any look_up(_, _) returned found { found == building }
   }
 
-  ids = tx.all<Int>(
-    "select building_id from {all_corners()} where point_id = {weld.remove.id} order by building_id"
-  )
+  ids = with_corner(edit tx, weld.remove)
   for id in ids {
     building = look_up(edit tx, id)
     shape = building.outline().welded(weld) catch flaw {

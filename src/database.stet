@@ -78,10 +78,9 @@ pub Migrations is db.Schema {
         create index entrance_by_building on entrance (building_id)
         """,
     ),
-    // These two keep a saved outline from being bent or broken open, whichever program writes.
-    // Crossings are left to Outline, since checking them here makes the largest weld four times as
-    // slow.
     db_rules.on_update("point_never_moves", "point", "new.x = old.x and new.y = old.y"),
+    // This keeps a saved outline from being broken open, whichever program writes. Crossings are
+    // left to Outline, since checking them here makes the largest weld four times as slow.
     db_rules.always(
       "building_is_closed",
       "building",
@@ -90,5 +89,6 @@ pub Migrations is db.Schema {
           from corner where corner.building_id = building.id)
         """,
     ),
+    db_rules.drop("point_never_moves"),  // A reviewer may now move one.
   ]
 }

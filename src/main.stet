@@ -15,6 +15,7 @@ import ./buildings
 import ./database
 import ./facilities
 import ./footpaths
+import ./moving
 import ./outline
 import ./points
 import ./remodeling
@@ -33,9 +34,9 @@ claim never uses access.corners except [
 
 claim never uses buildings.delete_corners except [buildings.reshape]
 
-// The saved area only changes when a building is traced, deleted, welded or attached to. Any other
-// write goes through `save_join` or `save_division`, whose callers have to prove that they keep the
-// area.
+// The saved area only changes when a building is traced, deleted, welded or attached to, or has a
+// corner moved. Any other write goes through `save_join` or `save_division`, whose callers have to
+// prove that they keep the area.
 claim never uses access.buildings except [buildings.all_buildings, buildings.add, buildings.remove]
 claim never uses buildings.remove except [buildings.delete_building, buildings.save_join]
 claim never uses buildings.add except [buildings.trace_building, buildings.save_division]
@@ -48,11 +49,20 @@ claim never uses buildings.insert_corners except [
   buildings.save_division,
 ]
 
+// Of the functions that write a point, only `save_place` updates one.
+claim never uses access.writable_points except [
+  points.add_point,
+  points.delete_point,
+  points.remove_welded,
+  points.save_place,
+]
+
 // Only a tracing may be reversed to make it counterclockwise. A repair that did that would put the
 // building on the other side of its walls.
 claim never uses outline.Outline.of except [buildings.trace_building]
 
-// Only the four handlers that take a Reviewer make repairs.
+// Only the five handlers that take a Reviewer make repairs.
+claim never uses points.save_place except [moving.move_point]
 claim never uses buildings.save_join except [remodeling.join_buildings]
 claim never uses buildings.save_division except [remodeling.divide_building]
 claim never uses weld.Weld.of except [welding.weld_points]
@@ -64,6 +74,7 @@ fn add_routes(edit router: http.Router<Token>) {
   buildings.add_routes(edit router)
   footpaths.add_routes(edit router)
   facilities.add_routes(edit router)
+  moving.add_routes(edit router)
   welding.add_routes(edit router)
   attaching.add_routes(edit router)
   remodeling.add_routes(edit router)

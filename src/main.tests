@@ -90,6 +90,10 @@ fn add_entrance(facility: Int, point: Int, building: Int? = none) -> Int {
   mark_entrance(facility, point, building).int_at("id")
 }
 
+fn move(point: Int, x: Int, y: Int, client: TestClient = admin()) -> Reply {
+  client.post("/moves", json.object().put("point", point).put("x", x).put("y", y).finish())
+}
+
 fn weld(keep: Int, remove: Int, client: TestClient = admin()) -> Reply {
   client.post("/welds", json.object().put("keep", keep).put("remove", remove).finish())
 }
@@ -972,6 +976,136 @@ test "a join that's refused changes nothing" {
   })
 }
 
+// ## Moving
+
+fn place_of(point: Int) -> (Int, Int) {
+  shown = admin().get("/points/{point}")
+  (shown.int_at("x"), shown.int_at("y"))
+}
+
+fn route_of(footpath: Int) -> List<(Int, Int)> {
+  json.decode<List<Point>>(admin().get("/footpaths/{footpath}").json_at("points"))
+    .map(point => (point.x, point.y))
+}
+
+test "a tap that a reviewer moves onto a lane isn't reached until it's attached" {
+  with_server(() => {
+    lane = add_footpath(points_at([(0, 0), (100, 0)]))
+    point = point_at(50, 40)
+    tap = add_water_point(point)
+    expect edges_near(50, 40) == []
+    expect move(point, 50, 0, add_member(:volunteer, "amina")).status() == 403
+    expect place_of(point) == (50, 40)
+
+    moved = move(point, 50, 0, add_member(:reviewer, "baraka"))
+    expect moved.status() == 200 and moved.body == `{"id":3,"x":50,"y":0}`
+    expect route_of(lane) == [(0, 0), (100, 0)] and unreached() == [tap]
+    expect point_at(50, 0) == point and edges_near(50, 0) == ["(0,0) to (100,0): [] [{lane}]"]
+    expect attach_at((50, 0), (0, 0), (100, 0)).status() == 200 and unreached() == []
+  })
+}
+
+test "both buildings, an alley and a door go with a corner that's moved" {
+  with_server(() => {
+    (west, east) = add_west_and_east(middle: [])
+    (corner, clinic) = (point_at(20, 20), add_clinic())
+    alley = add_footpath(points_at([(20, 30), (20, 20)]))
+    _ = add_entrance(clinic, corner, west)
+    with_door = admin().get("/facilities/{clinic}")
+
+    expect move(corner, 30, 20).status() == 200
+    expect area_of(west) == "500.0" and area_of(east) == "300.0"
+    expect route_of(alley) == [(20, 30), (30, 20)]
+    expect admin().get("/facilities/{clinic}").body == with_door.body and unreached() == []
+    expect join(west, east).json_at("area") == "800.0"
+  })
+}
+
+test "a move may go any distance, and one to the same place changes nothing" {
+  with_server(() => {
+    (kiosk, tip) = (add_kiosk(), point_at(10, 4))
+    expect move(tip, 10, 500).status() == 200 and area_of(kiosk) == "5000.0"
+    before = whole_map()
+    expect move(tip, 10, 500).status() == 200 and whole_map() == before
+  })
+}
+
+test "a point that's moved onto another stays a different point until they're welded" {
+  with_server(() => {
+    add_points([(0, 0), (40, 0), (90, 0), (130, 0)])
+    _ = (add_footpath([1, 2]), add_footpath([3, 4]))
+    expect ids(admin().get("/points/3/nearby")) == []
+    expect move(3, 40, 0).status() == 200 and ids(admin().get("/points")) == [1, 2, 3, 4]
+    expect ids(admin().get("/points/2/nearby")) == [3]
+      and ids(admin().get("/points/3/nearby")) == [2]
+    expect weld(2, 3).status() == 200 and ids(admin().get("/points")) == [1, 2, 4]
+  })
+}
+
+test "a move needs a point that's there, and a place on the grid" {
+  with_server(() => {
+    add_points([(0, 0)])
+    expect move(1, 10_000_001, 0).status() == 400 and move(1, 0, -10_000_001).status() == 400
+    for body in [`{"point":1,"x":5}`, `{"point":1,"x":1.5,"y":0}`, `{"x":5,"y":5}`] {
+      expect admin().post("/moves", body).status() == 400
+    }
+
+    expect place_of(1) == (0, 0)
+    expect move(1, 10_000_000, -10_000_000).status() == 200
+    expect place_of(1) == (10_000_000, -10_000_000)
+    expect admin().delete("/points/1").status() == 204
+    expect refusal(move(1, 0, 0)) == "422 no_such_point"
+  })
+}
+
+test "a retry of a move gets the first answer, and doesn't undo a later move" {
+  with_server(() => {
+    add_points([(0, 0)])
+    keyed = admin().with_header("idempotency-key", "k")
+    expect move(1, 5, 5, keyed).status() == 200 and move(1, 9, 9).status() == 200
+    again = move(1, 5, 5, keyed)
+    expect again.status() == 200 and again.body == `{"id":1,"x":5,"y":5}`
+    expect place_of(1) == (9, 9)
+  })
+}
+
+test "a move that would break either of its buildings changes nothing" {
+  with_server(() => {
+    (west, east) = add_west_and_east(middle: [])
+    (corner, before) = (point_at(20, 20), whole_map())
+
+    // These go through a far wall, onto it, and onto another corner.
+    for (x, y, culprit) in [(-5, 10, west), (45, 10, east), (40, 10, east), (0, 20, west)] {
+      refused = move(corner, x, y)
+      expect refusal(refused) == "409 crosses_itself" and whole_map() == before
+      expect refused.text_at("error") == "Building {culprit} would cross or touch itself."
+    }
+
+    expect move(corner, 39, 10).status() == 200
+  })
+}
+
+test "a move may not flatten a kiosk, or turn it over" {
+  with_server(() => {
+    (kiosk, tip) = (add_kiosk(), point_at(10, 4))
+    before = whole_map()
+    expect refusal(move(tip, 30, 0)) == "409 crosses_itself"
+    refused = move(tip, 10, -4)
+    expect refusal(refused) == "409 turns_over" and whole_map() == before
+    expect refused.text_at("error") == "Building {kiosk} would turn over."
+  })
+}
+
+test "a move may make buildings overlap, or put both ends of a footpath in one place" {
+  with_server(() => {
+    (kiosk, tip) = (add_kiosk(), point_at(10, 4))
+    _ = add_building(points_at([(0, 10), (20, 10), (20, 30), (0, 30)]))
+    lane = add_footpath([tip, point_at(10, 20)])
+    expect move(tip, 10, 20).status() == 200
+    expect area_of(kiosk) == "200.0" and route_of(lane) == [(10, 20), (10, 20)]
+  })
+}
+
 // ## Random editing
 // After each edit, the whole map is compared with the model's, and the rules are checked on it.
 
@@ -1645,7 +1779,7 @@ test "the map is closed to strangers" {
     }
 
     for path in [
-      "/entrances", "/welds", "/attachments", "/joins", "/divisions", "/accounts",
+      "/entrances", "/moves", "/welds", "/attachments", "/joins", "/divisions", "/accounts",
       "/accounts/1/token",
     ] {
       expect stranger.post(path, `{}`).status() == 401
@@ -1670,6 +1804,7 @@ fn set_up_team(name: Str) -> Customer {
   (house, _lane) = (add_building(at[..4]), add_footpath([at[4], at[1]]))
   _ = add_entrance(add_clinic(), at[2], house)
   expect volunteer.delete("/points/{at[5]}").status() == 204
+  expect move(at[4], 2, 0, reviewer).status() == 200
   expect weld(at[0], at[4], reviewer).status() == 200
   expect attach(at[6], at[2], at[3], reviewer).status() == 200
   added = divide(house, at[0], at[2], reviewer).int_at("added.id")
@@ -1688,13 +1823,23 @@ fn set_up_team(name: Str) -> Customer {
   }
 }
 
+// The test above can't check this of a request that only works once.
+test "a join changes no account" {
+  with_server(() => {
+    ((west, east), reviewer) = (add_west_and_east(), add_member(:reviewer, "baraka"))
+    before = test_db.rows("select id, name, role, token_hash::text from account")
+    expect join(west, east, reviewer).status() == 200
+    expect test_db.rows("select id, name, role, token_hash::text from account") == before
+  })
+}
+
 test "no route serves a request whose token ended while it was being sent" {
   with_server(() => {
     add_block()
     before = whole_map()
     is_removed = each(true, false)
     routes = served_routes().filter(((_, pattern)) => pattern != "/healthz")
-    expect routes.size >= 28
+    expect routes.size >= 29
     for at, (method, pattern) in routes {
       account = "/accounts/{at + 1}"
       (held, ending) = send_slowly(
@@ -1774,15 +1919,14 @@ fn database_refusal(statement: sql.Statement) -> Text {
   "it was saved"
 }
 
-test "the database itself refuses to move a point, or to break an outline open" {
+test "the database itself refuses to put a point off the grid, or to break an outline open" {
   with_server(() => {
     add_two_surveys()
     _ = add_building([1, 2, 3, 4])
     before = whole_map()
-    (moved, broken) =
-      ("it broke the rule point_never_moves", "it broke the rule building_is_closed")
-    expect database_refusal("update point set x = 30 where id = 4") == moved
-    expect database_refusal("update point set y = -1 where id = 4") == moved
+    broken = "it broke the rule building_is_closed"
+    expect database_refusal("update point set x = 10000001 where id = 4") == "a value is invalid"
+    expect database_refusal("update point set y = -10000001 where id = 4") == "a value is invalid"
     expect database_refusal("insert into building (name) values ('Bare')") == broken
     expect database_refusal("update corner set position = -1 where position = 1") == broken
     for (first, last) in [(0, 0), (1, 1), (2, 3), (0, 3)] {
@@ -1804,5 +1948,20 @@ test "a map that was saved before those rules can still be repaired" {
   test_db.run(main, old_steps, inserts: inserts, () => {
     expect divide(1, 1, 3).status() == 200 and join(1, 2).json_at("area") == "64.0"
     expect database_refusal("delete from corner") == "it broke the rule building_is_closed"
+  })
+}
+
+test "a point that was saved while points couldn't move can be moved" {
+  old_steps = database.Migrations.steps[..9]
+  inserts: [Sql] = [
+    "insert into point (x, y) values (0, 0), (8, 0), (8, 8), (0, 8)",
+    """
+      with added as (insert into building (name) values ('House') returning id)
+      insert into corner select added.id, point.id - 1, point.id from added, point
+      """,
+  ]
+  test_db.run(main, old_steps, inserts: inserts, () => {
+    expect refusal(move(3, -2, 4)) == "409 crosses_itself"
+    expect move(3, 12, 8).status() == 200 and area_of(1) == "80.0"
   })
 }

@@ -7,7 +7,7 @@ import server/http { Created }
 import server/owned
 import server/row
 import server/verbs { Verbs }
-import ./access { Token, Volunteer }
+import ./access { Reviewer, Token, Volunteer }
 import ./grid { Coordinate, Point }
 
 pub fn add_routes(edit router: http.Router<Token>) {
@@ -21,7 +21,7 @@ data NewPoint is Json { x: Coordinate, y: Coordinate }
 
 fn add_point(_: Volunteer, edit tx: Tx, new: NewPoint) -> Created<Point> {
   added = tx.execute_one<Point>(
-    "insert into {access.points()} (x, y) values ({new.x}, {new.y}) returning *"
+    "insert into {access.writable_points()} (x, y) values ({new.x}, {new.y}) returning *"
   )
   Created(row.required(added))
 }
@@ -36,14 +36,26 @@ fn show_point(_: Volunteer, edit tx: Tx, id: Int) -> Point {
 
 // The foreign keys decide whether the point is in use, so no kind of feature can be overlooked.
 fn delete_point(_: Volunteer, edit tx: Tx, id: Int) {
-  deleted = tx.try_execute("delete from {access.points()} where id = {id}") catch error.Error {
-    cause: :foreign_key(_),
-    ..,
-  } {
+  deleted = tx.try_execute(
+    "delete from {access.writable_points()} where id = {id}"
+  ) catch error.Error { cause: :foreign_key(_), .. } {
     fail error.conflict("Point {id} is still used by another feature.", code: "point_in_use")
   }
 
   if deleted == 0 { fail error.not_found() }
+}
+
+// ## Repairs
+
+// Gives the point with this id its new coordinates.
+pub fn save_place(_: Reviewer, edit tx: Tx, moved: Point) {
+  tx.must_change(
+    "update {access.writable_points()} set x = {moved.x}, y = {moved.y} where id = {moved.id}"
+  )
+}
+
+pub fn remove_welded(edit tx: Tx, point: Point) {
+  tx.must_change("delete from {access.writable_points()} where id = {point.id}")
 }
 
 // ## For the features that use points

@@ -76,6 +76,6 @@ fn weld_points(_: Reviewer, edit tx: Tx, new: NewWeld) -> Welded {
   }
 
   // If a feature had been missed, its foreign key would refuse this.
-  tx.must_change("delete from {access.points()} where id = {planned.remove.id}")
+  points.remove_welded(edit tx, planned.remove)
   welded
 }
