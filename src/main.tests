@@ -1193,15 +1193,22 @@ fn random_edit(edit rng: random.Rng, map: SeenMap) -> Edit {
   points = map.points.filter(other => is_within(reach, point, other))
   neighbors =
     map.buildings.filter(other => other.corners.count(corner => building.corners.has(corner)) >= 2)
-  match rng.below(9) {
+  match rng.below(11) {
     0 | 1 => :weld(pick(edit rng, points).id, point.id)
     2 => :join(building.id, pick(edit rng, map.buildings).id)
     3 => :join(building.id, pick(edit rng, neighbors).id)
     4 | 5 =>
       :divide(building.id, pick(edit rng, building.corners).id, pick(edit rng, building.corners).id)
     6 | 7 => random_attachment(edit rng, map, point)
+    8 | 9 => random_move(edit rng, map, point)
     else => :delete_point(point.id)
   }
+}
+
+// It lands on another point or near one, on a grid so coarse that it's often on a wall.
+fn random_move(edit rng: random.Rng, map: SeenMap, point: Point) -> Edit {
+  (near, step) = (pick(edit rng, map.points), pick(edit rng, [0, 1, 4, 5, 1000]))
+  :move(point.id, near.x + step * (rng.below(5) - 2), near.y + step * (rng.below(5) - 2))
 }
 
 // Most name an edge that the point is beside, and a few name any two points.
@@ -1225,6 +1232,7 @@ fn is_within(reach: Int, a: Point, b: Point) -> Bool {
 
 fn send(change: Edit, client: TestClient = admin()) -> Reply {
   match change {
+    :move(point, x, y) => move(point, x, y, client)
     :weld(keep, remove) => weld(keep, remove, client)
     :attach(point, from, to) => attach(point, from, to, client)
     :join(keep, remove) => join(keep, remove, client)
@@ -1264,6 +1272,11 @@ fn expect_nothing_lost(before: SeenMap, change: Edit, after: SeenMap) {
   }
 
   match change {
+    :move(id, _, _) => {
+      expect after.point_uses() == before.point_uses() and after.facilities == before.facilities
+      expect after.points.filter(point => point.id != id)
+        == before.points.filter(point => point.id != id)
+    }
     :weld(keep, remove) => if after != before {
       moved =
         before.point_uses().map(((feature, id)) => (feature, if id == remove { keep } else { id }))
@@ -1316,7 +1329,7 @@ test "no series of edits breaks a rule, and each is made or refused as the model
   with_server(() => {
     add_block()
     var rng = random.new(seed), map = read_map()
-    for _ in 0..32 {
+    for _ in 0..40 {
       change = random_edit(edit rng, map)
       after = edit_as_modeled(map, change)
       expect_nothing_lost(map, change, after)
@@ -1347,7 +1360,13 @@ test "whatever is drawn, a point's nearby edges and its attachments are as the m
     }
 
     var map = read_map()
-    for _ in 0..10 {
+    for round in 0..14 {
+      // The last rounds begin with a move, which the edges have to follow.
+      if round >= 10 {
+        shift = random_move(edit rng, map, pick(edit rng, map.points))
+        map = edit_as_modeled(map, shift)
+      }
+
       point = pick(edit rng, map.points)
       listed = admin().get("/points/{point.id}/nearby-edges").json_at("items")
       expect json.decode<List<SeenEdge>>(listed) == map.edges_near(point)

@@ -19,6 +19,7 @@ pub data SeenMap {
 }
 
 pub type Edit =
+  | move(point: Int, x: Int, y: Int)
   | weld(keep: Int, remove: Int)
   | attach(point: Int, from: Int, to: Int)
   | join(keep: Int, remove: Int)
@@ -33,6 +34,7 @@ pub data Refused { reply: Text, culprits: List<Text> = [] }
 pub fn SeenMap.after(self, change: Edit, new_id: Int) -> SeenMap {
   var map = copy self
   match change {
+    :move(point, x, y) => map.move(@point(point), x, y)
     :weld(keep, remove) => map.weld(@point(keep), @point(remove))
     :attach(point, from, to) => map.attach(@point(point), @point(from), @point(to))
     :join(keep, remove) => map.join(keep, remove)
@@ -104,6 +106,20 @@ pub fn SeenMap.edge(self, from: Point, to: Point) -> SeenEdge {
 }
 
 // ## Edits
+
+fn SeenMap.move(edit self, point: Point, x: Int, y: Int) {
+  moved = Point { id: point.id, x, y }
+  for edit building in @buildings {
+    ring = replaced(building.corners, point, moved)
+    culprits: List<Text> = ["Building {building.id}"]
+    if not is_simple(ring) { fail Refused { reply: "409 crosses_itself", culprits } }
+    if area_of(ring) < 0 { fail Refused { reply: "409 turns_over", culprits } }
+    building = drawn(building.id, ring)
+  }
+
+  for edit footpath in @footpaths { footpath.points = replaced(footpath.points, point, moved) }
+  @points = replaced(@points, point, moved)
+}
 
 fn SeenMap.weld(edit self, keep: Point, remove: Point) {
   if keep == remove { fail Refused { reply: "422 same_point" } }
