@@ -1568,6 +1568,7 @@ fn add_block_with_doors() {
   _ = add_footpath([6, 5])
 }
 
+const a_move: Edit = :move(5, 10, 7)
 const a_weld: Edit = :weld(10, 5)
 const an_attachment: Edit = :attach(13, 5, 6)
 const a_join: Edit = :join(1, 2)
@@ -1604,6 +1605,11 @@ test "whatever fails during a division, it's made in full or not at all" {
 test "whatever fails during an attachment, it's made in full or not at all" {
   set_time_limit(120s)
   expect_all_or_nothing(an_attachment)
+}
+
+test "whatever fails during a move, it's made in full or not at all" {
+  set_time_limit(120s)
+  expect_all_or_nothing(a_move)
 }
 
 fn expect_made(before: SeenMap, change: Edit, after: SeenMap) {
@@ -1653,6 +1659,15 @@ test "whichever of a repair's writes the database rejects, none of them is kept"
 
     expect send(change).status() == 200
     expect_made(before, change, read_map())
+  })
+}
+
+test "a move that the database rejects isn't answered as made" {
+  test_db.run(main, database.Migrations.steps, inserts: [breakable_writes], () => {
+    add_block_with_doors()
+    before = read_map()
+    send_to_database("insert into broken values ('UPDATE point')")
+    expect send(a_move).status() == 500 and read_map() == before
   })
 }
 
@@ -1748,6 +1763,44 @@ test "a footpath that's deleted during an attachment stays deleted" {
     expect race_of(() => admin().delete("/footpaths/{lane}"), () => attach(3, 1, 2))
       is (204, 200 | 422)
     expect read_map().footpaths.is_empty() and admin().delete("/points/3").status() == 204
+  })
+}
+
+test "a move and another repair of its shapes end as if one had come first" {
+  set_time_limit(120s)
+  with_server(() => {
+    add_block_with_doors()
+
+    // In the first four pairs, either is fine alone, but together they'd break a room.
+    (first, second) = each(
+      (Edit.move(1, 6, 1), Edit.move(2, 2, 1)),
+      (Edit.move(10, 0, 4), a_weld),
+      (Edit.move(13, 12, -1), an_attachment),
+      (Edit.move(5, 3, 3), a_division),
+      (a_move, a_join),
+      (a_move, a_weld),  // This takes the point away.
+      (a_move, Edit.move(5, 7, 10)),
+    )
+    expect_one_comes_first(first, second)
+    read_map().expect_sound()
+  })
+}
+
+test "a building that's traced during a move that would cross it either stops the move, or is refused" {
+  with_server(() => {
+    add_two_surveys()
+    statuses = race_of(() => move(3, -5, 10), () => trace_building([1, 2, 3, 4]))
+    expect statuses is (200, 422) | (409, 201)
+    expect place_of(3) == if statuses.0 == 200 { (-5, 10) } else { (20, 20) }
+    read_map().expect_sound()
+  })
+}
+
+test "a point that's deleted during a move stays deleted" {
+  with_server(() => {
+    add_points([(0, 0)])
+    expect race_of(() => admin().delete("/points/1"), () => move(1, 5, 5)) is (204, 200 | 422)
+    expect read_map().points.is_empty()
   })
 }
 
