@@ -26,6 +26,12 @@ def largest_shapes():
     assert len(timed("a page of buildings", "GET", "/buildings")["items"]) == PAGE
     assert len(timed("a page of footpaths", "GET", "/footpaths")["items"]) == PAGE
 
+    area = call("GET", f"/buildings/{ids[-1]}")["area"]
+    timed("a move of them all", "POST", "/moves", {"point": star[500], "x": -50_000, "y": 0})
+    assert call("GET", f"/buildings/{ids[-1]}")["area"] < area
+    move = {"point": star[500], "x": 10_000_000, "y": 10_000_000}
+    assert timed("a move that crosses them", "POST", "/moves", move, 409)["code"] == "crosses_itself"
+
     weld = {"keep": add("points", x=100_001, y=0), "remove": star[0]}
     welded = timed("a weld of them all", "POST", "/welds", weld)
     assert welded["buildings"] == ids and len(welded["footpaths"]) == PAGE
