@@ -84,6 +84,12 @@ pub fn with_corner(edit tx: Tx, point: Point) -> List<Int> {
 
 // Fails unless the building would still be sound, with that corner in its new place.
 pub fn check_move(edit tx: Tx, id: Int, moved: Point) {
+  claim if succeeds {
+    any look_up(_, asked) returned found {
+      asked == id and outline.is_sound(outline.after_move(moved, found.corners))
+    }
+  }
+
   building = look_up(edit tx, id)
   _ = building.outline().moved(moved) catch flaw {
     fail error.conflict("Building {id} {describe(flaw)}.", code: "{flaw}")

@@ -1,7 +1,7 @@
 // A reviewer corrects a point's coordinates. Features name the point by its id, so they go with it,
 // and none of them is saved again.
 import json { Json }
-import server/db { Tx }
+import server/db { Db, Tx }
 import server/http
 import server/verbs { Verbs }
 import ./access { Reviewer, Token }
@@ -14,9 +14,37 @@ pub fn add_routes(edit router: http.Router<Token>) { router.change("POST /moves"
 data NewMove is Json { point: Int, x: Coordinate, y: Coordinate }
 
 fn move_point(reviewer: Reviewer, edit tx: Tx, new: NewMove) -> Point {
+  // Every building that's found with the corner is checked first, with the place that's saved.
+  claim before points.save_place(_, _, saved) {
+    any buildings.with_corner(_, asked) returned ids {
+      asked.id == saved.id and every id in ids {
+        any buildings.check_move(_, checked, at) returned _ { checked == id and at == saved }
+      }
+    }
+  }
+
+  // It saves just the point that was named, in the place that was asked for, and answers with it.
+  claim before points.save_place(_, _, saved) {
+    saved.id == new.point and saved.x == new.x and saved.y == new.y
+  }
+
+  claim if succeeds {
+    any points.save_place(_, _, saved) returned _ { saved == result }
+  }
+
+  claim never uses Db.write except [points.save_place]
+
   _ = points.look_up(edit tx, [new.point])
   moved = Point { id: new.point, x: new.x, y: new.y }
-  for id in buildings.with_corner(edit tx, moved) { buildings.check_move(edit tx, id, moved) }
+  building_ids = buildings.with_corner(edit tx, moved)
+  for done, id in building_ids {
+    invariant every earlier in building_ids[..done] {
+      any buildings.check_move(_, checked, at) returned _ { checked == earlier and at == moved }
+    }
+
+    buildings.check_move(edit tx, id, moved)
+  }
+
   points.save_place(reviewer, edit tx, moved)
   moved
 }

@@ -267,11 +267,42 @@ fn is_bent_wall(attachment: Attachment, ring: [Point], at: Size) -> Bool {
 
 // `point` has the id of the corner that moves, and its new place.
 pub fn Outline.moved(self, point: Point) -> Outline {
+  claim succeeds == is_sound(after_move(point, @corners))
+  claim (fails Flaw.turns_over) == is_clockwise(after_move(point, @corners))
+  claim if succeeds { result.corners == after_move(point, @corners) }
+
+  // A corner can always stay where it is.
+  claim if @corners.all(corner => corner.id != point.id or corner == point) { succeeds }
+
+  // It never ends up in the same place as another of the outline's corners.
+  claim every corner in @corners {
+    if corner.id != point.id
+        and is_same_place(corner, point)
+        and @corners.any(own => own.id == point.id) {
+      fails
+    }
+  }
+
+  proof if never_crosses(after_move(point, @corners)) {
+    corners_differ(after_move(point, @corners))
+  }
+
   Outline.counterclockwise(@corners.map(corner => if corner.id == point.id {
     point
   } else {
     corner
   }))
+}
+
+// The same corners in the same order, with one in its new place.
+pub spec fn after_move(point: Point, ring: [Point]) -> [Point] {
+  claim result.size == ring.size
+  claim every i in 0..ring.size { result[i].id == ring[i].id }
+  claim every i in 0..ring.size {
+    if ring[i].id != point.id { result[i] == ring[i] }
+  }
+
+  ring.map(corner => if corner.id == point.id { point } else { corner })
 }
 
 // Unlike `of`, this refuses corners that run clockwise.
