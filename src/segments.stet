@@ -110,6 +110,8 @@ proof fn going_on_meets_once(a: Point, b: Point, c: Point, at: Spots) {
 
   (behind, ahead) = (at.whole - at.first, at.second)
   (ux, uy, vx, vy) = (b.x - a.x, b.y - a.y, c.x - b.x, c.y - b.y)
+
+  // If the walls turn at b, that settles it.
   prove turn(a, b, c) * behind == 0 and turn(a, b, c) * ahead == 0
   if turn(a, b, c) == 0 {
     first_is_zero(ux * vx + uy * vy, behind, vx * vx + vy * vy, ahead)
