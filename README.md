@@ -1,6 +1,6 @@
 # Shared Corners and Footpaths
 
-An HTTP service for a community map, which keeps its data in Postgres. Volunteers trace buildings and footpaths through shared points on a whole-number grid. Reviewers weld nearby points, attach points to walls and footpaths, join buildings and divide them, and the service repairs every feature that's affected. NOTES.md has the rules.
+An HTTP service for a community map, which keeps its data in Postgres. Volunteers trace buildings and footpaths through shared points on a whole-number grid. Reviewers move misplaced points, weld nearby ones, attach points to walls and footpaths, join buildings and divide them, and the service repairs every feature that's affected. NOTES.md has the rules.
 
 ## Running it
 It's written in Stet, and needs Postgres 14 or later. `stet build` writes the program to tmp/main.
@@ -48,6 +48,11 @@ Things only connect at listed points, so a tap halfway along a lane isn't reache
     api /attachments --json '{"point":10,"from":8,"to":9}'    # the lane is now 8, 10, 9
     api /reports/unreached-facilities            # nothing
 
+A point that was surveyed in the wrong place can be moved any distance. It keeps its id, and whatever uses it goes with it. A move connects nothing, and is refused if it would break a building:
+
+    api /moves --json '{"point":10,"x":50,"y":-80}'    # the tap and the lane go with it
+    api /moves --json '{"point":4,"x":30,"y":10}'      # 409, since the clinic would cross itself
+
 ## Routes
 Every route but `GET /healthz` needs a bearer token. A reviewer can do all that a volunteer can, and an admin can do everything. A field with a `?` is optional.
 
@@ -64,6 +69,7 @@ Every route but `GET /healthz` needs a bearer token. A reviewer can do all that 
 | volunteer | `GET /points/ID/nearby` | | Lists the points that are near enough to weld to it |
 | volunteer | `GET /points/ID/nearby-edges` | | Lists the edges that it's beside. Each has the points `from` and `to`, and the ids of the `buildings` and `footpaths` that have it |
 | volunteer | `GET /reports/unreached-facilities` | | Lists the facilities whose entrances touch no footpath |
+| reviewer | `POST /moves` | `point`, `x`, `y` | Gives the point new coordinates, within ±10,000,000, and returns it |
 | reviewer | `POST /welds` | `keep`, `remove` | Replaces one point by the other everywhere, and lists what it repaired |
 | reviewer | `POST /attachments` | `point`, `from`, `to` | Puts the point between the ends of an edge that it's beside, and lists the `buildings` and `footpaths` that changed |
 | reviewer | `POST /joins` | `keep`, `remove` | Joins two buildings that share a wall, and returns the result |
@@ -81,6 +87,7 @@ A refusal changes nothing, and has an `error` that says why. A malformed request
 | 422 | The body names something that isn't there | `no_such_point`, `no_such_building`, `no_such_facility`, `no_such_edge`, `not_a_corner` |
 | 422 | A traced shape is invalid | `crosses_itself`, `too_few_corners`, `too_many_corners`, `too_few_points`, `too_many_points`, `repeats_a_point` |
 | 422 | A repair can't be made with what it names | `same_point`, `too_far_apart`, `not_beside_edge`, `same_building`, `cut_too_short`, `cut_not_inside` |
+| 409 | A move would break a building | `crosses_itself`, `turns_over` |
 | 409 | A weld would break a shape | `crosses_itself`, `turns_over`, `too_few_corners`, `too_few_points` |
 | 409 | An attachment would break a shape | `too_many_corners`, `crosses_itself`, `turns_over`, `too_many_points` |
 | 409 | Two buildings can't be joined | `no_shared_wall`, `not_one_outline`, `too_many_corners`, `entrance_in_shared_wall`, `footpath_in_shared_wall` |
@@ -91,7 +98,7 @@ A join won't build over a footpath or an entrance, but only listed points count,
 ## How the rules are checked
 A *sound* outline has 3 to 1,000 corners and some area, and no two of its walls have any spot in common but the corner between them. Area is the shoelace formula.
 
-**Checked on every call, by a check that's proved.** Each outline that's traced, welded, attached to, joined or divided is checked before it's saved. It's proved that one which passes is sound, and that a sound tracing passes in either direction.
+**Checked on every call, by a check that's proved.** Each outline that's traced, welded, attached to, joined or divided is checked before it's saved, and so is each that's found with a corner that's being moved. It's proved that one which passes is sound, and that a sound tracing passes in either direction.
 
 **Proved,** of the shapes that the server works out:
 - A joined outline has exactly the area of the two, and the two parts of a division add up to exactly the whole.
@@ -104,6 +111,7 @@ A *sound* outline has 3 to 1,000 corners and some area, and no two of its walls 
 - An outline or a footpath that accepts an attachment has both new edges in place of the old one, in the same direction. It gains or loses no other wall or step, and a footpath keeps its ends.
 - No attachment turns a building over. An outline accepts one exactly if its corners, in the order that they had and with the point in that wall, are sound and counterclockwise. It's refused as `turns_over` exactly if they're sound and clockwise. A footpath accepts one unless it would have more than 1,000 points.
 - Two outlines on opposite sides of an edge have exactly the same total area after an attachment. A point that's exactly on the edge changes no area.
+- A moved outline has the same corners in the same order, and only the one has a new place. An outline accepts a move exactly if it's then sound and counterclockwise, and always if the point stays where it is. It's refused as `turns_over` exactly if it's then sound and clockwise.
 
 **Proved,** of what's sent to the database, by today's routes and any that are added:
 - The corners that are sent for a building are those of a sound outline, in order.
@@ -111,30 +119,32 @@ A *sound* outline has 3 to 1,000 corners and some area, and no two of its walls 
 - The corners that an attachment sends are those of a building that it read, in the order that they had, with the point in that wall. One that succeeds has sent them for each building that it found with the edge. Finding those, and saving footpaths, is only tested.
 - A join or a division sends outlines that have exactly the area of the buildings that it read and replaces.
 - A join is only saved after it has asked for the entrances and footpaths at each corner that it removes, and the footpaths along each wall that it removes, and found none. Finding them is only tested.
-- Nothing else writes a building or its corners, except to trace, delete, weld or attach to it. Only the four reviewers' handlers weld, attach, join or divide.
+- A move is only saved after each building that it found with that corner has been read, and would still be sound. Finding them is only tested.
+- A move's handler writes nothing but a point's new place. It passes on the id and the coordinates that were asked for, and answers with those. That the statement changes just that point is only tested.
+- Nothing else writes a building or its corners, except to trace, delete, weld or attach to it. Only the functions that add, delete, weld away and move a point write to one. Only the five reviewers' handlers move, weld, attach, join or divide.
 
-Those proofs stop at the statements. They don't say which rows a statement reads or changes, and don't cover migrations or other programs. So psql could still save an outline that crosses itself, or a footpath with no points. Until someone deleted it, the server would answer 500 to a repair of that outline, or to a list with that footpath.
+Those proofs stop at the statements. They don't say which rows a statement reads or changes, and don't cover migrations or other programs. So psql could still save an outline that crosses itself, move a corner so that one does, or save a footpath with no points. Until someone deleted it, the server would answer 500 to a repair of that outline, or to a list with that footpath.
 
 **Enforced by the database** for any program, and tested:
-- A point's coordinates can't be updated, and it can't be deleted while it's in use. A statement that deletes it and adds another with its id gets past both.
+- A point stays on the grid, and can't be deleted while it's in use, unless the same statement adds another with its id.
 - A building has at least three corners, with no gap in their numbering.
 - A door is at a corner of its building.
 
 **Only tested:**
-- That the statements find, load and save the right shapes, so that a valid request is accepted and the map is then right. After each of a series of random welds, attachments, joins, divisions and deletions, the whole map or the exact refusal is compared with a slow model.
+- That the statements find, load and save the right shapes, so that a valid request is accepted and the map is then right. After each of a series of random moves, welds, attachments, joins, divisions and deletions, the whole map or the exact refusal is compared with a slow model.
 - The list of nearby edges, which the database works out by itself. It's compared with the model's on random maps, and tried at the limits of the grid and of the distance.
 - That a join finds the entrances and footpaths that are in its way, and names one. Random ones are drawn by a shared wall, and the answer is compared with the model's.
 - That the cuts which are accepted are those that lie inside the building, and that buildings which overlap aren't joined. Both are compared with slow models.
 - How near two points have to be, reattaching water points and entrances, the report, and which role each route asks for.
 - That a token which has ended is refused, even in the middle of sending a request. Every route is tried.
-- That the rules hold when requests race, and that a weld, an attachment, a join or a division is made in full or not at all when the server or the database fails.
+- That the rules hold when requests race, and that a move, a weld, an attachment, a join or a division is made in full or not at all when the server or the database fails.
 
-test/largest.py runs the built server on the largest shapes. A weld of a point that 100 buildings and 100 footpaths share, each of 1,000 points, takes 6 to 11 seconds on an idle server. It can fail with 503 if others are tracing buildings meanwhile, and then changes nothing.
+test/largest.py runs the built server on the largest shapes. A weld of a point that 100 buildings and 100 footpaths share, each of 1,000 points, takes 6 to 11 seconds on an idle server. It can fail with 503 if others are tracing buildings meanwhile, and then changes nothing. Moving such a point takes about 2 seconds.
 
 test/attachments.py attaches a point to as many shapes of that size, which takes about as long. It also lists nearby edges on a map of 10,000 buildings and 500 footpaths, which takes about 0.1 seconds. That list looks at every edge, so its time grows with the map.
 
 ## The code
 - The geometry has no I/O: grid, segments, area, outline, track, weld, attach, join and divide, in src/. The longer lemmas are in src/proofs/.
-- The routes and their SQL are in points, buildings, footpaths, facilities, welding, attaching, remodeling and accounts.
+- The routes and their SQL are in points, buildings, footpaths, facilities, moving, welding, attaching, remodeling and accounts.
 - database has the tables and their rules, and access has the roles. main has the claims that cover every route.
 - model.tests is the slow model of the map.
