@@ -96,34 +96,39 @@ A refusal changes nothing, and has an `error` that says why. A malformed request
 A join won't build over a footpath or an entrance, but only listed points count, as in the report. A footpath that passes over the same ground through other points doesn't stop a join, and ends up indoors. The same goes for a gate at a doubled corner, unless it's welded first.
 
 ## How the rules are checked
-A *sound* outline has 3 to 1,000 corners and some area, and no two of its walls have any spot in common but the corner between them. Area is the shoelace formula.
+A *sound* outline has 3 to 1,000 corners and some area, and never crosses or touches itself. It has *turned over* if an edit leaves it sound, but with its corners running clockwise. Area is the shoelace formula.
 
-**Checked on every call, by a check that's proved.** Each outline that's traced, welded, attached to, joined or divided is checked before it's saved, and so is each that's found with a corner that's being moved. It's proved that one which passes is sound, and that a sound tracing passes in either direction.
+**Checked on every call, by a check that's proved.** An outline is checked before it's saved, and before one of its corners is moved. It's proved that one which passes is sound, and that a sound tracing passes in either direction.
 
 **Proved,** of the shapes that the server works out:
-- A joined outline has exactly the area of the two, and the two parts of a division add up to exactly the whole.
-- A join keeps every wall that wasn't between the two buildings, and adds no wall or corner.
-- A division keeps every corner. Each wall of the whole is a wall of just one part, and the only new wall is the cut, which both parts have.
-- A welded outline or footpath has the kept point in place of the removed one. It keeps all its other points, and every wall or step except one between those two. It gains no other point, wall or step, and a footpath keeps its ends.
-- Two outlines can be joined if they share a run of walls and their other walls make a sound outline, though an entrance or a footpath may still stop the join. A cut between two corners can be made exactly if it leaves a sound, counterclockwise outline on each side.
-- No weld turns a building over. An outline accepts one exactly if its corners, in the order that they had, are then sound and counterclockwise, and always if the two points are in the same place. It's refused as `turns_over` exactly if they're sound and clockwise. A footpath accepts one unless it would shrink to a point.
-- An attachment takes a point as beside an edge exactly if the edge's nearest spot is strictly between its ends, and within the distance.
-- An outline or a footpath that accepts an attachment has both new edges in place of the old one, in the same direction. It gains or loses no other wall or step, and a footpath keeps its ends.
-- No attachment turns a building over. An outline accepts one exactly if its corners, in the order that they had and with the point in that wall, are sound and counterclockwise. It's refused as `turns_over` exactly if they're sound and clockwise. A footpath accepts one unless it would have more than 1,000 points.
-- Two outlines on opposite sides of an edge have exactly the same total area after an attachment. A point that's exactly on the edge changes no area.
-- A moved outline has the same corners in the same order, and only the one has a new place. An outline accepts a move exactly if it's then sound and counterclockwise, and always if the point stays where it is. It's refused as `turns_over` exactly if it's then sound and clockwise.
+- **Moves, welds and attachments**
+  - A building accepts one exactly if it would still be sound, and wouldn't turn over. If it would turn over, the refusal is `turns_over`, and otherwise it never is.
+  - It always accepts a move to where the point already is, and a weld of two points in the same place.
+  - A move changes the place of one corner, and nothing else in the outline.
+  - A weld puts the kept point in place of the removed one. A shape keeps its other points, walls and steps, apart from one between those two, and gains none.
+  - A point is beside an edge exactly if the edge's nearest spot is strictly between its ends, and within the distance.
+  - An attachment replaces that edge by two, which run the same way. No other wall or step changes.
+  - Two buildings on opposite sides of the edge keep their total area exactly. A point that's exactly on the edge changes no area.
+  - A footpath keeps its ends, though one may be welded. It refuses a weld only if it would shrink to a point, and an attachment only if it would have more than 1,000 points.
+- **Joins**
+  - The joined building has exactly the area of the two. It keeps every wall that wasn't between them, and gains no wall or corner.
+  - Two outlines can be joined if they share a run of walls, and their other walls make a sound outline. An entrance or a footpath may still stop the join.
+- **Divisions**
+  - The two parts add up to exactly the area of the whole.
+  - Every corner is kept, and each wall goes to just one part. The only new wall is the cut, which both have.
+  - A cut between two corners is accepted exactly if both parts would be sound, and neither would turn over.
 
-**Proved,** of what's sent to the database, by today's routes and any that are added:
-- The corners that are sent for a building are those of a sound outline, in order.
-- The corners that a weld sends are those of a building that it read, in the order that they had, with the kept point in place of the removed one.
-- The corners that an attachment sends are those of a building that it read, in the order that they had, with the point in that wall. One that succeeds has sent them for each building that it found with the edge. Finding those, and saving footpaths, is only tested.
-- A join or a division sends outlines that have exactly the area of the buildings that it read and replaces.
-- A join is only saved after it has asked for the entrances and footpaths at each corner that it removes, and the footpaths along each wall that it removes, and found none. Finding them is only tested.
-- A move is only saved after each building that it found with that corner has been read, and would still be sound. Finding them is only tested.
-- A move's handler writes nothing but a point's new place. It passes on the id and the coordinates that were asked for, and answers with those. That the statement changes just that point is only tested.
-- Nothing else writes a building or its corners, except to trace, delete, weld or attach to it. Only the functions that add, delete, weld away and move a point write to one. Only the five reviewers' handlers move, weld, attach, join or divide.
+**Proved,** of what the server sends to the database:
+- A building's corners are always sent as a sound outline, in order.
+- A weld or an attachment sends the outline that it read, with just the change above. An attachment does so for every building that it found with the edge.
+- A join or a division sends exactly as much area as it replaces.
+- A join is only saved after it has looked for entrances and footpaths in the wall that it removes, and found none.
+- A move is only saved if every building that it found with that corner would still be sound. It saves nothing else. The point and the place that it hands to the SQL, and answers with, are those that were asked for.
+- Buildings and points are only written by the functions that add, delete, move, weld, attach, join or divide them. Each of those five repairs has just one handler.
 
-Those proofs stop at the statements. They don't say which rows a statement reads or changes, and don't cover migrations or other programs. So psql could still save an outline that crosses itself, move a corner so that one does, or save a footpath with no points. Until someone deleted it, the server would answer 500 to a repair of that outline, or to a list with that footpath.
+That holds for new routes too, as long as they reach the tables through the functions that src/access.stet has today.
+
+**Where the proofs stop.** They don't say which rows a statement finds or changes, and don't cover migrations or other programs. So psql could still make an outline cross itself, or save a footpath with no points. Until someone deleted it, the server would answer 500 to a repair of that outline, or to a list with that footpath.
 
 **Enforced by the database** for any program, and tested:
 - A point stays on the grid, and can't be deleted while it's in use, unless the same statement adds another with its id.
@@ -131,11 +136,13 @@ Those proofs stop at the statements. They don't say which rows a statement reads
 - A door is at a corner of its building.
 
 **Only tested:**
-- That the statements find, load and save the right shapes, so that a valid request is accepted and the map is then right. After each of a series of random moves, welds, attachments, joins, divisions and deletions, the whole map or the exact refusal is compared with a slow model.
+- That a tracing, a weld, an attachment or a division uses the request's points in the right order, so that a weld keeps `keep` and not `remove`.
+- That the SQL finds, loads and saves the right rows, that footpaths are saved as they were worked out, and that a valid request is accepted. After each of a series of random moves, welds, attachments, joins, divisions and deletions, the whole map or the exact refusal is compared with a slow model.
 - The list of nearby edges, which the database works out by itself. It's compared with the model's on random maps, and tried at the limits of the grid and of the distance.
 - That a join finds the entrances and footpaths that are in its way, and names one. Random ones are drawn by a shared wall, and the answer is compared with the model's.
 - That the cuts which are accepted are those that lie inside the building, and that buildings which overlap aren't joined. Both are compared with slow models.
-- How near two points have to be, reattaching water points and entrances, the report, and which role each route asks for.
+- How near two points have to be, that water points and entrances follow a repair, and the report.
+- Who may call each route, including that only a reviewer or an admin makes repairs.
 - That a token which has ended is refused, even in the middle of sending a request. Every route is tried.
 - That the rules hold when requests race, and that a move, a weld, an attachment, a join or a division is made in full or not at all when the server or the database fails.
 
