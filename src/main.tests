@@ -47,6 +47,10 @@ fn add_points(places: [(Int, Int)]) {
 fn point_at(x: Int, y: Int) -> Int {
   known = json.decode<List<Point>>(admin().get("/points").json_at("items"))
   if known.first_where(point => point.x == x and point.y == y) is some(found) { return found.id }
+  new_point_at(x, y)
+}
+
+fn new_point_at(x: Int, y: Int) -> Int {
   admin().post("/points", json.object().put("x", x).put("y", y).finish()).int_at("id")
 }
 
@@ -946,17 +950,76 @@ test "a footpath between the ends of the shared wall doesn't stop a join, along 
   })
 }
 
-test "a footpath over the same ground doesn't stop a join, unless it lists the wall's own corners" {
+test "a join may not build over an alley or a gate that have points of their own" {
   with_server(() => {
-    (west, east) = if each(true, false) {
-      _ = add_footpath(points_at([(20, 0), (20, 20)]))
-      add_west_and_east()
-    } else {
-      _ = add_footpath(points_at([(20, 0), (20, 10), (20, 20)]))
-      add_west_and_east(middle: [])
+    (west, east) = add_west_and_east(middle: [])
+    alley = add_footpath(points_at([(20, -5), (20, 10), (20, 25)]))
+    gate = add_entrance(add_toilet(), point_at(20, 10))
+    expect refused_join(west, east) == stopped_by_entrance(gate)
+    expect admin().delete("/entrances/{gate}").status() == 204
+    expect refused_join(west, east) == stopped_by_footpath(alley)
+    expect admin().delete("/footpaths/{alley}").status() == 204
+    expect join(west, east).json_at("area") == "800.0"
+  })
+}
+
+test "a footpath stops a join if it touches, crosses or runs along the wall, whatever it lists" {
+  with_server(() => {
+    (west, east) = add_west_and_east(middle: if each(true, false) { [(20, 10)] } else { [] })
+    lines: List<List<(Int, Int)>> = [
+      [(20, -10), (20, 0), (20, 20), (20, 30)],
+      [(20, -10), (20, 30)],
+      [(10, 5), (20, 5)],
+      [(19, 5), (21, 6)],
+      [(19, 9), (21, 11)],
+      [(20, 0), (20, 20)],
+      [(20, 0), (20, 10), (20, 20)],
+      [(20, -10), (20, 1)],
+      [(20, 5), (20, 5)],
+    ]
+    for line in lines {
+      alley = add_footpath(line.map(((x, y)) => new_point_at(x, y)))
+      expect refused_join(west, east) == stopped_by_footpath(alley)
+      expect refused_join(east, west) == stopped_by_footpath(alley)
+      expect admin().delete("/footpaths/{alley}").status() == 204
     }
 
+    alley = add_footpath(points_at(lines[0]))  // This lists both ends of the wall.
+    expect refused_join(west, east) == stopped_by_footpath(alley)
+    expect refused_join(east, west) == stopped_by_footpath(alley)
+  })
+}
+
+test "a join isn't stopped by a near miss, or by other points at the ends of the shared wall" {
+  with_server(() => {
+    (west, east) = add_west_and_east(middle: [])
+    _ = add_footpath(points_at([(0, 0), (40, 0)]))
+    _ = add_footpath(points_at([(20, 30), (20, 20)]))
+    _ = add_footpath(points_at([(21, -5), (21, 25)]))
+    _ = add_footpath([point_at(20, 20), new_point_at(20, 20)])
+    toilet = add_toilet()
+    _ = (add_entrance(toilet, point_at(19, 10)), add_entrance(toilet, new_point_at(20, 0)))
+    _ = add_water_point(point_at(20, 10))
     expect join(west, east).json_at("area") == "800.0"
+  })
+}
+
+test "what stops a join is exact for a wall across the whole grid" {
+  with_server(() => {
+    m = 10_000_000
+    upper = add_building(points_at([(-m, -m), (m, m), (-m, m)]))
+    lower = add_building(points_at([(-m, -m), (m, -m), (m, m)]))
+    toilet = add_toilet()
+    gate = add_entrance(toilet, point_at(7, 7))
+    expect refused_join(upper, lower) == stopped_by_entrance(gate)
+    expect admin().delete("/entrances/{gate}").status() == 204
+
+    lane = add_footpath(points_at([(m - 1, m), (m, m - 1)]))
+    expect refused_join(upper, lower) == stopped_by_footpath(lane)
+    expect admin().delete("/footpaths/{lane}").status() == 204
+
+    _ = (add_entrance(toilet, point_at(7, 8)), add_footpath(points_at([(-m, 1 - m), (m - 1, m)])))
+    expect join(upper, lower).json_at("area") == "400000000000000.0"
   })
 }
 
