@@ -1187,13 +1187,15 @@ fn SeenMap.uses_outside_buildings(self) -> List<(Text, Int)> {
   @point_uses().filter(((feature, _)) => not feature.starts_with("building"))
 }
 
-// The entrances, and the points and steps of footpaths, that are on these buildings' outlines.
+// The entrances, and the points and steps of footpaths, that are on these buildings' outlines. A
+// point counts by its place, even if no outline lists it.
 fn SeenMap.along_outlines(self, building_ids: [Int]) -> Set<Text> {
   var found = Set<Text>()
   for building in @buildings.filter(building => building_ids.has(building.id)) {
     ring = building.corners.map(corner => corner.id)
     for (feature, id) in @uses_outside_buildings() {
-      if ring.has(id) and not feature.starts_with("water point") { found.add("{feature} at {id}") }
+      is_on_wall = model.walls(building.corners).any(((a, b)) => model.lies_on(@point(id), a, b))
+      if is_on_wall and not feature.starts_with("water point") { found.add("{feature} at {id}") }
     }
 
     for footpath in @footpaths {
@@ -1492,6 +1494,43 @@ test "whatever is drawn by a shared wall, a join waits for just what it would bu
       if after != before { break }
       expect admin().delete(obstacles.pop() else panic("nothing is left in the way")).status()
         == 204
+    }
+  })
+}
+
+// A new point on a coarse grid around the wall from (0,0) to (0,8). Half are in line with the wall.
+fn new_point_by_wall(edit rng: random.Rng) -> Int {
+  new_point_at(pick(edit rng, [-4, -2, 0, 0, 0, 0, 2, 4]), 2 * rng.below(9) - 4)
+}
+
+test "whatever another survey leaves by a shared wall, a join goes by its place" (seed: u32) {
+  set_time_limit(120s)
+  with_server(() => {
+    var rng = random.new(seed)
+    bends = [2, 4, 6].filter(_ => rng.below(2) == 0).map(y => (pick(edit rng, [-2, 0, 0, 2]), y))
+    wall = points_at([(0, 0)] + bends + [(0, 8)])
+    (tips, toilet) = (points_at([(-20, 4), (20, 4)]), add_toilet())
+
+    // Each is deleted if it stops the join. Otherwise it stays, and the two are traced again.
+    var pair = tips.map(tip => add_building(wall + [tip]))
+    for _ in 0..8 {
+      line = List.filled_by(1 + rng.below(3), _ => new_point_by_wall(edit rng))
+      obstacle = if line is [gate] {
+        "/entrances/{add_entrance(toilet, gate)}"
+      } else {
+        "/footpaths/{add_footpath(line)}"
+      }
+
+      if rng.below(2) == 0 { pair.reverse() }
+      (before, change) = (read_map(), Edit.join(pair[0], pair[1]))
+      after = edit_as_modeled(before, change)
+      expect_nothing_lost(before, change, after)
+      if after == before {
+        expect admin().delete(obstacle).status() == 204
+      } else {
+        expect admin().delete("/buildings/{pair[0]}").status() == 204
+        pair = tips.map(tip => add_building(wall + [tip]))
+      }
     }
   })
 }

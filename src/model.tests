@@ -190,21 +190,18 @@ fn SeenMap.join(edit self, keep: Int, remove: Int) {
   }
 
   if not is_simple(ring) { fail Refused { reply: "409 not_one_outline" } }
-  inner = both.map(wall => wall.0).filter(corner => not ring.has(corner))
+  shared = both.filter(wall => not outer.has(wall))
+  ends = shared.map(wall => wall.0).filter(corner => ring.has(corner))
   entrances = @facilities
     .flat_map(facility => facility.entrances)
-    .filter(entrance => has_id(inner, entrance.point))
+    .filter(entrance => stands_on(@point(entrance.point), shared, ends))
     .map(entrance => "Entrance {entrance.id}")
   if entrances.size > 0 {
     fail Refused { reply: "409 entrance_in_shared_wall", culprits: entrances }
   }
 
-  shared = both.filter(wall => not outer.has(wall))
   footpaths = @footpaths
-    .filter(
-      footpath => footpath.points.any(point => inner.has(point))
-        or steps(footpath.points).any(step => shared.has(step))
-    )
+    .filter(footpath => steps(footpath.points).any(((c, d)) => passes_over(c, d, shared, ends)))
     .map(footpath => "Footpath {footpath.id}")
   if footpaths.size > 0 {
     fail Refused { reply: "409 footpath_in_shared_wall", culprits: footpaths }
@@ -330,17 +327,33 @@ fn is_simple(ring: [Point]) -> Bool {
   for i, (a, b) in walls(ring) {
     for j, (c, d) in walls(ring) {
       if j != i and j != (i + 1) % ring.size and lies_on(c, a, b) { return false }
-      if side(a, b, c) * side(a, b, d) < 0 and side(c, d, a) * side(c, d, b) < 0 { return false }
+      if cross(a, b, c, d) { return false }
     }
   }
 
   true
 }
 
+// Whether the point is on one of the walls, and not where either of `ends` is.
+fn stands_on(point: Point, shared: [(Point, Point)], ends: [Point]) -> Bool {
+  shared.any(((a, b)) => lies_on(point, a, b)) and ends.all(end => squared_distance(point, end) > 0)
+}
+
+// The step stops on a wall, crosses one, covers one, or goes through a corner between two.
+fn passes_over(c: Point, d: Point, shared: [(Point, Point)], ends: [Point]) -> Bool {
+  stands_on(c, shared, ends) or stands_on(d, shared, ends) or shared.any(((a, b)) => {
+    cross(a, b, c, d) or (lies_on(a, c, d) and (lies_on(b, c, d) or not ends.has(a)))
+  })
+}
+
+fn cross(a: Point, b: Point, c: Point, d: Point) -> Bool {
+  side(a, b, c) * side(a, b, d) < 0 and side(c, d, a) * side(c, d, b) < 0
+}
+
 fn side(a: Point, b: Point, p: Point) -> Int {
   ((a.x - p.x) * (b.y - p.y) - (a.y - p.y) * (b.x - p.x)).sign()
 }
 
-fn lies_on(p: Point, a: Point, b: Point) -> Bool {
+pub fn lies_on(p: Point, a: Point, b: Point) -> Bool {
   side(a, b, p) == 0 and (a.x - p.x) * (b.x - p.x) + (a.y - p.y) * (b.y - p.y) <= 0
 }
