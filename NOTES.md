@@ -13,7 +13,7 @@
 7. Only a reviewer or an admin moves a point, welds, attaches, joins or divides.
 8. A token that has been replaced, or whose account has been removed, starts no more work, even for a request that was already arriving. Work that had started may finish.
 9. No move, weld or attachment turns a building over, which is to leave its corners, in the order that they had, as a sound outline that runs clockwise.
-10. No join removes a wall that a footpath steps along, or a corner that a footpath or an entrance uses.
+10. No join removes a wall that a footpath or an entrance touches, except at the shared wall's two ends.
 11. A refused move, weld, attachment or join changes nothing.
 12. An attachment opens no gap, even while others are editing: every shape that had the edge has both new edges in its place, and nothing else changes.
 13. In an attachment, two buildings on opposite sides of the edge keep their total area exactly. A point that's exactly on the edge changes no building's area.
@@ -45,16 +45,16 @@
 - A very large weld or attachment may get 503 while others are editing, and then changes nothing.
 - Buildings adjoin only if both list a wall's two corners one after the other. A corner that just lies on a neighbor's wall doesn't count, until it's attached to that wall.
 - A joined building has the id and the name of `keep`. Points inside the removed wall stay on the map.
-- A corner is *inner* if either building has it and the joined one wouldn't. Any entrance there stops the join, even a gate or a third building's door. So does a footpath that lists it, or that steps either way between the two corners of a removed wall.
+- What stops a join goes by place, whichever points are listed. Any entrance on a removed wall does, even a gate or a third building's door. So does a footpath that touches, crosses or runs along one, even a footpath of no length.
 - A join's refusals about the outline come first, then entrances, and then footpaths. The error names one that's in the way.
-- A join isn't stopped by an entrance or a footpath that only touches an end of the shared wall, or by a footpath along a wall that stays. Nor is it by a water point, which keeps its point, since a tap may be indoors.
+- A join isn't stopped by an entrance or a footpath that only touches an end of the shared wall, even through another point in that place, or by a footpath along a wall that stays. Nor is it by a water point, which keeps its point, since a tap may be indoors.
 - A join that would enclose a courtyard is refused, since a building has one outline.
 - In a division, the part that runs counterclockwise from `from` to `to` keeps the id and the name, and any entrance at an end of the cut. The added part has the same name, unless one is given.
 - A cut may not pass through a third corner.
 - A building can't be deleted while it has entrances. Deleting a facility deletes its entrances. No deletion removes the points that a feature used.
 - Any volunteer may delete any feature, whoever added it, and there's no history.
 - A facility is a water point, which stands at a point, or a place such as a clinic. Either may have entrances, and a water point's own point counts as one in the report.
-- An entrance touches a footpath only if the footpath lists its point. Passing over the same spot through other points doesn't count.
+- In the report, an entrance touches a footpath only if the footpath lists its point. Passing over the same spot through other points doesn't count.
 - One entrance on a footpath is enough to keep a facility off the report. A facility with no entrances is on it, unless it's a water point on a footpath.
 - A name has 1 to 200 characters, and needn't be unique.
 - No other program writes to the database, so the database itself doesn't check that an outline never crosses itself, or that a footpath has points.

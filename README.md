@@ -93,7 +93,7 @@ A refusal changes nothing, and has an `error` that says why. A malformed request
 | 409 | Two buildings can't be joined | `no_shared_wall`, `not_one_outline`, `too_many_corners`, `entrance_in_shared_wall`, `footpath_in_shared_wall` |
 | 409 | Something is in use, or full | `point_in_use`, `has_entrances`, `too_many_entrances` |
 
-A join won't build over a footpath or an entrance, but only listed points count, as in the report. A footpath that passes over the same ground through other points doesn't stop a join, and ends up indoors. The same goes for a gate at a doubled corner, unless it's welded first.
+A join won't build over a footpath or an entrance, whichever points they list. It's refused if an entrance stands on a wall that would be removed, or if a footpath touches, crosses or runs along one, anywhere but at the shared wall's two ends. That's exact, so a near miss stops nothing: a gate or an alley that was surveyed one step from the wall ends up indoors. A water point never stops a join. The report is different, and only counts the points that a footpath lists.
 
 ## How the rules are checked
 A *sound* outline has 3 to 1,000 corners and some area, and never crosses or touches itself. It has *turned over* if an edit leaves it sound, but with its corners running clockwise. Area is the shoelace formula.
@@ -113,6 +113,7 @@ A *sound* outline has 3 to 1,000 corners and some area, and never crosses or tou
 - **Joins**
   - The joined building has exactly the area of the two. It keeps every wall that wasn't between them, and gains no wall or corner.
   - Two outlines can be joined if they share a run of walls, and their other walls make a sound outline. An entrance or a footpath may still stop the join.
+  - An entrance or a footpath's step is in the way exactly if it has a spot strictly inside a removed wall, or at a corner that the joined building doesn't have.
 - **Divisions**
   - The two parts add up to exactly the area of the whole.
   - Every corner is kept, and each wall goes to just one part. The only new wall is the cut, which both have.
@@ -122,7 +123,7 @@ A *sound* outline has 3 to 1,000 corners and some area, and never crosses or tou
 - A building's corners are always sent as a sound outline, in order.
 - A weld or an attachment sends the outline that it read, with just the change above. An attachment does so for every building that it found with the edge.
 - A join or a division sends exactly as much area as it replaces.
-- A join is only saved after it has looked for entrances and footpaths in the wall that it removes, and found none.
+- A join is only saved after it has asked for the entrances and footpaths near a rectangle around the walls that it removes, and none that it found was in the way.
 - A move is only saved if every building that it found with that corner would still be sound. It saves nothing else. The point and the place that it hands to the SQL, and answers with, are those that were asked for.
 - Buildings and points are only written by the functions that add, delete, move, weld, attach, join or divide them. Each of those five repairs has just one handler.
 
@@ -139,7 +140,7 @@ That holds for new routes too, as long as they reach the tables through the func
 - That a tracing, a weld, an attachment or a division uses the request's points in the right order, so that a weld keeps `keep` and not `remove`.
 - That the SQL finds, loads and saves the right rows, that footpaths are saved as they were worked out, and that a valid request is accepted. After each of a series of random moves, welds, attachments, joins, divisions and deletions, the whole map or the exact refusal is compared with a slow model.
 - The list of nearby edges, which the database works out by itself. It's compared with the model's on random maps, and tried at the limits of the grid and of the distance.
-- That a join finds the entrances and footpaths that are in its way, and names one. Random ones are drawn by a shared wall, and the answer is compared with the model's.
+- That the database finds every entrance and footpath that's near a join, and that the error names one that's in the way. Random ones are drawn by a shared wall, and the answer is compared with the model's.
 - That the cuts which are accepted are those that lie inside the building, and that buildings which overlap aren't joined. Both are compared with slow models.
 - How near two points have to be, that water points and entrances follow a repair, and the report.
 - Who may call each route, including that only a reviewer or an admin makes repairs.

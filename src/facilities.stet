@@ -11,7 +11,7 @@ import server/verbs { Verbs }
 import ./access { Facilities, Token, Volunteer }
 import ./buildings { Building }
 import ./footpaths
-import ./grid { Point }
+import ./grid { Bounds, Point }
 import ./names { Name }
 import ./points { PointFilter }
 import ./weld { Weld }
@@ -160,10 +160,23 @@ pub fn move_entrances(edit tx: Tx, weld: Weld) -> List<Int> {
     .sorted()
 }
 
-// The ids of the doors and gates at these points.
-pub fn entrances_at(edit tx: Tx, places: [Point]) -> List<Int> {
-  point_ids = places.map(point => point.id)
-  tx.all<Int>("select id from {access.entrances()} where point_id = any({point_ids}) order by id")
+// The ids of the doors and gates that stand within these bounds.
+pub fn entrances_within(edit tx: Tx, bounds: Bounds) -> List<Int> {
+  tx.all<Int>("""
+    select entrance.id
+    from {access.entrances()} join {access.points()} on point.id = entrance.point_id
+    where point.x between {bounds.left} and {bounds.right}
+      and point.y between {bounds.bottom} and {bounds.top}
+    order by entrance.id
+    """)
+}
+
+// Where an entrance stands. It has to have been found in this transaction.
+pub fn point_of_entrance(edit tx: Tx, id: Int) -> Point {
+  row.required(tx.one<Point>("""
+    select point.* from {access.entrances()} join {access.points()} on point.id = entrance.point_id
+    where entrance.id = {id}
+    """))
 }
 
 // Gives one building's entrances at these corners to another.

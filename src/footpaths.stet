@@ -10,7 +10,7 @@ import server/row_ids { Id }
 import server/verbs { Verbs }
 import ./access { Footpaths, Token, Volunteer, Waypoints }
 import ./attach { Attachment }
-import ./grid { Point }
+import ./grid { Bounds, Point }
 import ./names { Name }
 import ./points { EdgeOf, PointFilter, PointOf }
 import ./track { Flaw, Track }
@@ -106,12 +106,24 @@ pub fn apply_attachment(edit tx: Tx, id: Int, attachment: Attachment) {
   reroute(edit tx, id, line)
 }
 
-// The ids of the footpaths that list any of these points.
-pub fn listing(edit tx: Tx, places: [Point]) -> List<Int> {
-  point_ids = places.map(point => point.id)
+// The ids of the footpaths that may enter these bounds, since they aren't wholly to one side. A
+// step's ends may be any distance away, so this looks at every footpath.
+pub fn near(edit tx: Tx, bounds: Bounds) -> List<Int> {
   tx.all<Int>("""
-    select distinct footpath_id from {waypoints()} where point_id = any({point_ids})
-    order by footpath_id
+    select waypoint.footpath_id
+    from {waypoints()} join {access.points()} on point.id = waypoint.point_id
+    group by waypoint.footpath_id
+    having min(point.x) <= {bounds.right} and max(point.x) >= {bounds.left}
+      and min(point.y) <= {bounds.top} and max(point.y) >= {bounds.bottom}
+    order by waypoint.footpath_id
+    """)
+}
+
+// A footpath's points, in order.
+pub fn points_of(edit tx: Tx, id: Int) -> List<Point> {
+  tx.all<Point>("""
+    select point.* from {waypoints()} join {access.points()} on point.id = waypoint.point_id
+    where waypoint.footpath_id = {id} order by waypoint.position
     """)
 }
 

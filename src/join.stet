@@ -2,8 +2,9 @@
 part proofs/join
 
 import ./area { twice_enclosed }
-import ./grid { Point }
+import ./grid { Bounds, Point }
 import ./outline { Outline, all_differ, has_wall, is_sound }
+import ./segments { Spots, meet_at, meet_between_at }
 
 pub type Refusal = no_shared_wall | not_one_outline | too_many_corners
 
@@ -59,7 +60,8 @@ pub fn join(first: Outline, second: Outline) -> Outline {
   }
 }
 
-// What a join takes off the outlines, and leaves indoors.
+// What a join takes off the outlines, and leaves indoors. The shared wall's two ends stay, so they
+// aren't among its corners.
 pub data Seam { corners: List<Point>, walls: List<(Point, Point)> }
 
 pub fn Seam.of(first: [Point], second: [Point], joined: [Point]) -> Seam {
@@ -82,6 +84,44 @@ pub spec fn Seam.is_left_by(self, first: [Point], second: [Point], joined: [Poin
     @walls.has((a, b))
       == ((has_wall(first, a, b) or has_wall(second, a, b)) and not has_wall(joined, a, b))
   }
+}
+
+// Whether the segment from c to d has no spot at any of its corners, or in any of its walls.
+pub spec fn Seam.is_clear_of(self, c: Point, d: Point) -> Bool {
+  every at: Spots {
+    @corners.all(corner => not meet_at(corner, corner, c, d, at))
+      and @walls.all(wall => not meet_between_at(wall.0, wall.1, c, d, at))
+  }
+}
+
+// Whether the segment from c to d touches, crosses or runs along it. They may be the same point.
+pub fn Seam.is_touched(self, c: Point, d: Point) -> Bool {
+  claim result == not @is_clear_of(c, d)
+
+  @corners.any(corner => segments.meet(corner, corner, c, d))
+    or @walls.any(wall => segments.meet_between(wall.0, wall.1, c, d))
+}
+
+// Whether any of the line's steps does.
+pub fn Seam.is_touched_along(self, line: [Point]) -> Bool {
+  claim result == not every i in 1..line.size { @is_clear_of(line[i - 1], line[i]) }
+
+  for i in 1..line.size {
+    if @is_touched(line[i - 1], line[i]) { return true }
+  }
+
+  false
+}
+
+pub spec fn Seam.is_within(self, bounds: Bounds) -> Bool {
+  @corners.all(corner => bounds.has(corner))
+    and @walls.all(wall => bounds.has(wall.0) and bounds.has(wall.1))
+}
+
+pub fn Seam.bounds(self) -> Bounds {
+  claim @is_within(result)
+
+  Bounds.around(@corners + @walls.map(wall => wall.0) + @walls.map(wall => wall.1))
 }
 
 fn walls_of(ring: [Point]) -> List<(Point, Point)> {

@@ -1590,6 +1590,7 @@ test "a point is either deleted or traced through, and never both" {
 test "a building that two neighbors join at once is only counted once" {
   with_server(() => {
     add_block()
+    expect admin().delete("/footpaths/1").status() == 204  // It crosses between rooms 1 and 3.
     expect race_of(() => join(2, 1), () => join(3, 1)) is (200, 422) | (422, 200)
     map = read_map()
     map.expect_sound()
@@ -1631,6 +1632,22 @@ test "a footpath that's welded to a wall during its join stops the join, unless 
     expect replies[0].status() == if is_weld_first { 409 } else { 200 }
     expect read_map().from_lowest_corners()
       == in_order(before, if is_weld_first { both.reversed() } else { copy both[..] }, east).0
+  })
+}
+
+test "a join and a repair that puts something in its wall end as if one had come first" {
+  with_server(() => {
+    (west, east) = add_west_and_east(middle: [])
+    stray = point_at(25, 10)
+    _ = if each(true, false) {
+      add_entrance(add_toilet(), stray)
+    } else {
+      add_footpath([stray, point_at(30, 10)])
+    }
+
+    // Each of these brings it and the wall together.
+    second = each(Edit.move(stray, 20, 10), Edit.move(3, 30, 20), Edit.attach(stray, 2, 3))
+    expect_one_comes_first(Edit.join(west, east), second)
   })
 }
 

@@ -71,7 +71,7 @@ fn join_buildings(_: Reviewer, edit tx: Tx, new: NewJoin) -> Building {
     was_read(new.keep, first) and was_read(new.remove, second)
   }
 
-  // Each corner and wall that goes was looked up, and nothing was found there.
+  // Each corner and wall that goes was checked, and nothing was found there.
   claim before buildings.save_join(_, first, second, joined) {
     any check_clear(_, seam) returned _ {
       seam.is_left_by(first.corners, second.corners, joined.corners)
@@ -96,34 +96,58 @@ fn join_buildings(_: Reviewer, edit tx: Tx, new: NewJoin) -> Building {
   buildings.save_join(edit tx, kept, removed, shape)
 }
 
-// A water point isn't looked for, since a tap may be indoors.
+// This goes by place, whichever points are listed. A water point isn't looked for, since a tap may
+// be indoors. Each feature is read by itself, so that however many are near, they don't fill the
+// memory or hold up other requests.
 fn check_clear(edit tx: Tx, seam: Seam) {
   claim if succeeds {
-    any facilities.entrances_at(_, asked) returned ids { asked == seam.corners and ids.is_empty() }
+    any facilities.entrances_within(_, bounds) returned ids {
+      seam.is_within(bounds) and every id in ids { was_entrance_clear(seam, id) }
+    }
   }
 
   claim if succeeds {
-    any footpaths.listing(_, asked) returned ids { asked == seam.corners and ids.is_empty() }
+    any footpaths.near(_, bounds) returned ids {
+      seam.is_within(bounds) and every id in ids { was_footpath_clear(seam, id) }
+    }
   }
 
-  claim if succeeds {
-    any footpaths.stepping_along(_, asked) returned ids { asked == seam.walls and ids.is_empty() }
+  bounds = seam.bounds()
+  entrance_ids = facilities.entrances_within(edit tx, bounds)
+  for done, id in entrance_ids {
+    invariant every earlier in entrance_ids[..done] { was_entrance_clear(seam, earlier) }
+
+    point = facilities.point_of_entrance(edit tx, id)
+    if seam.is_touched(point, point) {
+      fail error.conflict(
+        "Entrance {id} is in the wall that would be removed.",
+        code: "entrance_in_shared_wall",
+      )
+    }
   }
 
-  if facilities.entrances_at(edit tx, seam.corners).first() is some(id) {
-    fail error.conflict(
-      "Entrance {id} is in the wall that would be removed.",
-      code: "entrance_in_shared_wall",
-    )
-  }
+  footpath_ids = footpaths.near(edit tx, bounds)
+  for done, id in footpath_ids {
+    invariant every earlier in footpath_ids[..done] { was_footpath_clear(seam, earlier) }
 
-  footpath = footpaths.listing(edit tx, seam.corners).first()
-    else footpaths.stepping_along(edit tx, seam.walls).first()
-  if footpath is some(id) {
-    fail error.conflict(
-      "Footpath {id} is in the wall that would be removed.",
-      code: "footpath_in_shared_wall",
-    )
+    if seam.is_touched_along(footpaths.points_of(edit tx, id)) {
+      fail error.conflict(
+        "Footpath {id} is in the wall that would be removed.",
+        code: "footpath_in_shared_wall",
+      )
+    }
+  }
+}
+
+spec fn was_entrance_clear(seam: Seam, id: Int) -> Bool {
+  any facilities.point_of_entrance(_, asked) returned point {
+    asked == id and seam.is_clear_of(point, point)
+  }
+}
+
+spec fn was_footpath_clear(seam: Seam, id: Int) -> Bool {
+  any footpaths.points_of(_, asked) returned line {
+    asked == id and every i in 1..line.size { seam.is_clear_of(line[i - 1], line[i]) }
   }
 }
 

@@ -1,5 +1,7 @@
 // Whether straight segments between points meet. It's all whole numbers, so nothing is rounded.
-import ./grid { Coordinate, Point }
+part proofs/segments
+
+import ./grid { Coordinate, Point, is_same_place }
 
 // A spot on each of two segments. One is `first / whole` of the way along the first segment, and
 // the other is `second / whole` of the way along the second. Fractions are enough, since segments
@@ -45,6 +47,44 @@ pub fn meet(a: Point, b: Point, c: Point, d: Point) -> Bool {
 
   proof if not are_separated(a, b, c, d) { unseparated_meet(a, b, c, d) }
   not are_separated(a, b, c, d)
+}
+
+// What it means for the segment from c to d to meet a spot that's strictly between a and b.
+pub spec fn meet_between_at(a: Point, b: Point, c: Point, d: Point, at: Spots) -> Bool {
+  meet_at(a, b, c, d, at) and 0 < at.first < at.whole and not is_same_place(a, b)
+}
+
+// Whether the segment from c to d meets the one from a to b anywhere but at a and b.
+pub fn meet_between(a: Point, b: Point, c: Point, d: Point) -> Bool {
+  claim if not result {
+    every at: Spots { not meet_between_at(a, b, c, d, at) }
+  }
+
+  claim if result { meet_between_at(a, b, c, d, meeting_between(a, b, c, d)) }
+
+  prove every at: Spots {
+    if meet_between_at(a, b, c, d, at) { may_pass(a, b, c, d) and may_pass(b, a, c, d) }
+  } by {
+    meeting_between_passes(a, b, c, d, at)
+    meeting_between_passes(b, a, c, d, Spots { ..at, first: at.whole - at.first })
+  }
+
+  proof if meet(a, b, c, d) and may_pass(a, b, c, d) and may_pass(b, a, c, d) {
+    passing_meets_between(a, b, c, d)
+  }
+
+  meet(a, b, c, d) and may_pass(a, b, c, d) and may_pass(b, a, c, d)
+}
+
+// Whether the segment from c to d can meet the one from a to b beyond a. It can't if it stays
+// behind a, or if its line goes through a at an angle.
+fn may_pass(a: Point, b: Point, c: Point, d: Point) -> Bool {
+  (along(a, b, c) > 0 or along(a, b, d) > 0) and (turn(c, d, a) != 0 or turn(c, d, b) == 0)
+}
+
+// How far c is ahead of a on the way to b, multiplied by the distance from a to b.
+fn along(a: Point, b: Point, c: Point) -> Int {
+  (b.x - a.x) * (c.x - a.x) + (b.y - a.y) * (c.y - a.y)
 }
 
 // Whether going from a to b and on to c covers any spot twice, by turning back or standing still.
