@@ -151,6 +151,8 @@ test/largest.py runs the built server on the largest shapes. A weld of a point t
 
 test/attachments.py attaches a point to as many shapes of that size, which takes about as long. It also lists nearby edges on a map of 10,000 buildings and 500 footpaths, which takes about 0.1 seconds. That list looks at every edge, so its time grows with the map.
 
+test/joins.py joins two buildings on that map, which takes under 0.1 seconds, and has eight reviewers work there at once. A join looks at every footpath, so its time grows with the map too: with 200 footpaths of 1,000 points, it's about 0.3 seconds, and other edits may wait for it.
+
 ## The code
 - The geometry has no I/O: grid, segments, area, outline, track, weld, attach, join and divide, in src/. The longer lemmas are in src/proofs/.
 - The routes and their SQL are in points, buildings, footpaths, facilities, moving, welding, attaching, remodeling and accounts.

@@ -1,29 +1,13 @@
 #!/usr/bin/env python3
 """Has the built server find edges on a large map, and attach a point to the largest shapes."""
 import math
-import os
-import subprocess
 import time
 
-from client import MOST, PAGE, add, call, running_server, timed
-
-
-def psql(statements):
-    subprocess.run(["psql", "-qX", os.environ["DATABASE_URL"], "-c", statements], check=True)
+from client import MOST, PAGE, add, add_large_map, call, psql, running_server, timed
 
 
 def large_map():
-    """10,000 houses, in 100 rows, and 500 lanes of 20 points between the rows. None share a point."""
-    psql("""
-        insert into point (x, y)
-          select i / 4 % 100 * 50 + (i + 1) % 4 / 2 * 30, i / 400 * 50 + i % 4 / 2 * 30
-          from generate_series(0, 39999) i;
-        insert into building (name) select 'House' from generate_series(1, 10000);
-        insert into corner select i / 4 + 1, i % 4, i + 1 from generate_series(0, 39999) i;
-        insert into point (x, y) select i % 100 * 50, i / 100 * 50 + 40 from generate_series(0, 9999) i;
-        insert into footpath (name) select 'Lane' from generate_series(1, 500);
-        insert into waypoint select i / 20 + 1, i % 20, i + 40001 from generate_series(0, 9999) i
-        """)
+    add_large_map()
     point = add("points", x=2515, y=2535)
 
     def find_edges(label):

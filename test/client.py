@@ -40,6 +40,24 @@ def add(collection, **fields):
     return call("POST", f"/{collection}", fields, 201)["id"]
 
 
+def psql(statements):
+    subprocess.run(["psql", "-qX", os.environ["DATABASE_URL"], "-c", statements], check=True)
+
+
+def add_large_map(bottom=0):
+    """10,000 houses, in 100 rows, and 500 lanes of 20 points between the rows. None share a point."""
+    psql(f"""
+        insert into point (x, y)
+          select i / 4 % 100 * 50 + (i + 1) % 4 / 2 * 30, {bottom} + i / 400 * 50 + i % 4 / 2 * 30
+          from generate_series(0, 39999) i;
+        insert into building (name) select 'House' from generate_series(1, 10000);
+        insert into corner select i / 4 + 1, i % 4, i + 1 from generate_series(0, 39999) i;
+        insert into point (x, y) select i % 100 * 50, {bottom} + i / 100 * 50 + 40 from generate_series(0, 9999) i;
+        insert into footpath (name) select 'Lane' from generate_series(1, 500);
+        insert into waypoint select i / 20 + 1, i % 20, i + 40001 from generate_series(0, 9999) i
+        """)
+
+
 def wait_until_up(server):
     for _ in range(600):
         assert server.poll() is None, "the server stopped"

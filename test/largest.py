@@ -1,8 +1,6 @@
 #!/usr/bin/env python3
-"""Sends the built server the largest shapes that it takes, and many edits at once."""
+"""Sends the built server the largest shapes that it takes."""
 import math
-import time
-from concurrent.futures import ThreadPoolExecutor
 
 from client import MOST, PAGE, add, call, running_server, timed
 
@@ -62,31 +60,6 @@ def longest_shared_wall():
     assert timed("a join inside circuits", "POST", "/joins", join)["area"] == MOST - 2
 
 
-def survey_and_review(plot):
-    """Traces two rooms with doubled corners, and makes them one building."""
-    places = [(0, 0), (50, 0), (50, 50), (0, 50), (51, 0), (100, 0), (100, 50), (51, 50)]
-    points = [add("points", x=x + 200 * plot, y=y) for x, y in places]
-    west, east = (add("buildings", name="Room", corners=room) for room in (points[:4], points[4:]))
-    clinic = add("facilities", name="Clinic", kind="clinic")
-    add("entrances", facility=clinic, point=points[4], building=east)
-    if plot % 2:
-        add("footpaths", name="Lane", points=points[:2])
-    call("POST", "/welds", {"keep": points[1], "remove": points[4]})
-    call("POST", "/welds", {"keep": points[2], "remove": points[7]})
-    assert call("POST", "/joins", {"keep": west, "remove": east})["area"] == 5000
-    return clinic
-
-
-def many_at_once():
-    start = time.monotonic()
-    with ThreadPoolExecutor(8) as reviewers:
-        clinics = list(reviewers.map(survey_and_review, range(2 * PAGE)))
-    print(f"{len(clinics)} plots, by 8 reviewers: {time.monotonic() - start:.2f} s", flush=True)
-    report = timed("the report", "GET", "/reports/unreached-facilities")
-    assert [facility["id"] for facility in report["items"]] == sorted(clinics[::2])
-
-
 with running_server():
     largest_shapes()
     longest_shared_wall()
-    many_at_once()
