@@ -11,7 +11,7 @@
 5. An entrance is never lost in a repair, and is always on the outline of its building.
 6. The report lists every facility that no footpath reaches, and no other.
 7. Only a reviewer or an admin moves a point, welds, attaches, joins or divides.
-8. A token that has been replaced, or whose account has been removed, starts no more work, even for a request that was already arriving. Work that had started may finish.
+8. A token that has been replaced, or whose account has been removed, starts no more work, even for a request that was already arriving. Work that had started may finish. Restoring a backup undoes the replacement or the removal, and an admin then has to repeat it.
 9. No move, weld or attachment turns a building over, which is to leave its corners, in the order that they had, as a sound outline that runs clockwise.
 10. No join removes a wall that a footpath or an entrance touches, except at the shared wall's two ends.
 11. A refused move, weld, attachment or join changes nothing.

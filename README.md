@@ -53,6 +53,18 @@ A point that was surveyed in the wrong place can be moved any distance. It keeps
     api /moves --json '{"point":10,"x":50,"y":-80}'    # the tap and the lane go with it
     api /moves --json '{"point":4,"x":30,"y":10}'      # 409, since the clinic would cross itself
 
+## Restoring a backup
+Back up and restore the database with Postgres's own tools. **A restore brings back the accounts and tokens of the day of the backup,** and the service can't tell that it has been restored. So someone who was removed since then can get in again, and a token that was replaced works again, in place of the newer one.
+
+An admin has to end them again, before anyone else can reach the restored server. Use `ADMIN_TOKEN`, which is a setting and isn't in the backup:
+
+    TOKEN=$ADMIN_TOKEN
+    api /accounts                     # everyone who is back. Follow `next` if there are more pages
+    api /accounts/2 -X DELETE         # for each account that had been removed
+    api /accounts/1/token -X POST     # for each whose token had been replaced. Give its owner the new one
+
+The service keeps no record of those changes that would outlast a restore, so keep your own. If you aren't sure whose token was replaced, replace them all. Accounts that were added after the backup are gone, and have to be added again.
+
 ## Routes
 Every route but `GET /healthz` needs a bearer token. A reviewer can do all that a volunteer can, and an admin can do everything. A field with a `?` is optional.
 
@@ -144,7 +156,7 @@ That holds for new routes too, as long as they reach the tables through the func
 - That the cuts which are accepted are those that lie inside the building, and that buildings which overlap aren't joined. Both are compared with slow models.
 - How near two points have to be, that water points and entrances follow a repair, and the report.
 - Who may call each route, including that only a reviewer or an admin makes repairs.
-- That a token which has ended is refused, even in the middle of sending a request. Every route is tried.
+- That a token which has ended is refused, even in the middle of sending a request. Every route is tried. test/restore.py follows the steps above on a real backup.
 - That the rules hold when requests race, and that a move, a weld, an attachment, a join or a division is made in full or not at all when the server or the database fails.
 
 test/largest.py runs the built server on the largest shapes. A weld of a point that 100 buildings and 100 footpaths share, each of 1,000 points, takes 6 to 11 seconds on an idle server. It can fail with 503 if others are tracing buildings meanwhile, and then changes nothing. Moving such a point takes about 2 seconds.

@@ -13,12 +13,12 @@ MOST = 1000  # corners of a building, or points of a footpath
 PAGE = 100
 
 
-def call(method, path, body=None, status=200):
+def call(method, path, body=None, status=200, token=TOKEN):
     request = urllib.request.Request(
         os.environ["URL"] + path,
         method=method,
         data=None if body is None else json.dumps(body).encode(),
-        headers={"Authorization": f"Bearer {TOKEN}", "Content-Type": "application/json"},
+        headers={"Authorization": f"Bearer {token}", "Content-Type": "application/json"},
     )
     try:
         reply = urllib.request.urlopen(request, timeout=60)
