@@ -1061,7 +1061,7 @@ test "a tap that a reviewer moves onto a lane isn't reached until it's attached"
     expect place_of(point) == (50, 40)
 
     moved = move(point, 50, 0, add_member(:reviewer, "baraka"))
-    expect moved.status() == 200 and moved.body == `{"id":3,"x":50,"y":0}`
+    expect moved.status() == 200 and moved.body == `{"id":3,"x":50,"y":0,"was":{"x":50,"y":40}}`
     expect route_of(lane) == [(0, 0), (100, 0)] and unreached() == [tap]
     expect point_at(50, 0) == point and edges_near(50, 0) == ["(0,0) to (100,0): [] [{lane}]"]
     expect attach_at((50, 0), (0, 0), (100, 0)).status() == 200 and unreached() == []
@@ -1127,8 +1127,24 @@ test "a retry of a move gets the first answer, and doesn't undo a later move" {
     keyed = admin().with_header("idempotency-key", "k")
     expect move(1, 5, 5, keyed).status() == 200 and move(1, 9, 9).status() == 200
     again = move(1, 5, 5, keyed)
-    expect again.status() == 200 and again.body == `{"id":1,"x":5,"y":5}`
+    expect again.status() == 200 and again.body == `{"id":1,"x":5,"y":5,"was":{"x":0,"y":0}}`
     expect place_of(1) == (9, 9)
+  })
+}
+
+test "a mistyped move can be taken back, since its answer says where the point was" {
+  with_server(() => {
+    (west, _) = add_west_and_east(middle: [])
+    (corner, before) = (point_at(0, 20), whole_map())
+    keyed = admin().with_header("idempotency-key", "k")
+    mistyped = move(corner, 0, 200, keyed)
+    expect mistyped.body == `{"id":4,"x":0,"y":200,"was":{"x":0,"y":20}}`
+    expect area_of(west) == "2200.0"
+
+    expect move(corner, 0, 20).json_at("was") == `{"x":0,"y":200}`
+    expect area_of(west) == "400.0" and whole_map() == before
+    expect move(corner, 0, 20).json_at("was") == `{"x":0,"y":20}`
+    expect move(corner, 0, 200, keyed).body == mistyped.body and whole_map() == before
   })
 }
 
