@@ -1343,7 +1343,21 @@ fn edit_as_modeled(before: SeenMap, change: Edit) -> SeenMap {
     expect changed_by(reply) == "{edge.buildings} {edge.footpaths}"
   }
 
+  // A move is taken back with nothing but its answer, and then that's taken back too.
+  if change is :move(_, _, _) {
+    back = move_back(reply)
+    expect back.status() == 200 and read_map() == before
+    expect move_back(back).body == reply.body and read_map() == after
+  }
+
   after
+}
+
+fn former_place(moved: Reply) -> (Int, Int) { (moved.int_at("was.x"), moved.int_at("was.y")) }
+
+fn move_back(moved: Reply) -> Reply {
+  (x, y) = former_place(moved)
+  move(moved.int_at("id"), x, y)
 }
 
 // These don't depend on the model, so they'd notice a mistake that it shared with the server.
@@ -1928,6 +1942,18 @@ test "a building that's traced during a move that would cross it either stops th
     expect statuses is (200, 422) | (409, 201)
     expect place_of(3) == if statuses.0 == 200 { (-5, 10) } else { (20, 20) }
     read_map().expect_sound()
+  })
+}
+
+test "of two moves of one point at once, the later one says that it was where the other put it" {
+  with_server(() => {
+    (_, tip) = (add_kiosk(), point_at(10, 4))
+    replies = simulate(only: [], () => tasks.map_index(2, i => move(tip, 10, 5 + i)))
+    expect (former_place(replies[0]), former_place(replies[1]), place_of(tip)) is (
+      (10, 4),
+      (10, 5),
+      (10, 6),
+    ) | ((10, 6), (10, 4), (10, 5))
   })
 }
 
