@@ -1,7 +1,7 @@
 # Notes
 
 ## Open questions about the spec
-- May a move turn a building over? The ticket for moves doesn't say, and rule 9 only named welds and attachments. For now it's refused with 409 `turns_over`, as the welds that it replaces would be. So a kiosk whose tip was surveyed on the wrong side of its back wall has to be traced again.
+None.
 
 ## Rules that must always hold
 1. Every building is a closed outline that never crosses or touches itself.
@@ -18,10 +18,12 @@
 12. An attachment opens no gap, even while others are editing: every shape that had the edge has both new edges in its place, and nothing else changes.
 13. In an attachment, two buildings on opposite sides of the edge keep their total area exactly. A point that's exactly on the edge changes no building's area.
 14. A move changes no other point, and disconnects nothing: whatever used the point still uses it.
+15. If nothing else has been edited, moving a point back to a move's `was` is accepted, and leaves the map as it was.
 
 ## Other rules
 - A shape's list of points isn't edited by hand. To retrace one, delete it and add it again.
 - A move may take a point any distance, and may change a building's area. A move to where the point already is changes nothing.
+- A move that would turn a building over is refused, so a kiosk whose tip was surveyed on the wrong side of its back wall has to be traced again.
 - A move connects nothing, even if it lands on another point or on an edge.
 - A move is refused if a building with that corner would cross or touch itself, since rule 1 comes first. That includes landing on another of its own corners or walls. Only where the point ends up counts, and not what it would pass on the way.
 - A footpath never stops a move, even if all of its points end up in one place. Nor does an overlap between two buildings.

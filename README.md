@@ -53,6 +53,13 @@ A point that was surveyed in the wrong place can be moved any distance. It keeps
     api /moves --json '{"point":10,"x":50,"y":-80}'    # the tap and the lane go with it
     api /moves --json '{"point":4,"x":30,"y":10}'      # 409, since the clinic would cross itself
 
+Its answer has `was`, with the `x` and `y` that the point had just before. Nothing else remembers that place, so use it to take a mistyped move back:
+
+    api /moves --json '{"point":4,"x":0,"y":200}'      # {"id":4,"x":0,"y":200,"was":{"x":0,"y":20}}
+    api /moves --json '{"point":4,"x":0,"y":20}'       # the map is as it was
+
+**A move or a weld can push a wall into a neighbor,** with no warning, since buildings may overlap. If a neighbor's corner lies on a wall that will shift, attach the corner to that wall first. The wall then bends there, and the two keep sharing it.
+
 ## Restoring a backup
 Back up and restore the database with Postgres's own tools. **A restore brings back the accounts and tokens of the day of the backup,** and the service can't tell that it has been restored. So someone who was removed since then can get in again, and a token that was replaced works again, in place of the newer one.
 
@@ -81,7 +88,7 @@ Every route but `GET /healthz` needs a bearer token. A reviewer can do all that 
 | volunteer | `GET /points/ID/nearby` | | Lists the points that are near enough to weld to it |
 | volunteer | `GET /points/ID/nearby-edges` | | Lists the edges that it's beside. Each has the points `from` and `to`, and the ids of the `buildings` and `footpaths` that have it |
 | volunteer | `GET /reports/unreached-facilities` | | Lists the facilities whose entrances touch no footpath |
-| reviewer | `POST /moves` | `point`, `x`, `y` | Gives the point new coordinates, within ±10,000,000, and returns it |
+| reviewer | `POST /moves` | `point`, `x`, `y` | Gives the point new coordinates, within ±10,000,000, and returns it, with the place where it `was` |
 | reviewer | `POST /welds` | `keep`, `remove` | Replaces one point by the other everywhere, and lists what it repaired |
 | reviewer | `POST /attachments` | `point`, `from`, `to` | Puts the point between the ends of an edge that it's beside, and lists the `buildings` and `footpaths` that changed |
 | reviewer | `POST /joins` | `keep`, `remove` | Joins two buildings that share a wall, and returns the result |
@@ -116,7 +123,7 @@ A *sound* outline has 3 to 1,000 corners and some area, and never crosses or tou
 - **Moves, welds and attachments**
   - A building accepts one exactly if it would still be sound, and wouldn't turn over. If it would turn over, the refusal is `turns_over`, and otherwise it never is.
   - It always accepts a move to where the point already is, and a weld of two points in the same place.
-  - A move changes the place of one corner, and nothing else in the outline.
+  - A move changes the place of one corner, and nothing else in the outline. A move back is accepted, and gives the outline that it had.
   - A weld puts the kept point in place of the removed one. A shape keeps its other points, walls and steps, apart from one between those two, and gains none.
   - A point is beside an edge exactly if the edge's nearest spot is strictly between its ends, and within the distance.
   - An attachment replaces that edge by two, which run the same way. No other wall or step changes.
@@ -136,7 +143,7 @@ A *sound* outline has 3 to 1,000 corners and some area, and never crosses or tou
 - A weld or an attachment sends the outline that it read, with just the change above. An attachment does so for every building that it found with the edge.
 - A join or a division sends exactly as much area as it replaces.
 - A join is only saved after it has asked for the entrances and footpaths near a rectangle around the walls that it removes, and none that it found was in the way.
-- A move is only saved if every building that it found with that corner would still be sound. It saves nothing else. The point and the place that it hands to the SQL, and answers with, are those that were asked for.
+- A move is only saved if every building that it found with that corner would still be sound. It saves nothing else. The point and the place that it hands to the SQL, and answers with, are those that were asked for. Its `was` is the place that it read before saving.
 - Buildings and points are only written by the functions that add, delete, move, weld, attach, join or divide them. Each of those five repairs has just one handler.
 
 That holds for new routes too, as long as they reach the tables through the functions that src/access.stet has today.
@@ -150,7 +157,7 @@ That holds for new routes too, as long as they reach the tables through the func
 
 **Only tested:**
 - That a tracing, a weld, an attachment or a division uses the request's points in the right order, so that a weld keeps `keep` and not `remove`.
-- That the SQL finds, loads and saves the right rows, that footpaths are saved as they were worked out, and that a valid request is accepted. After each of a series of random moves, welds, attachments, joins, divisions and deletions, the whole map or the exact refusal is compared with a slow model.
+- That the SQL finds, loads and saves the right rows, that footpaths are saved as they were worked out, and that a valid request is accepted. After each of a series of random moves, welds, attachments, joins, divisions and deletions, the whole map or the exact refusal is compared with a slow model. Each move is also taken back by its `was`.
 - The list of nearby edges, which the database works out by itself. It's compared with the model's on random maps, and tried at the limits of the grid and of the distance.
 - That the database finds every entrance and footpath that's near a join, and that the error names one that's in the way. Random ones are drawn by a shared wall, and the answer is compared with the model's.
 - That the cuts which are accepted are those that lie inside the building, and that buildings which overlap aren't joined. Both are compared with slow models.

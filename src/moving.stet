@@ -13,7 +13,11 @@ pub fn add_routes(edit router: http.Router<Token>) { router.change("POST /moves"
 
 data NewMove is Json { point: Int, x: Coordinate, y: Coordinate }
 
-fn move_point(reviewer: Reviewer, edit tx: Tx, new: NewMove) -> Point {
+// The point in its new place. Moving it to `was` takes the move back.
+data Moved is Json { id: Int, x: Coordinate, y: Coordinate, was: Place }
+data Place is Json { x: Coordinate, y: Coordinate }
+
+fn move_point(reviewer: Reviewer, edit tx: Tx, new: NewMove) -> Moved {
   // Every building that's found with the corner is checked first, with the place that's saved.
   claim before points.save_place(_, _, saved) {
     any buildings.with_corner(_, asked) returned ids {
@@ -29,12 +33,25 @@ fn move_point(reviewer: Reviewer, edit tx: Tx, new: NewMove) -> Point {
   }
 
   claim if succeeds {
-    any points.save_place(_, _, saved) returned _ { saved == result }
+    any points.save_place(_, _, saved) returned _ {
+      saved.id == result.id and saved.x == result.x and saved.y == result.y
+    }
+  }
+
+  // It also answers with the place that it read before it saved.
+  claim before points.look_up(_, _) { not points.save_place called }
+  claim if succeeds {
+    any points.look_up(_, asked) returned found {
+      asked == [new.point]
+        and found is [former]
+        and former.x == result.was.x
+        and former.y == result.was.y
+    }
   }
 
   claim never uses Db.write except [points.save_place]
 
-  _ = points.look_up(edit tx, [new.point])
+  was = points.look_up(edit tx, [new.point])[0]
   moved = Point { id: new.point, x: new.x, y: new.y }
   building_ids = buildings.with_corner(edit tx, moved)
   for done, id in building_ids {
@@ -46,5 +63,5 @@ fn move_point(reviewer: Reviewer, edit tx: Tx, new: NewMove) -> Point {
   }
 
   points.save_place(reviewer, edit tx, moved)
-  moved
+  Moved { id: moved.id, x: moved.x, y: moved.y, was: Place { x: was.x, y: was.y } }
 }

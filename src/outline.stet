@@ -305,6 +305,13 @@ pub spec fn after_move(point: Point, ring: [Point]) -> [Point] {
   ring.map(corner => if corner.id == point.id { point } else { corner })
 }
 
+// An outline accepts a move back to where its corner was, and is then just as it had been.
+pub proof fn moving_back(shape: Outline, was: Point, moved: Point) {
+  require moved.id == was.id, every corner in shape.corners { corner.id != was.id or corner == was }
+  claim after_move(was, after_move(moved, shape.corners)) == shape.corners
+  claim is_sound(after_move(was, after_move(moved, shape.corners)))
+}
+
 // Unlike `of`, this refuses corners that run clockwise.
 pub fn Outline.counterclockwise(take corners: List<Point>) -> Outline {
   claim succeeds == is_sound(old corners)
