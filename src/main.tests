@@ -385,6 +385,30 @@ test "a water point is reached at its own point or by a gate, but not by a doubl
   })
 }
 
+test "a footpath of no length reaches nothing, until its points are apart" {
+  with_server(() => {
+    (first, second) = (new_point_at(500, 500), new_point_at(500, 500))
+    (tap, toilet) = (add_water_point(first), add_toilet())
+    _ = add_entrance(toilet, second)
+    expect trace_footpath([first, second]).status() == 201 and unreached() == [tap, toilet]
+    expect move(second, 500, 501).status() == 200 and unreached() == []
+    expect move(second, 500, 500).status() == 200 and unreached() == [tap, toilet]
+    _ = add_footpath([first, point_at(600, 500)])
+    expect unreached() == [toilet]
+  })
+}
+
+test "a footpath counts if any of its points is apart, until a weld leaves them in one place" {
+  with_server(() => {
+    add_points([(0, 0), (0, 0), (5, 0), (0, 0)])
+    tap = add_water_point(1)
+    lane = add_footpath([1, 2, 3, 2])  // Its first step has no length, and it ends where it began.
+    expect unreached() == []
+    expect weld(4, 3).status() == 200 and points_of(lane) == [1, 2, 4, 2]
+    expect unreached() == [tap]
+  })
+}
+
 // ## Welding
 
 test "a weld repairs every feature that used the removed point" {
