@@ -1255,6 +1255,9 @@ fn SeenMap.along_outlines(self, building_ids: [Int]) -> Set<Text> {
 fn SeenMap.expect_sound(self) {
   for building in @buildings { expect Outline.counterclockwise(building.corners) succeeds }
 
+  walkable = @footpaths.filter(
+    footpath => model.steps(footpath.points).any(((a, b)) => not is_within(0, a, b))
+  )
   var cut_off = List<Int>()
   for facility in @facilities {
     for entrance in facility.entrances {
@@ -1262,7 +1265,7 @@ fn SeenMap.expect_sound(self) {
       expect @point_uses().has(("building {id}", entrance.point))
     }
 
-    is_reached = @footpaths.any(footpath => footpath.points.any(point => {
+    is_reached = walkable.any(footpath => footpath.points.any(point => {
       facility.point == point.id or facility.entrances.any(entrance => entrance.point == point.id)
     }))
 
@@ -1495,6 +1498,40 @@ test "whatever is drawn, a point's nearby edges and its attachments are as the m
       expect_nothing_lost(map, change, after)
       after.expect_sound()
       map = after
+    }
+  })
+}
+
+test "however points come together and part, only footpaths of some length shorten the report" (
+  seed: u32,
+) {
+  set_time_limit(120s)
+  with_server(() => {
+    var rng = random.new(seed)
+
+    // There are only three places, so many footpaths have all of their points in one.
+    places = [(0, 0), (0, 0), (0, 0), (0, 1), (1, 0)]
+    add_points(List.filled_by(6, _ => pick(edit rng, places)))
+    _ = add_building(points_at([(50, 50), (60, 50), (50, 60)]))  // The model needs one.
+    toilet = add_toilet()
+    _ = (add_entrance(toilet, 1), add_entrance(toilet, 2))
+    for point in 1..=6 {
+      _ = if rng.below(2) == 0 { add_water_point(point) } else { add_entrance(add_clinic(), point) }
+    }
+
+    for _ in 0..3 {
+      _ = trace_footpath(List.filled_by(2 + rng.below(3), _ => 1 + rng.below(6)))
+    }
+
+    var map = read_map()
+    map.expect_sound()
+    for _ in 0..8 {
+      (point, other, (x, y)) = (1 + rng.below(6), 1 + rng.below(6), pick(edit rng, places))
+      map = edit_as_modeled(
+        map,
+        if rng.below(4) == 0 { :weld(point, other) } else { :move(point, x, y) },
+      )
+      map.expect_sound()
     }
   })
 }
