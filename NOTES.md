@@ -9,7 +9,7 @@ None.
 3. A point can't be deleted while a building, a footpath, a water point or an entrance uses it.
 4. A weld disconnects nothing: whatever used either point uses the kept one afterward.
 5. An entrance is never lost in a repair, and is always on the outline of its building.
-6. The report lists every facility that no footpath reaches, and no other.
+6. The report lists every facility that no footpath of some length reaches, and no other.
 7. Only a reviewer or an admin moves a point, welds, attaches, joins or divides.
 8. A token that has been replaced, or whose account has been removed, starts no more work, even for a request that was already arriving. Work that had started may finish. Restoring a backup undoes the replacement or the removal, and an admin then has to repeat it.
 9. No move, weld or attachment turns a building over, which is to leave its corners, in the order that they had, as a sound outline that runs clockwise.
@@ -57,6 +57,7 @@ None.
 - Any volunteer may delete any feature, whoever added it, and there's no history.
 - A facility is a water point, which stands at a point, or a place such as a clinic. Either may have entrances, and a water point's own point counts as one in the report.
 - In the report, an entrance touches a footpath only if the footpath lists its point. Passing over the same spot through other points doesn't count.
-- One entrance on a footpath is enough to keep a facility off the report. A facility with no entrances is on it, unless it's a water point on a footpath.
+- A footpath has *no length* if all of its points are in one place. It's accepted, whether it's traced so or left so by a move or a weld, but reaches nothing until its points are apart. Any other footpath counts, even one that leads nowhere.
+- One entrance on a footpath of some length is enough to keep a facility off the report. A facility with no entrances is on it, unless it's a water point on such a footpath.
 - A name has 1 to 200 characters, and needn't be unique.
 - No other program writes to the database, so the database itself doesn't check that an outline never crosses itself, or that a footpath has points.

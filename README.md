@@ -87,7 +87,7 @@ Every route but `GET /healthz` needs a bearer token. A reviewer can do all that 
 | volunteer | `DELETE /entrances/ID` | | Deletes an entrance |
 | volunteer | `GET /points/ID/nearby` | | Lists the points that are near enough to weld to it |
 | volunteer | `GET /points/ID/nearby-edges` | | Lists the edges that it's beside. Each has the points `from` and `to`, and the ids of the `buildings` and `footpaths` that have it |
-| volunteer | `GET /reports/unreached-facilities` | | Lists the facilities whose entrances touch no footpath |
+| volunteer | `GET /reports/unreached-facilities` | | Lists the facilities whose entrances touch no footpath of some length |
 | reviewer | `POST /moves` | `point`, `x`, `y` | Gives the point new coordinates, within ±10,000,000, and returns it, with the place where it `was` |
 | reviewer | `POST /welds` | `keep`, `remove` | Replaces one point by the other everywhere, and lists what it repaired |
 | reviewer | `POST /attachments` | `point`, `from`, `to` | Puts the point between the ends of an edge that it's beside, and lists the `buildings` and `footpaths` that changed |
@@ -112,7 +112,9 @@ A refusal changes nothing, and has an `error` that says why. A malformed request
 | 409 | Two buildings can't be joined | `no_shared_wall`, `not_one_outline`, `too_many_corners`, `entrance_in_shared_wall`, `footpath_in_shared_wall` |
 | 409 | Something is in use, or full | `point_in_use`, `has_entrances`, `too_many_entrances` |
 
-A join won't build over a footpath or an entrance, whichever points they list. It's refused if an entrance stands on a wall that would be removed, or if a footpath touches, crosses or runs along one, anywhere but at the shared wall's two ends. That's exact, so a near miss stops nothing: a gate or an alley that was surveyed one step from the wall ends up indoors. A water point never stops a join. The report is different, and only counts the points that a footpath lists.
+A join won't build over a footpath or an entrance, whichever points they list. It's refused if an entrance stands on a wall that would be removed, or if a footpath touches, crosses or runs along one, anywhere but at the shared wall's two ends. That's exact, so a near miss stops nothing: a gate or an alley that was surveyed one step from the wall ends up indoors. A water point never stops a join.
+
+The report is different, and only counts the points that a footpath lists. A footpath whose points are all in one place reaches nothing, until they're moved apart. Any other footpath counts, even one that's a single step long and leads nowhere, so the report doesn't show that a facility is connected to the rest of the map.
 
 ## How the rules are checked
 A *sound* outline has 3 to 1,000 corners and some area, and never crosses or touches itself. It has *turned over* if an edit leaves it sound, but with its corners running clockwise. Area is the shoelace formula.

@@ -128,9 +128,10 @@ fn delete_entrance(_: Volunteer, edit tx: Tx, id: Int) {
 // ## The report
 
 // The facilities that have no entrance on a footpath, which includes those with no entrance at all.
-// A water point is also reached by a footpath through its own point.
+// A water point is also reached by a footpath through its own point. A footpath of no length
+// doesn't count.
 fn list_unreached(_: Volunteer, edit tx: Tx, paging: Paging) -> Page<Facility> {
-  waypoints = footpaths.waypoints()
+  waypoints = footpaths.walkable_waypoints(edit tx)
   rows = access.facilities().read_only().where("""
     not exists (select 1 from {waypoints} where waypoint.point_id = facility.point_id)
     and not exists (

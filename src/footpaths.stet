@@ -110,12 +110,10 @@ pub fn apply_attachment(edit tx: Tx, id: Int, attachment: Attachment) {
 // step's ends may be any distance away, so this looks at every footpath.
 pub fn near(edit tx: Tx, bounds: Bounds) -> List<Int> {
   tx.all<Int>("""
-    select waypoint.footpath_id
-    from {waypoints()} join {access.points()} on point.id = waypoint.point_id
-    group by waypoint.footpath_id
-    having min(point.x) <= {bounds.right} and max(point.x) >= {bounds.left}
-      and min(point.y) <= {bounds.top} and max(point.y) >= {bounds.bottom}
-    order by waypoint.footpath_id
+    select id from {extents()} extent
+    where min_x <= {bounds.right} and max_x >= {bounds.left}
+      and min_y <= {bounds.top} and max_y >= {bounds.bottom}
+    order by id
     """)
 }
 
@@ -166,7 +164,27 @@ fn FootpathRow.with(self, line: [Point]) -> Footpath {
   Footpath { id: @id, name: @name, points: copy line }
 }
 
-pub fn waypoints() -> sql.Rows<Waypoints> { access.waypoints().read_only() }
+fn waypoints() -> sql.Rows<Waypoints> { access.waypoints().read_only() }
+
+// The waypoints of the footpaths that someone could walk, whose points aren't all in one place.
+pub fn walkable_waypoints(edit tx: Tx) -> sql.Rows<Waypoints> {
+  // As a subquery, this might be worked out again for each waypoint.
+  of_no_length =
+    tx.all<Int>("select id from {extents()} extent where min_x = max_x and min_y = max_y")
+  waypoints().where("footpath_id <> all({of_no_length})")
+}
+
+data Extent is Row { id: Int, min_x: Int, max_x: Int, min_y: Int, max_y: Int }
+
+// How far each footpath goes in each direction.
+fn extents() -> sql.Rows<Extent> {
+  """
+    select waypoint.footpath_id as id, min(point.x) as min_x, max(point.x) as max_x,
+      min(point.y) as min_y, max(point.y) as max_y
+    from {waypoints()} join {access.points()} on point.id = waypoint.point_id
+    group by waypoint.footpath_id
+    """
+}
 
 // Every footpath's steps.
 pub fn all_steps() -> sql.Rows<EdgeOf> {
