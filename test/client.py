@@ -1,6 +1,7 @@
 """Runs the built server and calls it, for the scripts in this folder."""
 import contextlib
 import json
+import math
 import os
 import secrets
 import subprocess
@@ -13,7 +14,7 @@ MOST = 1000  # corners of a building, or points of a footpath
 PAGE = 100
 
 
-def call(method, path, body=None, status=200, token=TOKEN):
+def send(method, path, body=None, token=TOKEN):
     request = urllib.request.Request(
         os.environ["URL"] + path,
         method=method,
@@ -25,8 +26,13 @@ def call(method, path, body=None, status=200, token=TOKEN):
     except urllib.error.HTTPError as refusal:
         reply = refusal
     text = reply.read()
-    assert reply.status == status, (method, path, reply.status, text[:200])
-    return json.loads(text) if text else None
+    return reply.status, json.loads(text) if text else None
+
+
+def call(method, path, body=None, status=200, token=TOKEN):
+    got, answer = send(method, path, body, token)
+    assert got == status, (method, path, got, str(answer)[:200])
+    return answer
 
 
 def timed(label, *args, **options):
@@ -38,6 +44,15 @@ def timed(label, *args, **options):
 
 def add(collection, **fields):
     return call("POST", f"/{collection}", fields, 201)["id"]
+
+
+def add_star():
+    """The corners of a star as wide as the grid. Its long walls lie close together, which is slowest to check."""
+    def corner(i):
+        radius, angle = (10_000_000 if i % 2 else 100_000), 2 * math.pi * i / MOST
+        return add("points", x=round(radius * math.cos(angle)), y=round(radius * math.sin(angle)))
+
+    return [corner(i) for i in range(MOST)]
 
 
 def psql(statements):

@@ -1,17 +1,10 @@
 #!/usr/bin/env python3
 """Sends the built server the largest shapes that it takes."""
-import math
-
-from client import MOST, PAGE, add, call, running_server, timed
+from client import MOST, PAGE, add, add_star, call, running_server, timed
 
 
 def largest_shapes():
-    # A star as wide as the grid. Its long walls lie close together, which is slowest to check.
-    def corner(i):
-        radius, angle = (10_000_000 if i % 2 else 100_000), 2 * math.pi * i / MOST
-        return add("points", x=round(radius * math.cos(angle)), y=round(radius * math.sin(angle)))
-
-    star = [corner(i) for i in range(MOST)]
+    star = add_star()
     ids = [add("buildings", name="Star", corners=star) for _ in range(PAGE)]
     for _ in range(PAGE):
         add("footpaths", name="Star", points=star)
