@@ -1,22 +1,6 @@
 #!/usr/bin/env python3
-"""Sends the built server many large repairs at once. Each is made, or gets 503 and changes nothing."""
-import time
-from concurrent.futures import ThreadPoolExecutor
-
-from client import PAGE, add, add_star, call, running_server, send
-
-AT_ONCE = 16
-
-
-def at_once(path, bodies):
-    """Returns each one's answer, or None if it got 503."""
-    start = time.monotonic()
-    with ThreadPoolExecutor(len(bodies)) as reviewers:
-        replies = list(reviewers.map(lambda body: send("POST", path, body), bodies))
-    statuses = sorted(status for status, _ in replies)
-    print(f"{path}: {statuses.count(200)} of {len(bodies)} made, in {time.monotonic() - start:.2f} s", flush=True)
-    assert set(statuses) <= {200, 503} and 200 in statuses, (path, statuses)
-    return [answer if status == 200 else None for status, answer in replies]
+"""Has the built server move a corner of the largest buildings, for many reviewers at once."""
+from client import AT_ONCE, PAGE, add, add_star, at_once, call, running_server
 
 
 def place(point):

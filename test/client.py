@@ -8,10 +8,12 @@ import subprocess
 import time
 import urllib.error
 import urllib.request
+from concurrent.futures import ThreadPoolExecutor
 
 TOKEN = secrets.token_hex(16)
 MOST = 1000  # corners of a building, or points of a footpath
 PAGE = 100
+AT_ONCE = 16  # as many as the server has connections to its database
 
 
 def send(method, path, body=None, token=TOKEN):
@@ -42,17 +44,28 @@ def timed(label, *args, **options):
     return reply
 
 
+def at_once(path, bodies):
+    """Sends valid repairs together, and returns each one's answer, or None if it got 503."""
+    start = time.monotonic()
+    with ThreadPoolExecutor(len(bodies)) as reviewers:
+        replies = list(reviewers.map(lambda body: send("POST", path, body), bodies))
+    statuses = sorted(status for status, _ in replies)
+    print(f"{path}: {statuses.count(200)} of {len(bodies)} made, in {time.monotonic() - start:.2f} s", flush=True)
+    assert set(statuses) <= {200, 503} and 200 in statuses, (path, statuses)
+    return [answer if status == 200 else None for status, answer in replies]
+
+
 def add(collection, **fields):
     return call("POST", f"/{collection}", fields, 201)["id"]
 
 
-def add_star():
+def add_star(size=MOST):
     """The corners of a star as wide as the grid. Its long walls lie close together, which is slowest to check."""
     def corner(i):
-        radius, angle = (10_000_000 if i % 2 else 100_000), 2 * math.pi * i / MOST
+        radius, angle = (10_000_000 if i % 2 else 100_000), 2 * math.pi * i / size
         return add("points", x=round(radius * math.cos(angle)), y=round(radius * math.sin(angle)))
 
-    return [corner(i) for i in range(MOST)]
+    return [corner(i) for i in range(size)]
 
 
 def psql(statements):
