@@ -44,7 +44,7 @@ None.
 - A building refuses an attachment with `too_many_corners` ahead of `crosses_itself` or `turns_over`. One that already has the point as a corner would touch itself.
 - A shape can still be traced straight between the ends of an edge that was bent. One that's traced during the attachment either gets the point and is in its answer, or counts as traced afterward.
 - A point's nearby edges are all those that it's beside, even if a shape would refuse it. Each is listed once, with the lower id as `from`, in order of `from` and then `to`.
-- A very large weld or attachment may get 503 while others are editing, and then changes nothing.
+- On a busy server, a valid move, weld, attachment, join or division may get 503, and then changes nothing. Being busy never makes it get 500.
 - Buildings adjoin only if both list a wall's two corners one after the other. A corner that just lies on a neighbor's wall doesn't count, until it's attached to that wall.
 - A joined building has the id and the name of `keep`. Points inside the removed wall stay on the map.
 - What stops a join goes by place, whichever points are listed. Any entrance on a removed wall does, even a gate or a third building's door. So does a footpath that touches, crosses or runs along one, even a footpath of no length.

@@ -99,6 +99,8 @@ Every route but `GET /healthz` needs a bearer token. A reviewer can do all that 
 
 A list is `{"items": […], "next": "…"}`. Pass `next` as `?after=` for the following page, and `?limit=` for a shorter one. A write that's repeated with the same `idempotency-key` header within a day is only done once, except for a new token.
 
+A repair gets 503 if it can't be made within 30 seconds, or keeps clashing with other edits. It then changes nothing, and can be sent again.
+
 A refusal changes nothing, and has an `error` that says why. A malformed request gets 400, and these also have a `code`:
 
 | Status | When | Codes |
@@ -168,7 +170,9 @@ That holds for new routes too, as long as they reach the tables through the func
 - That a token which has ended is refused, even in the middle of sending a request. Every route is tried. test/restore.py follows the steps above on a real backup.
 - That the rules hold when requests race, and that a move, a weld, an attachment, a join or a division is made in full or not at all when the server or the database fails.
 
-test/largest.py runs the built server on the largest shapes. A weld of a point that 100 buildings and 100 footpaths share, each of 1,000 points, takes 6 to 11 seconds on an idle server. It can fail with 503 if others are tracing buildings meanwhile, and then changes nothing. Moving such a point takes about 2 seconds.
+test/largest.py runs the built server on the largest shapes. A weld of a point that 100 buildings and 100 footpaths share, each of 1,000 points, takes 6 to 11 seconds on an idle server. It can fail with 503 if others are tracing buildings meanwhile, and then changes nothing. Moving such a point takes up to 3 seconds.
+
+test/busy.py sends 16 moves of such a point at once. They take turns, and each gets 200 or 503. slow/crowded.py does the same with every kind of repair, on one core, and isn't run by `stet test --scripts`.
 
 test/attachments.py attaches a point to as many shapes of that size, which takes about as long. It also lists nearby edges on a map of 10,000 buildings and 500 footpaths, which takes about 0.1 seconds. That list looks at every edge, so its time grows with the map.
 

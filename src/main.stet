@@ -55,6 +55,7 @@ claim never uses access.writable_points except [
   points.delete_point,
   points.remove_welded,
   points.save_place,
+  points.wait_to_move,  // It only takes a lock.
 ]
 
 // Only a tracing may be reversed to make it counterclockwise. A repair that did that would put the
@@ -68,16 +69,25 @@ claim never uses buildings.save_division except [remodeling.divide_building]
 claim never uses weld.Weld.of except [welding.weld_points]
 claim never uses attach.Attachment.of except [attaching.attach_point]
 
+// A repair may check any number of large shapes. By default only a few requests at once may need
+// much CPU time in all, and the rest get 500. With a time limit of its own, a route is only limited
+// in what it computes between two statements, and gets 503 if its time runs out. The longest such
+// stretch checks one footpath against a shared wall, and can take 200 ms in a development build.
+const repair_limits = http.Options { time_limit: 30s, cpu: 2s }
+
 fn add_routes(edit router: http.Router<Token>) {
   points.add_routes(edit router)
   accounts.add_routes(edit router)
   buildings.add_routes(edit router)
   footpaths.add_routes(edit router)
   facilities.add_routes(edit router)
-  moving.add_routes(edit router)
-  welding.add_routes(edit router)
-  attaching.add_routes(edit router)
-  remodeling.add_routes(edit router)
+  router.with(repair_limits, repairs => {
+    moving.add_routes(edit repairs)
+    welding.add_routes(edit repairs)
+    attaching.add_routes(edit repairs)
+    remodeling.add_routes(edit repairs)
+  })
+
   router.health("/healthz", () => true)
 }
 

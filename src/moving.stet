@@ -51,6 +51,7 @@ fn move_point(reviewer: Reviewer, edit tx: Tx, new: NewMove) -> Moved {
 
   claim never uses Db.write except [points.save_place]
 
+  points.wait_to_move(reviewer, edit tx, new.point)
   was = points.look_up(edit tx, [new.point])[0]
   moved = Point { id: new.point, x: new.x, y: new.y }
   building_ids = buildings.with_corner(edit tx, moved)

@@ -2,7 +2,7 @@
 import error
 import json { Json }
 import sql { Row }
-import server/db { Page, Tx }
+import server/db { Db, Page, Tx }
 import server/http { Created }
 import server/owned
 import server/row
@@ -46,6 +46,14 @@ fn delete_point(_: Volunteer, edit tx: Tx, id: Int) {
 }
 
 // ## Repairs
+
+// Waits for any other move of this point to end. Only one of them could be saved, and if they all
+// checked its buildings at once, they might all run out of time.
+pub fn wait_to_move(_: Reviewer, edit tx: Tx, id: Int) {
+  claim never uses Db.write
+
+  _ = tx.one<Int>("select id from {access.writable_points()} where id = {id} for no key update")
+}
 
 // Gives the point with this id its new coordinates.
 pub fn save_place(_: Reviewer, edit tx: Tx, moved: Point) {
