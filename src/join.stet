@@ -67,29 +67,37 @@ pub data Seam { corners: List<Point>, walls: List<(Point, Point)> }
 pub fn Seam.of(first: [Point], second: [Point], joined: [Point]) -> Seam {
   claim result.is_left_by(first, second, joined)
 
+  // What both rings have is only listed once, since each is compared with every step that's near.
   kept_walls = walls_of(joined)
+  corners = first.filter(corner => not joined.has(corner))
+  walls = walls_of(first).filter(wall => not kept_walls.has(wall))
   Seam {
-    corners: (first + second).filter(corner => not joined.has(corner)),
-    walls: (walls_of(first) + walls_of(second)).filter(wall => not kept_walls.has(wall)),
+    corners: corners + second.filter(corner => not joined.has(corner) and not first.has(corner)),
+    walls: walls
+      + walls_of(second).filter(((a, b)) => not kept_walls.has((a, b)) and not walls.has((b, a))),
   }
 }
 
 // Whether it has just the corners and the walls that either ring has, and the joined one doesn't.
+// A wall may be listed in either direction.
 pub spec fn Seam.is_left_by(self, first: [Point], second: [Point], joined: [Point]) -> Bool {
   has_inner_corners = every corner: Point {
     @corners.has(corner) == ((first.has(corner) or second.has(corner)) and not joined.has(corner))
   }
 
   has_inner_corners and every a: Point, b: Point {
-    @walls.has((a, b))
-      == ((has_wall(first, a, b) or has_wall(second, a, b)) and not has_wall(joined, a, b))
+    if (has_wall(first, a, b) or has_wall(second, a, b)) and not has_wall(joined, a, b) {
+      @walls.has((a, b)) or @walls.has((b, a))
+    } else {
+      not @walls.has((a, b))
+    }
   }
 }
 
 // Whether the segment from c to d has no spot at any of its corners, or in any of its walls.
 pub spec fn Seam.is_clear_of(self, c: Point, d: Point) -> Bool {
   every at: Spots {
-    @corners.all(corner => not meet_at(corner, corner, c, d, at))
+    @corners.all(corner => not meet_at(c, d, corner, corner, at))
       and @walls.all(wall => not meet_between_at(wall.0, wall.1, c, d, at))
   }
 }
@@ -98,7 +106,7 @@ pub spec fn Seam.is_clear_of(self, c: Point, d: Point) -> Bool {
 pub fn Seam.is_touched(self, c: Point, d: Point) -> Bool {
   claim result == not @is_clear_of(c, d)
 
-  @corners.any(corner => segments.meet(corner, corner, c, d))
+  @corners.any(corner => segments.meet(c, d, corner, corner))
     or @walls.any(wall => segments.meet_between(wall.0, wall.1, c, d))
 }
 

@@ -72,8 +72,8 @@ claim never uses attach.Attachment.of except [attaching.attach_point]
 // A repair may check any number of large shapes. By default only a few requests at once may need
 // much CPU time in all, and the rest get 500. With a time limit of its own, a route is only limited
 // in what it computes between two statements, and gets 503 if its time runs out. The longest such
-// stretch checks one footpath against a shared wall, and can take 200 ms in a development build.
-const repair_limits = http.Options { time_limit: 30s, cpu: 2s }
+// stretch takes about 100 ms in a development build, so `cpu` leaves room for a slower machine.
+const repair_limits = http.Options { time_limit: 30s, cpu: 1s }
 
 fn add_routes(edit router: http.Router<Token>) {
   points.add_routes(edit router)
