@@ -94,7 +94,7 @@ fn attach_point(_: Reviewer, edit tx: Tx, new: NewAttachment) -> Attached {
   }
 
   claim if succeeds {
-    any footpaths.stepping_along(_, _) returned ids { ids == result.footpaths }
+    any footpaths.stepping_along(_, _, _) returned ids { ids == result.footpaths }
       and every id in result.footpaths {
         any footpaths.apply_attachment(_, bent, _) returned _ { bent == id }
       }
@@ -103,7 +103,7 @@ fn attach_point(_: Reviewer, edit tx: Tx, new: NewAttachment) -> Attached {
   named = points.look_up(edit tx, [new.point, new.from, new.to])
   (point, from, to) = (named[0], named[1], named[2])
   building_ids = buildings.with_wall(edit tx, from, to)
-  footpath_ids = footpaths.stepping_along(edit tx, [(from, to)])
+  footpath_ids = footpaths.stepping_along(edit tx, from, to)
   is_on_map = building_ids.size + footpath_ids.size > 0
   steps = reach()
   planned = Attachment.of(point, from, to, is_on_map, steps) catch refusal {

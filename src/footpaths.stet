@@ -125,21 +125,16 @@ pub fn points_of(edit tx: Tx, id: Int) -> List<Point> {
     """)
 }
 
-// The ids of the footpaths that step between the corners of any of these walls, in either
-// direction.
-pub fn stepping_along(edit tx: Tx, walls: [(Point, Point)]) -> List<Int> {
-  steps = walls.flat_map(((a, b)) => [(a.id, b.id), (b.id, a.id)])
-  (starts, ends) = (steps.map(step => step.0), steps.map(step => step.1))
-
+// The ids of the footpaths that step between these points, in either direction.
+pub fn stepping_along(edit tx: Tx, a: Point, b: Point) -> List<Int> {
   // The subquery finds the next point by its key. If the table were joined to itself, the database
-  // might compare every two visits that a footpath makes to the wall's corners.
+  // might compare every two visits that a footpath makes to the two points.
   tx.all<Int>("""
     select distinct here.footpath_id from {waypoints()} here
-    where here.point_id = any({starts})
-      and (here.point_id, (
+    where here.point_id in ({a.id}, {b.id})
+      and case when here.point_id = {a.id} then {b.id} else {a.id} end = (
         select onward.point_id from {waypoints()} onward
-        where onward.footpath_id = here.footpath_id and onward.position = here.position + 1
-      )) in (select * from unnest({starts}::bigint[], {ends}::bigint[]))
+        where onward.footpath_id = here.footpath_id and onward.position = here.position + 1)
     order by here.footpath_id
     """)
 }
