@@ -176,7 +176,7 @@ test/busy.py sends 16 moves of such a point at once. They take turns, and each g
 
 test/attachments.py attaches a point to as many shapes of that size, which takes about as long. It also lists nearby edges on a map of 10,000 buildings and 500 footpaths, which takes about 0.1 seconds. That list looks at every edge, so its time grows with the map.
 
-test/joins.py joins two buildings on that map, which takes under 0.1 seconds, and has eight reviewers work there at once. A join looks at every footpath, so its time grows with the map too: with 200 footpaths of 1,000 points, it's about 0.3 seconds, and other edits may wait for it.
+test/joins.py joins two buildings on that map, which takes under 0.1 seconds, and has eight reviewers work there at once. A join looks at every footpath, so its time grows with the map too: with 200 footpaths of 1,000 points, it's about 0.3 seconds, and other edits may wait for it. It takes up to 10 seconds if they all come near a shared wall of 1,000 corners, as in test/largest.py.
 
 ## The code
 - The geometry has no I/O: grid, segments, area, outline, track, weld, attach, join and divide, in src/. The longer lemmas are in src/proofs/.

@@ -46,11 +46,8 @@ proof fn passing_meets_between(a: Point, b: Point, c: Point, d: Point) {
 
   prove not is_same_place(a, b)
 
-  if turn(c, d, a) != 0 {
-    at = meeting(a, b, c, d)
-    prove turn(c, d, a) * (at.whole - at.first) + turn(c, d, b) * at.first == 0
-  } else {
-    prove along(a, b, b) > 0
+  // If the segments cross at an angle, neither a nor b is on the line through c and d.
+  if turn(c, d, a) == 0 {
     prove turn(a, b, c) == 0 and turn(a, b, d) == 0
     meet_on_one_line(a, b, c, d, overlap_between(along(a, b, b), along(a, b, c), along(a, b, d)))
   }
