@@ -53,7 +53,7 @@ A point that was surveyed in the wrong place can be moved any distance. It keeps
     api /moves --json '{"point":10,"x":50,"y":-80}'    # the tap and the lane go with it
     api /moves --json '{"point":4,"x":30,"y":10}'      # 409, since the clinic would cross itself
 
-Its answer has `was`, with the `x` and `y` that the point had just before. Nothing else remembers that place, so use it to take a mistyped move back:
+Its answer has `was`, with the `x` and `y` that the point had just before. The map keeps no history, so use that to take a mistyped move back:
 
     api /moves --json '{"point":4,"x":0,"y":200}'      # {"id":4,"x":0,"y":200,"was":{"x":0,"y":20}}
     api /moves --json '{"point":4,"x":0,"y":20}'       # the map is as it was
