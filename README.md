@@ -97,9 +97,11 @@ Every route but `GET /healthz` needs a bearer token. A reviewer can do all that 
 | admin | `POST /accounts/ID/token` | | Returns a new token for the account, and ends its last one |
 | admin | `GET /accounts`, `DELETE /accounts/ID` | | Lists accounts, or removes one |
 
+A name has 1 to 200 characters, and needn't be unique. Areas are in grid squares. To retrace a shape, delete it and add it again. **Any volunteer can delete any feature,** whoever added it, and there's no history.
+
 A list is `{"items": […], "next": "…"}`. Pass `next` as `?after=` for the following page, and `?limit=` for a shorter one. A write that's repeated with the same `idempotency-key` header within a day is only done once, except for a new token.
 
-A repair gets 503 if it can't be made within 30 seconds, or keeps clashing with other edits. It then changes nothing, and can be sent again.
+A repair gets 503 if it can't be made within 30 seconds, or keeps clashing with other edits. It then changes nothing, and can be sent again. Being busy never makes it get 500.
 
 A refusal changes nothing, and has an `error` that says why. A malformed request gets 400, and these also have a `code`:
 
@@ -116,7 +118,7 @@ A refusal changes nothing, and has an `error` that says why. A malformed request
 
 A join won't build over a footpath or an entrance, whichever points they list. It's refused if an entrance stands on a wall that would be removed, or if a footpath touches, crosses or runs along one, anywhere but at the shared wall's two ends. That's exact, so a near miss stops nothing: a gate or an alley that was surveyed one step from the wall ends up indoors. A water point never stops a join.
 
-The report is different, and only counts the points that a footpath lists. A footpath whose points are all in one place reaches nothing, until they're moved apart. Any other footpath counts, even one that's a single step long and leads nowhere, so the report doesn't show that a facility is connected to the rest of the map.
+The report is different, and only counts the points that a footpath lists. A facility is reached if a footpath lists the point of any of its entrances, or a water point's own point. So a clinic with no entrances is always on the report. A footpath whose points are all in one place reaches nothing, until they're moved apart. Any other footpath counts, even one that's a single step long and leads nowhere, so the report doesn't show that a facility is connected to the rest of the map.
 
 ## How the rules are checked
 A *sound* outline has 3 to 1,000 corners and some area, and never crosses or touches itself. It has *turned over* if an edit leaves it sound, but with its corners running clockwise. Area is the shoelace formula.
@@ -152,7 +154,7 @@ A *sound* outline has 3 to 1,000 corners and some area, and never crosses or tou
 
 That holds for new routes too, as long as they reach the tables through the functions that src/access.stet has today.
 
-**Where the proofs stop.** They don't say which rows a statement finds or changes, and don't cover migrations or other programs. So psql could still make an outline cross itself, or save a footpath with no points. Until someone deleted it, the server would answer 500 to a repair of that outline, or to a list with that footpath.
+**Where the proofs stop.** They don't say which rows a statement finds or changes, and don't cover migrations. They rely on no other program writing to the database, since psql could still make an outline cross itself, or save a footpath with no points. Until someone deleted it, the server would answer 500 to a repair of that outline, or to a list with that footpath.
 
 **Enforced by the database** for any program, and tested:
 - A point stays on the grid, and can't be deleted while it's in use, unless the same statement adds another with its id.
