@@ -1,60 +1,25 @@
 // These tests run the real server beside an empty database, on a simulated network and clock.
 import error
-import json { Json }
-import keys { FakeKeys }
+import json
 import random
 import sql
 import tasks
 import server/access_test { Customer }
 import server/db { Schema }
-import server/scenarios { Reply, TestClient, anonymous, as_user, kill, served_routes, start, wait }
+import server/scenarios { Reply, anonymous, kill, served_routes, start }
 import server/test_db
 import ./grid { Point }
-import ./model { Edit, Refused, SeenBuilding, SeenEdge, SeenFacility, SeenFootpath, SeenMap }
 import ./outline { Outline }
-
-with scenarios
-
-const admin_token: Str = "the admin's token for tests"
-
-// The test database accepts any client, so its password is empty.
-with Keys, KeyChecks =
-  FakeKeys.with_keys([("DATABASE_URL", "".bytes), ("ADMIN_TOKEN", admin_token.bytes)])
-
-fn with_server(scene: fn()) { test_db.run(main, database.Migrations.steps, scene) }
-
-fn with_token(name: Str, token: Str) -> TestClient {
-  as_user(name).with_header("authorization", "Bearer {token}")
+import ./scenes/client {
+  add_building, add_clinic, add_entrance, add_footpath, add_member, add_points, add_toilet,
+  add_water_point, admin, area_of, attach, attach_at, buildings_entered, changed_by, corners_of,
+  divide, edges_in, edges_near, former_place, ids, join, mark_entrance, move, new_point_at,
+  place_of, point_at, points_at, points_of, read_map, refusal, route_of, send, send_slowly,
+  trace_building, trace_footpath, unreached, weld, whole_map, with_token,
 }
+import ./model { Edit, Refused, SeenEdge, SeenMap }
 
-fn admin() -> TestClient { with_token("admin", admin_token) }
-
-fn add_member(role: Role, name: Str) -> TestClient {
-  id = admin()
-    .post("/accounts", json.object().put("name", name).put("role", role).finish())
-    .int_at("id")
-  with_token(name, admin().post("/accounts/{id}/token", "").text_at("token"))
-}
-
-// On an empty map, the points get the ids 1, 2, 3 and so on.
-fn add_points(places: [(Int, Int)]) {
-  for (x, y) in places {
-    expect admin().post("/points", json.object().put("x", x).put("y", y).finish()).status() == 201
-  }
-}
-
-// The id of the point in this place, which is added if there's none yet.
-fn point_at(x: Int, y: Int) -> Int {
-  known = json.decode<List<Point>>(admin().get("/points").json_at("items"))
-  if known.first_where(point => point.x == x and point.y == y) is some(found) { return found.id }
-  new_point_at(x, y)
-}
-
-fn new_point_at(x: Int, y: Int) -> Int {
-  admin().post("/points", json.object().put("x", x).put("y", y).finish()).int_at("id")
-}
-
-fn points_at(places: [(Int, Int)]) -> List<Int> { places.map(((x, y)) => point_at(x, y)) }
+with main
 
 // Two rooms side by side. The second survey doubled their shared corners, as 7 and 8.
 //   4---3 8---6
@@ -63,84 +28,6 @@ fn points_at(places: [(Int, Int)]) -> List<Int> { places.map(((x, y)) => point_a
 fn add_two_surveys() {
   add_points([(0, 0), (20, 0), (20, 20), (0, 20), (40, 0), (40, 20), (21, 0), (21, 21)])
 }
-
-fn trace_building(corners: [Int]) -> Reply {
-  admin().post("/buildings", json.object().put("name", "House").put("corners", corners).finish())
-}
-
-fn add_building(corners: [Int]) -> Int { trace_building(corners).int_at("id") }
-
-fn trace_footpath(line: [Int]) -> Reply {
-  admin().post("/footpaths", json.object().put("name", "Lane").put("points", line).finish())
-}
-
-fn add_footpath(line: [Int]) -> Int { trace_footpath(line).int_at("id") }
-
-fn add_clinic() -> Int {
-  admin().post("/facilities", `{"name":"Clinic","kind":"clinic"}`).int_at("id")
-}
-
-fn add_water_point(point: Int) -> Int {
-  body = json.object().put("name", "Kiosk").put("kind", "water_point").put("point", point)
-  admin().post("/facilities", body.finish()).int_at("id")
-}
-
-fn mark_entrance(facility: Int, point: Int, building: Int? = none) -> Reply {
-  body = json.object().put("facility", facility).put("point", point).put("building", building)
-  admin().post("/entrances", body.finish())
-}
-
-fn add_entrance(facility: Int, point: Int, building: Int? = none) -> Int {
-  mark_entrance(facility, point, building).int_at("id")
-}
-
-fn move(point: Int, x: Int, y: Int, client: TestClient = admin()) -> Reply {
-  client.post("/moves", json.object().put("point", point).put("x", x).put("y", y).finish())
-}
-
-fn weld(keep: Int, remove: Int, client: TestClient = admin()) -> Reply {
-  client.post("/welds", json.object().put("keep", keep).put("remove", remove).finish())
-}
-
-fn attach(point: Int, from: Int, to: Int, client: TestClient = admin()) -> Reply {
-  client.post(
-    "/attachments",
-    json.object().put("point", point).put("from", from).put("to", to).finish(),
-  )
-}
-
-fn divide(building: Int, from: Int, to: Int, client: TestClient = admin()) -> Reply {
-  body = json.object().put("building", building).put("from", from).put("to", to)
-  client.post("/divisions", body.finish())
-}
-
-fn join(keep: Int, remove: Int, client: TestClient = admin()) -> Reply {
-  client.post("/joins", json.object().put("keep", keep).put("remove", remove).finish())
-}
-
-// The ids in one of a reply's lists.
-fn ids(reply: Reply, list: Str = "items") -> List<Int> {
-  List.filled_by(reply.int_at("{list}.size"), i => reply.int_at("{list}.{i}.id"))
-}
-
-fn corners_of(building: Int) -> List<Int> { ids(admin().get("/buildings/{building}"), "corners") }
-
-fn points_of(footpath: Int) -> List<Int> { ids(admin().get("/footpaths/{footpath}"), "points") }
-
-fn unreached() -> List<Int> { ids(admin().get("/reports/unreached-facilities")) }
-
-fn whole_map() -> List<Text> {
-  lists: List<Text> = ["points", "buildings", "footpaths", "facilities"]
-  lists.map(list => copy admin().get("/{list}").body)
-}
-
-// The building that each of a facility's entrances is in.
-fn buildings_entered(facility: Int) -> List<Int> {
-  shown = admin().get("/facilities/{facility}")
-  List.filled_by(shown.int_at("entrances.size"), i => shown.int_at("entrances.{i}.building"))
-}
-
-fn refusal(reply: Reply) -> Text { "{reply.status()} {reply.text_at("code")}" }
 
 // ## Accounts
 
@@ -165,22 +52,6 @@ test "a token stops working once it's replaced, or its account is removed" {
     expect admin().delete("/accounts/2").status() == 204
     expect baraka.post("/points", origin).status() == 401
   })
-}
-
-// Sends a request whose body takes two seconds to arrive, and does something else halfway through.
-// The library itself signs in a much slower one again.
-fn send_slowly(
-  client: TestClient,
-  request: concurrent fn(TestClient) -> Reply,
-  halfway: concurrent fn() -> Reply,
-) -> (Reply, Reply) {
-  replies = tasks.map_index(2, i => {
-    if i == 0 { return request(client.with_slow_body(2s)) }
-    wait(1s)
-    halfway()
-  })
-
-  (replies[0], replies[1])
 }
 
 test "whoever has a leaked token can't take its account back once it's replaced" {
@@ -510,7 +381,7 @@ test "only two different points that are near each other can be welded" {
 }
 
 test "WELD_DISTANCE says how near that is" {
-  test_db.run(main, database.Migrations.steps, settings: ["WELD_DISTANCE=0"], () => {
+  with_server(settings: ["WELD_DISTANCE=0"], () => {
     add_points([(0, 0), (0, 1), (0, 0)])
     expect ids(admin().get("/points/1/nearby")) == [3]
     expect refusal(weld(1, 2)) == "422 too_far_apart" and weld(1, 3).status() == 200
@@ -526,17 +397,6 @@ test "a reviewer may weld, and a volunteer may not" {
 }
 
 // ## Finding an edge
-
-// Each edge of a page, as in "(0,0) to (20,0): [1, 2] []", with its buildings and its footpaths.
-fn edges_in(page: Reply) -> List<Text> {
-  json.decode<List<SeenEdge>>(page.json_at("items")).map(edge => {
-    "({edge.from.x},{edge.from.y}) to ({edge.to.x},{edge.to.y}): {edge.buildings} {edge.footpaths}"
-  })
-}
-
-fn edges_near(x: Int, y: Int) -> List<Text> {
-  edges_in(admin().get("/points/{point_at(x, y)}/nearby-edges"))
-}
 
 test "a nearby edge is listed once, from its lower id, with each shape that has it" {
   with_server(() => {
@@ -585,24 +445,6 @@ test "nearby edges are paged by both of their ids" {
 }
 
 // ## Attaching
-
-fn attach_at(
-  place: (Int, Int),
-  from: (Int, Int),
-  to: (Int, Int),
-  client: TestClient = admin(),
-) -> Reply {
-  named = points_at([place, from, to])
-  attach(named[0], named[1], named[2], client)
-}
-
-// The buildings and the footpaths that an attachment changed, as in "[1, 2] []".
-fn changed_by(reply: Reply) -> Text {
-  expect reply.status() == 200
-  "{json.decode<List<Int>>(reply.json_at("buildings"))} {json.decode<List<Int>>(reply.json_at("footpaths"))}"
-}
-
-fn area_of(building: Int) -> Text { admin().get("/buildings/{building}").json_at("area") }
 
 test "a tap halfway along a lane is reached once it's attached" {
   with_server(() => {
@@ -722,7 +564,7 @@ test "that's exact for an edge across the whole grid" {
 
 test "WELD_DISTANCE says how far from an edge a point may be" {
   (steps, far) = (each(0, 1_000_000), 10_000_000)
-  test_db.run(main, database.Migrations.steps, settings: ["WELD_DISTANCE={steps}"], () => {
+  with_server(settings: ["WELD_DISTANCE={steps}"], () => {
     place = (1 - far, steps)
     west = (-far, 0)
     level = (far, 0)
@@ -755,7 +597,7 @@ test "an attachment may not take a shape past 1,000 points" {
     "insert into point (x, y) select generate_series(100, 2096, 2), 0",   // 999 to 1,997
     "insert into point (x, y) values (100, 50), (20, 0), (0, 30), (101, 0)",
   ]
-  test_db.run(main, database.Migrations.steps, inserts: inserts, () => {
+  with_server(inserts: inserts, () => {
     lane = add_footpath([1, 2, 1] + List.filled_by(996, i => 3 + i))
     too_long = attach(1999, 1, 2)
     expect refusal(too_long) == "409 too_many_points" and points_of(lane).size == 999
@@ -877,10 +719,6 @@ fn add_west_and_east(middle: [(Int, Int)] = [(20, 10)]) -> (Int, Int) {
     add_building(points_at([(0, 0), (20, 0)] + middle + [(20, 20), (0, 20)])),
     add_building(points_at([(20, 0), (40, 0), (40, 20), (20, 20)] + middle.reversed())),
   )
-}
-
-fn add_toilet() -> Int {
-  admin().post("/facilities", `{"name":"Toilet","kind":"toilet"}`).int_at("id")
 }
 
 // Expects a refusal that changes nothing, and returns its code and its error.
@@ -1065,16 +903,6 @@ test "a join that's refused changes nothing" {
 
 // ## Moving
 
-fn place_of(point: Int) -> (Int, Int) {
-  shown = admin().get("/points/{point}")
-  (shown.int_at("x"), shown.int_at("y"))
-}
-
-fn route_of(footpath: Int) -> List<(Int, Int)> {
-  json.decode<List<Point>>(admin().get("/footpaths/{footpath}").json_at("points"))
-    .map(point => (point.x, point.y))
-}
-
 test "a tap that a reviewer moves onto a lane isn't reached until it's attached" {
   with_server(() => {
     lane = add_footpath(points_at([(0, 0), (100, 0)]))
@@ -1212,15 +1040,6 @@ test "a move may make buildings overlap, or put both ends of a footpath in one p
 // ## Random editing
 // After each edit, the whole map is compared with the model's, and the rules are checked on it.
 
-fn read_map() -> SeenMap {
-  SeenMap {
-    points: json.decode<List<Point>>(admin().get("/points").json_at("items")),
-    buildings: json.decode<List<SeenBuilding>>(admin().get("/buildings").json_at("items")),
-    footpaths: json.decode<List<SeenFootpath>>(admin().get("/footpaths").json_at("items")),
-    facilities: json.decode<List<SeenFacility>>(admin().get("/facilities").json_at("items")),
-  }
-}
-
 fn SeenMap.total_area(self) -> buildings.Area { @buildings.sum(building => building.area) }
 
 fn SeenMap.uses_outside_buildings(self) -> List<(Text, Int)> {
@@ -1338,17 +1157,6 @@ fn is_within(reach: Int, a: Point, b: Point) -> Bool {
   (a.x - b.x).abs() <= reach and (a.y - b.y).abs() <= reach
 }
 
-fn send(change: Edit, client: TestClient = admin()) -> Reply {
-  match change {
-    :move(point, x, y) => move(point, x, y, client)
-    :weld(keep, remove) => weld(keep, remove, client)
-    :attach(point, from, to) => attach(point, from, to, client)
-    :join(keep, remove) => join(keep, remove, client)
-    :divide(building, from, to) => divide(building, from, to, client)
-    :delete_point(id) => client.delete("/points/{id}")
-  }
-}
-
 // The database chooses the id of a division's new building, which is then the last one.
 fn SeenMap.last_id(self) -> Int { @buildings[@buildings.size - 1].id }
 
@@ -1379,8 +1187,6 @@ fn edit_as_modeled(before: SeenMap, change: Edit) -> SeenMap {
 
   after
 }
-
-fn former_place(moved: Reply) -> (Int, Int) { (moved.int_at("was.x"), moved.int_at("was.y")) }
 
 fn move_back(moved: Reply) -> Reply {
   (x, y) = former_place(moved)
@@ -1848,7 +1654,7 @@ const breakable_writes: Sql = """
   """
 
 test "whichever of a repair's writes the database rejects, none of them is kept" {
-  test_db.run(main, database.Migrations.steps, inserts: [breakable_writes], () => {
+  with_server(inserts: [breakable_writes], () => {
     add_block_with_doors()
     _ = (add_footpath([1, 5]), add_water_point(5))
     (before, change) = (read_map(), each(a_weld, an_attachment, a_join, a_division))
@@ -1873,7 +1679,7 @@ test "whichever of a repair's writes the database rejects, none of them is kept"
 }
 
 test "a move that the database rejects isn't answered as made" {
-  test_db.run(main, database.Migrations.steps, inserts: [breakable_writes], () => {
+  with_server(inserts: [breakable_writes], () => {
     add_block_with_doors()
     before = read_map()
     send_to_database("insert into broken values ('UPDATE point')")
@@ -2204,10 +2010,6 @@ test "the database itself refuses to leave an entrance off its building's outlin
   })
 }
 
-fn send_to_database(statement: sql.Statement) {
-  with db.Pool = db.new_pool(), db.Db = test_db.of_scene() { _ = db.execute(statement) }
-}
-
 fn database_refusal(statement: sql.Statement) -> Text {
   send_to_database(statement) catch e { return "{e.reason}" }
   "it was saved"
@@ -2239,7 +2041,7 @@ test "a map that was saved before those rules can still be repaired" {
     "insert into building (name) values ('House')",
     "insert into corner select 1, id - 1, id from point",
   ]
-  test_db.run(main, old_steps, inserts: inserts, () => {
+  with_server(migrations: old_steps, inserts: inserts, () => {
     expect divide(1, 1, 3).status() == 200 and join(1, 2).json_at("area") == "64.0"
     expect database_refusal("delete from corner") == "it broke the rule building_is_closed"
   })
@@ -2254,7 +2056,7 @@ test "a point that was saved while points couldn't move can be moved" {
       insert into corner select added.id, point.id - 1, point.id from added, point
       """,
   ]
-  test_db.run(main, old_steps, inserts: inserts, () => {
+  with_server(migrations: old_steps, inserts: inserts, () => {
     expect refusal(move(3, -2, 4)) == "409 crosses_itself"
     expect move(3, 12, 8).status() == 200 and area_of(1) == "80.0"
   })
