@@ -11,11 +11,11 @@ import server/test_db
 import ./grid { Point }
 import ./outline { Outline }
 import ./scenes/client {
-  add_building, add_clinic, add_entrance, add_footpath, add_member, add_points, add_toilet,
-  add_water_point, admin, area_of, attach, attach_at, buildings_entered, changed_by, corners_of,
-  divide, edges_in, edges_near, former_place, ids, join, mark_entrance, move, new_point_at,
-  place_of, point_at, points_at, points_of, read_map, refusal, route_of, send, send_slowly,
-  trace_building, trace_footpath, unreached, weld, whole_map, with_token,
+  add_building, add_entrance, add_facility, add_footpath, add_member, add_points, add_water_point,
+  admin, area_of, attach, attach_at, buildings_entered, changed_by, corners_of, divide, edges_in,
+  edges_near, former_place, ids, join, mark_entrance, move, new_point_at, place_of, point_at,
+  points_at, points_of, read_map, refusal, route_of, send, send_slowly, trace_building,
+  trace_footpath, unreached, weld, with_token,
 }
 import ./model { Edit, Refused, SeenEdge, SeenMap }
 
@@ -190,7 +190,7 @@ test "a water point stands at a point, which can't be deleted under it" {
 test "an entrance is on its building's outline, and keeps the building and the point" {
   with_server(() => {
     add_two_surveys()
-    (house, clinic) = (add_building([1, 2, 3, 4]), add_clinic())
+    (house, clinic) = (add_building([1, 2, 3, 4]), add_facility("clinic"))
     expect refusal(mark_entrance(clinic, 5, house)) == "422 not_a_corner"
     expect refusal(mark_entrance(clinic, 1, 99)) == "422 no_such_building"
     expect refusal(mark_entrance(clinic, 99)) == "422 no_such_point"
@@ -215,7 +215,7 @@ test "an entrance is on its building's outline, and keeps the building and the p
 test "a facility has at most 100 entrances" {
   with_server(() => {
     add_points([(0, 0)])
-    clinic = add_clinic()
+    clinic = add_facility("clinic")
     for _ in 0..100 { _ = add_entrance(clinic, 1) }
     expect refusal(mark_entrance(clinic, 1)) == "409 too_many_entrances"
   })
@@ -226,7 +226,7 @@ test "a facility has at most 100 entrances" {
 test "a facility is reported until a footpath touches one of its entrances" {
   with_server(() => {
     add_two_surveys()
-    (house, clinic) = (add_building([1, 2, 3, 4]), add_clinic())
+    (house, clinic) = (add_building([1, 2, 3, 4]), add_facility("clinic"))
     expect unreached() == [clinic]
 
     _ = (add_entrance(clinic, 1, house), add_entrance(clinic, 3, house))
@@ -259,7 +259,7 @@ test "a water point is reached at its own point or by a gate, but not by a doubl
 test "a footpath of no length reaches nothing, until its points are apart" {
   with_server(() => {
     (first, second) = (new_point_at(500, 500), new_point_at(500, 500))
-    (tap, toilet) = (add_water_point(first), add_toilet())
+    (tap, toilet) = (add_water_point(first), add_facility("toilet"))
     _ = add_entrance(toilet, second)
     expect trace_footpath([first, second]).status() == 201 and unreached() == [tap, toilet]
     expect move(second, 500, 501).status() == 200 and unreached() == []
@@ -287,7 +287,7 @@ test "a weld repairs every feature that used the removed point" {
     add_two_surveys()
     (west, east) = (add_building([1, 2, 3, 4]), add_building([7, 5, 6, 8]))
     (west_lane, east_lane) = (add_footpath([1, 2]), add_footpath([2, 7, 5]))
-    (clinic, kiosk) = (add_clinic(), add_water_point(7))
+    (clinic, kiosk) = (add_facility("clinic"), add_water_point(7))
     _ = add_entrance(clinic, 7, east)
 
     expect weld(2, 7).body
@@ -304,7 +304,7 @@ test "a weld repairs every feature that used the removed point" {
 test "welding a door to a path that almost meets it takes the facility off the report" {
   with_server(() => {
     add_two_surveys()
-    clinic = add_clinic()
+    clinic = add_facility("clinic")
     _ = (add_entrance(clinic, 3, add_building([1, 2, 3, 4])), add_footpath([6, 8]))
     expect unreached() == [clinic]
     (keep, remove) = each((3, 8), (8, 3))
@@ -319,14 +319,14 @@ test "a weld that one shape refuses changes nothing" {
     _ = (add_building([7, 5, 6, 8]), add_water_point(8))
 
     pinched = add_building([1, 3, 5, 6, 8, 4])
-    before = whole_map()
+    before = read_map()
     expect weld(3, 8).text_at("error") == "Building {pinched} would cross or touch itself."
-    expect refusal(weld(3, 8)) == "409 crosses_itself" and whole_map() == before
+    expect refusal(weld(3, 8)) == "409 crosses_itself" and read_map() == before
     _ = admin().delete("/buildings/{pinched}")
 
     _ = add_footpath([3, 8])
-    with_footpath = whole_map()
-    expect refusal(weld(3, 8)) == "409 too_few_points" and whole_map() == with_footpath
+    with_footpath = read_map()
+    expect refusal(weld(3, 8)) == "409 too_few_points" and read_map() == with_footpath
   })
 }
 
@@ -336,11 +336,11 @@ test "a weld may not turn a kiosk over, into the house next door" {
   with_server(() => {
     house = add_building(points_at([(0, -20), (20, -20), (20, 0), (0, 0)]))
     (kiosk, tip, in_house) = (add_kiosk(), point_at(10, 4), point_at(10, -4))
-    before = whole_map()
+    before = read_map()
     refused = weld(in_house, tip)
     expect refused.status() == 409 and refused.text_at("code") == "turns_over"
     expect refused.text_at("error") == "Building {kiosk} would turn over."
-    expect whole_map() == before
+    expect read_map() == before
     expect join(house, kiosk).json_at("area") == "440.0"
   })
 }
@@ -350,21 +350,21 @@ test "a weld may bring a corner close to the far wall, but not onto it" {
     (kiosk, tip) = (add_kiosk(), point_at(10, 4))
     expect refusal(weld(point_at(10, 0), tip)) == "409 crosses_itself"
     expect weld(point_at(10, 1), tip).status() == 200
-    expect admin().get("/buildings/{kiosk}").json_at("area") == "10.0"
+    expect area_of(kiosk) == "10.0"
   })
 }
 
 test "a weld of two of a building's own corners may not turn it over" {
   with_server(() => {
     shed = add_building(points_at([(0, 0), (10, 2), (20, 0), (4, 6)]))
-    expect admin().get("/buildings/{shed}").json_at("area") == "40.0"
-    before = whole_map()
+    expect area_of(shed) == "40.0"
+    before = read_map()
     refused = weld(point_at(0, 0), point_at(4, 6))
     expect refused.status() == 409 and refused.text_at("code") == "turns_over"
-    expect whole_map() == before
+    expect read_map() == before
 
     expect weld(point_at(4, 6), point_at(0, 0)).status() == 200
-    expect corners_of(shed).size == 3 and admin().get("/buildings/{shed}").json_at("area") == "14.0"
+    expect corners_of(shed).size == 3 and area_of(shed) == "14.0"
   })
 }
 
@@ -474,7 +474,7 @@ test "attached points let a lean-to be joined, and a door go in the middle of a 
     expect area_of(hall) == "3600.0"
 
     expect changed_by(attach_at((0, 30), (0, 0), (0, 60))) == "[{hall}] []"
-    clinic = add_clinic()
+    clinic = add_facility("clinic")
     expect mark_entrance(clinic, point_at(0, 30), hall).status() == 201
     expect join(hall, lean_to).json_at("area") == "4800.0"
     expect buildings_entered(clinic) == [hall] and corners_of(hall).has(point_at(0, 30))
@@ -517,14 +517,14 @@ test "an attachment that one building refuses changes nothing" {
     }
 
     _ = (add_footpath(points_at([(0, 0), (20, 0)])), points_at([(10, 8), (4, 6)]))
-    before = whole_map()
+    before = read_map()
     for (place, code, why) in [
       ((10, 8), "turns_over", "turn over"),
       ((4, 6), "crosses_itself", "cross or touch itself"),
       ((10, 4), "crosses_itself", "cross or touch itself"),
     ] {
       refused = attach_at(place, (0, 0), (20, 0))
-      expect refusal(refused) == "409 {code}" and whole_map() == before
+      expect refusal(refused) == "409 {code}" and read_map() == before
       expect refused.text_at("error") == "Building {kiosk} would {why}."
     }
 
@@ -615,7 +615,7 @@ test "an attachment gets the first refusal that applies" {
   with_server(() => {
     add_points([(0, 0), (20, 0), (20, 20), (0, 20), (10, 50), (0, 0), (1, 0)])
     _ = (add_building([1, 2, 3, 4]), add_footpath([1, 6]))
-    before = whole_map()
+    before = read_map()
     for (point, from, to, code) in [
       (99, 1, 1, "no_such_point"),
       (1, 99, 99, "no_such_point"),
@@ -629,7 +629,7 @@ test "an attachment gets the first refusal that applies" {
       expect refusal(attach(point, from, to)) == "422 {code}"
     }
 
-    expect whole_map() == before
+    expect read_map() == before
   })
 }
 
@@ -639,7 +639,7 @@ test "dividing a building keeps its area, and gives each entrance to the part th
   with_server(() => {
     add_two_surveys()
     (hall, neighbor) = (add_building([1, 2, 5, 6, 3, 4]), add_building([6, 8, 3]))
-    clinic = add_clinic()
+    clinic = add_facility("clinic")
     for corner in [1, 2, 3, 6] { _ = add_entrance(clinic, corner, hall) }
     _ = add_entrance(clinic, 6, neighbor)
 
@@ -661,13 +661,13 @@ test "a division that's refused changes nothing" {
   with_server(() => {
     add_two_surveys()
     hall = add_building([1, 2, 5, 6, 3, 4])
-    before = whole_map()
+    before = read_map()
     expect refusal(divide(hall, 1, 5)) == "422 cut_not_inside"
     expect refusal(divide(hall, 1, 2)) == "422 cut_too_short"
     expect refusal(divide(hall, 1, 8)) == "422 not_a_corner"
     expect refusal(divide(99, 2, 3)) == "422 no_such_building"
     expect divide(hall, 2, 3, add_member(:volunteer, "amina")).status() == 403
-    expect whole_map() == before
+    expect read_map() == before
     expect divide(hall, 2, 3, add_member(:reviewer, "baraka")).status() == 200
   })
 }
@@ -678,7 +678,7 @@ test "two surveys are welded and then joined, and their entrances and footpaths 
   with_server(() => {
     add_two_surveys()
     (west, east) = (add_building([1, 2, 3, 4]), add_building([7, 5, 6, 8]))
-    (clinic, lane) = (add_clinic(), add_footpath([7, 5]))
+    (clinic, lane) = (add_facility("clinic"), add_footpath([7, 5]))
     _ = (
       add_entrance(clinic, 4, west),
       add_entrance(clinic, 7, east),
@@ -703,9 +703,9 @@ test "a join is refused while an entrance is in the wall that it would remove" {
     add_two_surveys()
     add_points([(25, 10)])
     (west, east) = (add_building([1, 2, 9, 3, 4]), add_building([2, 5, 6, 3, 9]))
-    door = add_entrance(add_clinic(), 9, each(west, east))
-    before = whole_map()
-    expect refusal(join(west, east)) == "409 entrance_in_shared_wall" and whole_map() == before
+    door = add_entrance(add_facility("clinic"), 9, each(west, east))
+    before = read_map()
+    expect refusal(join(west, east)) == "409 entrance_in_shared_wall" and read_map() == before
 
     _ = admin().delete("/entrances/{door}")
     expect ids(join(west, east), "corners") == [3, 4, 1, 2, 5, 6]
@@ -723,9 +723,9 @@ fn add_west_and_east(middle: [(Int, Int)] = [(20, 10)]) -> (Int, Int) {
 
 // Expects a refusal that changes nothing, and returns its code and its error.
 fn refused_join(keep: Int, remove: Int) -> (Text, Text) {
-  before = whole_map()
+  before = read_map()
   reply = join(keep, remove)
-  expect reply.status() == 409 and whole_map() == before
+  expect reply.status() == 409 and read_map() == before
   (reply.text_at("code"), reply.text_at("error"))
 }
 
@@ -741,7 +741,7 @@ test "a join may not build over an alley, or a gate on it" {
   with_server(() => {
     (west, east) = add_west_and_east()
     alley = add_footpath(points_at([(20, -10), (20, 0), (20, 10), (20, 20), (20, 30)]))
-    gate = add_entrance(add_toilet(), point_at(20, 10))
+    gate = add_entrance(add_facility("toilet"), point_at(20, 10))
     expect refused_join(west, east) == stopped_by_entrance(gate)
     expect admin().delete("/entrances/{gate}").status() == 204
     expect refused_join(west, east) == stopped_by_footpath(alley)
@@ -754,7 +754,7 @@ test "a third building's door stops a join, at a corner that would be indoors" {
   with_server(() => {
     (west, east) = add_west_and_east()
     third = add_building(points_at([(20, 10), (25, 8), (25, 12)]))
-    door = add_entrance(add_clinic(), point_at(20, 10), third)
+    door = add_entrance(add_facility("clinic"), point_at(20, 10), third)
     expect refused_join(west, east) == stopped_by_entrance(door)
   })
 }
@@ -782,7 +782,7 @@ test "a join isn't stopped by what's at the ends of the shared wall, or by a wat
     (west, east) = add_west_and_east()
     _ = add_footpath(points_at([(0, 0), (20, 0), (40, 0)]))
     _ = add_footpath(points_at([(20, 30), (20, 20)]))
-    _ = add_entrance(add_toilet(), point_at(20, 0))
+    _ = add_entrance(add_facility("toilet"), point_at(20, 0))
     tap = add_water_point(point_at(20, 10))
     before = read_map()
     expect unreached() == [tap]
@@ -816,7 +816,7 @@ test "a join may not build over an alley or a gate that have points of their own
   with_server(() => {
     (west, east) = add_west_and_east(middle: [])
     alley = add_footpath(points_at([(20, -5), (20, 10), (20, 25)]))
-    gate = add_entrance(add_toilet(), point_at(20, 10))
+    gate = add_entrance(add_facility("toilet"), point_at(20, 10))
     expect refused_join(west, east) == stopped_by_entrance(gate)
     expect admin().delete("/entrances/{gate}").status() == 204
     expect refused_join(west, east) == stopped_by_footpath(alley)
@@ -859,7 +859,7 @@ test "a join isn't stopped by a near miss, or by other points at the ends of the
     _ = add_footpath(points_at([(20, 30), (20, 20)]))
     _ = add_footpath(points_at([(21, -5), (21, 25)]))
     _ = add_footpath([point_at(20, 20), new_point_at(20, 20)])
-    toilet = add_toilet()
+    toilet = add_facility("toilet")
     _ = (add_entrance(toilet, point_at(19, 10)), add_entrance(toilet, new_point_at(20, 0)))
     _ = add_water_point(point_at(20, 10))
     expect join(west, east).json_at("area") == "800.0"
@@ -871,7 +871,7 @@ test "what stops a join is exact for a wall across the whole grid" {
     m = 10_000_000
     upper = add_building(points_at([(-m, -m), (m, m), (-m, m)]))
     lower = add_building(points_at([(-m, -m), (m, -m), (m, m)]))
-    toilet = add_toilet()
+    toilet = add_facility("toilet")
     gate = add_entrance(toilet, point_at(7, 7))
     expect refused_join(upper, lower) == stopped_by_entrance(gate)
     expect admin().delete("/entrances/{gate}").status() == 204
@@ -891,12 +891,12 @@ test "a join that's refused changes nothing" {
     add_points([(10, 10)])
     (west, east) = (add_building([1, 2, 3, 4]), add_building([2, 5, 6, 3]))
     overlapping = add_building([2, 5, 6, 8, 4, 9, 3])
-    before = whole_map()
+    before = read_map()
     expect refusal(join(west, west)) == "422 same_building"
     expect refusal(join(west, 99)) == "422 no_such_building"
     expect refusal(join(west, overlapping)) == "409 not_one_outline"
     expect join(west, east, add_member(:volunteer, "amina")).status() == 403
-    expect whole_map() == before
+    expect read_map() == before
     expect join(west, east, add_member(:reviewer, "baraka")).status() == 200
   })
 }
@@ -923,7 +923,7 @@ test "a tap that a reviewer moves onto a lane isn't reached until it's attached"
 test "both buildings, an alley and a door go with a corner that's moved" {
   with_server(() => {
     (west, east) = add_west_and_east(middle: [])
-    (corner, clinic) = (point_at(20, 20), add_clinic())
+    (corner, clinic) = (point_at(20, 20), add_facility("clinic"))
     alley = add_footpath(points_at([(20, 30), (20, 20)]))
     _ = add_entrance(clinic, corner, west)
     with_door = admin().get("/facilities/{clinic}")
@@ -940,8 +940,8 @@ test "a move may go any distance, and one to the same place changes nothing" {
   with_server(() => {
     (kiosk, tip) = (add_kiosk(), point_at(10, 4))
     expect move(tip, 10, 500).status() == 200 and area_of(kiosk) == "5000.0"
-    before = whole_map()
-    expect move(tip, 10, 500).status() == 200 and whole_map() == before
+    before = read_map()
+    expect move(tip, 10, 500).status() == 200 and read_map() == before
   })
 }
 
@@ -987,28 +987,28 @@ test "a retry of a move gets the first answer, and doesn't undo a later move" {
 test "a mistyped move can be taken back, since its answer says where the point was" {
   with_server(() => {
     (west, _) = add_west_and_east(middle: [])
-    (corner, before) = (point_at(0, 20), whole_map())
+    (corner, before) = (point_at(0, 20), read_map())
     keyed = admin().with_header("idempotency-key", "k")
     mistyped = move(corner, 0, 200, keyed)
     expect mistyped.body == `{"id":4,"x":0,"y":200,"was":{"x":0,"y":20}}`
     expect area_of(west) == "2200.0"
 
     expect move(corner, 0, 20).json_at("was") == `{"x":0,"y":200}`
-    expect area_of(west) == "400.0" and whole_map() == before
+    expect area_of(west) == "400.0" and read_map() == before
     expect move(corner, 0, 20).json_at("was") == `{"x":0,"y":20}`
-    expect move(corner, 0, 200, keyed).body == mistyped.body and whole_map() == before
+    expect move(corner, 0, 200, keyed).body == mistyped.body and read_map() == before
   })
 }
 
 test "a move that would break either of its buildings changes nothing" {
   with_server(() => {
     (west, east) = add_west_and_east(middle: [])
-    (corner, before) = (point_at(20, 20), whole_map())
+    (corner, before) = (point_at(20, 20), read_map())
 
     // These go through a far wall, onto it, and onto another corner.
     for (x, y, culprit) in [(-5, 10, west), (45, 10, east), (40, 10, east), (0, 20, west)] {
       refused = move(corner, x, y)
-      expect refusal(refused) == "409 crosses_itself" and whole_map() == before
+      expect refusal(refused) == "409 crosses_itself" and read_map() == before
       expect refused.text_at("error") == "Building {culprit} would cross or touch itself."
     }
 
@@ -1019,10 +1019,10 @@ test "a move that would break either of its buildings changes nothing" {
 test "a move may not flatten a kiosk, or turn it over" {
   with_server(() => {
     (kiosk, tip) = (add_kiosk(), point_at(10, 4))
-    before = whole_map()
+    before = read_map()
     expect refusal(move(tip, 30, 0)) == "409 crosses_itself"
     refused = move(tip, 10, -4)
-    expect refusal(refused) == "409 turns_over" and whole_map() == before
+    expect refusal(refused) == "409 turns_over" and read_map() == before
     expect refused.text_at("error") == "Building {kiosk} would turn over."
   })
 }
@@ -1103,7 +1103,7 @@ fn SeenMap.expect_sound(self) {
 fn add_block() {
   add_points(List.filled_by(9, i => (i % 3 * 8, i / 3 * 8)) + [(9, 9), (8, 0), (-1, 7), (12, 4)])
   for low in [1, 2, 4, 5] {
-    _ = add_entrance(add_clinic(), low, add_building([low, low + 1, low + 4, low + 3]))
+    _ = add_entrance(add_facility("clinic"), low, add_building([low, low + 1, low + 4, low + 3]))
   }
 
   _ = (add_footpath([12, 10, 13]), add_footpath([11, 3]), add_water_point(10), add_water_point(9))
@@ -1280,7 +1280,11 @@ test "whatever is drawn, a point's nearby edges and its attachments are as the m
         + List.filled_by(6, _ => (5 * rng.below(7) - 5, 5 * rng.below(7) - 15))
     )
     _ = (add_building([1, 2, 3]), add_building([1, 4, 2]))
-    _ = (add_entrance(add_clinic(), 1, 1), add_entrance(add_clinic(), 5), add_water_point(6))
+    _ = (
+      add_entrance(add_facility("clinic"), 1, 1),
+      add_entrance(add_facility("clinic"), 5),
+      add_water_point(6),
+    )
     for _ in 0..3 {
       // A tracing that's refused just leaves fewer shapes.
       _ = trace_building(List.filled_by(3 + rng.below(2), _ => 1 + rng.below(10)))
@@ -1319,10 +1323,14 @@ test "however points come together and part, only footpaths of some length short
     places = [(0, 0), (0, 0), (0, 0), (0, 1), (1, 0)]
     add_points(List.filled_by(6, _ => pick(edit rng, places)))
     _ = add_building(points_at([(50, 50), (60, 50), (50, 60)]))  // The model needs one.
-    toilet = add_toilet()
+    toilet = add_facility("toilet")
     _ = (add_entrance(toilet, 1), add_entrance(toilet, 2))
     for point in 1..=6 {
-      _ = if rng.below(2) == 0 { add_water_point(point) } else { add_entrance(add_clinic(), point) }
+      _ = if rng.below(2) == 0 {
+        add_water_point(point)
+      } else {
+        add_entrance(add_facility("clinic"), point)
+      }
     }
 
     for _ in 0..3 {
@@ -1362,7 +1370,7 @@ fn add_obstacle(edit rng: random.Rng, map: SeenMap) -> Text {
   if rng.below(4) == 0 {
     (point, building) = (pick(edit rng, choices), pick(edit rng, map.buildings))
     is_door = building.corners.any(corner => corner.id == point) and rng.below(2) == 0
-    return "/entrances/{add_entrance(add_clinic(), point, if is_door { building.id } else { none })}"
+    return "/entrances/{add_entrance(add_facility("clinic"), point, if is_door { building.id } else { none })}"
   }
 
   var line: List<Int> = [pick(edit rng, choices)]
@@ -1406,7 +1414,7 @@ test "whatever another survey leaves by a shared wall, a join goes by its place"
     var rng = random.new(seed)
     bends = [2, 4, 6].filter(_ => rng.below(2) == 0).map(y => (pick(edit rng, [-2, 0, 0, 2]), y))
     wall = points_at([(0, 0)] + bends + [(0, 8)])
-    (tips, toilet) = (points_at([(-20, 4), (20, 4)]), add_toilet())
+    (tips, toilet) = (points_at([(-20, 4), (20, 4)]), add_facility("toilet"))
 
     // Each is deleted if it stops the join. Otherwise it stays, and the two are traced again.
     var pair = tips.map(tip => add_building(wall + [tip]))
@@ -1498,7 +1506,7 @@ test "a building that two neighbors join at once is only counted once" {
 test "an entrance that's marked during a division ends up on the right part, or is refused" {
   with_server(() => {
     add_two_surveys()
-    (hall, clinic) = (add_building([1, 2, 5, 6, 3, 4]), add_clinic())
+    (hall, clinic) = (add_building([1, 2, 5, 6, 3, 4]), add_facility("clinic"))
     statuses = race_of(() => divide(hall, 3, 2), () => mark_entrance(clinic, 5, hall))
     expect statuses is (200, 201) | (200, 422)
     read_map().expect_sound()
@@ -1508,7 +1516,7 @@ test "an entrance that's marked during a division ends up on the right part, or 
 
 test "a door that's marked in a wall during its join either stops the join, or is refused" {
   with_server(() => {
-    ((west, east), clinic) = (add_west_and_east(), add_clinic())
+    ((west, east), clinic) = (add_west_and_east(), add_facility("clinic"))
     middle = point_at(20, 10)
     statuses = race_of(() => join(west, east), () => mark_entrance(clinic, middle, west))
     expect statuses is (200, 422) | (409, 201)
@@ -1537,7 +1545,7 @@ test "a join and a repair that puts something in its wall end as if one had come
     (west, east) = add_west_and_east(middle: [])
     stray = point_at(25, 10)
     _ = if each(true, false) {
-      add_entrance(add_toilet(), stray)
+      add_entrance(add_facility("toilet"), stray)
     } else {
       add_footpath([stray, point_at(30, 10)])
     }
@@ -1837,9 +1845,9 @@ test "a retry of an attachment gets the first answer" {
     add_block_with_doors()
     reviewer = add_member(:reviewer, "baraka").with_header("idempotency-key", "k")
     first = send(an_attachment, reviewer)
-    after = whole_map()
+    after = read_map()
     expect changed_by(first) == "[2, 4] [3]"
-    expect send(an_attachment, reviewer).body == first.body and whole_map() == after
+    expect send(an_attachment, reviewer).body == first.body and read_map() == after
   })
 }
 
@@ -1897,12 +1905,12 @@ test "no route lets a role do more than it may" {
 
 fn set_up_team(name: Str) -> Customer {
   (reviewer, volunteer) = (add_member(:reviewer, name), add_member(:volunteer, "{name}'s helper"))
-  at = [(0, 0), (20, 0), (20, 20), (0, 20), (1, 0), (9, 9), (10, 21)].map(((x, y)) => {
-    volunteer.post("/points", json.object().put("x", x).put("y", y).finish()).int_at("id")
-  })
+  at = [(0, 0), (20, 0), (20, 20), (0, 20), (1, 0), (9, 9), (10, 21)].map(
+    ((x, y)) => new_point_at(x, y, volunteer)
+  )
 
   (house, _lane) = (add_building(at[..4]), add_footpath([at[4], at[1]]))
-  _ = add_entrance(add_clinic(), at[2], house)
+  _ = add_entrance(add_facility("clinic"), at[2], house)
   expect volunteer.delete("/points/{at[5]}").status() == 204
   expect move(at[4], 2, 0, reviewer).status() == 200
   expect weld(at[0], at[4], reviewer).status() == 200
@@ -1936,7 +1944,7 @@ test "a join changes no account" {
 test "no route serves a request whose token ended while it was being sent" {
   with_server(() => {
     add_block()
-    before = whole_map()
+    before = read_map()
     is_removed = each(true, false)
     routes = served_routes().filter(((_, pattern)) => pattern != "/healthz")
     expect routes.size >= 29
@@ -1955,7 +1963,7 @@ test "no route serves a request whose token ended while it was being sent" {
       expect held.status() == 401
     }
 
-    expect whole_map() == before
+    expect read_map() == before
   })
 }
 
@@ -2019,7 +2027,7 @@ test "the database itself refuses to put a point off the grid, or to break an ou
   with_server(() => {
     add_two_surveys()
     _ = add_building([1, 2, 3, 4])
-    before = whole_map()
+    before = read_map()
     broken = "it broke the rule building_is_closed"
     expect database_refusal("update point set x = 10000001 where id = 4") == "a value is invalid"
     expect database_refusal("update point set y = -10000001 where id = 4") == "a value is invalid"
@@ -2030,7 +2038,7 @@ test "the database itself refuses to put a point off the grid, or to break an ou
         == broken
     }
 
-    expect whole_map() == before
+    expect read_map() == before
   })
 }
 

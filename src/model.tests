@@ -3,10 +3,17 @@ import json { Json }
 import ./buildings { Area }
 import ./grid { Point }
 
-pub data SeenBuilding is Json { id: Int, area: Area, corners: List<Point> }
-pub data SeenFootpath is Json { id: Int, points: List<Point> }
-pub data SeenEntrance is Json { id: Int, point: Int, building: Int? }
-pub data SeenFacility is Json { id: Int, point: Int?, entrances: List<SeenEntrance> }
+pub data SeenBuilding is Json { id: Int, name: Text, area: Area, corners: List<Point> }
+pub data SeenFootpath is Json { id: Int, name: Text, points: List<Point> }
+pub data SeenEntrance is Json { id: Int, facility: Int, point: Int, building: Int? }
+
+pub data SeenFacility is Json {
+  id: Int,
+  name: Text,
+  kind: Text,
+  point: Int?,
+  entrances: List<SeenEntrance>,
+}
 
 pub data SeenEdge is Json { from: Point, to: Point, buildings: List<Int>, footpaths: List<Int> }
 
@@ -114,7 +121,7 @@ fn SeenMap.move(edit self, point: Point, x: Int, y: Int) {
     culprits: List<Text> = ["Building {building.id}"]
     if not is_simple(ring) { fail Refused { reply: "409 crosses_itself", culprits } }
     if area_of(ring) < 0 { fail Refused { reply: "409 turns_over", culprits } }
-    building = drawn(building.id, ring)
+    building = building.redrawn(ring)
   }
 
   for edit footpath in @footpaths { footpath.points = replaced(footpath.points, point, moved) }
@@ -136,7 +143,7 @@ fn SeenMap.weld(edit self, keep: Point, remove: Point) {
       fail Refused { reply: "409 turns_over", culprits: ["Building {building.id}"] }
     }
 
-    building = drawn(building.id, ring)
+    building = building.redrawn(ring)
   }
 
   for edit footpath in @footpaths {
@@ -168,7 +175,7 @@ fn SeenMap.attach(edit self, point: Point, from: Point, to: Point) {
     culprits: List<Text> = ["Building {building.id}"]
     if not is_simple(ring) { fail Refused { reply: "409 crosses_itself", culprits } }
     if area_of(ring) < 0 { fail Refused { reply: "409 turns_over", culprits } }
-    building = drawn(building.id, ring)
+    building = building.redrawn(ring)
   }
 
   for edit footpath in @footpaths {
@@ -229,7 +236,7 @@ fn SeenMap.divide(edit self, whole: SeenBuilding, from: Point, to: Point, new_id
   }
 
   @redraw(whole.id, kept)
-  @buildings.push(drawn(new_id, added))
+  @buildings.push(SeenBuilding { ..whole.redrawn(added), id: new_id })
   for edit facility in @facilities {
     for edit entrance in facility.entrances {
       if entrance.building == whole.id and not has_id(kept, entrance.point) {
@@ -255,14 +262,14 @@ fn SeenMap.building(self, id: Int) -> SeenBuilding {
 
 fn SeenMap.redraw(edit self, id: Int, ring: [Point]) {
   for edit building in @buildings {
-    if building.id == id { building = drawn(id, ring) }
+    if building.id == id { building = building.redrawn(ring) }
   }
 }
 
 // ## Geometry
 
-fn drawn(id: Int, ring: [Point]) -> SeenBuilding {
-  SeenBuilding { id, area: area_of(ring), corners: copy ring }
+fn SeenBuilding.redrawn(self, ring: [Point]) -> SeenBuilding {
+  SeenBuilding { id: @id, name: @name, area: area_of(ring), corners: copy ring }
 }
 
 fn has_id(ring: [Point], id: Int) -> Bool { ring.any(corner => corner.id == id) }

@@ -1,5 +1,5 @@
 // The requests that scenes send. They come from the admin, unless another client is given.
-import json
+import json { Json }
 import tasks
 import server/scenarios { Reply, TestClient, as_user, wait }
 import ../access { Role }
@@ -43,18 +43,18 @@ pub fn send_slowly(
 
 // On an empty map, the points get the ids 1, 2, 3 and so on.
 pub fn add_points(places: [(Int, Int)]) {
-  for (x, y) in places {
-    expect admin().post("/points", json.object().put("x", x).put("y", y).finish()).status() == 201
-  }
+  for (x, y) in places { _ = new_point_at(x, y) }
 }
 
-pub fn new_point_at(x: Int, y: Int) -> Int {
-  admin().post("/points", json.object().put("x", x).put("y", y).finish()).int_at("id")
+pub fn new_point_at(x: Int, y: Int, client: TestClient = admin()) -> Int {
+  added = client.post("/points", json.object().put("x", x).put("y", y).finish())
+  expect added.status() == 201
+  added.int_at("id")
 }
 
 // The id of the point in this place, which is added if there's none yet.
 pub fn point_at(x: Int, y: Int) -> Int {
-  known = json.decode<List<Point>>(admin().get("/points").json_at("items"))
+  known = read_list<Point>("/points")
   if known.first_where(point => point.x == x and point.y == y) is some(found) { return found.id }
   new_point_at(x, y)
 }
@@ -73,12 +73,11 @@ pub fn trace_footpath(line: [Int]) -> Reply {
 
 pub fn add_footpath(line: [Int]) -> Int { trace_footpath(line).int_at("id") }
 
-pub fn add_clinic() -> Int {
-  admin().post("/facilities", `{"name":"Clinic","kind":"clinic"}`).int_at("id")
-}
-
-pub fn add_toilet() -> Int {
-  admin().post("/facilities", `{"name":"Toilet","kind":"toilet"}`).int_at("id")
+// For any kind but a water point.
+pub fn add_facility(kind: Str) -> Int {
+  admin()
+    .post("/facilities", json.object().put("name", kind).put("kind", kind).finish())
+    .int_at("id")
 }
 
 pub fn add_water_point(point: Int) -> Int {
@@ -198,16 +197,19 @@ pub fn buildings_entered(facility: Int) -> List<Int> {
 
 pub fn unreached() -> List<Int> { ids(admin().get("/reports/unreached-facilities")) }
 
-pub fn whole_map() -> List<Text> {
-  lists: List<Text> = ["points", "buildings", "footpaths", "facilities"]
-  lists.map(list => copy admin().get("/{list}").body)
-}
-
+// Two of these are equal only if the server shows the same map, down to every field.
 pub fn read_map() -> SeenMap {
   SeenMap {
-    points: json.decode<List<Point>>(admin().get("/points").json_at("items")),
-    buildings: json.decode<List<SeenBuilding>>(admin().get("/buildings").json_at("items")),
-    footpaths: json.decode<List<SeenFootpath>>(admin().get("/footpaths").json_at("items")),
-    facilities: json.decode<List<SeenFacility>>(admin().get("/facilities").json_at("items")),
+    points: read_list<Point>("/points"),
+    buildings: read_list<SeenBuilding>("/buildings"),
+    footpaths: read_list<SeenFootpath>("/footpaths"),
+    facilities: read_list<SeenFacility>("/facilities"),
   }
+}
+
+// It fails if the list has a second page, or a field that T would leave out.
+fn read_list<T: Json + Owned>(path: Str) -> List<T> {
+  page = admin().get(path)
+  expect not page.body.contains(`"next"`)
+  json.decode_strict<List<T>>(page.json_at("items"))
 }
