@@ -17,17 +17,13 @@ import ./scenes/client {
   points_at, points_of, read_map, refusal, route_of, send, send_slowly, trace_building,
   trace_footpath, unreached, weld, with_token,
 }
+import ./scenes/maps {
+  a_division, a_join, a_move, a_weld, add_block, add_block_with_doors, add_kiosk, add_two_surveys,
+  add_west_and_east, an_attachment,
+}
 import ./model { Edit, Refused, SeenEdge, SeenMap }
 
 with main
-
-// Two rooms side by side. The second survey doubled their shared corners, as 7 and 8.
-//   4---3 8---6
-//   |   | |   |
-//   1---2 7---5
-fn add_two_surveys() {
-  add_points([(0, 0), (20, 0), (20, 20), (0, 20), (40, 0), (40, 20), (21, 0), (21, 21)])
-}
 
 // ## Accounts
 
@@ -64,219 +60,6 @@ test "whoever has a leaked token can't take its account back once it's replaced"
     )
     expect held.status() == 401
     expect with_token("amina", replaced.text_at("token")).get("/accounts").status() == 200
-  })
-}
-
-// ## Points
-
-test "a point has whole coordinates on the grid" {
-  with_server(() => {
-    added = admin().post("/points", `{"x":-10000000,"y":10000000}`)
-    expect added.status() == 201 and added.body == `{"id":1,"x":-10000000,"y":10000000}`
-    for body in [`{"x":1.5,"y":0}`, `{"x":10000001,"y":0}`, `{"x":0,"y":-10000001}`, `{"x":0}`] {
-      expect admin().post("/points", body).status() == 400
-    }
-
-    expect anonymous().post("/points", `{"x":0,"y":0}`).status() == 401
-  })
-}
-
-test "points are listed in pages, shown and deleted" {
-  with_server(() => {
-    add_points([(0, 0), (0, 0), (3, 4)])
-    first = admin().get("/points?limit=2")
-    expect first.int_at("items.size") == 2
-    rest = admin().get("/points?after={first.text_at("next")}")
-    expect rest.json_at("items") == `[{"id":3,"x":3,"y":4}]`
-
-    expect admin().get("/points/3").body == `{"id":3,"x":3,"y":4}`
-    expect admin().delete("/points/3").status() == 204
-    expect admin().get("/points/3").status() == 404
-    expect admin().delete("/points/3").status() == 404
-  })
-}
-
-// ## Buildings
-
-test "a building is shown counterclockwise, with its exact area" {
-  with_server(() => {
-    add_points([(0, 0), (0, 3), (3, 0)])
-    traced = trace_building([1, 2, 3])
-    corners = `[{"id":3,"x":3,"y":0},{"id":2,"x":0,"y":3},{"id":1,"x":0,"y":0}]`
-    expect traced.status() == 201
-    expect traced.body == `{"id":1,"name":"House","area":4.5,"corners":` + corners + "}"
-    expect admin().get("/buildings/1").body == traced.body
-    expect admin().get("/buildings/2").status() == 404
-  })
-}
-
-test "a bad outline is refused, and nothing is saved" {
-  with_server(() => {
-    add_two_surveys()
-    expect refusal(trace_building([1, 3, 2, 4])) == "422 crosses_itself"
-    expect refusal(trace_building([1, 2, 3, 1])) == "422 crosses_itself"
-    expect refusal(trace_building([1, 2])) == "422 too_few_corners"
-    expect refusal(trace_building([])) == "422 too_few_corners"
-    expect refusal(trace_building([1, 2, 99])) == "422 no_such_point"
-    expect ids(admin().get("/buildings")) == []
-  })
-}
-
-test "a corner can't be deleted until every building that shares it has gone" {
-  with_server(() => {
-    add_two_surveys()
-    (west, east) = (add_building([1, 2, 3, 4]), add_building([2, 5, 6, 3]))
-    expect ids(admin().get("/buildings?point=2")) == [west, east]
-    expect ids(admin().get("/buildings?point=5")) == [east]
-    for building in [west, east] {
-      expect refusal(admin().delete("/points/2")) == "409 point_in_use"
-      expect corners_of(east) == [2, 5, 6, 3]
-      expect admin().delete("/buildings/{building}").status() == 204
-    }
-
-    expect admin().delete("/points/2").status() == 204
-  })
-}
-
-// ## Footpaths
-
-test "a footpath keeps its points, in the order that they were traced" {
-  with_server(() => {
-    add_two_surveys()
-    (lane, circuit) = (add_footpath([5, 2, 1]), add_footpath([3, 2, 4, 3]))
-    expect points_of(lane) == [5, 2, 1] and points_of(circuit) == [3, 2, 4, 3]
-    expect ids(admin().get("/footpaths")) == [lane, circuit]
-    expect ids(admin().get("/footpaths?point=3")) == [circuit]
-
-    expect refusal(admin().delete("/points/5")) == "409 point_in_use"
-    expect admin().delete("/footpaths/{lane}").status() == 204
-    expect admin().get("/footpaths/{lane}").status() == 404
-    expect admin().delete("/points/5").status() == 204
-  })
-}
-
-test "a bad footpath is refused, and nothing is saved" {
-  with_server(() => {
-    add_two_surveys()
-    expect refusal(trace_footpath([1])) == "422 too_few_points"
-    expect refusal(trace_footpath([1, 2, 2])) == "422 repeats_a_point"
-    expect refusal(trace_footpath([1, 99])) == "422 no_such_point"
-    expect ids(admin().get("/footpaths")) == []
-  })
-}
-
-// ## Facilities
-
-test "a water point stands at a point, which can't be deleted under it" {
-  with_server(() => {
-    add_two_surveys()
-    for body in [`{"name":"A","kind":"water_point"}`, `{"name":"A","kind":"school","point":1}`] {
-      expect admin().post("/facilities", body).status() == 400
-    }
-
-    nowhere = admin().post("/facilities", `{"name":"A","kind":"water_point","point":99}`)
-    expect refusal(nowhere) == "422 no_such_point"
-
-    kiosk = add_water_point(1)
-    expect admin().get("/facilities/{kiosk}").body
-      == `{"id":1,"name":"Kiosk","kind":"water_point","point":1,"entrances":[]}`
-    expect ids(admin().get("/facilities?point=1")) == [kiosk]
-    expect refusal(admin().delete("/points/1")) == "409 point_in_use"
-    expect admin().delete("/facilities/{kiosk}").status() == 204
-    expect admin().delete("/points/1").status() == 204
-  })
-}
-
-test "an entrance is on its building's outline, and keeps the building and the point" {
-  with_server(() => {
-    add_two_surveys()
-    (house, clinic) = (add_building([1, 2, 3, 4]), add_facility("clinic"))
-    expect refusal(mark_entrance(clinic, 5, house)) == "422 not_a_corner"
-    expect refusal(mark_entrance(clinic, 1, 99)) == "422 no_such_building"
-    expect refusal(mark_entrance(clinic, 99)) == "422 no_such_point"
-    expect refusal(mark_entrance(99, 1)) == "422 no_such_facility"
-
-    (door, _gate) = (add_entrance(clinic, 1, house), add_entrance(clinic, 5))
-    expect admin().get("/facilities/{clinic}").json_at("entrances")
-      == `[{"id":1,"facility":1,"point":1,"building":1},{"id":2,"facility":1,"point":5}]`
-    expect ids(admin().get("/facilities?point=5")) == [clinic]
-    expect ids(admin().get("/facilities?point=2")) == []
-
-    expect refusal(admin().delete("/buildings/{house}")) == "409 has_entrances"
-    expect admin().delete("/entrances/{door}").status() == 204
-    expect admin().delete("/buildings/{house}").status() == 204
-
-    expect refusal(admin().delete("/points/5")) == "409 point_in_use"
-    expect admin().delete("/facilities/{clinic}").status() == 204
-    expect admin().delete("/points/5").status() == 204
-  })
-}
-
-test "a facility has at most 100 entrances" {
-  with_server(() => {
-    add_points([(0, 0)])
-    clinic = add_facility("clinic")
-    for _ in 0..100 { _ = add_entrance(clinic, 1) }
-    expect refusal(mark_entrance(clinic, 1)) == "409 too_many_entrances"
-  })
-}
-
-// ## The report
-
-test "a facility is reported until a footpath touches one of its entrances" {
-  with_server(() => {
-    add_two_surveys()
-    (house, clinic) = (add_building([1, 2, 3, 4]), add_facility("clinic"))
-    expect unreached() == [clinic]
-
-    _ = (add_entrance(clinic, 1, house), add_entrance(clinic, 3, house))
-    _ = add_footpath([5, 2, 4])  // It touches the building, but at neither door.
-    expect unreached() == [clinic]
-
-    lane = add_footpath([6, 3, 8])
-    expect unreached() == []
-    expect admin().delete("/footpaths/{lane}").status() == 204
-    expect unreached() == [clinic]
-  })
-}
-
-test "a water point is reached at its own point or by a gate, but not by a doubled point" {
-  with_server(() => {
-    add_points([(0, 0), (9, 0), (9, 0), (5, 5)])
-    (_on_path, doubled, fenced) = (add_water_point(2), add_water_point(3), add_water_point(4))
-    _ = add_footpath([1, 2])
-    expect unreached() == [doubled, fenced]
-
-    first = admin().get("/reports/unreached-facilities?limit=1")
-    rest = admin().get("/reports/unreached-facilities?after={first.text_at("next")}")
-    expect ids(first) == [doubled] and ids(rest) == [fenced]
-
-    _ = add_entrance(fenced, 1)
-    expect unreached() == [doubled]
-  })
-}
-
-test "a footpath of no length reaches nothing, until its points are apart" {
-  with_server(() => {
-    (first, second) = (new_point_at(500, 500), new_point_at(500, 500))
-    (tap, toilet) = (add_water_point(first), add_facility("toilet"))
-    _ = add_entrance(toilet, second)
-    expect trace_footpath([first, second]).status() == 201 and unreached() == [tap, toilet]
-    expect move(second, 500, 501).status() == 200 and unreached() == []
-    expect move(second, 500, 500).status() == 200 and unreached() == [tap, toilet]
-    _ = add_footpath([first, point_at(600, 500)])
-    expect unreached() == [toilet]
-  })
-}
-
-test "a footpath counts if any of its points is apart, until a weld leaves them in one place" {
-  with_server(() => {
-    add_points([(0, 0), (0, 0), (5, 0), (0, 0)])
-    tap = add_water_point(1)
-    lane = add_footpath([1, 2, 3, 2])  // Its first step has no length, and it ends where it began.
-    expect unreached() == []
-    expect weld(4, 3).status() == 200 and points_of(lane) == [1, 2, 4, 2]
-    expect unreached() == [tap]
   })
 }
 
@@ -329,8 +112,6 @@ test "a weld that one shape refuses changes nothing" {
     expect refusal(weld(3, 8)) == "409 too_few_points" and read_map() == with_footpath
   })
 }
-
-fn add_kiosk() -> Int { add_building(points_at([(0, 0), (20, 0), (10, 4)])) }
 
 test "a weld may not turn a kiosk over, into the house next door" {
   with_server(() => {
@@ -713,14 +494,6 @@ test "a join is refused while an entrance is in the wall that it would remove" {
   })
 }
 
-// West and East, whose shared wall runs from (20,0) to (20,20) by way of these corners.
-fn add_west_and_east(middle: [(Int, Int)] = [(20, 10)]) -> (Int, Int) {
-  (
-    add_building(points_at([(0, 0), (20, 0)] + middle + [(20, 20), (0, 20)])),
-    add_building(points_at([(20, 0), (40, 0), (40, 20), (20, 20)] + middle.reversed())),
-  )
-}
-
 // Expects a refusal that changes nothing, and returns its code and its error.
 fn refused_join(keep: Int, remove: Int) -> (Text, Text) {
   before = read_map()
@@ -1092,21 +865,6 @@ fn SeenMap.expect_sound(self) {
   }
 
   expect unreached() == cut_off
-}
-
-// Four rooms in a block, each with a door, and some stray points among their corners.
-//   7---8---9
-//   | 3 | 4 |
-//   4---5---6
-//   | 1 | 2 |
-//   1---2---3
-fn add_block() {
-  add_points(List.filled_by(9, i => (i % 3 * 8, i / 3 * 8)) + [(9, 9), (8, 0), (-1, 7), (12, 4)])
-  for low in [1, 2, 4, 5] {
-    _ = add_entrance(add_facility("clinic"), low, add_building([low, low + 1, low + 4, low + 3]))
-  }
-
-  _ = (add_footpath([12, 10, 13]), add_footpath([11, 3]), add_water_point(10), add_water_point(9))
 }
 
 fn pick<T: Copy + Owned>(edit rng: random.Rng, choices: [T]) -> T {
@@ -1583,20 +1341,6 @@ test "whatever fails during a weld, it's made in full or not at all" {
     }
   })
 }
-
-// The block, with a second door in each room. A weld, a join or a division below then has to move
-// some doors, and leave others. The attachment bends a wall of two rooms, and a footpath along it.
-fn add_block_with_doors() {
-  add_block()
-  for room in 1..=4 { _ = add_entrance(room, 5, room) }
-  _ = add_footpath([6, 5])
-}
-
-const a_move: Edit = :move(5, 10, 7)
-const a_weld: Edit = :weld(10, 5)
-const an_attachment: Edit = :attach(13, 5, 6)
-const a_join: Edit = :join(1, 2)
-const a_division: Edit = :divide(1, 2, 4)
 
 fn expect_all_or_nothing(change: Edit) {
   with_server(() => {
