@@ -141,6 +141,14 @@ pub fn send(change: Edit, client: TestClient = admin()) -> Reply {
   }
 }
 
+// Expects a refusal that changes nothing, and returns its code and its error.
+pub fn refused_join(keep: Int, remove: Int) -> (Text, Text) {
+  before = read_map()
+  reply = join(keep, remove)
+  expect reply.status() == 409 and read_map() == before
+  (reply.text_at("code"), reply.text_at("error"))
+}
+
 // ## Reading replies
 
 // The ids in one of a reply's lists.
