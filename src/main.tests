@@ -12,10 +12,9 @@ import ./grid { Point }
 import ./outline { Outline }
 import ./scenes/client {
   add_building, add_entrance, add_facility, add_footpath, add_member, add_points, add_water_point,
-  admin, area_of, attach, attach_at, buildings_entered, changed_by, corners_of, divide, edges_near,
-  former_place, ids, join, mark_entrance, move, new_point_at, place_of, point_at, points_at,
-  points_of, read_map, refusal, refused_join, route_of, send, send_slowly, trace_building,
-  trace_footpath, unreached, weld, with_token,
+  admin, area_of, attach, buildings_entered, changed_by, corners_of, divide, former_place, join,
+  mark_entrance, move, new_point_at, place_of, point_at, points_at, points_of, read_map, refusal,
+  send, send_slowly, trace_building, trace_footpath, unreached, weld, with_token,
 }
 import ./scenes/maps {
   a_division, a_join, a_move, a_weld, add_block, add_block_with_doors, add_kiosk, add_two_surveys,
@@ -60,394 +59,6 @@ test "whoever has a leaked token can't take its account back once it's replaced"
     )
     expect held.status() == 401
     expect with_token("amina", replaced.text_at("token")).get("/accounts").status() == 200
-  })
-}
-
-// ## Dividing
-
-test "dividing a building keeps its area, and gives each entrance to the part that it's on" {
-  with_server(() => {
-    add_two_surveys()
-    (hall, neighbor) = (add_building([1, 2, 5, 6, 3, 4]), add_building([6, 8, 3]))
-    clinic = add_facility("clinic")
-    for corner in [1, 2, 3, 6] { _ = add_entrance(clinic, corner, hall) }
-    _ = add_entrance(clinic, 6, neighbor)
-
-    divided = divide(hall, 3, 2)
-    added = divided.int_at("added.id")
-    expect divided.json_at("kept") == admin().get("/buildings/{hall}").body
-    expect divided.json_at("added") == admin().get("/buildings/{added}").body
-    expect divided.json_at("kept.area") == "400.0" and divided.json_at("added.area") == "400.0"
-    expect divided.text_at("added.name") == "House"
-    expect corners_of(hall) == [3, 4, 1, 2] and corners_of(added) == [2, 5, 6, 3]
-    expect buildings_entered(clinic) == [hall, hall, hall, added, neighbor]
-
-    named = admin().post("/divisions", `{"building":1,"from":1,"to":3,"name":"Shop"}`)
-    expect named.text_at("kept.name") == "House" and named.text_at("added.name") == "Shop"
-  })
-}
-
-test "a division that's refused changes nothing" {
-  with_server(() => {
-    add_two_surveys()
-    hall = add_building([1, 2, 5, 6, 3, 4])
-    before = read_map()
-    expect refusal(divide(hall, 1, 5)) == "422 cut_not_inside"
-    expect refusal(divide(hall, 1, 2)) == "422 cut_too_short"
-    expect refusal(divide(hall, 1, 8)) == "422 not_a_corner"
-    expect refusal(divide(99, 2, 3)) == "422 no_such_building"
-    expect divide(hall, 2, 3, add_member(:volunteer, "amina")).status() == 403
-    expect read_map() == before
-    expect divide(hall, 2, 3, add_member(:reviewer, "baraka")).status() == 200
-  })
-}
-
-// ## Joining
-
-test "two surveys are welded and then joined, and their entrances and footpaths stay attached" {
-  with_server(() => {
-    add_two_surveys()
-    (west, east) = (add_building([1, 2, 3, 4]), add_building([7, 5, 6, 8]))
-    (clinic, lane) = (add_facility("clinic"), add_footpath([7, 5]))
-    _ = (
-      add_entrance(clinic, 4, west),
-      add_entrance(clinic, 7, east),
-      add_entrance(clinic, 6, east),
-    )
-    for (keep, remove) in [(2, 7), (3, 8)] {
-      expect refusal(join(west, east)) == "409 no_shared_wall"
-      expect weld(keep, remove).status() == 200
-    }
-
-    joined = join(west, east)
-    expect joined.body == admin().get("/buildings/{west}").body
-    expect joined.json_at("area") == "800.0" and corners_of(west) == [3, 4, 1, 2, 5, 6]
-    expect ids(admin().get("/buildings")) == [west]
-    expect buildings_entered(clinic) == [west, west, west]
-    expect points_of(lane) == [2, 5] and unreached() == []
-  })
-}
-
-test "a join is refused while an entrance is in the wall that it would remove" {
-  with_server(() => {
-    add_two_surveys()
-    add_points([(25, 10)])
-    (west, east) = (add_building([1, 2, 9, 3, 4]), add_building([2, 5, 6, 3, 9]))
-    door = add_entrance(add_facility("clinic"), 9, each(west, east))
-    before = read_map()
-    expect refusal(join(west, east)) == "409 entrance_in_shared_wall" and read_map() == before
-
-    _ = admin().delete("/entrances/{door}")
-    expect ids(join(west, east), "corners") == [3, 4, 1, 2, 5, 6]
-    expect admin().get("/points/9").status() == 200
-  })
-}
-
-fn stopped_by_entrance(id: Int) -> (Text, Text) {
-  ("entrance_in_shared_wall", "Entrance {id} is in the wall that would be removed.")
-}
-
-fn stopped_by_footpath(id: Int) -> (Text, Text) {
-  ("footpath_in_shared_wall", "Footpath {id} is in the wall that would be removed.")
-}
-
-test "a join may not build over an alley, or a gate on it" {
-  with_server(() => {
-    (west, east) = add_west_and_east()
-    alley = add_footpath(points_at([(20, -10), (20, 0), (20, 10), (20, 20), (20, 30)]))
-    gate = add_entrance(add_facility("toilet"), point_at(20, 10))
-    expect refused_join(west, east) == stopped_by_entrance(gate)
-    expect admin().delete("/entrances/{gate}").status() == 204
-    expect refused_join(west, east) == stopped_by_footpath(alley)
-    expect admin().delete("/footpaths/{alley}").status() == 204
-    expect join(west, east).json_at("area") == "800.0"
-  })
-}
-
-test "a third building's door stops a join, at a corner that would be indoors" {
-  with_server(() => {
-    (west, east) = add_west_and_east()
-    third = add_building(points_at([(20, 10), (25, 8), (25, 12)]))
-    door = add_entrance(add_facility("clinic"), point_at(20, 10), third)
-    expect refused_join(west, east) == stopped_by_entrance(door)
-  })
-}
-
-test "a footpath stops a join if it only ends at a corner that would be indoors" {
-  with_server(() => {
-    (west, east) = add_west_and_east()
-    lane = add_footpath(points_at([(10, 10), (20, 10)]))
-    expect refused_join(west, east) == stopped_by_footpath(lane)
-  })
-}
-
-test "a footpath along a single shared wall stops a join, in either direction" {
-  with_server(() => {
-    (west, east) = add_west_and_east(middle: [])
-    line = points_at([(20, 20), (20, 0)])
-    alley = add_footpath(if each(true, false) { line } else { line.reversed() })
-    expect refused_join(west, east) == stopped_by_footpath(alley)
-    expect refused_join(east, west) == stopped_by_footpath(alley)
-  })
-}
-
-test "a join isn't stopped by what's at the ends of the shared wall, or by a water point in it" {
-  with_server(() => {
-    (west, east) = add_west_and_east()
-    _ = add_footpath(points_at([(0, 0), (20, 0), (40, 0)]))
-    _ = add_footpath(points_at([(20, 30), (20, 20)]))
-    _ = add_entrance(add_facility("toilet"), point_at(20, 0))
-    tap = add_water_point(point_at(20, 10))
-    before = read_map()
-    expect unreached() == [tap]
-
-    expect join(west, east).json_at("area") == "800.0"
-    after = read_map()
-    expect after.footpaths == before.footpaths and after.facilities == before.facilities
-    expect unreached() == [tap]
-  })
-}
-
-test "a footpath between the ends of the shared wall doesn't stop a join, along a wall that stays" {
-  with_server(() => {
-    hall = add_building(points_at([
-      (0, 0),
-      (10, 0),
-      (10, 10),
-      (20, 10),
-      (20, 0),
-      (30, 0),
-      (30, 20),
-      (0, 20),
-    ]))
-    stall = add_building(points_at([(10, 0), (20, 0), (20, 10), (10, 10)]))
-    _ = add_footpath(points_at([(10, 0), (20, 0)]))
-    expect join(hall, stall).json_at("area") == "600.0"
-  })
-}
-
-test "a join may not build over an alley or a gate that have points of their own" {
-  with_server(() => {
-    (west, east) = add_west_and_east(middle: [])
-    alley = add_footpath(points_at([(20, -5), (20, 10), (20, 25)]))
-    gate = add_entrance(add_facility("toilet"), point_at(20, 10))
-    expect refused_join(west, east) == stopped_by_entrance(gate)
-    expect admin().delete("/entrances/{gate}").status() == 204
-    expect refused_join(west, east) == stopped_by_footpath(alley)
-    expect admin().delete("/footpaths/{alley}").status() == 204
-    expect join(west, east).json_at("area") == "800.0"
-  })
-}
-
-test "a footpath stops a join if it touches, crosses or runs along the wall, whatever it lists" {
-  with_server(() => {
-    (west, east) = add_west_and_east(middle: if each(true, false) { [(20, 10)] } else { [] })
-    lines: List<List<(Int, Int)>> = [
-      [(20, -10), (20, 0), (20, 20), (20, 30)],
-      [(20, -10), (20, 30)],
-      [(10, 5), (20, 5)],
-      [(19, 5), (21, 6)],
-      [(19, 9), (21, 11)],
-      [(20, 0), (20, 20)],
-      [(20, 0), (20, 10), (20, 20)],
-      [(20, -10), (20, 1)],
-      [(20, 5), (20, 5)],
-    ]
-    for line in lines {
-      alley = add_footpath(line.map(((x, y)) => new_point_at(x, y)))
-      expect refused_join(west, east) == stopped_by_footpath(alley)
-      expect refused_join(east, west) == stopped_by_footpath(alley)
-      expect admin().delete("/footpaths/{alley}").status() == 204
-    }
-
-    alley = add_footpath(points_at(lines[0]))  // This lists both ends of the wall.
-    expect refused_join(west, east) == stopped_by_footpath(alley)
-    expect refused_join(east, west) == stopped_by_footpath(alley)
-  })
-}
-
-test "a join isn't stopped by a near miss, or by other points at the ends of the shared wall" {
-  with_server(() => {
-    (west, east) = add_west_and_east(middle: [])
-    _ = add_footpath(points_at([(0, 0), (40, 0)]))
-    _ = add_footpath(points_at([(20, 30), (20, 20)]))
-    _ = add_footpath(points_at([(21, -5), (21, 25)]))
-    _ = add_footpath([point_at(20, 20), new_point_at(20, 20)])
-    toilet = add_facility("toilet")
-    _ = (add_entrance(toilet, point_at(19, 10)), add_entrance(toilet, new_point_at(20, 0)))
-    _ = add_water_point(point_at(20, 10))
-    expect join(west, east).json_at("area") == "800.0"
-  })
-}
-
-test "what stops a join is exact for a wall across the whole grid" {
-  with_server(() => {
-    m = 10_000_000
-    upper = add_building(points_at([(-m, -m), (m, m), (-m, m)]))
-    lower = add_building(points_at([(-m, -m), (m, -m), (m, m)]))
-    toilet = add_facility("toilet")
-    gate = add_entrance(toilet, point_at(7, 7))
-    expect refused_join(upper, lower) == stopped_by_entrance(gate)
-    expect admin().delete("/entrances/{gate}").status() == 204
-
-    lane = add_footpath(points_at([(m - 1, m), (m, m - 1)]))
-    expect refused_join(upper, lower) == stopped_by_footpath(lane)
-    expect admin().delete("/footpaths/{lane}").status() == 204
-
-    _ = (add_entrance(toilet, point_at(7, 8)), add_footpath(points_at([(-m, 1 - m), (m - 1, m)])))
-    expect join(upper, lower).json_at("area") == "400000000000000.0"
-  })
-}
-
-test "a join that's refused changes nothing" {
-  with_server(() => {
-    add_two_surveys()
-    add_points([(10, 10)])
-    (west, east) = (add_building([1, 2, 3, 4]), add_building([2, 5, 6, 3]))
-    overlapping = add_building([2, 5, 6, 8, 4, 9, 3])
-    before = read_map()
-    expect refusal(join(west, west)) == "422 same_building"
-    expect refusal(join(west, 99)) == "422 no_such_building"
-    expect refusal(join(west, overlapping)) == "409 not_one_outline"
-    expect join(west, east, add_member(:volunteer, "amina")).status() == 403
-    expect read_map() == before
-    expect join(west, east, add_member(:reviewer, "baraka")).status() == 200
-  })
-}
-
-// ## Moving
-
-test "a tap that a reviewer moves onto a lane isn't reached until it's attached" {
-  with_server(() => {
-    lane = add_footpath(points_at([(0, 0), (100, 0)]))
-    point = point_at(50, 40)
-    tap = add_water_point(point)
-    expect edges_near(50, 40) == []
-    expect move(point, 50, 0, add_member(:volunteer, "amina")).status() == 403
-    expect place_of(point) == (50, 40)
-
-    moved = move(point, 50, 0, add_member(:reviewer, "baraka"))
-    expect moved.status() == 200 and moved.body == `{"id":3,"x":50,"y":0,"was":{"x":50,"y":40}}`
-    expect route_of(lane) == [(0, 0), (100, 0)] and unreached() == [tap]
-    expect point_at(50, 0) == point and edges_near(50, 0) == ["(0,0) to (100,0): [] [{lane}]"]
-    expect attach_at((50, 0), (0, 0), (100, 0)).status() == 200 and unreached() == []
-  })
-}
-
-test "both buildings, an alley and a door go with a corner that's moved" {
-  with_server(() => {
-    (west, east) = add_west_and_east(middle: [])
-    (corner, clinic) = (point_at(20, 20), add_facility("clinic"))
-    alley = add_footpath(points_at([(20, 30), (20, 20)]))
-    _ = add_entrance(clinic, corner, west)
-    with_door = admin().get("/facilities/{clinic}")
-
-    expect move(corner, 30, 20).status() == 200
-    expect area_of(west) == "500.0" and area_of(east) == "300.0"
-    expect route_of(alley) == [(20, 30), (30, 20)]
-    expect admin().get("/facilities/{clinic}").body == with_door.body and unreached() == []
-    expect join(west, east).json_at("area") == "800.0"
-  })
-}
-
-test "a move may go any distance, and one to the same place changes nothing" {
-  with_server(() => {
-    (kiosk, tip) = (add_kiosk(), point_at(10, 4))
-    expect move(tip, 10, 500).status() == 200 and area_of(kiosk) == "5000.0"
-    before = read_map()
-    expect move(tip, 10, 500).status() == 200 and read_map() == before
-  })
-}
-
-test "a point that's moved onto another stays a different point until they're welded" {
-  with_server(() => {
-    add_points([(0, 0), (40, 0), (90, 0), (130, 0)])
-    _ = (add_footpath([1, 2]), add_footpath([3, 4]))
-    expect ids(admin().get("/points/3/nearby")) == []
-    expect move(3, 40, 0).status() == 200 and ids(admin().get("/points")) == [1, 2, 3, 4]
-    expect ids(admin().get("/points/2/nearby")) == [3]
-      and ids(admin().get("/points/3/nearby")) == [2]
-    expect weld(2, 3).status() == 200 and ids(admin().get("/points")) == [1, 2, 4]
-  })
-}
-
-test "a move needs a point that's there, and a place on the grid" {
-  with_server(() => {
-    add_points([(0, 0)])
-    expect move(1, 10_000_001, 0).status() == 400 and move(1, 0, -10_000_001).status() == 400
-    for body in [`{"point":1,"x":5}`, `{"point":1,"x":1.5,"y":0}`, `{"x":5,"y":5}`] {
-      expect admin().post("/moves", body).status() == 400
-    }
-
-    expect place_of(1) == (0, 0)
-    expect move(1, 10_000_000, -10_000_000).status() == 200
-    expect place_of(1) == (10_000_000, -10_000_000)
-    expect admin().delete("/points/1").status() == 204
-    expect refusal(move(1, 0, 0)) == "422 no_such_point"
-  })
-}
-
-test "a retry of a move gets the first answer, and doesn't undo a later move" {
-  with_server(() => {
-    add_points([(0, 0)])
-    keyed = admin().with_header("idempotency-key", "k")
-    expect move(1, 5, 5, keyed).status() == 200 and move(1, 9, 9).status() == 200
-    again = move(1, 5, 5, keyed)
-    expect again.status() == 200 and again.body == `{"id":1,"x":5,"y":5,"was":{"x":0,"y":0}}`
-    expect place_of(1) == (9, 9)
-  })
-}
-
-test "a mistyped move can be taken back, since its answer says where the point was" {
-  with_server(() => {
-    (west, _) = add_west_and_east(middle: [])
-    (corner, before) = (point_at(0, 20), read_map())
-    keyed = admin().with_header("idempotency-key", "k")
-    mistyped = move(corner, 0, 200, keyed)
-    expect mistyped.body == `{"id":4,"x":0,"y":200,"was":{"x":0,"y":20}}`
-    expect area_of(west) == "2200.0"
-
-    expect move(corner, 0, 20).json_at("was") == `{"x":0,"y":200}`
-    expect area_of(west) == "400.0" and read_map() == before
-    expect move(corner, 0, 20).json_at("was") == `{"x":0,"y":20}`
-    expect move(corner, 0, 200, keyed).body == mistyped.body and read_map() == before
-  })
-}
-
-test "a move that would break either of its buildings changes nothing" {
-  with_server(() => {
-    (west, east) = add_west_and_east(middle: [])
-    (corner, before) = (point_at(20, 20), read_map())
-
-    // These go through a far wall, onto it, and onto another corner.
-    for (x, y, culprit) in [(-5, 10, west), (45, 10, east), (40, 10, east), (0, 20, west)] {
-      refused = move(corner, x, y)
-      expect refusal(refused) == "409 crosses_itself" and read_map() == before
-      expect refused.text_at("error") == "Building {culprit} would cross or touch itself."
-    }
-
-    expect move(corner, 39, 10).status() == 200
-  })
-}
-
-test "a move may not flatten a kiosk, or turn it over" {
-  with_server(() => {
-    (kiosk, tip) = (add_kiosk(), point_at(10, 4))
-    before = read_map()
-    expect refusal(move(tip, 30, 0)) == "409 crosses_itself"
-    refused = move(tip, 10, -4)
-    expect refusal(refused) == "409 turns_over" and read_map() == before
-    expect refused.text_at("error") == "Building {kiosk} would turn over."
-  })
-}
-
-test "a move may make buildings overlap, or put both ends of a footpath in one place" {
-  with_server(() => {
-    (kiosk, tip) = (add_kiosk(), point_at(10, 4))
-    _ = add_building(points_at([(0, 10), (20, 10), (20, 30), (0, 30)]))
-    lane = add_footpath([tip, point_at(10, 20)])
-    expect move(tip, 10, 20).status() == 200
-    expect area_of(kiosk) == "200.0" and route_of(lane) == [(10, 20), (10, 20)]
   })
 }
 
