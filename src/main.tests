@@ -9,18 +9,19 @@ import server/db { Schema }
 import server/scenarios { Reply, anonymous, kill, served_routes, start }
 import server/test_db
 import ./grid { Point }
-import ./outline { Outline }
 import ./scenes/client {
   add_building, add_entrance, add_facility, add_footpath, add_member, add_points, add_water_point,
   admin, area_of, attach, buildings_entered, changed_by, corners_of, divide, former_place, join,
   mark_entrance, move, new_point_at, place_of, point_at, points_at, points_of, read_map, refusal,
-  send, send_slowly, trace_building, trace_footpath, unreached, weld, with_token,
+  send, send_slowly, trace_building, trace_footpath, weld, with_token,
 }
 import ./scenes/maps {
   a_division, a_join, a_move, a_weld, add_block, add_block_with_doors, add_kiosk, add_two_surveys,
   add_west_and_east, an_attachment,
 }
-import ./model { Edit, Refused, SeenEdge, SeenMap }
+import ./scenes/model { Edit, SeenEdge, SeenMap }
+import ./scenes/modeled { edit_as_modeled, expect_made, in_order }
+import ./scenes/rules { expect_nothing_lost, expect_sound }
 
 with main
 
@@ -64,60 +65,6 @@ test "whoever has a leaked token can't take its account back once it's replaced"
 
 // ## Random editing
 // After each edit, the whole map is compared with the model's, and the rules are checked on it.
-
-fn SeenMap.total_area(self) -> buildings.Area { @buildings.sum(building => building.area) }
-
-fn SeenMap.uses_outside_buildings(self) -> List<(Text, Int)> {
-  @point_uses().filter(((feature, _)) => not feature.starts_with("building"))
-}
-
-// The entrances, and the points and steps of footpaths, that are on these buildings' outlines. A
-// point counts by its place, even if no outline lists it.
-fn SeenMap.along_outlines(self, building_ids: [Int]) -> Set<Text> {
-  var found = Set<Text>()
-  for building in @buildings.filter(building => building_ids.has(building.id)) {
-    ring = building.corners.map(corner => corner.id)
-    for (feature, id) in @uses_outside_buildings() {
-      is_on_wall = model.walls(building.corners).any(((a, b)) => model.lies_on(@point(id), a, b))
-      if is_on_wall and not feature.starts_with("water point") { found.add("{feature} at {id}") }
-    }
-
-    for footpath in @footpaths {
-      for step in 1..footpath.points.size {
-        from = ring.find(footpath.points[step - 1].id) else continue
-        to = ring.find(footpath.points[step].id) else continue
-        if (from - to).abs() == 1 or (from - to).abs() == ring.size - 1 {
-          found.add("step {step} of footpath {footpath.id}")
-        }
-      }
-    }
-  }
-
-  found
-}
-
-fn SeenMap.expect_sound(self) {
-  for building in @buildings { expect Outline.counterclockwise(building.corners) succeeds }
-
-  walkable = @footpaths.filter(
-    footpath => model.steps(footpath.points).any(((a, b)) => not is_within(0, a, b))
-  )
-  var cut_off = List<Int>()
-  for facility in @facilities {
-    for entrance in facility.entrances {
-      id = entrance.building else continue
-      expect @point_uses().has(("building {id}", entrance.point))
-    }
-
-    is_reached = walkable.any(footpath => footpath.points.any(point => {
-      facility.point == point.id or facility.entrances.any(entrance => entrance.point == point.id)
-    }))
-
-    if not is_reached { cut_off.push(facility.id) }
-  }
-
-  expect unreached() == cut_off
-}
 
 fn pick<T: Copy + Owned>(edit rng: random.Rng, choices: [T]) -> T {
   choices[rng.below(choices.size)]
@@ -167,101 +114,6 @@ fn is_within(reach: Int, a: Point, b: Point) -> Bool {
   (a.x - b.x).abs() <= reach and (a.y - b.y).abs() <= reach
 }
 
-// The database chooses the id of a division's new building, which is then the last one.
-fn SeenMap.last_id(self) -> Int { @buildings[@buildings.size - 1].id }
-
-// Makes one edit, expects just what the model does, and returns the map as it then is.
-fn edit_as_modeled(before: SeenMap, change: Edit) -> SeenMap {
-  reply = send(change)
-  after = read_map()
-  expected = before.after(change, after.last_id()) catch Refused(refused) {
-    expect refusal(reply) == refused.reply and after == before
-    expect refused.culprits.is_empty()
-      or refused.culprits.any(culprit => reply.text_at("error").starts_with("{culprit} "))
-    return after
-  }
-
-  expect reply.status() == if change is :delete_point(_) { 204 } else { 200 }
-  expect after.from_lowest_corners() == expected
-  if change is :attach(_, from, to) {
-    edge = before.edge(before.point(from), before.point(to))
-    expect changed_by(reply) == "{edge.buildings} {edge.footpaths}"
-  }
-
-  // A move is taken back with nothing but its answer, and then that's taken back too.
-  if change is :move(_, _, _) {
-    back = move_back(reply)
-    expect back.status() == 200 and read_map() == before
-    expect move_back(back).body == reply.body and read_map() == after
-  }
-
-  after
-}
-
-fn move_back(moved: Reply) -> Reply {
-  (x, y) = former_place(moved)
-  move(moved.int_at("id"), x, y)
-}
-
-// These don't depend on the model, so they'd notice a mistake that it shared with the server.
-fn expect_nothing_lost(before: SeenMap, change: Edit, after: SeenMap) {
-  if change is :join(keep, remove) {
-    expect after.along_outlines([keep, remove]) == before.along_outlines([keep, remove])
-  }
-
-  match change {
-    :move(id, _, _) => {
-      expect after.point_uses() == before.point_uses() and after.facilities == before.facilities
-      expect after.points.filter(point => point.id != id)
-        == before.points.filter(point => point.id != id)
-    }
-    :weld(keep, remove) => if after != before {
-      moved =
-        before.point_uses().map(((feature, id)) => (feature, if id == remove { keep } else { id }))
-      expect Set.of(after.point_uses()) == Set.of(moved)
-    }
-    :attach(point, from, to) => if after != before { expect_no_gap(before, point, from, to, after) }
-    :join(_, _) | :divide(_, _, _) => {
-      expect after.total_area() == before.total_area()
-      expect after.uses_outside_buildings() == before.uses_outside_buildings()
-    }
-    :delete_point(_) => { expect after.point_uses() == before.point_uses() }
-  }
-}
-
-// Each shape's walls or steps, in order, by the ids of their ends.
-fn SeenMap.strokes(self) -> List<(Text, Int, Int)> {
-  of_buildings = @buildings.flat_map(
-    building => model.walls(building.corners)
-      .map(((a, b)) => ("building {building.id}", a.id, b.id))
-  )
-  of_buildings + @footpaths.flat_map(
-    footpath => model.steps(footpath.points).map(((a, b)) => ("footpath {footpath.id}", a.id, b.id))
-  )
-}
-
-fn expect_no_gap(before: SeenMap, point: Int, from: Int, to: Int, after: SeenMap) {
-  var bent = List<(Text, Int, Int)>()
-  for (shape, a, b) in before.strokes() {
-    if (a, b) == (from, to) or (a, b) == (to, from) {
-      bent.push((shape, a, point))
-      bent.push((shape, point, b))
-    } else {
-      bent.push((shape, a, b))
-    }
-  }
-
-  expect after.strokes() == bent
-  expect after.points == before.points and after.facilities == before.facilities
-
-  // If the edge has as many buildings on each side, what those on one gain the others lose.
-  walls =
-    before.strokes().filter(stroke => stroke.0.starts_with("building")).map(((_, a, b)) => (a, b))
-  if walls.count(wall => wall == (from, to)) == walls.count(wall => wall == (to, from)) {
-    expect after.total_area() == before.total_area()
-  }
-}
-
 test "no series of edits breaks a rule, and each is made or refused as the model says" (seed: u32) {
   set_time_limit(120s)
   with_server(() => {
@@ -271,7 +123,7 @@ test "no series of edits breaks a rule, and each is made or refused as the model
       change = random_edit(edit rng, map)
       after = edit_as_modeled(map, change)
       expect_nothing_lost(map, change, after)
-      after.expect_sound()
+      expect_sound(after)
       map = after
     }
   })
@@ -316,7 +168,7 @@ test "whatever is drawn, a point's nearby edges and its attachments are as the m
       change = random_attachment(edit rng, map, point)
       after = edit_as_modeled(map, change)
       expect_nothing_lost(map, change, after)
-      after.expect_sound()
+      expect_sound(after)
       map = after
     }
   })
@@ -348,14 +200,14 @@ test "however points come together and part, only footpaths of some length short
     }
 
     var map = read_map()
-    map.expect_sound()
+    expect_sound(map)
     for _ in 0..8 {
       (point, other, (x, y)) = (1 + rng.below(6), 1 + rng.below(6), pick(edit rng, places))
       map = edit_as_modeled(
         map,
         if rng.below(4) == 0 { :weld(point, other) } else { :move(point, x, y) },
       )
-      map.expect_sound()
+      expect_sound(map)
     }
   })
 }
@@ -469,7 +321,7 @@ test "of two welds that would cross a building's walls together, only one is mad
     add_points([(0, 0), (20, 16), (40, 0), (40, 40), (20, 24), (0, 40), (20, 21), (20, 19)])
     _ = add_building([1, 2, 3, 4, 5, 6])
     expect race_of(() => weld(7, 2), () => weld(8, 5)) is (200, 409) | (409, 200)
-    read_map().expect_sound()
+    expect_sound(read_map())
   })
 }
 
@@ -508,7 +360,7 @@ test "a building that two neighbors join at once is only counted once" {
     expect admin().delete("/footpaths/1").status() == 204  // It crosses between rooms 1 and 3.
     expect race_of(() => join(2, 1), () => join(3, 1)) is (200, 422) | (422, 200)
     map = read_map()
-    map.expect_sound()
+    expect_sound(map)
     expect map.buildings.size == 3 and map.total_area() == 256
   })
 }
@@ -519,7 +371,7 @@ test "an entrance that's marked during a division ends up on the right part, or 
     (hall, clinic) = (add_building([1, 2, 5, 6, 3, 4]), add_facility("clinic"))
     statuses = race_of(() => divide(hall, 3, 2), () => mark_entrance(clinic, 5, hall))
     expect statuses is (200, 201) | (200, 422)
-    read_map().expect_sound()
+    expect_sound(read_map())
     expect buildings_entered(clinic).size == if statuses.1 == 201 { 1 } else { 0 }
   })
 }
@@ -632,11 +484,6 @@ test "whatever fails during a move, it's made in full or not at all" {
   expect_all_or_nothing(a_move)
 }
 
-fn expect_made(before: SeenMap, change: Edit, after: SeenMap) {
-  expect after.from_lowest_corners() == before.after(change, after.last_id())
-  expect_nothing_lost(before, change, after)
-}
-
 // While the table `broken` lists a kind of write, such as "UPDATE entrance", the database rejects
 // it.
 const breakable_writes: Sql = """
@@ -689,21 +536,6 @@ test "a move that the database rejects isn't answered as made" {
     send_to_database("insert into broken values ('UPDATE point')")
     expect send(a_move).status() == 500 and read_map() == before
   })
-}
-
-// The map after the edits in this order, and which of them were made.
-fn in_order(before: SeenMap, changes: [Edit], new_id: Int) -> (SeenMap, List<Bool>) {
-  var map = before.from_lowest_corners(), made = List<Bool>()
-  for change in changes {
-    map = map.after(change, new_id) catch Refused(_) {
-      made.push(false)
-      continue
-    }
-
-    made.push(true)
-  }
-
-  (map, made)
 }
 
 test "two different repairs of one building end as if one had come first" {
@@ -802,7 +634,7 @@ test "a move and another repair of its shapes end as if one had come first" {
       (a_move, Edit.move(5, 7, 10)),
     )
     expect_one_comes_first(first, second)
-    read_map().expect_sound()
+    expect_sound(read_map())
   })
 }
 
@@ -812,7 +644,7 @@ test "a building that's traced during a move that would cross it either stops th
     statuses = race_of(() => move(3, -5, 10), () => trace_building([1, 2, 3, 4]))
     expect statuses is (200, 422) | (409, 201)
     expect place_of(3) == if statuses.0 == 200 { (-5, 10) } else { (20, 20) }
-    read_map().expect_sound()
+    expect_sound(read_map())
   })
 }
 

@@ -5,7 +5,7 @@ import server/scenarios { Reply, TestClient, as_user, wait }
 import ../access { Role }
 import ../grid { Point }
 import ../main { admin_token }
-import ../model { Edit, SeenBuilding, SeenEdge, SeenFacility, SeenFootpath, SeenMap }
+import ./model { Edit, SeenBuilding, SeenEdge, SeenFacility, SeenFootpath, SeenMap }
 
 // ## Callers
 

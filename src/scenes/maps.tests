@@ -2,7 +2,7 @@
 import ./client {
   add_building, add_entrance, add_facility, add_footpath, add_points, add_water_point, points_at,
 }
-import ../model { Edit }
+import ./model { Edit }
 
 // Two rooms side by side. The second survey doubled their shared corners, as 7 and 8.
 //   4---3 8---6

@@ -1,7 +1,7 @@
 // A slow, plain model of the map, written from NOTES.md. It calls none of the server's geometry.
 import json { Json }
-import ./buildings { Area }
-import ./grid { Point }
+import ../buildings { Area }
+import ../grid { Point }
 
 pub data SeenBuilding is Json { id: Int, name: Text, area: Area, corners: List<Point> }
 pub data SeenFootpath is Json { id: Int, name: Text, points: List<Point> }
@@ -62,6 +62,11 @@ pub fn SeenMap.from_lowest_corners(self) -> SeenMap {
     }),
   }
 }
+
+// The database chooses the id of a division's new building, which is then the last one.
+pub fn SeenMap.last_id(self) -> Int { @buildings[@buildings.size - 1].id }
+
+pub fn SeenMap.total_area(self) -> Area { @buildings.sum(building => building.area) }
 
 // Each feature, and a point that it uses.
 pub fn SeenMap.point_uses(self) -> List<(Text, Int)> {
