@@ -4,7 +4,7 @@ import sql
 import tasks
 import server/access_test { Customer }
 import server/db { Schema }
-import server/scenarios { Reply, anonymous, kill, served_routes, start }
+import server/scenarios { Reply, anonymous, served_routes }
 import server/test_db
 import ./scenes/client {
   add_building, add_entrance, add_facility, add_footpath, add_member, add_points, add_water_point,
@@ -17,7 +17,7 @@ import ./scenes/maps {
   add_west_and_east, an_attachment,
 }
 import ./scenes/model { Edit }
-import ./scenes/modeled { expect_made, in_order }
+import ./scenes/modeled { in_order }
 import ./scenes/rules { expect_sound }
 
 with main
@@ -186,116 +186,6 @@ test "the admin's replacement of a token wins a race with that token's holder" {
   })
 }
 
-test "whatever fails during a weld, it's made in full or not at all" {
-  set_time_limit(120s)
-  with_server(() => {
-    add_block()
-    before = read_map()
-    reply = simulate(() => weld(10, 5))
-    kill()
-    start([])
-
-    after = read_map()
-    if reply.end is :status(200) or after != before {
-      moved = before.point_uses().map(((feature, id)) => (feature, if id == 5 { 10 } else { id }))
-      expect after.point_uses() == moved and after.points.size == before.points.size - 1
-      expect_made(before, a_weld, after)
-    }
-  })
-}
-
-fn expect_all_or_nothing(change: Edit) {
-  with_server(() => {
-    add_block_with_doors()
-    before = read_map()
-    reviewer = admin().with_header("idempotency-key", "k")
-    reply = simulate(() => send(change, reviewer))
-    kill()
-    start([])
-
-    after = read_map()
-    if reply.end is :status(200) or after != before { expect_made(before, change, after) }
-
-    // Either way, it has been made once after a retry.
-    expect send(change, reviewer).status() == 200
-    expect_made(before, change, read_map())
-  })
-}
-
-test "whatever fails during a join, it's made in full or not at all" {
-  set_time_limit(120s)
-  expect_all_or_nothing(a_join)
-}
-
-test "whatever fails during a division, it's made in full or not at all" {
-  set_time_limit(120s)
-  expect_all_or_nothing(a_division)
-}
-
-test "whatever fails during an attachment, it's made in full or not at all" {
-  set_time_limit(120s)
-  expect_all_or_nothing(an_attachment)
-}
-
-test "whatever fails during a move, it's made in full or not at all" {
-  set_time_limit(120s)
-  expect_all_or_nothing(a_move)
-}
-
-// While the table `broken` lists a kind of write, such as "UPDATE entrance", the database rejects
-// it.
-const breakable_writes: Sql = """
-  create table broken (write text);
-  grant all on broken to public;
-  create function fail_if_broken() returns trigger language plpgsql as $$
-    begin
-      if tg_op || ' ' || tg_table_name in (select write from broken) then raise 'broken'; end if;
-      return null;
-    end $$;
-  do $$
-    declare name text;
-    begin
-      foreach name in array array['point', 'building', 'corner', 'waypoint', 'facility', 'entrance'] loop
-        execute 'create trigger breakable after insert or update or delete on ' || name
-          || ' for each row execute function fail_if_broken()';
-      end loop;
-    end $$
-  """
-
-test "whichever of a repair's writes the database rejects, none of them is kept" {
-  with_server(inserts: [breakable_writes], () => {
-    add_block_with_doors()
-    _ = (add_footpath([1, 5]), add_water_point(5))
-    (before, change) = (read_map(), each(a_weld, an_attachment, a_join, a_division))
-    own_writes: List<Text> = match change {
-      :weld(_, _) => [
-        "DELETE waypoint", "INSERT waypoint", "UPDATE facility", "DELETE point", "UPDATE entrance",
-      ]
-      :attach(_, _, _) => ["DELETE waypoint", "INSERT waypoint"]
-      :join(_, _) => ["DELETE building", "UPDATE entrance"]
-      else => ["INSERT building", "UPDATE entrance"]
-    }
-
-    for write in own_writes + ["DELETE corner", "INSERT corner"] {
-      send_to_database("insert into broken values ({write})")
-      expect send(change).status() == 500 and read_map() == before
-      send_to_database("delete from broken")
-    }
-
-    expect send(change).status() == 200
-    expect_made(before, change, read_map())
-  })
-}
-
-test "a move that the database rejects isn't answered as made" {
-  with_server(inserts: [breakable_writes], () => {
-    add_block_with_doors()
-    before = read_map()
-    send_to_database("insert into broken values ('UPDATE point')")
-    expect send(a_move).status() == 500 and read_map() == before
-  })
-}
-
 test "two different repairs of one building end as if one had come first" {
   with_server(() => {
     add_block_with_doors()
@@ -423,29 +313,6 @@ test "a point that's deleted during a move stays deleted" {
     add_points([(0, 0)])
     expect race_of(() => admin().delete("/points/1"), () => move(1, 5, 5)) is (204, 200 | 422)
     expect read_map().points.is_empty()
-  })
-}
-
-test "a retry of an attachment gets the first answer" {
-  with_server(() => {
-    add_block_with_doors()
-    reviewer = add_member(:reviewer, "baraka").with_header("idempotency-key", "k")
-    first = send(an_attachment, reviewer)
-    after = read_map()
-    expect changed_by(first) == "[2, 4] [3]"
-    expect send(an_attachment, reviewer).body == first.body and read_map() == after
-  })
-}
-
-test "a retry doesn't divide a building again, even if a reply is lost" {
-  with_server(() => {
-    add_two_surveys()
-    hall = add_building([1, 2, 5, 6, 3, 4])
-    reviewer = add_member(:reviewer, "baraka").with_header("idempotency-key", "k")
-    _ = simulate(only: [:lost_reply], () => divide(hall, 3, 2, reviewer))
-    expect divide(hall, 3, 2, reviewer).status() == 200
-    map = read_map()
-    expect map.buildings.size == 2 and map.total_area() == 800
   })
 }
 

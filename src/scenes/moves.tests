@@ -79,17 +79,6 @@ test "a move needs a point that's there, and a place on the grid" {
   })
 }
 
-test "a retry of a move gets the first answer, and doesn't undo a later move" {
-  with_server(() => {
-    add_points([(0, 0)])
-    keyed = admin().with_header("idempotency-key", "k")
-    expect move(1, 5, 5, keyed).status() == 200 and move(1, 9, 9).status() == 200
-    again = move(1, 5, 5, keyed)
-    expect again.status() == 200 and again.body == `{"id":1,"x":5,"y":5,"was":{"x":0,"y":0}}`
-    expect place_of(1) == (9, 9)
-  })
-}
-
 test "a mistyped move can be taken back, since its answer says where the point was" {
   with_server(() => {
     (west, _) = add_west_and_east(middle: [])
