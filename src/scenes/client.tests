@@ -1,7 +1,6 @@
 // The requests that scenes send. They come from the admin, unless another client is given.
 import json { Json }
-import tasks
-import server/scenarios { Reply, TestClient, as_user, wait }
+import server/scenarios { Reply, TestClient, as_user }
 import ../access { Role }
 import ../grid { Point }
 import ../main { admin_token }
@@ -20,22 +19,6 @@ pub fn add_member(role: Role, name: Str) -> TestClient {
     .post("/accounts", json.object().put("name", name).put("role", role).finish())
     .int_at("id")
   with_token(name, admin().post("/accounts/{id}/token", "").text_at("token"))
-}
-
-// Sends a request whose body takes two seconds to arrive, and does something else halfway through.
-// The library itself signs in a much slower one again.
-pub fn send_slowly(
-  client: TestClient,
-  request: concurrent fn(TestClient) -> Reply,
-  halfway: concurrent fn() -> Reply,
-) -> (Reply, Reply) {
-  replies = tasks.map_index(2, i => {
-    if i == 0 { return request(client.with_slow_body(2s)) }
-    wait(1s)
-    halfway()
-  })
-
-  (replies[0], replies[1])
 }
 
 // ## Adding features
