@@ -19,9 +19,10 @@ pub fn with_server(
   settings: [Str] = [],
   migrations: [db.Step] = database.Migrations.steps,
   inserts: [Sql] = [],
+  autostart: Bool = true,
   scene: fn(),
 ) {
-  test_db.run(main, migrations, settings: settings, inserts: inserts, scene)
+  test_db.run(main, migrations, autostart: autostart, settings: settings, inserts: inserts, scene)
 }
 
 // Writes as another program would, without asking the server.

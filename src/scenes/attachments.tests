@@ -6,7 +6,7 @@ import ./client {
   attach, attach_at, buildings_entered, changed_by, corners_of, edges_in, edges_near, join,
   mark_entrance, point_at, points_at, points_of, read_map, refusal, refused_join, unreached,
 }
-import ./maps { add_kiosk, add_west_and_east }
+import ./maps { add_hall_and_lean_to, add_kiosk, add_west_and_east }
 
 with main
 
@@ -80,8 +80,7 @@ test "a tap halfway along a lane is reached once it's attached" {
 
 test "attached points let a lean-to be joined, and a door go in the middle of a wall" {
   with_server(() => {
-    hall = add_building(points_at([(0, 0), (60, 0), (60, 60), (0, 60)]))
-    lean_to = add_building(points_at([(60, 0), (100, 0), (100, 30), (60, 30)]))
+    (hall, lean_to) = add_hall_and_lean_to()
     (code, why) = refused_join(hall, lean_to)
     expect code == "no_shared_wall" and why.contains("Weld") and why.contains("attach")
     expect changed_by(attach_at((60, 30), (60, 0), (60, 60))) == "[{hall}] []"

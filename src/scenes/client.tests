@@ -44,11 +44,13 @@ pub fn point_at(x: Int, y: Int) -> Int {
 
 pub fn points_at(places: [(Int, Int)]) -> List<Int> { places.map(((x, y)) => point_at(x, y)) }
 
-pub fn trace_building(corners: [Int]) -> Reply {
-  admin().post("/buildings", json.object().put("name", "House").put("corners", corners).finish())
+pub fn trace_building(corners: [Int], name: Str = "House") -> Reply {
+  admin().post("/buildings", json.object().put("name", name).put("corners", corners).finish())
 }
 
-pub fn add_building(corners: [Int]) -> Int { trace_building(corners).int_at("id") }
+pub fn add_building(corners: [Int], name: Str = "House") -> Int {
+  trace_building(corners, name).int_at("id")
+}
 
 pub fn trace_footpath(line: [Int]) -> Reply {
   admin().post("/footpaths", json.object().put("name", "Lane").put("points", line).finish())

@@ -2,7 +2,7 @@
 import ../main { with_server }
 import ./client {
   add_building, add_entrance, add_facility, add_member, admin, buildings_entered, corners_of,
-  divide, read_map, refusal,
+  divide, points_at, read_map, refusal,
 }
 import ./maps { add_two_surveys }
 
@@ -42,5 +42,14 @@ test "a division that's refused changes nothing" {
     expect divide(hall, 2, 3, add_member(:volunteer, "amina")).status() == 403
     expect read_map() == before
     expect divide(hall, 2, 3, add_member(:reviewer, "baraka")).status() == 200
+  })
+}
+
+test "a division may not give the added part an empty name" {
+  with_server(() => {
+    _ = add_building(points_at([(0, 0), (20, 0), (20, 20), (0, 20)]))
+    before = read_map()
+    expect admin().post("/divisions", `{"building":1,"from":1,"to":3,"name":""}`).status() == 400
+    expect read_map() == before
   })
 }

@@ -4,7 +4,7 @@ import server/scenarios { TestClient, kill, start }
 import ../main { send_to_database, with_server }
 import ./client {
   add_building, add_footpath, add_member, add_points, add_water_point, admin, changed_by, divide,
-  move, place_of, read_map, send,
+  move, place_of, read_map, refusal, send, with_token,
 }
 import ./maps {
   a_division, a_join, a_move, a_weld, add_block, add_block_with_doors, add_two_surveys,
@@ -163,5 +163,28 @@ test "a retry doesn't divide a building again, even if a reply is lost" {
     expect divide(hall, 3, 2, reviewer).status() == 200
     map = read_map()
     expect map.buildings.size == 2 and map.total_area() == 800
+  })
+}
+
+test "a key that's used again for a different request is refused" {
+  with_server(() => {
+    keyed = admin().with_header("idempotency-key", "k")
+    (first, again) =
+      (keyed.post("/points", `{"x":1,"y":1}`), keyed.post("/points", `{"x":1,"y":1}`))
+    expect first.status() == 201 and again.status() == 201 and again.body == first.body
+    expect refusal(keyed.post("/points", `{"x":2,"y":1}`)) == "409 key_reused"
+    expect read_map().points.size == 1
+  })
+}
+
+test "a retry of a request for a token gets a new one, and only that one works" {
+  with_server(() => {
+    _ = add_member(:volunteer, "amina")
+    keyed = admin().with_header("idempotency-key", "k")
+    first = keyed.post("/accounts/1/token", "").text_at("token")
+    second = keyed.post("/accounts/1/token", "").text_at("token")
+    expect first != second
+    expect with_token("amina", first).get("/points").status() == 401
+    expect with_token("amina", second).get("/points").status() == 200
   })
 }

@@ -1,4 +1,5 @@
 // Adding, listing and deleting each kind of feature.
+import json
 import server/scenarios { anonymous }
 import ../main { with_server }
 import ./client {
@@ -160,5 +161,20 @@ test "a facility has at most 100 entrances" {
     clinic = add_facility("clinic")
     for _ in 0..100 { _ = add_entrance(clinic, 1) }
     expect refusal(mark_entrance(clinic, 1)) == "409 too_many_entrances"
+  })
+}
+
+// ## Names
+
+test "a building, a footpath, a facility and an account each have a name of 1 to 200 characters" {
+  with_server(() => {
+    add_two_surveys()
+    for (length, status) in [(0, 400), (200, 201), (201, 400)] {
+      named = json.object().put("name", "é".repeat(length))
+      expect admin().post("/buildings", named.put("corners", [1, 2, 3]).finish()).status() == status
+      expect admin().post("/footpaths", named.put("points", [1, 2]).finish()).status() == status
+      expect admin().post("/facilities", named.put("kind", "clinic").finish()).status() == status
+      expect admin().post("/accounts", named.put("role", "volunteer").finish()).status() == status
+    }
   })
 }

@@ -2,8 +2,8 @@
 import ../main { with_server }
 import ./client {
   add_building, add_entrance, add_facility, add_footpath, add_member, add_points, add_water_point,
-  admin, buildings_entered, corners_of, ids, join, new_point_at, point_at, points_at, points_of,
-  read_map, refusal, refused_join, unreached, weld,
+  admin, area_of, buildings_entered, corners_of, ids, join, new_point_at, point_at, points_at,
+  points_of, read_map, refusal, refused_join, unreached, weld,
 }
 import ./maps { add_two_surveys, add_west_and_east }
 
@@ -46,6 +46,40 @@ test "a join that's refused changes nothing" {
     expect join(west, east, add_member(:volunteer, "amina")).status() == 403
     expect read_map() == before
     expect join(west, east, add_member(:reviewer, "baraka")).status() == 200
+  })
+}
+
+test "a joined building has the id and the name of the one that's kept, even after a weld" {
+  with_server(() => {
+    west = add_building(points_at([(0, 0), (20, 0), (20, 20), (0, 20)]), "Clinic")
+    east = add_building(points_at([(20, 0), (40, 0), (40, 20), (20, 20)]), "Annex")
+    joined = join(east, west)
+    expect joined.int_at("id") == east and joined.text_at("name") == "Annex"
+    expect joined.json_at("area") == "800.0"
+    expect admin().get("/buildings/{west}").status() == 404
+
+    expect weld(point_at(0, 21), point_at(0, 20)).status() == 200
+    expect admin().get("/buildings/{east}").text_at("name") == "Annex" and area_of(east) == "810.0"
+  })
+}
+
+test "a join that would enclose a courtyard is refused for that, ahead of what's in its walls" {
+  with_server(() => {
+    horseshoe = add_building(points_at([
+      (0, 0),
+      (30, 0),
+      (30, 30),
+      (20, 30),
+      (20, 10),
+      (10, 10),
+      (10, 30),
+      (0, 30),
+    ]))
+    lid = add_building(points_at([(0, 30), (10, 30), (20, 30), (30, 30), (30, 40), (0, 40)]))
+    _ = add_entrance(add_facility("toilet"), point_at(5, 30))
+    _ = add_footpath(points_at([(25, 25), (25, 35)]))
+    expect refused_join(horseshoe, lid).0 == "not_one_outline"
+    expect refused_join(lid, horseshoe).0 == "not_one_outline"
   })
 }
 

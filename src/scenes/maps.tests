@@ -20,6 +20,14 @@ pub fn add_west_and_east(middle: [(Int, Int)] = [(20, 10)]) -> (Int, Int) {
   )
 }
 
+// The lean-to's corner (60,30) lies on the hall's east wall, but the hall doesn't list it.
+pub fn add_hall_and_lean_to() -> (Int, Int) {
+  (
+    add_building(points_at([(0, 0), (60, 0), (60, 60), (0, 60)])),
+    add_building(points_at([(60, 0), (100, 0), (100, 30), (60, 30)])),
+  )
+}
+
 // A flat triangle, whose tip is only 4 steps from its back wall.
 pub fn add_kiosk() -> Int { add_building(points_at([(0, 0), (20, 0), (10, 4)])) }
 

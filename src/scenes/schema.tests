@@ -3,11 +3,11 @@ import error
 import sql
 import server/db { Schema }
 import server/test_db
+import ../access
 import ../database
 import ../main { send_to_database, with_server }
 import ./client { add_building, area_of, divide, join, move, read_map, refusal }
 import ./maps { add_block, add_two_surveys }
-import ../access
 
 with main
 

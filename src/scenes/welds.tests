@@ -2,10 +2,10 @@
 import ../main { with_server }
 import ./client {
   add_building, add_entrance, add_facility, add_footpath, add_member, add_points, add_water_point,
-  admin, area_of, corners_of, ids, join, point_at, points_at, points_of, read_map, refusal,
-  unreached, weld,
+  admin, area_of, attach, attach_at, corners_of, ids, join, point_at, points_at, points_of,
+  read_map, refusal, unreached, weld,
 }
-import ./maps { add_kiosk, add_two_surveys }
+import ./maps { add_hall_and_lean_to, add_kiosk, add_two_surveys }
 
 with main
 
@@ -90,6 +90,40 @@ test "a weld of two of a building's own corners may not turn it over" {
 
     expect weld(point_at(4, 6), point_at(0, 0)).status() == 200
     expect corners_of(shed).size == 3 and area_of(shed) == "14.0"
+  })
+}
+
+test "a weld can push a wall into a neighbor whose corner wasn't attached to it" {
+  with_server(() => {
+    (hall, lean_to) = add_hall_and_lean_to()
+    expect weld(point_at(68, 60), point_at(60, 60)).status() == 200 and area_of(hall) == "3840.0"
+    expect refusal(join(hall, lean_to)) == "409 no_shared_wall"
+  })
+}
+
+test "a neighbor whose corner was attached to a wall still shares it after a weld" {
+  with_server(() => {
+    (hall, lean_to) = add_hall_and_lean_to()
+    expect attach_at((60, 30), (60, 0), (60, 60)).status() == 200
+    expect weld(point_at(68, 60), point_at(60, 60)).status() == 200
+    expect area_of(hall) == "3720.0" and area_of(lean_to) == "1200.0"
+    joined = join(hall, lean_to)
+    expect joined.status() == 200 and joined.json_at("area") == "4920.0"
+  })
+}
+
+test "a gate that's welded to a door, or attached to a wall, is still a gate" {
+  with_server(() => {
+    add_points([(0, 0), (20, 0), (20, 20), (0, 20), (-3, -4), (10, -2)])
+    (west, clinic) = (add_building([1, 2, 3, 4]), add_facility("clinic"))
+    _ = (add_entrance(clinic, 1, west), add_entrance(clinic, 5), add_entrance(clinic, 6))
+    expect weld(1, 5).body
+      == `{"point":{"id":1,"x":0,"y":0},`
+        + `"buildings":[],"footpaths":[],"water_points":[],"entrances":[2]}`
+    expect attach(6, 1, 2).status() == 200 and area_of(west) == "420.0"
+    expect admin().get("/facilities/{clinic}").json_at("entrances")
+      == `[{"id":1,"facility":1,"point":1,"building":1},`
+        + `{"id":2,"facility":1,"point":1},{"id":3,"facility":1,"point":6}]`
   })
 }
 
