@@ -17,7 +17,7 @@ test "nothing is beside an edge whose ends are in one place" {
   expect not is_beside(each(at(0, 0), at(1, 0)), at(0, 0), double_of(at(0, 0)), 10)
 }
 
-test "the distance is exact across the whole grid" {
+test "the distance from an edge is exact across the whole grid" {
   far = 10_000_000
   (low, high) = (at(-far, -far), at(far, far))
   expect is_beside(at(0, 14), low, high, 10) and not is_beside(at(0, 15), low, high, 10)

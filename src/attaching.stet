@@ -87,14 +87,14 @@ data Attached is Json { point: Point, buildings: List<Int>, footpaths: List<Int>
 fn attach_point(_: Reviewer, edit tx: Tx, new: NewAttachment) -> Attached {
   // Every shape that's found with the edge is bent, and is in the answer.
   claim if succeeds {
-    any buildings.with_wall(_, _, _) returned ids { ids == result.buildings }
+    any buildings.ids_along_edge(_, _, _) returned ids { ids == result.buildings }
       and every id in result.buildings {
         any buildings.apply_attachment(_, bent, _) returned _ { bent == id }
       }
   }
 
   claim if succeeds {
-    any footpaths.stepping_along(_, _, _) returned ids { ids == result.footpaths }
+    any footpaths.ids_along_edge(_, _, _) returned ids { ids == result.footpaths }
       and every id in result.footpaths {
         any footpaths.apply_attachment(_, bent, _) returned _ { bent == id }
       }
@@ -102,8 +102,8 @@ fn attach_point(_: Reviewer, edit tx: Tx, new: NewAttachment) -> Attached {
 
   named = points.look_up(edit tx, [new.point, new.from, new.to])
   (point, from, to) = (named[0], named[1], named[2])
-  building_ids = buildings.with_wall(edit tx, from, to)
-  footpath_ids = footpaths.stepping_along(edit tx, from, to)
+  building_ids = buildings.ids_along_edge(edit tx, from, to)
+  footpath_ids = footpaths.ids_along_edge(edit tx, from, to)
   is_on_map = building_ids.size + footpath_ids.size > 0
   steps = reach()
   planned = Attachment.of(point, from, to, is_on_map, steps) catch refusal {

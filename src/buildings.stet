@@ -65,7 +65,7 @@ fn list_buildings(
   }
 
   page = tx.page<BuildingRow>(rows, "id", paging.page())
-  Page { items: with_corners(edit tx, page.items), next: page.next }
+  Page { items: load(edit tx, page.items), next: page.next }
 }
 
 fn show_building(_: Volunteer, edit tx: Tx, id: Int) -> Building { error.found(find(edit tx, id)) }
@@ -76,7 +76,7 @@ fn delete_building(_: Volunteer, edit tx: Tx, id: Int) { remove(edit tx, id) }
 // ## Repairs
 
 // The ids of the buildings that have this point as a corner.
-pub fn with_corner(edit tx: Tx, point: Point) -> List<Int> {
+pub fn ids_at_point(edit tx: Tx, point: Point) -> List<Int> {
   tx.all<Int>(
     "select building_id from {all_corners()} where point_id = {point.id} order by building_id"
   )
@@ -105,7 +105,7 @@ pub fn apply_weld(edit tx: Tx, weld: Weld) -> List<Int> {
       and any look_up(_, _) returned found { found == building }
   }
 
-  ids = with_corner(edit tx, weld.remove)
+  ids = ids_at_point(edit tx, weld.remove)
   for id in ids {
     building = look_up(edit tx, id)
     shape = building.outline().welded(weld) catch flaw {
@@ -119,7 +119,7 @@ pub fn apply_weld(edit tx: Tx, weld: Weld) -> List<Int> {
 }
 
 // The ids of the buildings that have a wall between these points, in either direction.
-pub fn with_wall(edit tx: Tx, a: Point, b: Point) -> List<Int> {
+pub fn ids_along_edge(edit tx: Tx, a: Point, b: Point) -> List<Int> {
   // Its corners are either next to each other in the list, or the first and the last.
   tx.all<Int>("""
     select here.building_id
@@ -238,7 +238,7 @@ fn BuildingRow.with(self, corners: [Point]) -> Building {
   }
 }
 
-fn with_corners(edit tx: Tx, rows: [BuildingRow]) -> List<Building> {
+fn load(edit tx: Tx, rows: [BuildingRow]) -> List<Building> {
   ids = rows.map(found => found.id.value)
   corners = points.by_shape(tx.all<PointOf>("""
     select corner.building_id as shape_id, point.*
@@ -250,7 +250,7 @@ fn with_corners(edit tx: Tx, rows: [BuildingRow]) -> List<Building> {
 
 fn find(edit tx: Tx, id: Int) -> Building? {
   found = try tx.find<BuildingRow>(all_buildings(), id)
-  with_corners(edit tx, [found])[0]
+  load(edit tx, [found])[0]
 }
 
 // Returns a building that a request's body names.

@@ -63,7 +63,7 @@ pub fn divide(whole: Outline, from: Point, to: Point) -> (Outline, Outline) {
     ring.has(corner) == (ring[..end + 1].has(corner) or ring[end..].has(corner))
   }
 
-  proof outline.turning_keeps_walls(whole.corners, start)
+  proof outline.rotating_keeps_walls(whole.corners, start)
   proof cut_shares_out_walls(ring, end)
 
   // If the cut crosses or touches a wall, one part crosses itself. If it runs wholly outside, one

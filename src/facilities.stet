@@ -85,7 +85,7 @@ fn list_facilities(
 
 fn show_facility(_: Volunteer, edit tx: Tx, id: Int) -> Facility {
   found = error.found(tx.find<FacilityRow>(access.facilities(), id))
-  with_entrances(edit tx, [found])[0]
+  load(edit tx, [found])[0]
 }
 
 // Its entrances go with it.
@@ -108,7 +108,7 @@ fn add_entrance(_: Volunteer, edit tx: Tx, new: NewEntrance) -> Created<Entrance
     fail error.new(422, "Point {point.id} isn't a corner of building {id}.", code: "not_a_corner")
   }
 
-  if with_entrances(edit tx, [found])[0].entrances.size >= max_entrances {
+  if load(edit tx, [found])[0].entrances.size >= max_entrances {
     fail error.conflict(
       "A facility can have {max_entrances} entrances.",
       code: "too_many_entrances",
@@ -143,8 +143,8 @@ fn list_unreached(_: Volunteer, edit tx: Tx, paging: Paging) -> Page<Facility> {
 
 // ## Repairs
 
-// Returns the ids of the water points that moved to the kept point.
-pub fn move_water_points(edit tx: Tx, weld: Weld) -> List<Int> {
+// Returns the ids of the water points that stood at the removed point.
+pub fn weld_water_points(edit tx: Tx, weld: Weld) -> List<Int> {
   tx.execute_all<Int>("""
     update {access.facilities()} set point_id = {weld.keep.id}
     where point_id = {weld.remove.id} returning id
@@ -152,8 +152,8 @@ pub fn move_water_points(edit tx: Tx, weld: Weld) -> List<Int> {
     .sorted()
 }
 
-// Returns the ids of the entrances that moved to the kept point.
-pub fn move_entrances(edit tx: Tx, weld: Weld) -> List<Int> {
+// Returns the ids of the entrances that stood at the removed point.
+pub fn weld_entrances(edit tx: Tx, weld: Weld) -> List<Int> {
   tx.execute_all<Int>("""
     update {access.entrances()} set point_id = {weld.keep.id}
     where point_id = {weld.remove.id} returning id
@@ -201,10 +201,10 @@ fn FacilityRow.with(self, take entrances: List<Entrance>) -> Facility {
 
 fn page_of(edit tx: Tx, rows: sql.Rows<Facilities>, paging: Paging) -> Page<Facility> {
   page = tx.page<FacilityRow>(rows, "id", paging.page())
-  Page { items: with_entrances(edit tx, page.items), next: page.next }
+  Page { items: load(edit tx, page.items), next: page.next }
 }
 
-fn with_entrances(edit tx: Tx, rows: [FacilityRow]) -> List<Facility> {
+fn load(edit tx: Tx, rows: [FacilityRow]) -> List<Facility> {
   ids = rows.map(found => found.id.value)
   entrances = tx.all<Entrance>(
     "select * from {access.entrances()} where facility_id = any({ids}) order by id"

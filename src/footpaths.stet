@@ -60,7 +60,7 @@ fn list_footpaths(
 ) -> Page<Footpath> {
   rows = if filter.point is some(id) { passing_through(id) } else { access.footpaths().read_only() }
   page = tx.page<FootpathRow>(rows, "id", paging.page())
-  Page { items: with_points(edit tx, page.items), next: page.next }
+  Page { items: load(edit tx, page.items), next: page.next }
 }
 
 fn show_footpath(_: Volunteer, edit tx: Tx, id: Int) -> Footpath { error.found(find(edit tx, id)) }
@@ -77,7 +77,7 @@ pub fn apply_weld(edit tx: Tx, weld: Weld) -> List<Int> {
   rows = tx.all<FootpathRow>("select * from {passing_through(weld.remove.id)} order by id")
   for found in rows {
     id = found.id.value
-    before = with_points(edit tx, [found])[0].track()
+    before = load(edit tx, [found])[0].track()
     line = before.welded(weld) catch flaw {
       fail error.conflict("Footpath {id} {describe(flaw)}.", code: "{flaw}")
     }
@@ -108,7 +108,7 @@ pub fn apply_attachment(edit tx: Tx, id: Int, attachment: Attachment) {
 
 // The ids of the footpaths that may enter these bounds, since they aren't wholly to one side. A
 // step's ends may be any distance away, so this looks at every footpath.
-pub fn near(edit tx: Tx, bounds: Bounds) -> List<Int> {
+pub fn ids_that_may_enter(edit tx: Tx, bounds: Bounds) -> List<Int> {
   tx.all<Int>("""
     select id from {extents()} extent
     where min_x <= {bounds.right} and max_x >= {bounds.left}
@@ -126,7 +126,7 @@ pub fn points_of(edit tx: Tx, id: Int) -> List<Point> {
 }
 
 // The ids of the footpaths that step between these points, in either direction.
-pub fn stepping_along(edit tx: Tx, a: Point, b: Point) -> List<Int> {
+pub fn ids_along_edge(edit tx: Tx, a: Point, b: Point) -> List<Int> {
   // The subquery finds the next point by its key. If the table were joined to itself, the database
   // might compare every two visits that a footpath makes to the two points.
   tx.all<Int>("""
@@ -198,7 +198,7 @@ fn passing_through(point_id: Int) -> sql.Rows<Footpaths> {
     """)
 }
 
-fn with_points(edit tx: Tx, rows: [FootpathRow]) -> List<Footpath> {
+fn load(edit tx: Tx, rows: [FootpathRow]) -> List<Footpath> {
   ids = rows.map(found => found.id.value)
   lines = points.by_shape(tx.all<PointOf>("""
     select waypoint.footpath_id as shape_id, point.*
@@ -210,7 +210,7 @@ fn with_points(edit tx: Tx, rows: [FootpathRow]) -> List<Footpath> {
 
 fn find(edit tx: Tx, id: Int) -> Footpath? {
   found = try tx.find<FootpathRow>(access.footpaths(), id)
-  with_points(edit tx, [found])[0]
+  load(edit tx, [found])[0]
 }
 
 fn insert_waypoints(edit tx: Tx, footpath_id: Int, line: Track) {

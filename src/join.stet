@@ -50,8 +50,8 @@ pub fn join(first: Outline, second: Outline) -> Outline {
   (i, j) = start_of_shared_walls(first.corners, second.corners) else fail Refusal.no_shared_wall
 
   // Starting at another corner changes no wall.
-  proof outline.turning_keeps_walls(first.corners, i)
-  proof outline.turning_keeps_walls(second.corners, j)  // The same holds of the other ring.
+  proof outline.rotating_keeps_walls(first.corners, i)
+  proof outline.rotating_keeps_walls(second.corners, j)  // The same holds of the other ring.
   ring = spliced(area.starting_at(first.corners, i), area.starting_at(second.corners, j))
 
   // If they also touch somewhere else, or overlap, the ring crosses or touches itself.
@@ -150,11 +150,11 @@ pub spec data Run { in_first: Int, in_second: Int, walls: Int }
 // Whether both rings have the run, and would make one sound outline without it.
 pub spec fn Run.is_removable(self, first: [Point], second: [Point]) -> Bool {
   if not (0 <= @in_first < first.size and 0 <= @in_second < second.size) { return false }
-  (one, other) = (turned(first, @in_first), turned(second, @in_second))
+  (one, other) = (rotated(first, @in_first), rotated(second, @in_second))
   @walls >= 1 and share_walls(one, other, @walls) and is_sound(around(one, other, @walls))
 }
 
-spec fn turned(ring: [Point], start: Int) -> [Point] {
+spec fn rotated(ring: [Point], start: Int) -> [Point] {
   require 0 <= start < ring.size
 
   ring[start..] + ring[..start]

@@ -20,7 +20,7 @@ data Place is Json { x: Coordinate, y: Coordinate }
 fn move_point(reviewer: Reviewer, edit tx: Tx, new: NewMove) -> Moved {
   // Every building that's found with the corner is checked first, with the place that's saved.
   claim before points.save_place(_, _, saved) {
-    any buildings.with_corner(_, asked) returned ids {
+    any buildings.ids_at_point(_, asked) returned ids {
       asked.id == saved.id and every id in ids {
         any buildings.check_move(_, checked, at) returned _ { checked == id and at == saved }
       }
@@ -54,7 +54,7 @@ fn move_point(reviewer: Reviewer, edit tx: Tx, new: NewMove) -> Moved {
   points.wait_to_move(reviewer, edit tx, new.point)
   was = points.look_up(edit tx, [new.point])[0]
   moved = Point { id: new.point, x: new.x, y: new.y }
-  building_ids = buildings.with_corner(edit tx, moved)
+  building_ids = buildings.ids_at_point(edit tx, moved)
   for done, id in building_ids {
     invariant every earlier in building_ids[..done] {
       any buildings.check_move(_, checked, at) returned _ { checked == earlier and at == moved }

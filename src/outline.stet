@@ -72,7 +72,7 @@ pub fn Outline.welded(self, weld: Weld) -> Outline {
   claim if succeeds { result.corners == after_weld(weld, @corners) }
   claim if succeeds { not result.corners.has(weld.remove) }
   claim if succeeds {
-    every corner in @corners { result.corners.has(weld.moved(corner)) }
+    every corner in @corners { result.corners.has(weld.replaced(corner)) }
   }
 
   claim if succeeds {
@@ -82,8 +82,8 @@ pub fn Outline.welded(self, weld: Weld) -> Outline {
   // The inside is to the left of every wall, so a wall that keeps its direction has the building on
   // the same side as before.
   claim every a: Point, b: Point {
-    if succeeds and has_wall(@corners, a, b) and weld.moved(a) != weld.moved(b) {
-      has_wall(result.corners, weld.moved(a), weld.moved(b))
+    if succeeds and has_wall(@corners, a, b) and weld.replaced(a) != weld.replaced(b) {
+      has_wall(result.corners, weld.replaced(a), weld.replaced(b))
     }
   }
 
@@ -95,14 +95,14 @@ pub fn Outline.welded(self, weld: Weld) -> Outline {
   Outline.counterclockwise(welded_ring(weld, @corners))
 }
 
-// A wall from a to b is one of the ring's own, with its ends moved.
+// A wall from a to b is one of the ring's own, as the weld leaves it.
 pub spec fn comes_from_wall(weld: Weld, ring: [Point], a: Point, b: Point) -> Bool {
   weld.comes_from_step(ring, a, b)
-    or (ring.size > 0 and a == weld.moved(ring[ring.size - 1]) and b == weld.moved(ring[0]))
+    or (ring.size > 0 and a == weld.replaced(ring[ring.size - 1]) and b == weld.replaced(ring[0]))
 }
 
 // Whether `point` is the corner just before or just after `ring[at]`.
-pub spec fn is_beside(ring: [Point], at: Int, point: Point) -> Bool {
+pub spec fn is_adjacent(ring: [Point], at: Int, point: Point) -> Bool {
   require 0 <= at < ring.size
 
   ring[if at == 0 { ring.size - 1 } else { at - 1 }] == point
@@ -111,14 +111,14 @@ pub spec fn is_beside(ring: [Point], at: Int, point: Point) -> Bool {
 
 // Which welds an outline accepts, in terms that don't follow the code.
 pub proof fn accepted_welds(shape: Outline, weld: Weld) {
-  // Unless both points are corners, it's those whose moved corners are sound.
+  // Unless both points are corners, it's those that are sound with the point replaced.
   claim if not (shape.corners.has(weld.keep) and shape.corners.has(weld.remove)) {
-    is_sound(after_weld(weld, shape.corners)) == is_sound(weld.all_moved(shape.corners))
+    is_sound(after_weld(weld, shape.corners)) == is_sound(weld.all_replaced(shape.corners))
   }
 
   // If they're the ends of a wall, it's those whose other corners are sound.
   claim every at in 0..shape.corners.size {
-    if shape.corners[at] == weld.remove and is_beside(shape.corners, at, weld.keep) {
+    if shape.corners[at] == weld.remove and is_adjacent(shape.corners, at, weld.keep) {
       is_sound(after_weld(weld, shape.corners)) == is_sound(shape.corners.without(at))
     }
   } by {
@@ -134,11 +134,12 @@ pub proof fn accepted_welds(shape: Outline, weld: Weld) {
   }
 
   if is_same_place(weld.keep, weld.remove) {
-    only_places_matter(shape.corners, weld.all_moved(shape.corners))
+    only_places_matter(shape.corners, weld.all_replaced(shape.corners))
   }
 }
 
-// The moved corners, without any that repeats the one before it on the way around.
+// The corners with the point replaced, without any that repeats the one before it on the way
+// around.
 pub spec fn after_weld(weld: Weld, ring: [Point]) -> [Point] {
   line = weld.merged(ring)
   if line.size > 1 and line.first() == line.last() { line[..line.size - 1] } else { line }
@@ -146,14 +147,14 @@ pub spec fn after_weld(weld: Weld, ring: [Point]) -> [Point] {
 
 fn welded_ring(weld: Weld, corners: [Point]) -> List<Point> {
   claim result == after_weld(weld, corners)
-  claim every corner in corners { result.has(weld.moved(corner)) }
+  claim every corner in corners { result.has(weld.replaced(corner)) }
   claim every corner in result {
     corner != weld.remove and (corner == weld.keep or corners.has(corner))
   }
 
   claim every a: Point, b: Point {
-    if has_wall(corners, a, b) and weld.moved(a) != weld.moved(b) {
-      has_wall(result, weld.moved(a), weld.moved(b))
+    if has_wall(corners, a, b) and weld.replaced(a) != weld.replaced(b) {
+      has_wall(result, weld.replaced(a), weld.replaced(b))
     }
   }
 
@@ -171,7 +172,7 @@ pub fn Outline.attached(self, attachment: Attachment) -> Outline {
   // The point goes into that wall, and the other corners keep their order.
   claim every at in 0..@corners.size {
     if is_bent_wall(attachment, @corners, at) {
-      ring = with_corner(@corners, at, attachment.point)
+      ring = inserted_after(@corners, at, attachment.point)
       succeeds == is_sound(ring)
         and (fails Flaw.turns_over) == is_clockwise(ring)
         and (fails Flaw.too_many_corners) == (@corners.size == 1000)
@@ -207,7 +208,7 @@ pub fn Outline.attached(self, attachment: Attachment) -> Outline {
   panic("the edge is one of its walls")
 }
 
-spec fn with_corner(ring: [Point], at: Int, point: Point) -> [Point] {
+spec fn inserted_after(ring: [Point], at: Int, point: Point) -> [Point] {
   require 0 <= at < ring.size
 
   ring[..at + 1] + [point] + ring[at + 1..]
@@ -216,7 +217,7 @@ spec fn with_corner(ring: [Point], at: Int, point: Point) -> [Point] {
 // Whether `bent` is the ring, with the point put into a wall along the edge.
 pub spec fn is_bent_from(attachment: Attachment, ring: [Point], bent: [Point]) -> Bool {
   any at in 0..ring.size {
-    is_bent_wall(attachment, ring, at) and bent == with_corner(ring, at, attachment.point)
+    is_bent_wall(attachment, ring, at) and bent == inserted_after(ring, at, attachment.point)
   }
 }
 

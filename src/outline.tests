@@ -135,7 +135,7 @@ test "a full outline refuses an attachment for its size, even one that would cro
 
 fn moved_to(point: Point, x: Int, y: Int) -> Point { Point { id: point.id, x, y } }
 
-test "a moved corner keeps its id and its turn, wherever the tracing starts" {
+test "a moved corner keeps its id and its position in the list, wherever the tracing starts" {
   kiosk = through([(0, 0), (20, 0), (10, 4)])
   start = each(0..3)
   ring = kiosk[start..] + kiosk[..start]

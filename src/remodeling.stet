@@ -47,8 +47,8 @@ fn divide_building(_: Reviewer, edit tx: Tx, new: NewDivision) -> Divided {
   (kept, added) = buildings.save_division(edit tx, whole, first, second, new.name else whole.name)
 
   // An entrance at an end of the cut is on both parts, and stays where it was.
-  moving = second.corners.filter(corner => not first.corners.has(corner))
-  facilities.hand_over_entrances(edit tx, from: whole, to: added, at: moving)
+  handed_over = second.corners.filter(corner => not first.corners.has(corner))
+  facilities.hand_over_entrances(edit tx, from: whole, to: added, at: handed_over)
   Divided { kept, added }
 }
 
@@ -107,7 +107,7 @@ fn check_clear(edit tx: Tx, seam: Seam) {
   }
 
   claim if succeeds {
-    any footpaths.near(_, bounds) returned ids {
+    any footpaths.ids_that_may_enter(_, bounds) returned ids {
       seam.is_within(bounds) and every id in ids { was_footpath_clear(seam, id) }
     }
   }
@@ -126,7 +126,7 @@ fn check_clear(edit tx: Tx, seam: Seam) {
     }
   }
 
-  footpath_ids = footpaths.near(edit tx, bounds)
+  footpath_ids = footpaths.ids_that_may_enter(edit tx, bounds)
   for done, id in footpath_ids {
     invariant every earlier in footpath_ids[..done] { was_footpath_clear(seam, earlier) }
 

@@ -79,7 +79,7 @@ pub fn meet_between(a: Point, b: Point, c: Point, d: Point) -> Bool {
 // Whether the segment from c to d can meet the one from a to b beyond a. It can't if it stays
 // behind a, or if its line goes through a at an angle.
 fn may_pass(a: Point, b: Point, c: Point, d: Point) -> Bool {
-  (along(a, b, c) > 0 or along(a, b, d) > 0) and (turn(c, d, a) != 0 or turn(c, d, b) == 0)
+  (along(a, b, c) > 0 or along(a, b, d) > 0) and (across(c, d, a) != 0 or across(c, d, b) == 0)
 }
 
 // How far c is ahead of a on the way to b, multiplied by the distance from a to b.
@@ -87,7 +87,7 @@ fn along(a: Point, b: Point, c: Point) -> Int {
   (b.x - a.x) * (c.x - a.x) + (b.y - a.y) * (c.y - a.y)
 }
 
-// Whether going from a to b and on to c covers any spot twice, by turning back or standing still.
+// Whether going from a to b and on to c covers any spot twice, by going back or standing still.
 pub fn doubles_back(a: Point, b: Point, c: Point) -> Bool {
   claim if not result {
     every at: Spots {
@@ -100,17 +100,17 @@ pub fn doubles_back(a: Point, b: Point, c: Point) -> Bool {
   }
 
   prove every at: Spots {
-    if meet_at(a, b, b, c, at) and not turns_back(a, b, c) { at.is_joint() }
+    if meet_at(a, b, b, c, at) and not goes_back(a, b, c) { at.is_joint() }
   } by {
     going_on_meets_once(a, b, c, at)
   }
 
-  proof if turns_back(a, b, c) { turning_back_overlaps(a, b, c) }
-  turns_back(a, b, c)
+  proof if goes_back(a, b, c) { going_back_overlaps(a, b, c) }
+  goes_back(a, b, c)
 }
 
-fn turns_back(a: Point, b: Point, c: Point) -> Bool {
-  turn(a, b, c) == 0 and (b.x - a.x) * (c.x - b.x) + (b.y - a.y) * (c.y - b.y) <= 0
+fn goes_back(a: Point, b: Point, c: Point) -> Bool {
+  across(a, b, c) == 0 and (b.x - a.x) * (c.x - b.x) + (b.y - a.y) * (c.y - b.y) <= 0
 }
 
 fn are_separated(a: Point, b: Point, c: Point, d: Point) -> Bool {
@@ -121,13 +121,13 @@ fn are_separated(a: Point, b: Point, c: Point, d: Point) -> Bool {
 }
 
 // Positive if c is to the left of the line from a to b, negative to its right, and zero on it.
-fn turn(a: Point, b: Point, c: Point) -> Int {
+fn across(a: Point, b: Point, c: Point) -> Int {
   (b.x - a.x) * (c.y - a.y) - (b.y - a.y) * (c.x - a.x)
 }
 
 // Whether c and d are both strictly on one side of the line through a and b.
 fn are_on_one_side(a: Point, b: Point, c: Point, d: Point) -> Bool {
-  (turn(a, b, c) > 0 and turn(a, b, d) > 0) or (turn(a, b, c) < 0 and turn(a, b, d) < 0)
+  (across(a, b, c) > 0 and across(a, b, d) > 0) or (across(a, b, c) < 0 and across(a, b, d) < 0)
 }
 
 // Whether there's a gap between the numbers from a to b and those from c to d.
@@ -135,25 +135,25 @@ fn are_apart(a: Coordinate, b: Coordinate, c: Coordinate, d: Coordinate) -> Bool
   max(a, b) < min(c, d) or max(c, d) < min(a, b)
 }
 
-// The turn changes evenly from c to d, and is zero where the segments meet.
+// `across` changes evenly from c to d, and is zero where the segments meet.
 proof fn meeting_straddles(a: Point, b: Point, c: Point, d: Point, at: Spots) {
   require meet_at(a, b, c, d, at)
   claim not are_on_one_side(a, b, c, d)
 
-  prove turn(a, b, c) * (at.whole - at.second) + turn(a, b, d) * at.second == 0
+  prove across(a, b, c) * (at.whole - at.second) + across(a, b, d) * at.second == 0
 }
 
 // A second spot would be both behind b on the way from a, and ahead of it on the way to c.
 proof fn going_on_meets_once(a: Point, b: Point, c: Point, at: Spots) {
-  require meet_at(a, b, b, c, at), not turns_back(a, b, c)
+  require meet_at(a, b, b, c, at), not goes_back(a, b, c)
   claim at.is_joint()
 
   (behind, ahead) = (at.whole - at.first, at.second)
   (ux, uy, vx, vy) = (b.x - a.x, b.y - a.y, c.x - b.x, c.y - b.y)
 
-  // If the walls turn at b, that settles it.
-  prove turn(a, b, c) * behind == 0 and turn(a, b, c) * ahead == 0
-  if turn(a, b, c) == 0 {
+  // If the walls are at an angle, that settles it.
+  prove across(a, b, c) * behind == 0 and across(a, b, c) * ahead == 0
+  if across(a, b, c) == 0 {
     first_is_zero(ux * vx + uy * vy, behind, vx * vx + vy * vy, ahead)
 
     // The same, for the other wall.
@@ -187,20 +187,20 @@ proof fn meeting_leaves_no_gap(
 pub spec fn meeting(a: Point, b: Point, c: Point, d: Point) -> Spots {
   opaque
 
-  whole = turn(a, b, d) - turn(a, b, c)
+  whole = across(a, b, d) - across(a, b, c)
   if whole > 0 {
-    return Spots { first: turn(c, d, a), second: -turn(a, b, c), whole }
+    return Spots { first: across(c, d, a), second: -across(a, b, c), whole }
   }
 
   if whole < 0 {
-    return Spots { first: -turn(c, d, a), second: turn(a, b, c), whole: -whole }
+    return Spots { first: -across(c, d, a), second: across(a, b, c), whole: -whole }
   }
 
   if is_in_box(a, b, c) { return at_start(a, b, c) }
   if is_in_box(a, b, d) { at_end(a, b, d) } else { at_start(c, d, a).swapped() }
 }
 
-// A spot that's covered twice by a line from a to b that turns back toward c.
+// A spot that's covered twice by a line from a to b that goes back toward c.
 pub spec fn overlap(a: Point, b: Point, c: Point) -> Spots {
   opaque
 
@@ -237,7 +237,7 @@ proof fn unseparated_meet(a: Point, b: Point, c: Point, d: Point) {
   claim meet_at(a, b, c, d, meeting(a, b, c, d))
 
   // Either their lines cross, or they're on one line and an end of one segment lies on the other.
-  if turn(a, b, c) != turn(a, b, d) {
+  if across(a, b, c) != across(a, b, d) {
     lines_cross(a, b, c, d)
   } else if is_in_box(a, b, c) {
     lies_on(a, b, c, d)
@@ -251,8 +251,8 @@ proof fn unseparated_meet(a: Point, b: Point, c: Point, d: Point) {
   }
 }
 
-proof fn turning_back_overlaps(a: Point, b: Point, c: Point) {
-  require turns_back(a, b, c)
+proof fn going_back_overlaps(a: Point, b: Point, c: Point) {
+  require goes_back(a, b, c)
   claim meet_at(a, b, b, c, overlap(a, b, c)) and not overlap(a, b, c).is_joint()
 
   // Either c stops short of a, or it goes past a.
@@ -268,22 +268,22 @@ proof fn turning_back_overlaps(a: Point, b: Point, c: Point) {
 
 // This is Cramer's rule.
 proof fn lines_cross(a: Point, b: Point, c: Point, d: Point) {
-  claim a.x * (turn(a, b, d) - turn(a, b, c)) + (b.x - a.x) * turn(c, d, a)
-    == c.x * (turn(a, b, d) - turn(a, b, c)) - (d.x - c.x) * turn(a, b, c)
-  claim a.y * (turn(a, b, d) - turn(a, b, c)) + (b.y - a.y) * turn(c, d, a)
-    == c.y * (turn(a, b, d) - turn(a, b, c)) - (d.y - c.y) * turn(a, b, c)
+  claim a.x * (across(a, b, d) - across(a, b, c)) + (b.x - a.x) * across(c, d, a)
+    == c.x * (across(a, b, d) - across(a, b, c)) - (d.x - c.x) * across(a, b, c)
+  claim a.y * (across(a, b, d) - across(a, b, c)) + (b.y - a.y) * across(c, d, a)
+    == c.y * (across(a, b, d) - across(a, b, c)) - (d.y - c.y) * across(a, b, c)
 }
 
 // If p is on the segment from a to b, so is that end of any segment between p and q.
 proof fn lies_on(a: Point, b: Point, p: Point, q: Point) {
-  require turn(a, b, p) == 0, is_in_box(a, b, p)
+  require across(a, b, p) == 0, is_in_box(a, b, p)
   claim meet_at(a, b, p, q, at_start(a, b, p))
   claim meet_at(a, b, q, p, at_end(a, b, p))
 }
 
 // A point on the line through a and b is between them if it is along an axis on which they differ.
 proof fn one_axis_decides(a: Point, b: Point, p: Point) {
-  require turn(a, b, p) == 0
+  require across(a, b, p) == 0
   claim if a.x != b.x and is_between(a.x, b.x, p.x) { is_in_box(a, b, p) }
   claim if a.y != b.y and is_between(a.y, b.y, p.y) { is_in_box(a, b, p) }
 }

@@ -31,7 +31,7 @@ pub fn Track.welded(self, weld: Weld) -> Track {
   claim fails == every point in @points { point == weld.keep or point == weld.remove }
   claim if succeeds { not result.points.has(weld.remove) }
   claim if succeeds {
-    every point in @points { result.points.has(weld.moved(point)) }
+    every point in @points { result.points.has(weld.replaced(point)) }
   }
 
   claim if succeeds {
@@ -41,7 +41,7 @@ pub fn Track.welded(self, weld: Weld) -> Track {
   // It gains no point or step, and still runs between the same ends.
   claim if succeeds {
     every point in result.points {
-      any was in @points { point == weld.moved(was) }
+      any was in @points { point == weld.replaced(was) }
     }
   }
 
@@ -53,8 +53,8 @@ pub fn Track.welded(self, weld: Weld) -> Track {
 
   claim if succeeds { result.points.size <= @points.size }
   claim if succeeds {
-    result.points.first() == weld.moved(@points[0])
-      and result.points.last() == weld.moved(@points[@points.size - 1])
+    result.points.first() == weld.replaced(@points[0])
+      and result.points.last() == weld.replaced(@points[@points.size - 1])
   }
 
   Track.of(weld.applied_to(@points))

@@ -24,7 +24,7 @@ fn are_within(a: Point, b: Point, reach: Distance) -> Bool {
 }
 
 // Where a use of `point` ends up.
-pub fn Weld.moved(self, point: Point) -> Point {
+pub fn Weld.replaced(self, point: Point) -> Point {
   claim result != @remove
   claim result == point or (point == @remove and result == @keep)
 
@@ -36,16 +36,16 @@ pub spec fn has_step(line: [Point], a: Point, b: Point) -> Bool {
   any i in 1..line.size { line[i - 1] == a and line[i] == b }
 }
 
-// Moves the line's points, and leaves out any step from the kept point to itself.
+// Replaces the removed point along the line, and leaves out any step from the kept point to itself.
 pub fn Weld.applied_to(self, line: [Point]) -> List<Point> {
   claim result.size <= line.size
-  claim every point in line { result.has(@moved(point)) }
+  claim every point in line { result.has(@replaced(point)) }
   claim every point in result {
-    any was in line { point == @moved(was) }
+    any was in line { point == @replaced(was) }
   }
 
   claim if line.size > 0 {
-    result.first() == @moved(line[0]) and result.last() == @moved(line[line.size - 1])
+    result.first() == @replaced(line[0]) and result.last() == @replaced(line[line.size - 1])
   }
 
   claim every i in 1..result.size { result[i - 1] != result[i] }
@@ -56,11 +56,11 @@ pub fn Weld.applied_to(self, line: [Point]) -> List<Point> {
   var welded = List<Point>()
   for at, point in line {
     invariant if at > 0 {
-      welded.size > 0 and welded[welded.size - 1] == @moved(line[at - 1])
+      welded.size > 0 and welded[welded.size - 1] == @replaced(line[at - 1])
     }
 
-    moved = @moved(point)
-    if welded.last() != moved { welded.push(moved) }
+    next = @replaced(point)
+    if welded.last() != next { welded.push(next) }
   }
 
   welded
@@ -68,41 +68,43 @@ pub fn Weld.applied_to(self, line: [Point]) -> List<Point> {
 
 // The step from a to b is still in `welded`, unless the weld made its ends one point.
 pub spec fn Weld.keeps_step(self, a: Point, b: Point, welded: [Point]) -> Bool {
-  @moved(a) == @moved(b) or has_step(welded, @moved(a), @moved(b))
+  @replaced(a) == @replaced(b) or has_step(welded, @replaced(a), @replaced(b))
 }
 
-// A step from a to b is one of the line's own, with its ends moved.
+// A step from a to b is one of the line's own, as the weld leaves it.
 pub spec fn Weld.comes_from_step(self, line: [Point], a: Point, b: Point) -> Bool {
-  any i in 1..line.size { a == @moved(line[i - 1]) and b == @moved(line[i]) }
+  any i in 1..line.size { a == @replaced(line[i - 1]) and b == @replaced(line[i]) }
 }
 
 // ## What a weld makes of a line
 
-// The line with all of its points moved, and none left out.
-pub spec fn Weld.all_moved(self, line: [Point]) -> [Point] { line.map(point => @moved(point)) }
+// The line with the removed point replaced, and no point left out.
+pub spec fn Weld.all_replaced(self, line: [Point]) -> [Point] {
+  line.map(point => @replaced(point))
+}
 
 // The same, without any point that repeats the one before it.
 pub spec fn Weld.merged(self, line: [Point]) -> [Point] {
   last = line.last() else return []
   before = @merged(line[..line.size - 1])
-  if before.last() == @moved(last) { before } else { before + [@moved(last)] }
+  if before.last() == @replaced(last) { before } else { before + [@replaced(last)] }
 }
 
 // Whether the weld makes one point of the step that ends at `line[at]`.
 pub spec fn Weld.closes_step(self, line: [Point], at: Int) -> Bool {
-  1 <= at < line.size and @moved(line[at - 1]) == @moved(line[at])
+  1 <= at < line.size and @replaced(line[at - 1]) == @replaced(line[at])
 }
 
 pub proof fn Weld.closing_no_step(self, line: [Point]) {
   require every i in 1..line.size { not @closes_step(line, i) }
-  claim @merged(line) == @all_moved(line)
+  claim @merged(line) == @all_replaced(line)
 
   if line.size > 0 { @closing_no_step(line[..line.size - 1]) }
 }
 
 pub proof fn Weld.closing_one_step(self, line: [Point], at: Int) {
   require @closes_step(line, at), every i in 1..line.size { i == at or not @closes_step(line, i) }
-  claim @merged(line) == @all_moved(line).without(at)
+  claim @merged(line) == @all_replaced(line).without(at)
 
   rest = line[..line.size - 1]
   if at == rest.size { @closing_no_step(rest) } else { @closing_one_step(rest, at) }

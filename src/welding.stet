@@ -71,8 +71,8 @@ fn weld_points(_: Reviewer, edit tx: Tx, new: NewWeld) -> Welded {
     point: planned.keep,
     buildings: buildings.apply_weld(edit tx, planned),
     footpaths: footpaths.apply_weld(edit tx, planned),
-    water_points: facilities.move_water_points(edit tx, planned),
-    entrances: facilities.move_entrances(edit tx, planned),
+    water_points: facilities.weld_water_points(edit tx, planned),
+    entrances: facilities.weld_entrances(edit tx, planned),
   }
 
   // If a feature had been missed, its foreign key would refuse this.

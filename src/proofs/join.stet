@@ -21,7 +21,7 @@ spec fn starts_sharing(first: [Point], second: [Point], i: Int, j: Int) -> Bool 
 // The rings start to share walls where the run starts and nowhere else, and stop where it stops.
 spec fn Run.is_the_only_one(self, first: [Point], second: [Point]) -> Bool {
   starts_sharing(first, second, @in_first, @in_second)
-    and not share_walls(turned(first, @in_first), turned(second, @in_second), @walls + 1)
+    and not share_walls(rotated(first, @in_first), rotated(second, @in_second), @walls + 1)
     and every i in 0..first.size {
       every j in 0..second.size {
         if starts_sharing(first, second, i, j) { i == @in_first and j == @in_second }
@@ -34,7 +34,7 @@ proof fn removable_run_is_alone(first: [Point], second: [Point], run: Run) {
   require is_sound(first), is_sound(second), run.is_removable(first, second)
   claim run.is_the_only_one(first, second)
 
-  (one, other) = (turned(first, run.in_first), turned(second, run.in_second))
+  (one, other) = (rotated(first, run.in_first), rotated(second, run.in_second))
 
   // None of the three rings repeats a corner.
   outline.start_is_ignored(first, run.in_first)
@@ -44,13 +44,13 @@ proof fn removable_run_is_alone(first: [Point], second: [Point], run: Run) {
   outline.corners_differ(around(one, other, run.walls))  // the joined one
 
   only_start_is_first(one, other, run.walls)
-  turning_moves_start(first, second, run.in_first, run.in_second, run.in_first, run.in_second)
+  rotating_shifts_start(first, second, run.in_first, run.in_second, run.in_first, run.in_second)
   prove every i in 0..first.size {
     every j in 0..second.size {
       if starts_sharing(first, second, i, j) { i == run.in_first and j == run.in_second }
     }
   } by {
-    turning_moves_start(first, second, run.in_first, run.in_second, i, j)
+    rotating_shifts_start(first, second, run.in_first, run.in_second, i, j)
   }
 }
 
@@ -69,11 +69,11 @@ spec fn counted_from(start: Int, at: Int, size: Int) -> Int {
   if at >= start { at - start } else { at - start + size }
 }
 
-proof fn turning_moves_start(first: [Point], second: [Point], p: Int, q: Int, i: Int, j: Int) {
+proof fn rotating_shifts_start(first: [Point], second: [Point], p: Int, q: Int, i: Int, j: Int) {
   require 0 <= p < first.size, 0 <= i < first.size, 0 <= q < second.size, 0 <= j < second.size
   claim starts_sharing(first, second, i, j) == starts_sharing(
-    turned(first, p),
-    turned(second, q),
+    rotated(first, p),
+    rotated(second, q),
     counted_from(p, i, first.size),
     counted_from(q, j, second.size),
   )

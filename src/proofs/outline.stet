@@ -89,15 +89,15 @@ pub proof fn start_is_ignored(ring: [Point], start: Int) {
   claim is_traceable(ring[start..] + ring[..start]) == is_traceable(ring)
   claim twice_enclosed(ring[start..] + ring[..start]) == twice_enclosed(ring)
 
-  turned = ring[start..] + ring[..start]
+  rotated = ring[start..] + ring[..start]
   if start > 0 {
     area.swept_of_two(ring[..start], ring[start..])
-    if never_crosses(ring) { turned_never_crosses(ring, turned, start) }
-    if never_crosses(turned) { turned_never_crosses(turned, ring, ring.size - start) }
+    if never_crosses(ring) { rotated_never_crosses(ring, rotated, start) }
+    if never_crosses(rotated) { rotated_never_crosses(rotated, ring, ring.size - start) }
   }
 }
 
-pub proof fn turning_keeps_walls(ring: [Point], start: Int) {
+pub proof fn rotating_keeps_walls(ring: [Point], start: Int) {
   require 0 <= start < ring.size
   claim every a: Point, b: Point {
     has_wall(ring[start..] + ring[..start], a, b) == has_wall(ring, a, b)
@@ -108,30 +108,33 @@ spec fn wrapped(at: Int, size: Int) -> Int {
   if at < size { at } else { at - size }
 }
 
-proof fn turned_never_crosses(ring: [Point], turned: [Point], start: Int) {
-  require never_crosses(ring), turned.size == ring.size, 0 < start < ring.size
-  require every k in 0..ring.size { turned[k] == ring[wrapped(k + start, ring.size)] }
-  claim never_crosses(turned)
+proof fn rotated_never_crosses(ring: [Point], rotated: [Point], start: Int) {
+  require never_crosses(ring), rotated.size == ring.size, 0 < start < ring.size
+  require every k in 0..ring.size { rotated[k] == ring[wrapped(k + start, ring.size)] }
+  claim never_crosses(rotated)
 
   prove every j in 0..ring.size {
-    every i in 0..j { walls_keep_clear(turned, i, j) }
+    every i in 0..j { walls_keep_clear(rotated, i, j) }
   } by {
-    turned_walls_keep_clear(ring, turned, start, i, j)
+    rotated_walls_keep_clear(ring, rotated, start, i, j)
   }
 }
 
-proof fn turned_walls_keep_clear(ring: [Point], turned: [Point], start: Int, i: Int, j: Int) {
+proof fn rotated_walls_keep_clear(ring: [Point], rotated: [Point], start: Int, i: Int, j: Int) {
   require never_crosses(ring),
-    turned.size == ring.size,
+    rotated.size == ring.size,
     0 < start < ring.size,
     0 <= i < j < ring.size
-  require every k in 0..ring.size { turned[k] == ring[wrapped(k + start, ring.size)] }
-  claim walls_keep_clear(turned, i, j)
+  require every k in 0..ring.size { rotated[k] == ring[wrapped(k + start, ring.size)] }
+  claim walls_keep_clear(rotated, i, j)
 
   n = ring.size
   (p, q) = (wrapped(i + start, n), wrapped(j + start, n))
   (a, b, c, d) = (ring[p], ring[wrapped(p + 1, n)], ring[q], ring[wrapped(q + 1, n)])
-  prove turned[i] == a and turned[i + 1] == b and turned[j] == c and turned[wrapped(j + 1, n)] == d
+  prove rotated[i] == a
+    and rotated[i + 1] == b
+    and rotated[j] == c
+    and rotated[wrapped(j + 1, n)] == d
 
   // If the two walls have changed places, so have the spots on them.
   if q < p {
@@ -146,14 +149,14 @@ proof fn turned_walls_keep_clear(ring: [Point], turned: [Point], start: Int, i: 
 
 proof fn weld_of_one_corner(weld: Weld, ring: [Point]) {
   require all_differ(ring), not (ring.has(weld.keep) and ring.has(weld.remove))
-  claim after_weld(weld, ring) == weld.all_moved(ring)
+  claim after_weld(weld, ring) == weld.all_replaced(ring)
 
   weld.closing_no_step(ring)  // No two corners become one.
 }
 
 proof fn weld_along_wall(weld: Weld, ring: [Point], at: Int) {
   require ring.size >= 3, never_crosses(ring), 0 <= at < ring.size
-  require ring[at] == weld.remove, is_beside(ring, at, weld.keep)
+  require ring[at] == weld.remove, is_adjacent(ring, at, weld.keep)
   claim is_sound(after_weld(weld, ring)) == is_sound(ring.without(at))
 
   corners_differ(ring)
@@ -203,7 +206,7 @@ proof fn bending_adds_triangle(attachment: Attachment, ring: [Point], bent: [Poi
 
   corners_differ(ring)
   prove every at in 0..ring.size {
-    twice_enclosed(with_corner(ring, at, attachment.point)) - twice_enclosed(ring)
+    twice_enclosed(inserted_after(ring, at, attachment.point)) - twice_enclosed(ring)
       == wedge(ring[at], attachment.point)
         + wedge(attachment.point, ring[wrapped(at + 1, ring.size)])
         - wedge(ring[at], ring[wrapped(at + 1, ring.size)])
@@ -217,8 +220,8 @@ proof fn bending_adds_triangle(attachment: Attachment, ring: [Point], bent: [Poi
 
 proof fn repeated_corner_touches(ring: [Point], at: Int, point: Point) {
   require 0 <= at < ring.size
-  claim if ring.has(point) { not never_crosses(with_corner(ring, at, point)) }
+  claim if ring.has(point) { not never_crosses(inserted_after(ring, at, point)) }
 
-  bent = with_corner(ring, at, point)
+  bent = inserted_after(ring, at, point)
   if never_crosses(bent) { corners_differ(bent) }
 }

@@ -1,7 +1,7 @@
 // Why `meet_between` is exact.
 part of segments
 
-// Both `along` and `turn` change evenly on the way along a segment.
+// Both `along` and `across` change evenly on the way along a segment.
 proof fn meeting_between_passes(a: Point, b: Point, c: Point, d: Point, at: Spots) {
   require meet_between_at(a, b, c, d, at)
   claim may_pass(a, b, c, d)
@@ -9,7 +9,7 @@ proof fn meeting_between_passes(a: Point, b: Point, c: Point, d: Point, at: Spot
   prove along(a, b, b) > 0
   prove along(a, b, c) * (at.whole - at.second) + along(a, b, d) * at.second
     == along(a, b, b) * at.first
-  prove turn(c, d, a) * (at.whole - at.first) + turn(c, d, b) * at.first == 0
+  prove across(c, d, a) * (at.whole - at.first) + across(c, d, b) * at.first == 0
 }
 
 // If the segments aren't on one line, they only meet once. Otherwise it's c or d, or if neither of
@@ -17,7 +17,7 @@ proof fn meeting_between_passes(a: Point, b: Point, c: Point, d: Point, at: Spot
 pub spec fn meeting_between(a: Point, b: Point, c: Point, d: Point) -> Spots {
   opaque
 
-  if turn(c, d, a) != 0 { return meeting(a, b, c, d) }
+  if across(c, d, a) != 0 { return meeting(a, b, c, d) }
   overlap_between(along(a, b, b), along(a, b, c), along(a, b, d))
 }
 
@@ -47,15 +47,15 @@ proof fn passing_meets_between(a: Point, b: Point, c: Point, d: Point) {
   prove not is_same_place(a, b)
 
   // If the segments cross at an angle, neither a nor b is on the line through c and d.
-  if turn(c, d, a) == 0 {
-    prove turn(a, b, c) == 0 and turn(a, b, d) == 0
+  if across(c, d, a) == 0 {
+    prove across(a, b, c) == 0 and across(a, b, d) == 0
     meet_on_one_line(a, b, c, d, overlap_between(along(a, b, b), along(a, b, c), along(a, b, d)))
   }
 }
 
 // On the line through a and b, `along` is enough to tell two spots apart.
 proof fn meet_on_one_line(a: Point, b: Point, c: Point, d: Point, at: Spots) {
-  require turn(a, b, c) == 0, turn(a, b, d) == 0, along(a, b, b) > 0
+  require across(a, b, c) == 0, across(a, b, d) == 0, along(a, b, b) > 0
   require at.whole > 0, 0 <= at.first <= at.whole, 0 <= at.second <= at.whole
   require along(a, b, b) * at.first
     == along(a, b, c) * (at.whole - at.second) + along(a, b, d) * at.second

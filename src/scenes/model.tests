@@ -280,9 +280,9 @@ fn SeenBuilding.redrawn(self, ring: [Point]) -> SeenBuilding {
 fn has_id(ring: [Point], id: Int) -> Bool { ring.any(corner => corner.id == id) }
 
 fn replaced(line: [Point], remove: Point, keep: Point) -> List<Point> {
-  var moved = line.map(point => if point == remove { keep } else { point })
-  moved.dedup()
-  moved
+  var changed = line.map(point => if point == remove { keep } else { point })
+  changed.dedup()
+  changed
 }
 
 pub fn walls(ring: [Point]) -> List<(Point, Point)> {
