@@ -42,15 +42,6 @@ fn trace_building(_: Volunteer, edit tx: Tx, new: NewBuilding) -> Created<Buildi
   Created(add(edit tx, new.name, traced))
 }
 
-pub fn describe(flaw: Flaw) -> error.Sentence {
-  match flaw {
-    :too_few_corners => "would have fewer than 3 corners"
-    :too_many_corners => "would have more than {outline.max_corners} corners"
-    :crosses_itself => "would cross or touch itself"
-    :turns_over => "would turn over"
-  }
-}
-
 fn list_buildings(
   _: Volunteer,
   edit tx: Tx,
@@ -73,49 +64,13 @@ fn show_building(_: Volunteer, edit tx: Tx, id: Int) -> Building { error.found(f
 // Its points stay on the map.
 fn delete_building(_: Volunteer, edit tx: Tx, id: Int) { remove(edit tx, id) }
 
-// ## Repairs
+// ## Finding the buildings that a repair affects
 
 // The ids of the buildings that have this point as a corner.
 pub fn ids_at_point(edit tx: Tx, point: Point) -> List<Int> {
   tx.all<Int>(
     "select building_id from {all_corners()} where point_id = {point.id} order by building_id"
   )
-}
-
-// Fails unless the building would still be sound, with that corner in its new place.
-pub fn check_move(edit tx: Tx, id: Int, moved: Point) {
-  claim if succeeds {
-    any look_up(_, asked) returned found {
-      asked == id and outline.is_sound(outline.after_move(moved, found.corners))
-    }
-  }
-
-  building = look_up(edit tx, id)
-  _ = building.outline().moved(moved) catch flaw {
-    fail error.conflict("Building {id} {describe(flaw)}.", code: "{flaw}")
-  }
-}
-
-// Repairs each building that has the removed point as a corner, and returns their ids.
-pub fn apply_weld(edit tx: Tx, weld: Weld) -> List<Int> {
-  // Each is saved with its corners in the order that they had. An Outline runs counterclockwise, so
-  // none has turned over.
-  claim before reshape(_, building, shape) {
-    shape.corners == outline.after_weld(weld, building.corners)
-      and any look_up(_, _) returned found { found == building }
-  }
-
-  ids = ids_at_point(edit tx, weld.remove)
-  for id in ids {
-    building = look_up(edit tx, id)
-    shape = building.outline().welded(weld) catch flaw {
-      fail error.conflict("Building {id} {describe(flaw)}.", code: "{flaw}")
-    }
-
-    _ = reshape(edit tx, building, shape)
-  }
-
-  ids
 }
 
 // The ids of the buildings that have a wall between these points, in either direction.
@@ -131,21 +86,47 @@ pub fn ids_along_edge(edit tx: Tx, a: Point, b: Point) -> List<Int> {
     """)
 }
 
-// Adds the point to a building that has the edge as a wall.
-pub fn apply_attachment(edit tx: Tx, id: Int, attachment: Attachment) {
-  // It's saved with its corners in the order that they had, and so hasn't turned over.
+// ## Repairs
+// The handler finds the buildings, and each of these takes one.
+
+// Fails unless the building would still be sound, with that corner in its new place.
+pub fn check_move(edit tx: Tx, id: Int, moved: Point) {
+  claim if succeeds {
+    any look_up(_, asked) returned found {
+      asked == id and outline.is_sound(outline.after_move(moved, found.corners))
+    }
+  }
+
+  building = look_up(edit tx, id)
+  _ = building.outline().moved(moved) catch flaw { fail refusal(id, flaw) }
+}
+
+// Repairs a building that has the removed point as a corner.
+pub fn apply_weld(edit tx: Tx, id: Int, weld: Weld) {
+  // It's saved with its corners in the order that they had. An Outline runs counterclockwise, so it
+  // hasn't turned over.
   claim before reshape(_, building, shape) {
-    outline.is_bent_from(attachment, building.corners, shape.corners)
-      and any look_up(_, asked) returned found { asked == id and found == building }
+    shape.corners == outline.after_weld(weld, building.corners) and was_read(id, building)
   }
 
   claim if succeeds { reshape returned _ }
 
   building = look_up(edit tx, id)
-  shape = building.outline().attached(attachment) catch flaw {
-    fail error.conflict("Building {id} {describe(flaw)}.", code: "{flaw}")
+  shape = building.outline().welded(weld) catch flaw { fail refusal(id, flaw) }
+  _ = reshape(edit tx, building, shape)
+}
+
+// Adds the point to a building that has the edge as a wall.
+pub fn apply_attachment(edit tx: Tx, id: Int, attachment: Attachment) {
+  // It's saved with its corners in the order that they had, and so hasn't turned over.
+  claim before reshape(_, building, shape) {
+    outline.is_bent_from(attachment, building.corners, shape.corners) and was_read(id, building)
   }
 
+  claim if succeeds { reshape returned _ }
+
+  building = look_up(edit tx, id)
+  shape = building.outline().attached(attachment) catch flaw { fail refusal(id, flaw) }
   _ = reshape(edit tx, building, shape)
 }
 
@@ -209,6 +190,21 @@ fn reshape(edit tx: Tx, building: Building, shape: Outline) -> Building {
   BuildingRow { id: building.id, name: building.name }.with(shape.corners)
 }
 
+// ## Refusals
+
+fn refusal(id: Int, flaw: Flaw) -> error.Error {
+  error.conflict("Building {id} {describe(flaw)}.", code: "{flaw}")
+}
+
+fn describe(flaw: Flaw) -> error.Sentence {
+  match flaw {
+    :too_few_corners => "would have fewer than 3 corners"
+    :too_many_corners => "would have more than {outline.max_corners} corners"
+    :crosses_itself => "would cross or touch itself"
+    :turns_over => "would turn over"
+  }
+}
+
 // ## Storage
 
 data BuildingRow is Row { id: Id<Buildings>, name: Text }
@@ -256,6 +252,11 @@ fn find(edit tx: Tx, id: Int) -> Building? {
 // Returns a building that a request's body names.
 pub fn look_up(edit tx: Tx, id: Int) -> Building {
   find(edit tx, id) else fail error.new(422, "There's no building {id}.", code: "no_such_building")
+}
+
+// Whether this is the building with that id, just as the database returned it.
+pub spec fn was_read(id: Int, building: Building) -> Bool {
+  any look_up(_, asked) returned found { asked == id and found == building }
 }
 
 fn add(edit tx: Tx, name: Str, shape: Outline) -> Building {

@@ -44,21 +44,19 @@ fn trace_footpath(_: Volunteer, edit tx: Tx, new: NewFootpath) -> Created<Footpa
   Created(added.with(traced.points))
 }
 
-pub fn describe(flaw: Flaw) -> error.Sentence {
-  match flaw {
-    :too_few_points => "would have fewer than 2 points"
-    :too_many_points => "would have more than {track.max_points} points"
-    :repeats_a_point => "would have the same point twice in a row"
-  }
-}
-
 fn list_footpaths(
   _: Volunteer,
   edit tx: Tx,
   filter: PointFilter,
   paging: owned.Wanted<100>,
 ) -> Page<Footpath> {
-  rows = if filter.point is some(id) { passing_through(id) } else { access.footpaths().read_only() }
+  var rows = all_footpaths()
+  if filter.point is some(id) {
+    rows = rows.where(
+      "id in (select waypoint.footpath_id from {all_waypoints()} where waypoint.point_id = {id})"
+    )
+  }
+
   page = tx.page<FootpathRow>(rows, "id", paging.page())
   Page { items: load(edit tx, page.items), next: page.next }
 }
@@ -70,40 +68,28 @@ fn delete_footpath(_: Volunteer, edit tx: Tx, id: Int) {
   tx.must_change("delete from {access.footpaths()} where id = {id}")
 }
 
-// ## Repairs
+// ## Finding the footpaths that a repair affects
 
-// Repairs each footpath that passes through the removed point, and returns their ids.
-pub fn apply_weld(edit tx: Tx, weld: Weld) -> List<Int> {
-  rows = tx.all<FootpathRow>("select * from {passing_through(weld.remove.id)} order by id")
-  for found in rows {
-    id = found.id.value
-    before = load(edit tx, [found])[0].track()
-    line = before.welded(weld) catch flaw {
-      fail error.conflict("Footpath {id} {describe(flaw)}.", code: "{flaw}")
-    }
-
-    reroute(edit tx, id, line)
-  }
-
-  rows.map(found => found.id.value)
+// The ids of the footpaths that list this point.
+pub fn ids_at_point(edit tx: Tx, point: Point) -> List<Int> {
+  tx.all<Int>("""
+    select distinct footpath_id from {all_waypoints()} where point_id = {point.id}
+    order by footpath_id
+    """)
 }
 
-// Adds the point to a footpath that steps along the edge.
-pub fn apply_attachment(edit tx: Tx, id: Int, attachment: Attachment) {
-  claim before reroute(_, saved_id, line) {
-    saved_id == id and any find(_, asked) returned found {
-      asked == id and found is some(footpath) and line.points == attachment.bent(footpath.points)
-    }
-  }
-
-  claim if succeeds { reroute returned _ }
-
-  footpath = find(edit tx, id) else panic("it was found in this transaction")
-  line = footpath.track().attached(attachment) catch flaw {
-    fail error.conflict("Footpath {id} {describe(flaw)}.", code: "{flaw}")
-  }
-
-  reroute(edit tx, id, line)
+// The ids of the footpaths that step between these points, in either direction.
+pub fn ids_along_edge(edit tx: Tx, a: Point, b: Point) -> List<Int> {
+  // The subquery finds the next point by its key. If the table were joined to itself, the database
+  // might compare every two visits that a footpath makes to the two points.
+  tx.all<Int>("""
+    select distinct here.footpath_id from {all_waypoints()} here
+    where here.point_id in ({a.id}, {b.id})
+      and case when here.point_id = {a.id} then {b.id} else {a.id} end = (
+        select onward.point_id from {all_waypoints()} onward
+        where onward.footpath_id = here.footpath_id and onward.position = here.position + 1)
+    order by here.footpath_id
+    """)
 }
 
 // The ids of the footpaths that may enter these bounds, since they aren't wholly to one side. A
@@ -117,32 +103,43 @@ pub fn ids_that_may_enter(edit tx: Tx, bounds: Bounds) -> List<Int> {
     """)
 }
 
-// A footpath's points, in order.
-pub fn points_of(edit tx: Tx, id: Int) -> List<Point> {
-  tx.all<Point>("""
-    select point.* from {waypoints()} join {access.points()} on point.id = waypoint.point_id
-    where waypoint.footpath_id = {id} order by waypoint.position
-    """)
+// ## Repairs
+// The handler finds the footpaths, and each of these takes one.
+
+// Repairs a footpath that lists the removed point.
+pub fn apply_weld(edit tx: Tx, id: Int, weld: Weld) {
+  claim before reroute(_, saved_id, line) {
+    saved_id == id and any points_of(_, asked) returned loaded {
+      asked == id and line.points == weld.merged(loaded)
+    }
+  }
+
+  claim if succeeds { reroute returned _ }
+
+  found = points_of(edit tx, id)
+  line = saved_track(found).welded(weld) catch flaw { fail refusal(id, flaw) }
+  reroute(edit tx, id, line)
 }
 
-// The ids of the footpaths that step between these points, in either direction.
-pub fn ids_along_edge(edit tx: Tx, a: Point, b: Point) -> List<Int> {
-  // The subquery finds the next point by its key. If the table were joined to itself, the database
-  // might compare every two visits that a footpath makes to the two points.
-  tx.all<Int>("""
-    select distinct here.footpath_id from {waypoints()} here
-    where here.point_id in ({a.id}, {b.id})
-      and case when here.point_id = {a.id} then {b.id} else {a.id} end = (
-        select onward.point_id from {waypoints()} onward
-        where onward.footpath_id = here.footpath_id and onward.position = here.position + 1)
-    order by here.footpath_id
-    """)
+// Adds the point to a footpath that steps along the edge.
+pub fn apply_attachment(edit tx: Tx, id: Int, attachment: Attachment) {
+  claim before reroute(_, saved_id, line) {
+    saved_id == id and any points_of(_, asked) returned loaded {
+      asked == id and line.points == attachment.bent(loaded)
+    }
+  }
+
+  claim if succeeds { reroute returned _ }
+
+  found = points_of(edit tx, id)
+  line = saved_track(found).attached(attachment) catch flaw { fail refusal(id, flaw) }
+  reroute(edit tx, id, line)
 }
 
-fn Footpath.track(self) -> Track {
-  claim result.points == @points
+fn saved_track(line: [Point]) -> Track {
+  claim result.points == line
 
-  Track.of(@points) catch _ { panic("saved waypoints came from a track") }
+  Track.of(line) catch _ { panic("saved waypoints came from a track") }
 }
 
 fn reroute(edit tx: Tx, id: Int, line: Track) {
@@ -150,23 +147,46 @@ fn reroute(edit tx: Tx, id: Int, line: Track) {
   insert_waypoints(edit tx, id, line)
 }
 
+// ## Refusals
+
+fn refusal(id: Int, flaw: Flaw) -> error.Error {
+  error.conflict("Footpath {id} {describe(flaw)}.", code: "{flaw}")
+}
+
+fn describe(flaw: Flaw) -> error.Sentence {
+  match flaw {
+    :too_few_points => "would have fewer than 2 points"
+    :too_many_points => "would have more than {track.max_points} points"
+    :repeats_a_point => "would have the same point twice in a row"
+  }
+}
+
 // ## Storage
 
 data FootpathRow is Row { id: Id<Footpaths>, name: Text }
 data WaypointRow is Row { footpath_id: Int, position: Int, point_id: Int }
 
-fn FootpathRow.with(self, line: [Point]) -> Footpath {
-  Footpath { id: @id, name: @name, points: copy line }
-}
+// Reads go through these, so that only writes name the tables themselves.
+fn all_footpaths() -> sql.Rows<Footpaths> { access.footpaths().read_only() }
+fn all_waypoints() -> sql.Rows<Waypoints> { access.waypoints().read_only() }
 
-fn waypoints() -> sql.Rows<Waypoints> { access.waypoints().read_only() }
+// Every footpath's steps.
+pub fn all_steps() -> sql.Rows<EdgeOf> {
+  """
+    select * from (
+      select footpath_id as shape_id, point_id as from_id,
+        lead(point_id) over (partition by footpath_id order by position) as to_id
+      from {all_waypoints()}
+    ) onward where to_id is not null
+    """
+}
 
 // The waypoints of the footpaths that someone could walk, whose points aren't all in one place.
 pub fn walkable_waypoints(edit tx: Tx) -> sql.Rows<Waypoints> {
   // As a subquery, this might be worked out again for each waypoint.
   of_no_length =
     tx.all<Int>("select id from {extents()} extent where min_x = max_x and min_y = max_y")
-  waypoints().where("footpath_id <> all({of_no_length})")
+  all_waypoints().where("footpath_id <> all({of_no_length})")
 }
 
 data Extent is Row { id: Int, min_x: Int, max_x: Int, min_y: Int, max_y: Int }
@@ -176,40 +196,39 @@ fn extents() -> sql.Rows<Extent> {
   """
     select waypoint.footpath_id as id, min(point.x) as min_x, max(point.x) as max_x,
       min(point.y) as min_y, max(point.y) as max_y
-    from {waypoints()} join {access.points()} on point.id = waypoint.point_id
+    from {all_waypoints()} join {access.points()} on point.id = waypoint.point_id
     group by waypoint.footpath_id
     """
 }
 
-// Every footpath's steps.
-pub fn all_steps() -> sql.Rows<EdgeOf> {
-  """
-    select * from (
-      select footpath_id as shape_id, point_id as from_id,
-        lead(point_id) over (partition by footpath_id order by position) as to_id
-      from {waypoints()}
-    ) onward where to_id is not null
-    """
-}
-
-fn passing_through(point_id: Int) -> sql.Rows<Footpaths> {
-  access.footpaths().read_only().where("""
-    id in (select waypoint.footpath_id from {access.waypoints()} where waypoint.point_id = {point_id})
-    """)
+fn FootpathRow.with(self, line: [Point]) -> Footpath {
+  Footpath { id: @id, name: @name, points: copy line }
 }
 
 fn load(edit tx: Tx, rows: [FootpathRow]) -> List<Footpath> {
   ids = rows.map(found => found.id.value)
-  lines = points.by_shape(tx.all<PointOf>("""
-    select waypoint.footpath_id as shape_id, point.*
-    from {access.waypoints()} join {access.points()} on point.id = waypoint.point_id
-    where waypoint.footpath_id = any({ids}) order by waypoint.footpath_id, waypoint.position
-    """))
+  lines = points_by_footpath(edit tx, all_waypoints().where("footpath_id = any({ids})"))
   rows.map(found => found.with(lines.get(found.id.value) else panic("a footpath has points")))
 }
 
+// The points of a footpath that has been found in this transaction.
+pub fn points_of(edit tx: Tx, id: Int) -> List<Point> {
+  var lines = points_by_footpath(edit tx, all_waypoints().where("footpath_id = {id}"))
+  lines.swap_remove(id) else panic("a footpath has points")
+}
+
+// The caller narrows the waypoints itself. A join may ask for hundreds of footpaths in turn, and
+// asking for each as a list of one id makes it a fifth slower.
+fn points_by_footpath(edit tx: Tx, waypoints: sql.Rows<Waypoints>) -> Map<Int, List<Point>> {
+  points.by_shape(tx.all<PointOf>("""
+    select waypoint.footpath_id as shape_id, point.*
+    from {waypoints} join {access.points()} on point.id = waypoint.point_id
+    order by waypoint.footpath_id, waypoint.position
+    """))
+}
+
 fn find(edit tx: Tx, id: Int) -> Footpath? {
-  found = try tx.find<FootpathRow>(access.footpaths(), id)
+  found = try tx.find<FootpathRow>(all_footpaths(), id)
   load(edit tx, [found])[0]
 }
 

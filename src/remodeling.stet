@@ -21,11 +21,6 @@ pub fn add_routes(edit router: http.Router<Token>) {
   router.change("POST /joins", join_buildings)
 }
 
-// Whether this is the building with that id, just as the database returned it.
-spec fn was_read(id: Int, building: Building) -> Bool {
-  any buildings.look_up(_, asked) returned found { asked == id and found == building }
-}
-
 // ## Dividing
 
 // `name` is for the added building, which otherwise has the same one.
@@ -34,7 +29,10 @@ data Divided is Json { kept: Building, added: Building }
 
 fn divide_building(_: Reviewer, edit tx: Tx, new: NewDivision) -> Divided {
   // It divides the building that it read, once.
-  claim before buildings.save_division(_, saved, _, _, _) { was_read(new.building, saved) }
+  claim before buildings.save_division(_, saved, _, _, _) {
+    buildings.was_read(new.building, saved)
+  }
+
   claim buildings.save_division.calls.size <= 1
   claim if succeeds { buildings.save_division returned _ }
 
@@ -68,7 +66,7 @@ data NewJoin is Json { keep: Int, remove: Int }
 fn join_buildings(_: Reviewer, edit tx: Tx, new: NewJoin) -> Building {
   // It joins the buildings that it read, once.
   claim before buildings.save_join(_, first, second, _) {
-    was_read(new.keep, first) and was_read(new.remove, second)
+    buildings.was_read(new.keep, first) and buildings.was_read(new.remove, second)
   }
 
   // Each corner and wall that goes was checked, and nothing was found there.

@@ -54,6 +54,21 @@ data Welded is Json {
 }
 
 fn weld_points(_: Reviewer, edit tx: Tx, new: NewWeld) -> Welded {
+  // Every shape that's found with the removed point is repaired, and is in the answer.
+  claim if succeeds {
+    any buildings.ids_at_point(_, _) returned ids { ids == result.buildings }
+      and every id in result.buildings {
+        any buildings.apply_weld(_, repaired, _) returned _ { repaired == id }
+      }
+  }
+
+  claim if succeeds {
+    any footpaths.ids_at_point(_, _) returned ids { ids == result.footpaths }
+      and every id in result.footpaths {
+        any footpaths.apply_weld(_, repaired, _) returned _ { repaired == id }
+      }
+  }
+
   pair = points.look_up(edit tx, [new.keep, new.remove])
   steps = reach()
   planned = Weld.of(pair[0], pair[1], steps) catch refusal {
@@ -67,10 +82,14 @@ fn weld_points(_: Reviewer, edit tx: Tx, new: NewWeld) -> Welded {
     )
   }
 
+  building_ids = buildings.ids_at_point(edit tx, planned.remove)
+  for id in building_ids { buildings.apply_weld(edit tx, id, planned) }
+  footpath_ids = footpaths.ids_at_point(edit tx, planned.remove)
+  for id in footpath_ids { footpaths.apply_weld(edit tx, id, planned) }
   welded = Welded {
     point: planned.keep,
-    buildings: buildings.apply_weld(edit tx, planned),
-    footpaths: footpaths.apply_weld(edit tx, planned),
+    buildings: building_ids,
+    footpaths: footpath_ids,
     water_points: facilities.weld_water_points(edit tx, planned),
     entrances: facilities.weld_entrances(edit tx, planned),
   }
