@@ -1,8 +1,8 @@
 // An attachment, which bends an edge through a point that's beside it.
 part proofs/attach
 
-import ./grid { Point, is_same_place }
-import ./weld { Distance, has_step }
+import ./grid { Distance, Point, is_same_place }
+import ./weld { has_step }
 
 // It makes no difference which end of the edge is `from`.
 pub type Attachment { pub readonly point: Point, pub readonly from: Point, pub readonly to: Point }

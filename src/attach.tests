@@ -21,7 +21,7 @@ test "the distance from an edge is exact across the whole grid" {
   far = 10_000_000
   (low, high) = (at(-far, -far), at(far, far))
   expect is_beside(at(0, 14), low, high, 10) and not is_beside(at(0, 15), low, high, 10)
-  expect not is_beside(at(far, -far), low, high, weld.max_distance)
+  expect not is_beside(at(far, -far), low, high, grid.max_distance)
 
   // These miss the limit by less than a millionth of a step, one on each side of it.
   (point, west) = (at(1 - far, 10), at(-far, 0))

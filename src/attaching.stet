@@ -13,7 +13,7 @@ import ./buildings
 import ./footpaths
 import ./grid { Coordinate, Point }
 import ./points
-import ./welding { reach }
+import ./reach
 
 pub fn add_routes(edit router: http.Router<Token>) {
   router.query("GET /points/:id/nearby-edges", list_nearby_edges)
@@ -48,7 +48,7 @@ fn EdgeRow.edge(self) -> Edge {
 // The edges that this point is beside.
 fn list_nearby_edges(_: Volunteer, edit tx: Tx, id: Int, paging: owned.Wanted<1000>) -> Page<Edge> {
   Point { x, y, .. } = error.found(tx.find<Point>(access.points(), id))
-  steps = reach()
+  steps = reach.distance()
 
   // An edge's ends may be any distance away, so this looks at every edge. Its test is the one in
   // `attach.is_beside`, whose last two products don't fit in a bigint.
@@ -105,7 +105,7 @@ fn attach_point(_: Reviewer, edit tx: Tx, new: NewAttachment) -> Attached {
   building_ids = buildings.ids_along_edge(edit tx, from, to)
   footpath_ids = footpaths.ids_along_edge(edit tx, from, to)
   is_on_map = building_ids.size + footpath_ids.size > 0
-  steps = reach()
+  steps = reach.distance()
   planned = Attachment.of(point, from, to, is_on_map, steps) catch refusal {
     fail error.new(
       422,

@@ -5,6 +5,10 @@ import sql { Row }
 // With this range every area is exact, even for a client that reads JSON numbers as floats.
 pub type Coordinate = Int where -10_000_000 <= it <= 10_000_000
 
+// In grid steps.
+pub const max_distance = 1_000_000
+pub type Distance = Int where 0 <= it <= max_distance
+
 // Two points may be in the same place and still be different points, until they're welded.
 pub data Point is Json, Row { id: Int, x: Coordinate, y: Coordinate }
 

@@ -18,6 +18,7 @@ import ./footpaths
 import ./moving
 import ./outline
 import ./points
+import ./reach { Reach }
 import ./remodeling
 import ./weld
 import ./welding
@@ -101,7 +102,7 @@ fn main() {
     fail config.invalid("ADMIN_TOKEN", "it's under 16 bytes, so it could be guessed")
   }
 
-  reach = welding.Reach.from_settings()
+  weld_distance = Reach.from_settings()
   http_config = http.Config { max_body: 65_536, staff_role: Int(Role.admin) }
 
   // Check the settings first, since a migration can't be undone.
@@ -113,7 +114,7 @@ fn main() {
   opened.migrate<database.Migrations>()
 
   cores.each(config.core_count(port), _ => {
-    with Db = opened, settings.Given = settings.give(reach) {
+    with Db = opened, settings.Given = settings.give(weld_distance) {
       http.serve(
         host,
         port,

@@ -1,9 +1,5 @@
 // A weld, which replaces one point by another that's near it.
-import ./grid { Point }
-
-// In grid steps.
-pub const max_distance = 1_000_000
-pub type Distance = Int where 0 <= it <= max_distance
+import ./grid { Distance, Point }
 
 pub type Weld { pub readonly keep: Point, pub readonly remove: Point }
   claim @keep.id != @remove.id

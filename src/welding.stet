@@ -2,7 +2,6 @@
 // refuses it, none changes.
 import error
 import json { Json }
-import settings
 import server/db { Page, Tx }
 import server/http
 import server/owned
@@ -13,26 +12,18 @@ import ./facilities
 import ./footpaths
 import ./grid { Point }
 import ./points
-import ./weld { Distance, Weld }
+import ./reach
+import ./weld { Weld }
 
 pub fn add_routes(edit router: http.Router<Token>) {
   router.query("GET /points/:id/nearby", list_nearby)
   router.change("POST /welds", weld_points)
 }
 
-// How far a point may be from the point that it's welded to, or the edge that it's attached to.
-pub data Reach { steps: Distance }
-
-pub fn Reach.from_settings() -> Reach {
-  Reach { steps: settings.int("WELD_DISTANCE", 0, weld.max_distance) else 10 }
-}
-
-pub fn reach() -> Distance { settings.Given<Reach>.get().steps }
-
 // The points that are near enough to be welded to this one.
 fn list_nearby(_: Volunteer, edit tx: Tx, id: Int, paging: owned.Wanted<1000>) -> Page<Point> {
   Point { x, y, .. } = error.found(tx.find<Point>(access.points(), id))
-  steps = reach()
+  steps = reach.distance()
 
   // The square around the point is only there so that an index can be used.
   rows = access.points().where("""
@@ -70,7 +61,7 @@ fn weld_points(_: Reviewer, edit tx: Tx, new: NewWeld) -> Welded {
   }
 
   pair = points.look_up(edit tx, [new.keep, new.remove])
-  steps = reach()
+  steps = reach.distance()
   planned = Weld.of(pair[0], pair[1], steps) catch refusal {
     fail error.new(
       422,
