@@ -1,6 +1,7 @@
-// Areas, by the shoelace formula. A ring is a list of corners whose last is joined to its first.
-// Areas are kept doubled, since on the grid that's always a whole number.
+// Areas, by the shoelace formula. They're kept doubled, since on the grid that's always a whole
+// number.
 import ./grid { Point }
+import ./lines { rotated }
 
 // Twice the signed area of the triangle from the origin to a and b.
 pub spec fn wedge(a: Point, b: Point) -> Int { a.x * b.y - b.x * a.y }
@@ -60,7 +61,7 @@ proof fn reversing_negates_swept(line: [Point]) {
 // The same ring, listed from another corner.
 pub fn starting_at(ring: [Point], start: Size) -> List<Point> {
   require start < ring.size
-  claim result == ring[start..] + ring[..start]
+  claim result == rotated(ring, start)
   claim twice_enclosed(result) == twice_enclosed(ring)
   claim every corner: Point { result.has(corner) == ring.has(corner) }
 

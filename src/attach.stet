@@ -2,7 +2,7 @@
 part proofs/attach
 
 import ./grid { Distance, Point, is_same_place }
-import ./weld { has_step }
+import ./lines { has_step }
 
 // It makes no difference which end of the edge is `from`.
 pub type Attachment { pub readonly point: Point, pub readonly from: Point, pub readonly to: Point }

@@ -1,7 +1,8 @@
 // Dividing an outline in two, by a straight wall between two of its corners.
 import ./area { twice_enclosed }
 import ./grid { Point }
-import ./outline { Outline, all_differ, has_wall, is_sound }
+import ./lines { all_differ, has_wall, original_position }
+import ./outline { Outline, is_sound }
 
 pub type Refusal = not_a_corner | cut_too_short | cut_not_inside
 
@@ -52,7 +53,7 @@ pub fn divide(whole: Outline, from: Point, to: Point) -> (Outline, Outline) {
   start = whole.corners.find(from) else fail Refusal.not_a_corner
   ring = area.starting_at(whole.corners, start)
   end = ring.find(to) else fail Refusal.not_a_corner
-  spec stop = if start + end < ring.size { start + end } else { start + end - ring.size }
+  spec stop = original_position(start, end, ring.size)
   prove whole.corners[stop] == to
   prove arc(whole.corners, start, stop) == ring[..end + 1]
   prove if end > 0 { arc(whole.corners, stop, start) == ring[end..] + [from] }

@@ -3,7 +3,11 @@ part proofs/join
 
 import ./area { twice_enclosed }
 import ./grid { Bounds, Point }
-import ./outline { Outline, all_differ, has_wall, is_sound }
+import ./lines {
+  all_differ, has_wall, next_corner, next_position, previous_corner, previous_position, rotated,
+  rotated_position,
+}
+import ./outline { Outline, is_sound }
 import ./segments { Spots, meet_at, meet_between_at }
 
 pub type Refusal = no_shared_wall | not_one_outline | too_many_corners
@@ -135,7 +139,7 @@ pub fn Seam.bounds(self) -> Bounds {
 fn walls_of(ring: [Point]) -> List<(Point, Point)> {
   claim every a: Point, b: Point { result.has((a, b)) == has_wall(ring, a, b) }
 
-  List.filled_by(ring.size, at => (ring[at], next(ring, at)))
+  List.filled_by(ring.size, at => (ring[at], next_corner(ring, at)))
 }
 
 // Whether one of the rings has a wall from a to b that the other doesn't have on its far side.
@@ -152,12 +156,6 @@ pub spec fn Run.is_removable(self, first: [Point], second: [Point]) -> Bool {
   if not (0 <= @in_first < first.size and 0 <= @in_second < second.size) { return false }
   (one, other) = (rotated(first, @in_first), rotated(second, @in_second))
   @walls >= 1 and share_walls(one, other, @walls) and is_sound(around(one, other, @walls))
-}
-
-spec fn rotated(ring: [Point], start: Int) -> [Point] {
-  require 0 <= start < ring.size
-
-  ring[start..] + ring[..start]
 }
 
 // Whether the first ring starts with the walls that the second ends with, walked the other way.
@@ -186,26 +184,13 @@ fn start_of_shared_walls(first: [Point], second: [Point]) -> (Size, Size)? {
 
   for i, corner in first {
     j = second.find(corner) else continue
-    if next(first, i) == previous(second, j) and previous(first, i) != next(second, j) {
+    if next_corner(first, i) == previous_corner(second, j)
+        and previous_corner(first, i) != next_corner(second, j) {
       return (i, j)
     }
   }
 
   none
-}
-
-fn next(ring: [Point], at: Size) -> Point {
-  require at < ring.size
-  claim result == ring[after(at, ring.size)]
-
-  ring[(at + 1) % ring.size]
-}
-
-fn previous(ring: [Point], at: Size) -> Point {
-  require at < ring.size
-  claim result == ring[before(at, ring.size)]
-
-  ring[(at + ring.size - 1) % ring.size]
 }
 
 // Goes around both rings, leaving out the walls that they share from their first corner on.

@@ -34,7 +34,7 @@ test "a joined outline has at most 1,000 corners" {
 }
 
 fn walls(shape: Outline) -> Set<(Point, Point)> {
-  Set.of(List.filled_by(shape.corners.size, i => (shape.corners[i], next(shape.corners, i))))
+  Set.of(List.filled_by(shape.corners.size, i => (shape.corners[i], next_corner(shape.corners, i))))
 }
 
 test "a join undoes a division" (seed: u32) {

@@ -4,8 +4,11 @@ part proofs/outline
 import ./area { twice_area, twice_enclosed, wedge }
 import ./attach { Attachment }
 import ./grid { Point, is_same_place }
+import ./lines {
+  all_differ, has_wall, next_corner, next_position, original_position, previous_position, rotated,
+}
 import ./segments { Spots, meet_at, overlap }
-import ./weld { Weld, has_step }
+import ./weld { Weld }
 
 pub const max_corners = 1000
 
@@ -29,7 +32,7 @@ spec fn walls_keep_clear(ring: [Point], i: Int, j: Int) -> Bool {
 
   is_last = j == ring.size - 1
   every at: Spots {
-    if meet_at(ring[i], ring[i + 1], ring[j], ring[if is_last { 0 } else { j + 1 }], at) {
+    if meet_at(ring[i], ring[i + 1], ring[j], ring[next_position(j, ring.size)], at) {
       (j == i + 1 and at.is_joint()) or (i == 0 and is_last and at.swapped().is_joint())
     }
   }
@@ -45,11 +48,6 @@ pub spec fn is_traceable(ring: [Point]) -> Bool {
 
 // Whether it would be sound, but for its direction.
 spec fn is_clockwise(ring: [Point]) -> Bool { is_traceable(ring) and twice_enclosed(ring) < 0 }
-
-// Whether a wall runs from a to b.
-pub spec fn has_wall(ring: [Point], a: Point, b: Point) -> Bool {
-  has_step(ring, a, b) or (ring.last() == a and ring.first() == b)
-}
 
 // The corners may be traced in either direction.
 pub fn Outline.of(corners: [Point]) -> Outline {
@@ -105,8 +103,7 @@ pub spec fn comes_from_wall(weld: Weld, ring: [Point], a: Point, b: Point) -> Bo
 pub spec fn is_adjacent(ring: [Point], at: Int, point: Point) -> Bool {
   require 0 <= at < ring.size
 
-  ring[if at == 0 { ring.size - 1 } else { at - 1 }] == point
-    or ring[if at == ring.size - 1 { 0 } else { at + 1 }] == point
+  ring[previous_position(at, ring.size)] == point or ring[next_position(at, ring.size)] == point
 }
 
 // Which welds an outline accepts, in terms that don't follow the code.
@@ -263,7 +260,7 @@ pub proof fn straight_wall_keeps_area(
 fn is_bent_wall(attachment: Attachment, ring: [Point], at: Size) -> Bool {
   require at < ring.size
 
-  attachment.is_edge(ring[at], ring[if at == ring.size - 1 { 0 } else { at + 1 }])
+  attachment.is_edge(ring[at], next_corner(ring, at))
 }
 
 // `point` has the id of the corner that moves, and its new place.
@@ -345,7 +342,7 @@ fn walls_clash(ring: [Point], i: Size, j: Size) -> Bool {
   claim result == not walls_keep_clear(ring, i, j)
 
   is_last = j == ring.size - 1
-  (a, b, c, d) = (ring[i], ring[i + 1], ring[j], ring[if is_last { 0 } else { j + 1 }])
+  (a, b, c, d) = (ring[i], ring[i + 1], ring[j], next_corner(ring, j))
   if j == i + 1 { return segments.doubles_back(a, b, d) }
   if i == 0 and is_last {
     prove meet_at(a, b, c, d, overlap(c, a, b).swapped()) == meet_at(c, a, a, b, overlap(c, a, b))

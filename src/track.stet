@@ -1,7 +1,8 @@
 // The line that a footpath follows. Unlike an outline, it may loop or cross itself.
 import ./attach { Attachment }
 import ./grid { Point }
-import ./weld { Weld, has_step }
+import ./lines { has_step }
+import ./weld { Weld }
 
 pub const max_points = 1000
 

@@ -1,5 +1,6 @@
 // A weld, which replaces one point by another that's near it.
 import ./grid { Distance, Point }
+import ./lines { has_step }
 
 pub type Weld { pub readonly keep: Point, pub readonly remove: Point }
   claim @keep.id != @remove.id
@@ -25,11 +26,6 @@ pub fn Weld.replaced(self, point: Point) -> Point {
   claim result == point or (point == @remove and result == @keep)
 
   if point == @remove { @keep } else { point }
-}
-
-// Whether `line` goes straight from a to b somewhere.
-pub spec fn has_step(line: [Point], a: Point, b: Point) -> Bool {
-  any i in 1..line.size { line[i - 1] == a and line[i] == b }
 }
 
 // Replaces the removed point along the line, and leaves out any step from the kept point to itself.

@@ -1,21 +1,13 @@
 // Why `join` finds the run of walls that it has to remove.
 part of join
 
-spec fn after(at: Int, size: Int) -> Int {
-  if at == size - 1 { 0 } else { at + 1 }
-}
-
-spec fn before(at: Int, size: Int) -> Int {
-  if at == 0 { size - 1 } else { at - 1 }
-}
-
 // Whether the rings have a corner here, from which they share the next wall but not the last one.
 spec fn starts_sharing(first: [Point], second: [Point], i: Int, j: Int) -> Bool {
   0 <= i < first.size
     and 0 <= j < second.size
     and first[i] == second[j]
-    and first[after(i, first.size)] == second[before(j, second.size)]
-    and first[before(i, first.size)] != second[after(j, second.size)]
+    and first[next_position(i, first.size)] == second[previous_position(j, second.size)]
+    and first[previous_position(i, first.size)] != second[next_position(j, second.size)]
 }
 
 // The rings start to share walls where the run starts and nowhere else, and stop where it stops.
@@ -64,17 +56,12 @@ proof fn only_start_is_first(one: [Point], other: [Point], walls: Int) {
   }
 }
 
-// Where position `at` ends up, once a ring is listed from `start`.
-spec fn counted_from(start: Int, at: Int, size: Int) -> Int {
-  if at >= start { at - start } else { at - start + size }
-}
-
 proof fn rotating_shifts_start(first: [Point], second: [Point], p: Int, q: Int, i: Int, j: Int) {
   require 0 <= p < first.size, 0 <= i < first.size, 0 <= q < second.size, 0 <= j < second.size
   claim starts_sharing(first, second, i, j) == starts_sharing(
     rotated(first, p),
     rotated(second, q),
-    counted_from(p, i, first.size),
-    counted_from(q, j, second.size),
+    rotated_position(p, i, first.size),
+    rotated_position(q, j, second.size),
   )
 }

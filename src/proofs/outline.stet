@@ -58,12 +58,6 @@ proof fn reversed_walls_keep_clear(ring: [Point], back: [Point], i: Int, j: Int)
 
 // ## No corner is repeated
 
-pub spec fn all_differ(ring: [Point]) -> Bool {
-  every j in 0..ring.size {
-    every i in 0..j { not is_same_place(ring[i], ring[j]) }
-  }
-}
-
 // Two walls that started in the same place would meet there.
 pub proof fn corners_differ(ring: [Point]) {
   require never_crosses(ring)
@@ -72,13 +66,11 @@ pub proof fn corners_differ(ring: [Point]) {
   prove every j in 0..ring.size {
     every i in 0..j { not is_same_place(ring[i], ring[j]) }
   } by {
-    prove not meet_at(
-      ring[i],
-      ring[i + 1],
-      ring[j],
-      ring[if j == ring.size - 1 { 0 } else { j + 1 }],
-      Spots { first: 0, second: 0, whole: 1 },
-    )
+    prove not meet_at(ring[i], ring[i + 1], ring[j], ring[next_position(j, ring.size)], Spots {
+      first: 0,
+      second: 0,
+      whole: 1,
+    })
   }
 }
 
@@ -86,55 +78,48 @@ pub proof fn corners_differ(ring: [Point]) {
 
 pub proof fn start_is_ignored(ring: [Point], start: Int) {
   require 0 <= start < ring.size
-  claim is_traceable(ring[start..] + ring[..start]) == is_traceable(ring)
-  claim twice_enclosed(ring[start..] + ring[..start]) == twice_enclosed(ring)
+  claim is_traceable(rotated(ring, start)) == is_traceable(ring)
+  claim twice_enclosed(rotated(ring, start)) == twice_enclosed(ring)
 
-  rotated = ring[start..] + ring[..start]
+  other = rotated(ring, start)
   if start > 0 {
+    // Both orders have the same two pieces, and the same two steps between them.
     area.swept_of_two(ring[..start], ring[start..])
-    if never_crosses(ring) { rotated_never_crosses(ring, rotated, start) }
-    if never_crosses(rotated) { rotated_never_crosses(rotated, ring, ring.size - start) }
+    area.swept_of_two(ring[start..], ring[..start])
+    if never_crosses(ring) { rotated_never_crosses(ring, other, start) }
+    if never_crosses(other) { rotated_never_crosses(other, ring, ring.size - start) }
   }
 }
 
 pub proof fn rotating_keeps_walls(ring: [Point], start: Int) {
   require 0 <= start < ring.size
-  claim every a: Point, b: Point {
-    has_wall(ring[start..] + ring[..start], a, b) == has_wall(ring, a, b)
-  }
+  claim every a: Point, b: Point { has_wall(rotated(ring, start), a, b) == has_wall(ring, a, b) }
 }
 
-spec fn wrapped(at: Int, size: Int) -> Int {
-  if at < size { at } else { at - size }
-}
-
-proof fn rotated_never_crosses(ring: [Point], rotated: [Point], start: Int) {
-  require never_crosses(ring), rotated.size == ring.size, 0 < start < ring.size
-  require every k in 0..ring.size { rotated[k] == ring[wrapped(k + start, ring.size)] }
-  claim never_crosses(rotated)
+proof fn rotated_never_crosses(ring: [Point], other: [Point], start: Int) {
+  require never_crosses(ring), other.size == ring.size, 0 < start < ring.size
+  require every k in 0..ring.size { other[k] == ring[original_position(start, k, ring.size)] }
+  claim never_crosses(other)
 
   prove every j in 0..ring.size {
-    every i in 0..j { walls_keep_clear(rotated, i, j) }
+    every i in 0..j { walls_keep_clear(other, i, j) }
   } by {
-    rotated_walls_keep_clear(ring, rotated, start, i, j)
+    rotated_walls_keep_clear(ring, other, start, i, j)
   }
 }
 
-proof fn rotated_walls_keep_clear(ring: [Point], rotated: [Point], start: Int, i: Int, j: Int) {
+proof fn rotated_walls_keep_clear(ring: [Point], other: [Point], start: Int, i: Int, j: Int) {
   require never_crosses(ring),
-    rotated.size == ring.size,
+    other.size == ring.size,
     0 < start < ring.size,
     0 <= i < j < ring.size
-  require every k in 0..ring.size { rotated[k] == ring[wrapped(k + start, ring.size)] }
-  claim walls_keep_clear(rotated, i, j)
+  require every k in 0..ring.size { other[k] == ring[original_position(start, k, ring.size)] }
+  claim walls_keep_clear(other, i, j)
 
   n = ring.size
-  (p, q) = (wrapped(i + start, n), wrapped(j + start, n))
-  (a, b, c, d) = (ring[p], ring[wrapped(p + 1, n)], ring[q], ring[wrapped(q + 1, n)])
-  prove rotated[i] == a
-    and rotated[i + 1] == b
-    and rotated[j] == c
-    and rotated[wrapped(j + 1, n)] == d
+  (p, q) = (original_position(start, i, n), original_position(start, j, n))
+  (a, b, c, d) = (ring[p], ring[next_position(p, n)], ring[q], ring[next_position(q, n)])
+  prove other[i] == a and other[i + 1] == b and other[j] == c and other[next_position(j, n)] == d
 
   // If the two walls have changed places, so have the spots on them.
   if q < p {
@@ -172,7 +157,7 @@ proof fn weld_along_wall(weld: Weld, ring: [Point], at: Int) {
     prove after_weld(weld, ring) == rest
   } else {
     weld.closing_no_step(ring)
-    prove after_weld(weld, ring) == rest[rest.size - 1..] + rest[..rest.size - 1]
+    prove after_weld(weld, ring) == rotated(rest, rest.size - 1)
     start_is_ignored(rest, rest.size - 1)
   }
 }
@@ -208,8 +193,8 @@ proof fn bending_adds_triangle(attachment: Attachment, ring: [Point], bent: [Poi
   prove every at in 0..ring.size {
     twice_enclosed(inserted_after(ring, at, attachment.point)) - twice_enclosed(ring)
       == wedge(ring[at], attachment.point)
-        + wedge(attachment.point, ring[wrapped(at + 1, ring.size)])
-        - wedge(ring[at], ring[wrapped(at + 1, ring.size)])
+        + wedge(attachment.point, ring[next_position(at, ring.size)])
+        - wedge(ring[at], ring[next_position(at, ring.size)])
   } by {
     if at < ring.size - 1 {
       area.swept_of_two(ring[..at + 1], ring[at + 1..])
