@@ -1,4 +1,6 @@
 // Dividing an outline in two, by a straight wall between two of its corners.
+part proofs/divide
+
 import ./area { twice_enclosed }
 import ./grid { Point }
 import ./lines { all_differ, has_wall, original_position }
@@ -83,16 +85,4 @@ pub spec fn arc(ring: [Point], i: Int, j: Int) -> [Point] {
   require 0 <= i < ring.size, 0 <= j < ring.size
 
   if i <= j { ring[i..j + 1] } else { ring[i..] + ring[..j + 1] }
-}
-
-proof fn cut_shares_out_walls(ring: [Point], end: Int) {
-  require all_differ(ring), 2 <= end <= ring.size - 2
-  claim every a: Point, b: Point {
-    if has_wall(ring, a, b) {
-      has_wall(ring[..end + 1], a, b) != has_wall(ring[end..] + [ring[0]], a, b)
-    } else {
-      has_wall(ring[..end + 1], a, b) == (a == ring[end] and b == ring[0])
-        and has_wall(ring[end..] + [ring[0]], a, b) == (a == ring[0] and b == ring[end])
-    }
-  }
 }
