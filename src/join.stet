@@ -1,14 +1,14 @@
-// Joining two outlines into one, by removing the walls that they share.
+// Joining two outlines into one, by removing the walls that they share. seam.stet decides whether
+// anything is in the way.
 part proofs/join
 
 import ./area { twice_enclosed }
-import ./grid { Bounds, Point }
+import ./grid { Point }
 import ./lines {
   all_differ, has_wall, next_corner, next_position, previous_corner, previous_position, rotated,
   rotated_position,
 }
 import ./outline { Outline, is_sound }
-import ./segments { Spots, meet_at, meet_between_at }
 
 pub type Refusal = no_shared_wall | not_one_outline | too_many_corners
 
@@ -64,114 +64,6 @@ pub fn join(first: Outline, second: Outline) -> Outline {
   }
 }
 
-// What a join takes off the outlines, and leaves indoors. The shared wall's two ends stay, so they
-// aren't among its corners.
-pub data Seam { corners: List<Point>, walls: List<(Point, Point)> }
-
-pub fn Seam.of(first: [Point], second: [Point], joined: [Point]) -> Seam {
-  claim result.is_left_by(first, second, joined)
-
-  // What both rings have is only listed once, since each is compared with every step that's near.
-  kept_walls = walls_of(joined)
-  corners = first.filter(corner => not joined.has(corner))
-  walls = walls_of(first).filter(wall => not kept_walls.has(wall))
-  Seam {
-    corners: corners + second.filter(corner => not joined.has(corner) and not first.has(corner)),
-    walls: walls
-      + walls_of(second).filter(((a, b)) => not kept_walls.has((a, b)) and not walls.has((b, a))),
-  }
-}
-
-// Whether it has just the corners and the walls that either ring has, and the joined one doesn't.
-// A wall may be listed in either direction.
-pub spec fn Seam.is_left_by(self, first: [Point], second: [Point], joined: [Point]) -> Bool {
-  has_inner_corners = every corner: Point {
-    @corners.has(corner) == ((first.has(corner) or second.has(corner)) and not joined.has(corner))
-  }
-
-  has_inner_corners and every a: Point, b: Point {
-    if (has_wall(first, a, b) or has_wall(second, a, b)) and not has_wall(joined, a, b) {
-      @walls.has((a, b)) or @walls.has((b, a))
-    } else {
-      not @walls.has((a, b))
-    }
-  }
-}
-
-// Whether the segment from c to d has no spot at any of its corners, or in any of its walls.
-pub spec fn Seam.is_clear_of(self, c: Point, d: Point) -> Bool {
-  every at: Spots {
-    @corners.all(corner => not meet_at(c, d, corner, corner, at))
-      and @walls.all(wall => not meet_between_at(wall.0, wall.1, c, d, at))
-  }
-}
-
-// Whether the segment from c to d touches, crosses or runs along it. They may be the same point.
-pub fn Seam.is_touched(self, c: Point, d: Point) -> Bool {
-  claim result == not @is_clear_of(c, d)
-
-  @corners.any(corner => segments.meet(c, d, corner, corner))
-    or @walls.any(wall => segments.meet_between(wall.0, wall.1, c, d))
-}
-
-// Whether any of the line's steps does.
-pub fn Seam.is_touched_along(self, line: [Point]) -> Bool {
-  claim result == not every i in 1..line.size { @is_clear_of(line[i - 1], line[i]) }
-
-  for i in 1..line.size {
-    if @is_touched(line[i - 1], line[i]) { return true }
-  }
-
-  false
-}
-
-pub spec fn Seam.is_within(self, bounds: Bounds) -> Bool {
-  @corners.all(corner => bounds.has(corner))
-    and @walls.all(wall => bounds.has(wall.0) and bounds.has(wall.1))
-}
-
-pub fn Seam.bounds(self) -> Bounds {
-  claim @is_within(result)
-
-  Bounds.around(@corners + @walls.map(wall => wall.0) + @walls.map(wall => wall.1))
-}
-
-fn walls_of(ring: [Point]) -> List<(Point, Point)> {
-  claim every a: Point, b: Point { result.has((a, b)) == has_wall(ring, a, b) }
-
-  List.filled_by(ring.size, at => (ring[at], next_corner(ring, at)))
-}
-
-// Whether one of the rings has a wall from a to b that the other doesn't have on its far side.
-spec fn is_outer_wall(first: [Point], second: [Point], a: Point, b: Point) -> Bool {
-  (has_wall(first, a, b) and not has_wall(second, b, a))
-    or (has_wall(second, a, b) and not has_wall(first, b, a))
-}
-
-// A number of walls in a row, and where they start in each of two rings.
-pub spec data Run { in_first: Int, in_second: Int, walls: Int }
-
-// Whether both rings have the run, and would make one sound outline without it.
-pub spec fn Run.is_removable(self, first: [Point], second: [Point]) -> Bool {
-  if not (0 <= @in_first < first.size and 0 <= @in_second < second.size) { return false }
-  (one, other) = (rotated(first, @in_first), rotated(second, @in_second))
-  @walls >= 1 and share_walls(one, other, @walls) and is_sound(around(one, other, @walls))
-}
-
-// Whether the first ring starts with the walls that the second ends with, walked the other way.
-spec fn share_walls(first: [Point], second: [Point], walls: Int) -> Bool {
-  0 <= walls < min(first.size, second.size)
-    and first[0] == second[0]
-    and every i in 1..=walls { first[i] == second[second.size - i] }
-}
-
-// The way around both rings without those walls.
-spec fn around(first: [Point], second: [Point], walls: Int) -> [Point] {
-  require 0 <= walls < min(first.size, second.size)
-
-  first[walls..] + second[..second.size - walls]
-}
-
 // Finds the corner at which `first` starts to follow `second`, and returns its position in each.
 fn start_of_shared_walls(first: [Point], second: [Point]) -> (Size, Size)? {
   proved require all_differ(second)
@@ -223,4 +115,36 @@ fn spliced(first: [Point], second: [Point]) -> List<Point> {
 
   proof area.splice_keeps_area(first, second, shared)
   first[shared..] + second[..second.size - shared]
+}
+
+// ## For the claims
+
+// Whether one of the rings has a wall from a to b that the other doesn't have on its far side.
+spec fn is_outer_wall(first: [Point], second: [Point], a: Point, b: Point) -> Bool {
+  (has_wall(first, a, b) and not has_wall(second, b, a))
+    or (has_wall(second, a, b) and not has_wall(first, b, a))
+}
+
+// A number of walls in a row, and where they start in each of two rings.
+pub spec data Run { in_first: Int, in_second: Int, walls: Int }
+
+// Whether both rings have the run, and would make one sound outline without it.
+pub spec fn Run.is_removable(self, first: [Point], second: [Point]) -> Bool {
+  if not (0 <= @in_first < first.size and 0 <= @in_second < second.size) { return false }
+  (one, other) = (rotated(first, @in_first), rotated(second, @in_second))
+  @walls >= 1 and share_walls(one, other, @walls) and is_sound(around(one, other, @walls))
+}
+
+// Whether the first ring starts with the walls that the second ends with, walked the other way.
+spec fn share_walls(first: [Point], second: [Point], walls: Int) -> Bool {
+  0 <= walls < min(first.size, second.size)
+    and first[0] == second[0]
+    and every i in 1..=walls { first[i] == second[second.size - i] }
+}
+
+// The way around both rings without those walls.
+spec fn around(first: [Point], second: [Point], walls: Int) -> [Point] {
+  require 0 <= walls < min(first.size, second.size)
+
+  first[walls..] + second[..second.size - walls]
 }

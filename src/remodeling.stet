@@ -11,10 +11,11 @@ import ./buildings { Building }
 import ./divide
 import ./facilities
 import ./footpaths
-import ./join { Seam }
+import ./join
 import ./names { Name }
 import ./outline
 import ./points
+import ./seam { Seam }
 
 pub fn add_routes(edit router: http.Router<Token>) {
   router.change("POST /divisions", divide_building)
