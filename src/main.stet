@@ -13,13 +13,14 @@ import ./attach
 import ./attaching
 import ./buildings
 import ./database
+import ./dividing
 import ./facilities
 import ./footpaths
+import ./joining
 import ./moving
 import ./outline
 import ./points
 import ./reach { Reach }
-import ./remodeling
 import ./weld
 import ./welding
 
@@ -65,8 +66,8 @@ claim never uses outline.Outline.of except [buildings.trace_building]
 
 // Only the five handlers that take a Reviewer make repairs.
 claim never uses points.save_place except [moving.move_point]
-claim never uses buildings.save_join except [remodeling.join_buildings]
-claim never uses buildings.save_division except [remodeling.divide_building]
+claim never uses buildings.save_join except [joining.join_buildings]
+claim never uses buildings.save_division except [dividing.divide_building]
 claim never uses weld.Weld.of except [welding.weld_points]
 claim never uses attach.Attachment.of except [attaching.attach_point]
 
@@ -86,7 +87,8 @@ fn add_routes(edit router: http.Router<Token>) {
     moving.add_routes(edit repairs)
     welding.add_routes(edit repairs)
     attaching.add_routes(edit repairs)
-    remodeling.add_routes(edit repairs)
+    dividing.add_routes(edit repairs)
+    joining.add_routes(edit repairs)
   })
 
   router.health("/healthz", () => true)
