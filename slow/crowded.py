@@ -9,7 +9,8 @@ import os
 import sys
 
 sys.path.insert(0, os.path.join(os.path.dirname(__file__), "..", "test"))
-from client import AT_ONCE, MOST, add, add_star, at_once, call, running_server
+from client import AT_ONCE, add, at_once, call, running_server
+from maps import MOST, add_circuits, add_long_wall, add_slivers, add_star
 
 
 def corners_of(building):
@@ -53,13 +54,9 @@ def repairs_of_stars():
 
 
 def joins_of_slivers():
-    # The footpaths keep coming back to both ends of a long wall, so each of their steps has to be checked.
-    wall = [add("points", x=0, y=y) for y in range(MOST - 1)]
-    tips = [add("points", x=x, y=500) for x in (-1, 1)]
-    for _ in range(5):
-        add("footpaths", name="Circuit", points=[wall[0], tips[0], wall[-1], tips[1]] * (MOST // 4))
-
-    pairs = [[add("buildings", name="Sliver", corners=wall + [tip]) for tip in tips] for _ in range(AT_ONCE)]
+    wall, tips = add_long_wall()
+    add_circuits(wall, tips, 5)
+    pairs = [add_slivers(wall, tips) for _ in range(AT_ONCE)]
     joins = [{"keep": west, "remove": east} for west, east in pairs]
     for (west, east), joined in zip(pairs, at_once("/joins", joins)):
         assert len(corners_of(west)) == (4 if joined else MOST)

@@ -1,9 +1,7 @@
 #!/usr/bin/env python3
 """Has the built server find edges on a large map, and attach a point to the largest shapes."""
-import math
-import time
-
-from client import MOST, PAGE, add, add_large_map, call, psql, running_server, timed
+from client import add, best_of_three, call, psql, running_server, timed
+from maps import MANY, MOST, add_large_map, add_star
 
 
 def large_map():
@@ -11,15 +9,9 @@ def large_map():
     point = add("points", x=2515, y=2535)
 
     def find_edges(label):
-        # It has to answer within a second. The best of three leaves out a busy machine's stalls.
-        times = []
-        for _ in range(3):
-            start = time.monotonic()
-            edges = call("GET", f"/points/{point}/nearby-edges")["items"]
-            times.append(time.monotonic() - start)
+        for page in best_of_three(label, "GET", f"/points/{point}/nearby-edges"):
+            edges = page["items"]
             assert [(edge["buildings"], edge["footpaths"]) for edge in edges] == [([5051], []), ([], [253])]
-        print(f"{label}: {min(times):.2f} to {max(times):.2f} s", flush=True)
-        assert min(times) < 1
         return edges
 
     find_edges("nearby edges on a large map")
@@ -30,18 +22,13 @@ def large_map():
 
 
 def largest_attachment():
-    # Another star, one corner short of the limit.
-    def corner(i):
-        radius, angle = (9_000_000 if i % 2 else 200_000), 2 * math.pi * i / (MOST - 1)
-        return add("points", x=round(radius * math.cos(angle)), y=round(radius * math.sin(angle)))
-
-    star = [corner(i) for i in range(MOST - 1)]
+    star = add_star(MOST - 1)
     ends = [star[-1], star[0]]
-    buildings = [add("buildings", name="Star", corners=star) for _ in range(PAGE)]
+    buildings = [add("buildings", name="Star", corners=star) for _ in range(MANY)]
 
     # Each of these takes the step 499 times, and so ends up with the most points too.
-    footpaths = [add("footpaths", name="Pacing", points=ends * 250 + [star[1]]) for _ in range(PAGE)]
-    point = add("points", x=200_000, y=-600)
+    footpaths = [add("footpaths", name="Pacing", points=ends * 250 + [star[1]]) for _ in range(MANY)]
+    point = add("points", x=100_000, y=-300)  # It's beside the wall between those ends.
     edges = timed("their nearby edges", "GET", f"/points/{point}/nearby-edges")["items"]
     edge = next(edge for edge in edges if [edge["to"]["id"], edge["from"]["id"]] == ends)
     assert edge["buildings"] == buildings and edge["footpaths"] == footpaths

@@ -1,6 +1,7 @@
 #!/usr/bin/env python3
 """Has the built server move a corner of the largest buildings, for many reviewers at once."""
-from client import AT_ONCE, PAGE, add, add_star, at_once, call, running_server
+from client import AT_ONCE, add, at_once, call, running_server
+from maps import MANY, add_star
 
 
 def place(point):
@@ -9,7 +10,7 @@ def place(point):
 
 def moves_of_one_corner():
     star = add_star()
-    for _ in range(PAGE):
+    for _ in range(MANY):
         add("buildings", name="Star", corners=star)
     answers = at_once("/moves", [{"point": star[500], "x": -50_001 - i, "y": 0} for i in range(AT_ONCE)])
 

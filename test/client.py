@@ -1,7 +1,6 @@
-"""Runs the built server and calls it, for the scripts in this folder."""
+"""Runs the built server and calls it, for the scripts here and in slow/."""
 import contextlib
 import json
-import math
 import os
 import secrets
 import subprocess
@@ -11,8 +10,6 @@ import urllib.request
 from concurrent.futures import ThreadPoolExecutor
 
 TOKEN = secrets.token_hex(16)
-MOST = 1000  # corners of a building, or points of a footpath
-PAGE = 100
 AT_ONCE = 16  # as many as the server has connections to its database
 
 
@@ -44,6 +41,22 @@ def timed(label, *args, **options):
     return reply
 
 
+def best_of_three(label, method, path, make_body=lambda: None):
+    """Sends a request three times, and returns the answers. The fastest has to take under a second.
+
+    The other two may be slower, since a busy machine stalls. The time of `make_body` doesn't count.
+    """
+    answers, times = [], []
+    for _ in range(3):
+        body = make_body()
+        start = time.monotonic()
+        answers.append(call(method, path, body))
+        times.append(time.monotonic() - start)
+    print(f"{label}: {min(times):.2f} to {max(times):.2f} s", flush=True)
+    assert min(times) < 1
+    return answers
+
+
 def at_once(path, bodies):
     """Sends valid repairs together, and returns each one's answer, or None if it got 503."""
     start = time.monotonic()
@@ -59,31 +72,8 @@ def add(collection, **fields):
     return call("POST", f"/{collection}", fields, 201)["id"]
 
 
-def add_star(size=MOST):
-    """The corners of a star as wide as the grid. Its long walls lie close together, which is slowest to check."""
-    def corner(i):
-        radius, angle = (10_000_000 if i % 2 else 100_000), 2 * math.pi * i / size
-        return add("points", x=round(radius * math.cos(angle)), y=round(radius * math.sin(angle)))
-
-    return [corner(i) for i in range(size)]
-
-
 def psql(statements):
     subprocess.run(["psql", "-qX", os.environ["DATABASE_URL"], "-c", statements], check=True)
-
-
-def add_large_map(bottom=0):
-    """10,000 houses, in 100 rows, and 500 lanes of 20 points between the rows. None share a point."""
-    psql(f"""
-        insert into point (x, y)
-          select i / 4 % 100 * 50 + (i + 1) % 4 / 2 * 30, {bottom} + i / 400 * 50 + i % 4 / 2 * 30
-          from generate_series(0, 39999) i;
-        insert into building (name) select 'House' from generate_series(1, 10000);
-        insert into corner select i / 4 + 1, i % 4, i + 1 from generate_series(0, 39999) i;
-        insert into point (x, y) select i % 100 * 50, {bottom} + i / 100 * 50 + 40 from generate_series(0, 9999) i;
-        insert into footpath (name) select 'Lane' from generate_series(1, 500);
-        insert into waypoint select i / 20 + 1, i % 20, i + 40001 from generate_series(0, 9999) i
-        """)
 
 
 def wait_until_up(server):

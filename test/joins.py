@@ -3,23 +3,22 @@
 import time
 from concurrent.futures import ThreadPoolExecutor
 
-from client import PAGE, add, add_large_map, call, psql, running_server, timed
+from client import add, best_of_three, call, psql, running_server, timed
+from maps import add_large_map
+
+PLOTS = 200
 
 
 def one_join():
     points = [add("points", x=x, y=y) for x, y in [(0, 0), (20, 0), (40, 0), (40, 20), (20, 20), (0, 20)]]
     west = add("buildings", name="Hall", corners=points)
 
+    def divide_again():
+        east = call("POST", "/divisions", {"building": west, "from": points[4], "to": points[1]})["added"]["id"]
+        return {"keep": west, "remove": east}
+
     def join(label):
-        # It has to answer within a second. The best of three leaves out a busy machine's stalls.
-        times = []
-        for _ in range(3):
-            east = call("POST", "/divisions", {"building": west, "from": points[4], "to": points[1]})["added"]["id"]
-            start = time.monotonic()
-            assert call("POST", "/joins", {"keep": west, "remove": east})["area"] == 800
-            times.append(time.monotonic() - start)
-        print(f"{label}: {min(times):.2f} to {max(times):.2f} s", flush=True)
-        assert min(times) < 1
+        assert all(joined["area"] == 800 for joined in best_of_three(label, "POST", "/joins", divide_again))
 
     join("a join on a large map")
     psql("analyze point, corner, waypoint")
@@ -50,7 +49,7 @@ def survey_and_review(plot):
 def many_at_once():
     start = time.monotonic()
     with ThreadPoolExecutor(8) as reviewers:
-        clinics = list(reviewers.map(survey_and_review, range(2 * PAGE)))
+        clinics = list(reviewers.map(survey_and_review, range(PLOTS)))
     print(f"{len(clinics)} plots, by 8 reviewers: {time.monotonic() - start:.2f} s", flush=True)
     report = timed("the report", "GET", "/reports/unreached-facilities")
     assert [facility["id"] for facility in report["items"]] == sorted(clinics[::2])

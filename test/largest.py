@@ -1,12 +1,15 @@
 #!/usr/bin/env python3
 """Sends the built server the largest shapes that it takes."""
-from client import MOST, PAGE, add, add_star, call, running_server, timed
+from client import add, call, running_server, timed
+from maps import MANY, MOST, add_circuits, add_long_wall, add_slivers, add_star
+
+PAGE = 100  # the most buildings or footpaths that one answer lists
 
 
 def largest_shapes():
     star = add_star()
-    ids = [add("buildings", name="Star", corners=star) for _ in range(PAGE)]
-    for _ in range(PAGE):
+    ids = [add("buildings", name="Star", corners=star) for _ in range(MANY)]
+    for _ in range(MANY):
         add("footpaths", name="Star", points=star)
     too_long = star + star[:1]
     assert call("POST", "/buildings", {"name": "A", "corners": too_long}, 422)["code"] == "too_many_corners"
@@ -25,7 +28,7 @@ def largest_shapes():
 
     weld = {"keep": add("points", x=100_001, y=0), "remove": star[0]}
     welded = timed("a weld of them all", "POST", "/welds", weld)
-    assert welded["buildings"] == ids and len(welded["footpaths"]) == PAGE
+    assert welded["buildings"] == ids and len(welded["footpaths"]) == MANY
 
     area = call("GET", f"/buildings/{ids[0]}")["area"]
     parts = timed("a division", "POST", "/divisions", {"building": ids[0], "from": star[2], "to": star[502]})
@@ -35,21 +38,19 @@ def largest_shapes():
 
 
 def longest_shared_wall():
-    wall = [add("points", x=0, y=y) for y in range(MOST - 1)]
-    west_tip, east_tip = (add("points", x=x, y=500) for x in (-1, 1))
-    west, east = (add("buildings", name="Sliver", corners=wall + [tip]) for tip in (west_tip, east_tip))
+    wall, tips = add_long_wall()
+    west, east = add_slivers(wall, tips)
+    west_tip, east_tip = tips
     weld = {"keep": east_tip, "remove": west_tip}
     assert timed("a weld that turns one over", "POST", "/welds", weld, 409)["code"] == "turns_over"
 
     join = {"keep": west, "remove": east}
-    alleys = [add("footpaths", name="Alley", points=wall) for _ in range(PAGE)]
+    alleys = [add("footpaths", name="Alley", points=wall) for _ in range(MANY)]
     assert timed("a join over alleys", "POST", "/joins", join, 409)["code"] == "footpath_in_shared_wall"
     for alley in alleys:
         call("DELETE", f"/footpaths/{alley}", status=204)
 
-    # These keep coming back to both ends of the wall, and never step along it.
-    for _ in range(PAGE):
-        add("footpaths", name="Circuit", points=[wall[0], east_tip, wall[-1], west_tip] * (MOST // 4))
+    add_circuits(wall, tips, MANY)
     assert timed("a join inside circuits", "POST", "/joins", join)["area"] == MOST - 2
 
 
