@@ -170,6 +170,16 @@ data WaypointRow is Row { footpath_id: Int, position: Int, point_id: Int }
 fn all_footpaths() -> sql.Rows<Footpaths> { access.footpaths().read_only() }
 fn all_waypoints() -> sql.Rows<Waypoints> { access.waypoints().read_only() }
 
+data ListedPoint is Row { shape_id: Int, position: Int, point: Point }
+
+// Every footpath's points. This module's other reads get their coordinates from here.
+fn all_points() -> sql.Rows<ListedPoint> {
+  """
+    select waypoint.footpath_id as shape_id, waypoint.position, point.*
+    from {all_waypoints()} join {access.points()} on point.id = waypoint.point_id
+    """
+}
+
 // Every footpath's steps.
 pub fn all_steps() -> sql.Rows<EdgeOf> {
   """
@@ -194,10 +204,8 @@ data Extent is Row { id: Int, min_x: Int, max_x: Int, min_y: Int, max_y: Int }
 // How far each footpath goes in each direction.
 fn extents() -> sql.Rows<Extent> {
   """
-    select waypoint.footpath_id as id, min(point.x) as min_x, max(point.x) as max_x,
-      min(point.y) as min_y, max(point.y) as max_y
-    from {all_waypoints()} join {access.points()} on point.id = waypoint.point_id
-    group by waypoint.footpath_id
+    select shape_id as id, min(x) as min_x, max(x) as max_x, min(y) as min_y, max(y) as max_y
+    from {all_points()} listed group by shape_id
     """
 }
 
@@ -207,24 +215,19 @@ fn FootpathRow.with(self, line: [Point]) -> Footpath {
 
 fn load(edit tx: Tx, rows: [FootpathRow]) -> List<Footpath> {
   ids = rows.map(found => found.id.value)
-  lines = points_by_footpath(edit tx, all_waypoints().where("footpath_id = any({ids})"))
+  lines = points.by_shape(tx.all<PointOf>("""
+    select shape_id, id, x, y from {all_points()} listed
+    where shape_id = any({ids}) order by shape_id, position
+    """))
   rows.map(found => found.with(lines.get(found.id.value) else panic("a footpath has points")))
 }
 
-// The points of a footpath that has been found in this transaction.
+// This doesn't go through `load`, since a join may ask it of hundreds of footpaths in turn. Even
+// sending the footpath's id with each point makes that slower.
 pub fn points_of(edit tx: Tx, id: Int) -> List<Point> {
-  var lines = points_by_footpath(edit tx, all_waypoints().where("footpath_id = {id}"))
-  lines.swap_remove(id) else panic("a footpath has points")
-}
-
-// The caller narrows the waypoints itself. A join may ask for hundreds of footpaths in turn, and
-// asking for each as a list of one id makes it a fifth slower.
-fn points_by_footpath(edit tx: Tx, waypoints: sql.Rows<Waypoints>) -> Map<Int, List<Point>> {
-  points.by_shape(tx.all<PointOf>("""
-    select waypoint.footpath_id as shape_id, point.*
-    from {waypoints} join {access.points()} on point.id = waypoint.point_id
-    order by waypoint.footpath_id, waypoint.position
-    """))
+  tx.all<Point>(
+    "select id, x, y from {all_points()} listed where shape_id = {id} order by position"
+  )
 }
 
 fn find(edit tx: Tx, id: Int) -> Footpath? {
