@@ -1,12 +1,8 @@
 #!/usr/bin/env python3
 """Has the built server join buildings on a large map, where it has to look at every footpath."""
-import time
-from concurrent.futures import ThreadPoolExecutor
-
-from client import add, best_of_three, call, psql, running_server, timed
+from client import add, best_of_three, call, psql, running_server
 from maps import add_large_map
-
-PLOTS = 200
+from plots import review_plots
 
 
 def one_join():
@@ -31,31 +27,7 @@ def one_join():
     psql(f"update point set x = x + 100000, y = y + 10000 where {first_points}")
 
 
-def survey_and_review(plot):
-    """Traces two rooms with doubled corners, and makes them one building."""
-    places = [(0, 0), (50, 0), (50, 50), (0, 50), (51, 0), (100, 0), (100, 50), (51, 50)]
-    points = [add("points", x=x + 200 * plot, y=y) for x, y in places]
-    west, east = (add("buildings", name="Room", corners=room) for room in (points[:4], points[4:]))
-    clinic = add("facilities", name="Clinic", kind="clinic")
-    add("entrances", facility=clinic, point=points[4], building=east)
-    if plot % 2:
-        add("footpaths", name="Lane", points=points[:2])
-    call("POST", "/welds", {"keep": points[1], "remove": points[4]})
-    call("POST", "/welds", {"keep": points[2], "remove": points[7]})
-    assert call("POST", "/joins", {"keep": west, "remove": east})["area"] == 5000
-    return clinic
-
-
-def many_at_once():
-    start = time.monotonic()
-    with ThreadPoolExecutor(8) as reviewers:
-        clinics = list(reviewers.map(survey_and_review, range(PLOTS)))
-    print(f"{len(clinics)} plots, by 8 reviewers: {time.monotonic() - start:.2f} s", flush=True)
-    report = timed("the report", "GET", "/reports/unreached-facilities")
-    assert [facility["id"] for facility in report["items"]] == sorted(clinics[::2])
-
-
 with running_server():
     add_large_map(bottom=1000)
     one_join()
-    many_at_once()
+    review_plots(lambda path, body: call("POST", path, body))
