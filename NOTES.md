@@ -30,7 +30,7 @@ These are the ones that neither SPEC.md nor README.md gives.
 - A building can't be deleted while it has entrances. Deleting a facility deletes its entrances. No deletion removes the points that a feature used.
 
 ### Moves and welds
-- A move is refused only if a building with that corner would turn over, or cross or touch itself, as by landing on another of its own corners or walls. Only where the point ends up counts, and not what it would pass on the way.
+- A footpath never stops a move. A building does if it would turn over, or cross or touch itself, as it would if the corner landed on another of its own corners or walls. Only where the point ends up counts, and not what it would pass on the way.
 - A weld leaves the kept point where it is, and deletes the other. Two entrances that it brings to one point both stay.
 - A move, a weld or an attachment may change a building's area.
 - If several shapes would refuse a move, a weld or an attachment, it gets the refusal of any one. An outline that wouldn't be sound in either direction never gets `turns_over`.

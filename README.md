@@ -1,94 +1,114 @@
 # Shared Corners and Footpaths
 
-An HTTP service for a community map, which keeps its data in Postgres. Volunteers trace buildings and footpaths through shared points on a whole-number grid. Reviewers move misplaced points, weld nearby ones, attach points to walls and footpaths, join buildings and divide them, and the service repairs every feature that's affected. NOTES.md has the rules.
+This is an HTTP service for a community map, which keeps its data in Postgres. Volunteers put points on a whole-number grid, and trace buildings and footpaths through them. They also mark facilities, such as clinics and water points, and the entrances that lead to them. A report then lists the facilities that no footpath reaches.
+
+Features are only connected if they list the same point, and separate surveys leave doubled corners and paths that almost meet. So a reviewer makes five kinds of *repair*, and the service updates every feature that's affected:
+
+- A **weld** replaces one point by another that's near it.
+- An **attachment** bends an *edge* through a point that's beside it, in every shape that has the edge. An edge is a building's wall or a footpath's step.
+- A **move** puts a point in a new place, at any distance. Whatever uses the point goes with it, but it connects nothing, even if it lands on another point or on an edge.
+- A **join** makes one building of two that share a wall.
+- A **division** cuts a building in two, between two of its corners.
+
+SPEC.md is the owner's brief. NOTES.md has the rules that must always hold, and the finer ones that this page leaves out.
+
+## Try it
+You need Stet, Postgres 14 or later, curl 7.82 or later, and openssl. Paste all of this into bash, in the project's top folder. It starts a server on a new, empty database, tries each repair, and stops the server.
+
+```bash
+stet build
+TOKEN=$(openssl rand -hex 16)
+ADMIN_TOKEN=$TOKEN DATABASE_URL= DATA=$(mktemp -d) kit/bin/with-database tmp/main > tmp/example.log 2>&1 &
+server=$!
+api() { curl -s -w '\n' -H "Authorization: Bearer $TOKEN" "127.0.0.1:${PORT:-8080}$@"; }
+add_points() { for p; do api /points --json "{\"x\":${p%,*},\"y\":${p#*,}}"; done; }
+api /healthz --retry 60 --retry-delay 1 --retry-connrefused    # This waits for the server to start.
+
+# The admin adds a reviewer, whose token is used from here on.
+api /accounts --json '{"name":"Amina","role":"reviewer"}'
+TOKEN=$(api /accounts/1/token -X POST | cut -d '"' -f 4)
+
+# She traces two rooms of a clinic, and a lane. Point 5 is a double of point 2.
+add_points 0,0 20,0 20,20 0,20 21,0 40,0 40,20
+api /buildings --json '{"name":"Clinic","corners":[1,2,3,4]}'
+api /buildings --json '{"name":"Annex","corners":[5,6,7,3]}'
+api /facilities --json '{"name":"Clinic","kind":"clinic"}'
+api /entrances --json '{"facility":1,"point":5,"building":2}'
+api /footpaths --json '{"name":"Lane","points":[1,2]}'
+api /reports/unreached-facilities    # It lists the clinic, whose door just misses the lane.
+
+# A weld brings the door to the lane, and gives the rooms a shared wall.
+api /welds --json '{"keep":2,"remove":5}'
+api /reports/unreached-facilities                          # It lists nothing.
+api /joins --json '{"keep":1,"remove":2}'                  # The area is 800.0.
+api /divisions --json '{"building":1,"from":3,"to":2}'     # Each part has 400.0.
+
+# A tap that stands halfway along a lane is only reached once it is attached.
+add_points 0,-30 100,-30 50,-26
+api /footpaths --json '{"name":"Back Lane","points":[8,9]}'
+api /facilities --json '{"name":"Tap","kind":"water_point","point":10}'
+api /reports/unreached-facilities                          # It lists the tap, at point 10.
+api /points/10/nearby-edges                                # One edge runs from 8 to 9.
+api /attachments --json '{"point":10,"from":8,"to":9}'     # The lane is now 8, 10, 9.
+api /reports/unreached-facilities                          # It lists nothing.
+
+# A move answers with where the point was, so a mistyped one can be taken back.
+api /moves --json '{"point":4,"x":30,"y":10}'    # This is refused, since walls would cross.
+api /moves --json '{"point":4,"x":0,"y":200}'    # It was at 0,20.
+api /moves --json '{"point":4,"x":0,"y":20}'     # The map is as it was.
+
+kill $server
+```
+
+To go on exploring, leave out the last line. If nothing answers, look in tmp/example.log.
 
 ## Running it
-It's written in Stet, and needs Postgres 14 or later. `stet build` writes the program to tmp/main.
-
-    export ADMIN_TOKEN=$(openssl rand -hex 16)
-    kit/bin/with-database tmp/main &
-
-That serves http://127.0.0.1:8080 from a development database. With DATABASE_URL set, run tmp/main by itself.
+`stet build` writes the program to tmp/main. Run that with these settings. If one is invalid, or `ADMIN_TOKEN` isn't set, the server exits with 2, and its error names the setting.
 
 | Setting | What it is |
 |-|-|
 | `ADMIN_TOKEN` | The first admin's token, of at least 16 bytes |
-| `DATABASE_URL` | The Postgres database. The server creates its own tables |
-| `WELD_DISTANCE` | How many grid steps apart two points may be and still be welded, and how far a point may be from an edge that it's attached to. It's 10 by default |
-| `HOST`, `PORT`, `HOSTS` | Where it listens, and the host names that it answers to |
+| `DATABASE_URL` | The Postgres database. The server creates its own tables. Without one, `kit/bin/with-database tmp/main` runs it on a development database |
+| `WELD_DISTANCE` | How many grid steps apart two points may be and still be welded, and how far a point may be from an edge that it's attached to. It's from 0 to 1,000,000, and 10 by default |
+| `HOST`, `PORT`, `HOSTS` | Where it listens, which is 127.0.0.1 and 8080 by default, and the host names that it answers to |
 
-On an empty map, this adds a reviewer, who traces two rooms with a doubled corner and makes them one clinic:
-
-    api() { curl -s -w '\n' -H "Authorization: Bearer $TOKEN" "127.0.0.1:8080$@"; }
-    TOKEN=$ADMIN_TOKEN
-    api /accounts --json '{"name":"Amina","role":"reviewer"}'
-    TOKEN=$(api /accounts/1/token -X POST | cut -d '"' -f 4)
-
-    for p in 0,0 20,0 20,20 0,20 21,0 40,0 40,20; do api /points --json "{\"x\":${p%,*},\"y\":${p#*,}}"; done
-    api /buildings --json '{"name":"Clinic","corners":[1,2,3,4]}'
-    api /buildings --json '{"name":"Annex","corners":[5,6,7,3]}'
-    api /facilities --json '{"name":"Clinic","kind":"clinic"}'
-    api /entrances --json '{"facility":1,"point":5,"building":2}'
-    api /footpaths --json '{"name":"Lane","points":[1,2]}'
-
-    api /reports/unreached-facilities            # the clinic, whose door just misses the lane
-    api /welds --json '{"keep":2,"remove":5}'
-    api /joins --json '{"keep":1,"remove":2}'    # one building, whose area is 800.0
-    api /reports/unreached-facilities            # nothing
-    api /divisions --json '{"building":1,"from":3,"to":2}'
-
-Things only connect at listed points, so a tap halfway along a lane isn't reached until it's attached. An *edge* is a wall or a footpath's step, and attaching a point bends it through that point in every shape that has it:
-
-    for p in 0,-30 100,-30 50,-26; do api /points --json "{\"x\":${p%,*},\"y\":${p#*,}}"; done
-    api /footpaths --json '{"name":"Back Lane","points":[8,9]}'
-    api /facilities --json '{"name":"Tap","kind":"water_point","point":10}'
-
-    api /reports/unreached-facilities            # the tap, at point 10
-    api /points/10/nearby-edges                  # one edge, from 8 to 9, which footpath 2 has
-    api /attachments --json '{"point":10,"from":8,"to":9}'    # the lane is now 8, 10, 9
-    api /reports/unreached-facilities            # nothing
-
-A point that was surveyed in the wrong place can be moved any distance. It keeps its id, and whatever uses it goes with it. A move connects nothing, and is refused if it would break a building:
-
-    api /moves --json '{"point":10,"x":50,"y":-80}'    # the tap and the lane go with it
-    api /moves --json '{"point":4,"x":30,"y":10}'      # 409, since the clinic would cross itself
-
-Its answer has `was`, with the `x` and `y` that the point had just before. The map keeps no history, so use that to take a mistyped move back:
-
-    api /moves --json '{"point":4,"x":0,"y":200}'      # {"id":4,"x":0,"y":200,"was":{"x":0,"y":20}}
-    api /moves --json '{"point":4,"x":0,"y":20}'       # the map is as it was
-
-**A move or a weld can push a wall into a neighbor,** with no warning, since buildings may overlap. If a neighbor's corner lies on a wall that will shift, attach the corner to that wall first. The wall then bends there, and the two keep sharing it.
-
-## Restoring a backup
+### Restoring a backup
 Back up and restore the database with Postgres's own tools. **A restore brings back the accounts and tokens of the day of the backup,** and the service can't tell that it has been restored. So someone who was removed since then can get in again, and a token that was replaced works again, in place of the newer one.
 
 An admin has to end them again, before anyone else can reach the restored server. Use `ADMIN_TOKEN`, which is a setting and isn't in the backup:
 
-    TOKEN=$ADMIN_TOKEN
-    api /accounts                     # everyone who is back. Follow `next` if there are more pages
-    api /accounts/2 -X DELETE         # for each account that had been removed
-    api /accounts/1/token -X POST     # for each whose token had been replaced. Give its owner the new one
+1. Send `GET /accounts` to see everyone who is back, and follow `next` if there are more pages.
+2. Send `DELETE /accounts/ID` for each account that had been removed.
+3. Send `POST /accounts/ID/token` for each whose token had been replaced, and give its owner the new one.
 
 The service keeps no record of those changes that would outlast a restore, so keep your own. If you aren't sure whose token was replaced, replace them all. Accounts that were added after the backup are gone, and have to be added again.
+
+## What to watch for
+**Any volunteer can delete any feature,** whoever added it, and the map keeps no history. A shape's list of points can't be edited by hand, so to retrace one, delete it and add it again. You also have to do that if a corner was surveyed on the wrong side of the far wall, since a move may not turn a building over.
+
+**A move or a weld can push a wall into a neighbor,** with no warning, since buildings may overlap. If a neighbor's corner lies on a wall that will shift, attach the corner to that wall first. The wall then bends there, and the two keep sharing it.
+
+**A near miss doesn't stop a join.** A join is refused if an entrance stands on a wall that would be removed, or if a footpath touches, crosses or runs along one, anywhere but at the shared wall's two ends. That goes by place, whichever points they list, and it's exact. So a gate or an alley that was surveyed one step from the wall ends up indoors. A water point never stops a join, since a tap may be indoors.
+
+**The report doesn't show that a facility is connected to the rest of the map.** A facility is reached if some footpath lists the point of any of its entrances, or a water point's own point. Passing over the same spot isn't enough, and a clinic with no entrances is never reached. A footpath whose points are all in one place has *no length*, and reaches nothing until they're apart. Any other footpath counts, even one that's a single step long and leads nowhere.
 
 ## Routes
 Every route but `GET /healthz` needs a bearer token. A reviewer can do all that a volunteer can, and an admin can do everything. A field with a `?` is optional.
 
 | Role | Route | Body | What it does |
 |-|-|-|-|
-| volunteer | `POST /points` | `x`, `y` | Adds a point. Coordinates are within ±10,000,000 |
-| volunteer | `POST /buildings` | `name`, `corners` | Traces an outline through 3 to 1,000 points. List each once, since it closes by itself |
-| volunteer | `POST /footpaths` | `name`, `points` | Traces a line through 2 to 1,000 points |
-| volunteer | `POST /facilities` | `name`, `kind`, `point?` | Adds a `water_point`, which needs a point, or a `toilet`, `clinic`, `school`, `market` or `other` |
-| volunteer | `POST /entrances` | `facility`, `point`, `building?` | Adds a door at one of a building's corners, or a gate with no building. A facility has up to 100 |
+| volunteer | `POST /points` | `x`, `y` | Adds a point |
+| volunteer | `POST /buildings` | `name`, `corners` | Traces an outline. List each corner once, since it closes by itself. Its `area` is in grid squares |
+| volunteer | `POST /footpaths` | `name`, `points` | Traces a footpath |
+| volunteer | `POST /facilities` | `name`, `kind`, `point?` | Adds a `water_point`, which needs a point, or a `toilet`, `clinic`, `school`, `market` or `other`, which has none |
+| volunteer | `POST /entrances` | `facility`, `point`, `building?` | Gives any facility a door at one of a building's corners, or a gate with no building |
 | volunteer | `GET /points`, `/buildings`, `/footpaths`, `/facilities` | | Lists them. The last three take `?point=ID`, for those that use that point |
 | volunteer | `GET` or `DELETE` one of those, with `/ID` | | Shows or deletes one. A facility is shown with its entrances |
 | volunteer | `DELETE /entrances/ID` | | Deletes an entrance |
 | volunteer | `GET /points/ID/nearby` | | Lists the points that are near enough to weld to it |
 | volunteer | `GET /points/ID/nearby-edges` | | Lists the edges that it's beside. Each has the points `from` and `to`, and the ids of the `buildings` and `footpaths` that have it |
-| volunteer | `GET /reports/unreached-facilities` | | Lists the facilities whose entrances touch no footpath of some length |
-| reviewer | `POST /moves` | `point`, `x`, `y` | Gives the point new coordinates, within ±10,000,000, and returns it, with the place where it `was` |
+| volunteer | `GET /reports/unreached-facilities` | | Lists the facilities that no footpath reaches |
+| reviewer | `POST /moves` | `point`, `x`, `y` | Gives the point new coordinates, and returns it, with the place where it `was` just before |
 | reviewer | `POST /welds` | `keep`, `remove` | Replaces one point by the other everywhere, and lists what it repaired |
 | reviewer | `POST /attachments` | `point`, `from`, `to` | Puts the point between the ends of an edge that it's beside, and lists the `buildings` and `footpaths` that changed |
 | reviewer | `POST /joins` | `keep`, `remove` | Joins two buildings that share a wall, and returns the result |
@@ -97,11 +117,9 @@ Every route but `GET /healthz` needs a bearer token. A reviewer can do all that 
 | admin | `POST /accounts/ID/token` | | Returns a new token for the account, and ends its last one |
 | admin | `GET /accounts`, `DELETE /accounts/ID` | | Lists accounts, or removes one |
 
-A name has 1 to 200 characters, and needn't be unique. Areas are in grid squares. To retrace a shape, delete it and add it again. **Any volunteer can delete any feature,** whoever added it, and there's no history.
+A list is `{"items": […], "next": "…"}`. Pass `next` as `?after=` for the following page, and `?limit=` for a shorter one.
 
-A list is `{"items": […], "next": "…"}`. Pass `next` as `?after=` for the following page, and `?limit=` for a shorter one. A write that's repeated with the same `idempotency-key` header within a day is only done once, except for a new token.
-
-A repair gets 503 if it can't be made within 30 seconds, or keeps clashing with other edits. It then changes nothing, and can be sent again. Being busy never makes it get 500.
+To make a write safe to retry, send it with an `idempotency-key` header. A repeat with the same key gets the first answer, and isn't done again. A request for a token is the exception: each repeat gets a new one, and only the last works.
 
 A refusal changes nothing, and has an `error` that says why. A malformed request gets 400, and these also have a `code`:
 
@@ -115,73 +133,85 @@ A refusal changes nothing, and has an `error` that says why. A malformed request
 | 409 | An attachment would break a shape | `too_many_corners`, `crosses_itself`, `turns_over`, `too_many_points` |
 | 409 | Two buildings can't be joined | `no_shared_wall`, `not_one_outline`, `too_many_corners`, `entrance_in_shared_wall`, `footpath_in_shared_wall` |
 | 409 | Something is in use, or full | `point_in_use`, `has_entrances`, `too_many_entrances` |
+| 409 | An `idempotency-key` was already used for a different request | `key_reused` |
 
-A join won't build over a footpath or an entrance, whichever points they list. It's refused if an entrance stands on a wall that would be removed, or if a footpath touches, crosses or runs along one, anywhere but at the shared wall's two ends. That's exact, so a near miss stops nothing: a gate or an alley that was surveyed one step from the wall ends up indoors. A water point never stops a join.
+## Limits and times
+| What | Limit |
+|-|-|
+| A coordinate | It's a whole number within ±10,000,000 |
+| A building | It has 3 to 1,000 corners |
+| A footpath | It has 2 to 1,000 points |
+| A facility | It has up to 100 entrances |
+| A name | It has 1 to 200 characters, and needn't be unique |
+| A page | It has up to 1,000 points or edges, or 100 of anything else |
+| A request's body | It has up to 64 KiB |
+| An `idempotency-key` | It's remembered for a day |
+| A repair | It has 30 seconds |
 
-The report is different, and only counts the points that a footpath lists. A facility is reached if a footpath lists the point of any of its entrances, or a water point's own point. So a clinic with no entrances is always on the report. A footpath whose points are all in one place reaches nothing, until they're moved apart. Any other footpath counts, even one that's a single step long and leads nowhere, so the report doesn't show that a facility is connected to the rest of the map.
+A repair gets 503 if its time runs out, or if it keeps clashing with other edits. It then changes nothing, and can be sent again. Being busy never makes it get 500.
 
-## How the rules are checked
-A *sound* outline has 3 to 1,000 corners and some area, and never crosses or touches itself. It has *turned over* if an edit leaves it sound, but with its corners running clockwise. Area is the shoelace formula.
+These times are for `stet build`'s program on four cores. A *large* shape has 1,000 points. A list of nearby edges looks at every edge, and a join or the report looks at every footpath, so those take longer as the map grows. Other edits may have to wait for a join.
 
-**Checked on every call, by a check that's proved.** An outline is checked before it's saved, and before one of its corners is moved. It's proved that one which passes is sound, and that a sound tracing passes in either direction.
+| Request | On this map | Time |
+|-|-|-|
+| A join, or a list of nearby edges | 10,000 houses and 500 lanes | About 0.1 seconds or less |
+| A move | 100 large buildings share the point | Up to 3 seconds. Moves of one point take turns |
+| A weld or an attachment | 100 large buildings and 100 large footpaths share the point or the edge | 6 to 11 seconds. It can get 503 if others are tracing buildings meanwhile |
+| A small join | 200 large footpaths go around it | About 0.3 seconds |
+| A small join, with eight reviewers at work | The same, with 100 large buildings | **Up to 26 seconds, and it can get 503** |
+| A join of two large buildings | 100 large footpaths keep coming back to their shared wall | Up to 10 seconds |
 
-**Proved,** of the shapes that the server works out:
-- **Moves, welds and attachments**
-  - A building accepts one exactly if it would still be sound, and wouldn't turn over. If it would turn over, the refusal is `turns_over`, and otherwise it never is.
-  - It always accepts a move to where the point already is, and a weld of two points in the same place.
-  - A move changes the place of one corner, and nothing else in the outline. A move back is accepted, and gives the outline that it had.
-  - A weld puts the kept point in place of the removed one. A shape keeps its other points, walls and steps, apart from one between those two, and gains none.
-  - A point is beside an edge exactly if the edge's nearest spot is strictly between its ends, and within the distance.
-  - An attachment replaces that edge by two, which run the same way. No other wall or step changes.
-  - Two buildings on opposite sides of the edge keep their total area exactly. A point that's exactly on the edge changes no area.
-  - A footpath keeps its ends, though one may be welded. It refuses a weld only if it would shrink to a point, and an attachment only if it would have more than 1,000 points.
-- **Joins**
-  - The joined building has exactly the area of the two. It keeps every wall that wasn't between them, and gains no wall or corner.
-  - Two outlines can be joined if they share a run of walls, and their other walls make a sound outline. An entrance or a footpath may still stop the join.
-  - An entrance or a footpath's step is in the way exactly if it has a spot strictly inside a removed wall, or at a corner that the joined building doesn't have.
-- **Divisions**
-  - The two parts add up to exactly the area of the whole.
-  - Every corner is kept, and each wall goes to just one part. The only new wall is the cut, which both have.
-  - A cut between two corners is accepted exactly if both parts would be sound, and neither would turn over.
+## What is proved, and what is only tested
+A building's outline is *sound* if it has 3 to 1,000 corners and some area, and never crosses or touches itself. Its corners are kept counterclockwise, and it would *turn over* if a repair left them running clockwise, which would put the building on the other side of its walls.
 
-**Proved,** of what the server sends to the database:
-- A building's corners are always sent as a sound outline, in order.
-- A weld or an attachment sends the outline that it read, with just the change above. An attachment does so for every building that it found with the edge.
-- A join or a division sends exactly as much area as it replaces.
-- A join is only saved after it has asked for the entrances and footpaths near a rectangle around the walls that it removes, and none that it found was in the way.
-- A move is only saved if every building that it found with that corner would still be sound. It saves nothing else. The point and the place that it hands to the SQL, and answers with, are those that were asked for. Its `was` is the place that it read before saving.
-- Buildings and points are only written by the functions that add, delete, move, weld, attach, join or divide them. Each of those five repairs has just one handler.
+### Proved
+- **No building is saved with a broken outline.** That's checked on every call, before an outline is saved or one of its corners is moved. The check is proved to let through every sound outline, traced in either direction, and no other.
+- **A shape refuses a move, a weld or an attachment only when it has to.** A building refuses exactly those that would leave it unsound or turn it over, and answers `turns_over` for just the second kind. It never refuses a weld of two points in the same place, or a move to where the point already is. A footpath only refuses to shrink to one point, or to grow past 1,000.
+- **A move can be taken back.** It saves just the point and the place that were asked for, and answers with the place that it read before. Each outline accepts the move back, and is then as it was.
+- **A weld or an attachment leaves no gap.** Every building and footpath that was found with the point or the edge is repaired. A weld only puts one point in place of the other, and drops a wall or a step between the two. An attachment only replaces its edge by two, which run the same way.
+- **Whether a point is beside an edge is decided exactly** when it's attached, with no rounding.
+- **No area is gained or lost** in a join or a division. Nor is any when a point is attached to the wall between two buildings, which keep their total, or when it lies exactly on the wall.
+- **Neighbors keep their walls.** A join only takes out the walls between its two buildings, and adds none. A division gives each wall to just one part, and only adds the cut.
+- **A good join or division isn't refused for its shape.** Two outlines can be joined if they share a run of walls, and the rest make a sound outline. A cut between two corners is accepted exactly if both parts would be sound, and neither would turn over.
+- **A join doesn't build over an entrance or a footpath that was found.** It asks for all that are around the walls that it would remove, and is only saved if none of them touches those walls, apart from the shared wall's two ends. That test is exact.
+- **Nothing else changes a building or a point.** They're only written by the code that adds, deletes or repairs them, and each repair has just one handler.
 
-That holds for new routes too, as long as they reach the tables through the functions that src/access.stet has today.
-
-**Where the proofs stop.** They don't say which rows a statement finds or changes, and don't cover migrations. They rely on no other program writing to the database, since psql could still make an outline cross itself, or save a footpath with no points. Until someone deleted it, the server would answer 500 to a repair of that outline, or to a list with that footpath.
-
-**Enforced by the database** for any program, and tested:
-- A point stays on the grid, and can't be deleted while it's in use, unless the same statement adds another with its id.
+### Enforced by the database, and tested
+These hold whichever program writes to it.
+- A point stays on the grid. It can't be deleted while it's in use, unless the same statement adds another with its id.
 - A building has at least three corners, with no gap in their numbering.
 - A door is at a corner of its building.
 
-**Only tested:**
-- That a tracing, a weld, an attachment or a division uses the request's points in the right order, so that a weld keeps `keep` and not `remove`.
-- That the SQL finds, loads and saves the right rows, that footpaths are saved as they were worked out, and that a valid request is accepted. After each of a series of random moves, welds, attachments, joins, divisions and deletions, the whole map or the exact refusal is compared with a slow model. Each move is also taken back by its `was`.
-- The list of nearby edges, which the database works out by itself. It's compared with the model's on random maps, and tried at the limits of the grid and of the distance.
-- That the database finds every entrance and footpath that's near a join, and that the error names one that's in the way. Random ones are drawn by a shared wall, and the answer is compared with the model's.
-- That the cuts which are accepted are those that lie inside the building, and that buildings which overlap aren't joined. Both are compared with slow models.
-- How near two points have to be, that water points and entrances follow a repair, and the report.
-- Who may call each route, including that only a reviewer or an admin makes repairs.
-- That a token which has ended is refused, even in the middle of sending a request. Every route is tried. test/restore.py follows the steps above on a real backup.
-- That the rules hold when requests race, and that a move, a weld, an attachment, a join or a division is made in full or not at all when the server or the database fails.
+### Only tested
+- The SQL finds, loads and saves the right rows, and a footpath is saved as it was worked out. A handler accepts a valid request, and uses its points in the right order, so that a weld keeps `keep`. After each of a series of random edits, the whole map or the exact refusal is compared with a slow model, and each move is taken back.
+- The report, the lists of nearby points and edges, and the weld distance are right. Water points and entrances follow a repair, and a door is never lost.
+- A join finds every entrance and footpath that's in its way, and its error names one of them.
+- A cut is accepted just when it lies inside the building, and buildings that overlap aren't joined.
+- Each role can only call its own routes, and a token that has ended is refused, even in the middle of sending a request. The steps for restoring a backup are tried on a real one.
+- The rules hold when requests race. A repair is made in full or not at all when the server or the database fails, and a retry doesn't make it twice.
 
-test/largest.py runs the built server on the largest shapes. A weld of a point that 100 buildings and 100 footpaths share, each of 1,000 points, takes 6 to 11 seconds on an idle server. It can fail with 503 if others are tracing buildings meanwhile, and then changes nothing. Moving such a point takes up to 3 seconds.
+### What the proofs rely on
+They're about the shapes that the server works out and hands to the database. So they all rely on the SQL doing what it's meant to, and on the migrations, which are only tested. They cover a new route too, as long as it reaches the tables through the functions that src/access.stet has today.
 
-test/busy.py sends 16 moves of such a point at once. They take turns, and each gets 200 or 503. slow/crowded.py does the same with every kind of repair, on one core, and isn't run by `stet test --scripts`.
+They also rely on no other program writing to the database. With psql, you could still make an outline cross itself, or save a footpath with no points. Until someone deleted it, the server would answer 500 to a repair of that outline, or to a list with that footpath.
 
-test/attachments.py attaches a point to as many shapes of that size, which takes about as long. It also lists nearby edges on a map of 10,000 buildings and 500 footpaths, which takes about 0.1 seconds. That list looks at every edge, so its time grows with the map.
+## Running the checks
+A change has to pass both of these, which take about five minutes and start Postgres themselves. The scripts need python3, curl, openssl, psql, pg_dump and pg_restore.
 
-test/joins.py joins two buildings on that map, which takes under 0.1 seconds, and has eight reviewers work there at once. A join looks at every footpath, so its time grows with the map too: with 200 footpaths of 1,000 points, it's about 0.3 seconds, and other edits may wait for it. It takes up to 10 seconds if they all come near a shared wall of 1,000 corners, as in test/largest.py.
+    stet prove --thorough
+    stet test --thorough --scripts
+
+While you work, `stet test --fix` is quicker, and `--only WORD` runs just the tests with that word in their title. The two scripts in slow/ are left out, since each can take over a minute. Each says at its top how to run it.
 
 ## The code
-- The geometry has no I/O: grid, segments, area, outline, track, weld, attach, join and divide, in src/. The longer lemmas are in src/proofs/.
-- The routes and their SQL are in points, buildings, footpaths, facilities, moving, welding, attaching, remodeling and accounts.
-- database has the tables and their rules, and access has the roles. main has the claims that cover every route.
-- model.tests is the slow model of the map.
+| Where | What's there |
+|-|-|
+| src/main.stet | The settings, the list of routes, and the claims that cover every route |
+| points, buildings, footpaths, facilities, accounts | The routes and the SQL for each kind of thing that's stored |
+| moving, welding, attaching, joining, dividing | The handler of each repair |
+| database, access, names, reach | The tables, the roles, what a name is, and `WELD_DISTANCE` |
+| grid, lines, segments, area, outline, track | The geometry of points and shapes, which has no I/O. outline/ has what each repair does to an outline |
+| weld, attach, join, seam, divide | The geometry of the repairs. A seam is what a join removes |
+| src/proofs/ | The lemmas behind the geometry's claims |
+| src/scenes/ | Tests of the whole server, by subject. They share client, maps, rules, modeled and the slow model, and src/main.fakes starts the server. The geometry's own tests are beside it |
+| test/, slow/ | Scripts that run the built server on the largest shapes and maps, a restore, and the example above |

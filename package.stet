@@ -13,7 +13,7 @@ limits src/main.stet
   only src/footpaths may use src/access.waypoints, src/access.footpaths
   nobody may use db.unchecked
 
-  // A repair reaches entrances only through the functions there that move them.
+  // A repair reaches entrances only through the functions there that weld them or hand them over.
   only src/facilities may use src/access.facilities, src/access.entrances
 
   // Every route of the map needs a token.

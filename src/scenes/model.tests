@@ -1,4 +1,5 @@
-// A slow, plain model of the map, written from NOTES.md. It calls none of the server's geometry.
+// A slow, plain model of the map, written from NOTES.md and README.md. It calls none of the
+// server's geometry.
 import json { Json }
 import ../buildings { Area }
 import ../grid { Point }
