@@ -119,6 +119,8 @@ proof fn rotated_walls_keep_clear(ring: [Point], other: [Point], start: Int, i: 
   n = ring.size
   (p, q) = (original_position(start, i, n), original_position(start, j, n))
   (a, b, c, d) = (ring[p], ring[next_position(p, n)], ring[q], ring[next_position(q, n)])
+
+  // Walls i and j of the other ring are walls p and q of this one.
   prove other[i] == a and other[i + 1] == b and other[j] == c and other[next_position(j, n)] == d
 
   // If the two walls have changed places, so have the spots on them.

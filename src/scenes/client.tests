@@ -22,7 +22,7 @@ pub fn add_member(role: Role, name: Str) -> TestClient {
 }
 
 // ## Adding features
-// The functions that begin with `add_` expect to succeed. The others return the reply.
+// These expect to succeed, except the `trace_` and `mark_` functions, which return the reply.
 
 // On an empty map, the points get the ids 1, 2, 3 and so on.
 pub fn add_points(places: [(Int, Int)]) {

@@ -46,8 +46,9 @@ pub fn add_block() {
   _ = (add_footpath([12, 10, 13]), add_footpath([11, 3]), add_water_point(10), add_water_point(9))
 }
 
-// The block, with a second door in each room. A weld, a join or a division below then has to move
-// some doors, and leave others. The attachment bends a wall of two rooms, and a footpath along it.
+// The block, with a second door in each room. The weld, the join and the division below then each
+// change some doors, and leave others. The attachment bends a wall of two rooms, and a footpath
+// along it.
 pub fn add_block_with_doors() {
   add_block()
   for room in 1..=4 { _ = add_entrance(room, 5, room) }
